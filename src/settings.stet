@@ -1,0 +1,47 @@
+// The telescope's settings, which carry forward from one line of a script to the next.
+
+// The coordinates stay as text, so that no digit is ever rounded.
+pub data Position { right_ascension: Text, declination: Text }
+pub data Pointing { target: Text, position: Position }
+
+// An offset is measured from the pointing, and not from the previous offset.
+pub type Arcseconds = Decimal(6)
+pub data Offset { east: Arcseconds = 0, north: Arcseconds = 0 }
+
+pub data Binning { columns: Int, rows: Int }
+
+// A setting is none until a line sets it.
+pub data Settings {
+  pointing: Pointing? = none,
+  offset: Offset? = none,
+  filter: Text? = none,
+  binning: Binning? = none,
+  readout: Text? = none,
+  exposure_time: Duration? = none,
+}
+
+pub type Change =
+  | point(Pointing)
+  | offset(Offset)
+  | filter(Text)
+  | binning(Binning)
+  | readout(Text)
+  | exposure_time(Duration)
+
+pub fn Settings.after(self, change: Change) -> Settings {
+  match change {
+    :point(pointing) => Settings { ..self, pointing, offset: Offset {} }
+    :offset(offset) => Settings { ..self, offset }
+    :filter(filter) => Settings { ..self, filter }
+    :binning(binning) => Settings { ..self, binning }
+    :readout(readout) => Settings { ..self, readout }
+    :exposure_time(exposure_time) => Settings { ..self, exposure_time }
+  }
+}
+
+test "a new pointing clears the offset, and keeps the filter" {
+  position = Position { right_ascension: "00:47:33", declination: "-25:17:18" }
+  pointing = Pointing { target: "NGC 253", position }
+  before = Settings { filter: "V", offset: Offset { east: 10 } }
+  expect before.after(:point(pointing)) == Settings { pointing, offset: Offset {}, filter: "V" }
+}

@@ -1,0 +1,63 @@
+fn rewritten(text: Str) -> Text {
+  read_script(text).map(line => command_text(line.command)).join("\n")
+}
+
+test "a command is written as it was read" {
+  line = each(
+    "point NGC 253 00:47:33.12 -25:17:18.123456789",
+    "point Ñandú 23:59:59.999 -00:30:00",
+    "point pole 00:00:00 -90:00:00",
+    "offset 10.5 -0.000001",
+    "filter Hα",
+    "binning 1x2",
+    "readout slow",
+    "exptime 0.001",
+    "exptime 86400",
+    "expose 30",
+  )
+
+  expect rewritten(line) == line
+}
+
+test "equal values get one spelling" {
+  expect rewritten("point M1 05:34:30.00 22:00:50.10") == "point M1 05:34:30 +22:00:50.1"
+  expect rewritten("point a 00:00:00 -00:00:00.0") == "point a 00:00:00 +00:00:00"
+  expect rewritten("exptime 300.0\noffset +1.50 -0\nexpose")
+    == "exptime 300\noffset 1.5 0\nexpose 1"
+}
+
+test "comments and blank lines count toward line numbers" {
+  lines = read_script("\u{feff}# night 1\r\n\r\n\texpose  2 # twice\r\n")
+  expect lines == [Line { number: 3, command: :act(:expose(2)) }]
+}
+
+test "a line that isn't understood is refused" {
+  line = each(
+    "focus 12",
+    "point 00:00:00 +00:00:00",
+    "point a 24:00:00 +00:00:00",
+    "point a 00:60:00 +00:00:00",
+    "point a 00:00:60 +00:00:00",
+    "point a 00:00:00. +00:00:00",
+    "point a 00:00:00 +90:00:00.1",
+    "point a 00:00:00 -+10:00:00",
+    "point a 12.5 -30.5",
+    "offset 1",
+    "offset 0.0000001 0",
+    "filter",
+    "filter V R",
+    "binning 0x1",
+    "binning 2",
+    "exptime 0",
+    "exptime -1",
+    "exptime 1.0005",
+    "exptime 86400.001",
+    "expose 0",
+    "expose 1 2",
+    "expose 99999999999999999999",
+    "filter \u{1b}[2J",
+    "# old line endings\rexpose",
+  )
+
+  expect read_script("expose\n{line}") fails Mistake { line: 2, .. }
+}

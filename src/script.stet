@@ -1,5 +1,5 @@
 // The commands of a script. A block is a short script in the same language.
-import ./settings { Change }
+import ./settings { Change, Settings }
 
 // A script covers one night, so none of its lines lasts longer than a day.
 pub const day = 24h
@@ -13,3 +13,30 @@ pub data Line { number: Int, command: Command }
 
 // Something wrong with a line of an input file.
 pub data Mistake { line: Int, message: Text }
+
+pub fn Action.exposure_count(self) -> Size {
+  if self is :expose(count) { count } else { 0 }
+}
+
+// The state that a telescope is left in, if it starts in `start` and runs the lines.
+pub spec fn settings_after(start: Settings, lines: [Line]) -> Settings {
+  last = lines.last() else return start
+  before = settings_after(start, lines[..lines.size - 1])
+  if last.command is :set(change) { before.after(change) } else { before }
+}
+
+// The settings of each science exposure that it takes on the way, in order.
+pub spec fn exposures_taken(start: Settings, lines: [Line]) -> [Settings] {
+  last = lines.last() else return []
+  earlier = lines[..lines.size - 1]
+  :act(action) = last.command else return exposures_taken(start, earlier)
+  exposures_taken(start, earlier)
+    + repeated(settings_after(start, earlier), action.exposure_count())
+}
+
+pub spec fn repeated(item: Settings, count: Int) -> [Settings] {
+  claim result.size == max(count, 0)
+  claim every index in 0..result.size { result[index] == item }
+
+  if count <= 0 { [] } else { repeated(item, count - 1) + [item] }
+}

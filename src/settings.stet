@@ -39,6 +39,28 @@ pub fn Settings.after(self, change: Change) -> Settings {
   }
 }
 
+// Names the command for a setting that has never been set.
+pub fn Settings.first_unset(self) -> Text? {
+  claim (result is none) == @is_complete()
+
+  if @pointing is none { return "point" }
+  if @offset is none { return "offset" }
+  if @filter is none { return "filter" }
+  if @binning is none { return "binning" }
+  if @readout is none { return "readout" }
+  if @exposure_time is none { return "exptime" }
+  none
+}
+
+pub spec fn Settings.is_complete(self) -> Bool {
+  @pointing is not none
+    and @offset is not none
+    and @filter is not none
+    and @binning is not none
+    and @readout is not none
+    and @exposure_time is not none
+}
+
 test "a new pointing clears the offset, and keeps the filter" {
   position = Position { right_ascension: "00:47:33", declination: "-25:17:18" }
   pointing = Pointing { target: "NGC 253", position }

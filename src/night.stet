@@ -1,0 +1,68 @@
+// Follows a script from top to bottom, and gives each action the settings that it inherits.
+import ./script { Action, Line, Mistake, exposures_taken, repeated, settings_after }
+import ./settings { Settings }
+
+pub data Step { line: Int, action: Action, settings: Settings, exposures_before: Int }
+
+pub type Night { pub readonly steps: List<Step>, pub readonly exposure_count: Int }
+  claim @exposure_count == exposures_of(@steps).size
+  claim is_numbered(@steps)
+
+// The settings of each science exposure of the steps, in order.
+pub spec fn exposures_of(steps: [Step]) -> [Settings] {
+  last = steps.last() else return []
+  exposures_of(steps[..steps.size - 1]) + repeated(last.settings, last.action.exposure_count())
+}
+
+pub spec fn is_numbered(steps: [Step]) -> Bool {
+  every index, step in steps { step.exposures_before == exposures_of(steps[..index]).size }
+}
+
+pub fn Night.new(lines: [Line]) -> Night {
+  claim if succeeds {
+    exposures_of(result.steps) == exposures_taken(Settings {}, lines)
+  }
+
+  claim if succeeds {
+    every exposure in exposures_of(result.steps) { exposure.is_complete() }
+  }
+
+  var steps = List<Step>(), current = Settings {}, exposure_count = 0
+  for index, line in lines {
+    invariant current == settings_after(Settings {}, lines[..index])
+    invariant exposures_of(steps) == exposures_taken(Settings {}, lines[..index])
+    invariant every exposure in exposures_of(steps) { exposure.is_complete() }
+    invariant exposure_count == exposures_of(steps).size and is_numbered(steps)
+
+    match line.command {
+      :set(change) => current = current.after(change)
+      :act(action) => {
+        needed = inherited(line.number, action, current)
+        steps.push(Step {
+          line: line.number,
+          action,
+          settings: needed,
+          exposures_before: exposure_count,
+        })
+
+        exposure_count += action.exposure_count()
+      }
+    }
+  }
+
+  Night { steps, exposure_count }
+}
+
+// Returns the settings that an action depends on. One that was never set is refused, since in the
+// queue it would be whatever the previous block left.
+fn inherited(line: Int, action: Action, current: Settings) -> Settings {
+  match action {
+    :expose(_) => {
+      if current.first_unset() is some(name) {
+        fail Mistake { line, message: "no '{name}' line comes before this exposure" }
+      }
+
+      current
+    }
+  }
+}

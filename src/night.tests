@@ -1,0 +1,16 @@
+import ./samples { night_of, preamble }
+
+test "settings carry forward until they're changed" {
+  night = night_of("{preamble}; expose 2; filter R; expose; exptime 5; expose 4")
+  expect night.exposure_count == 7
+  expect night.steps.map(step => (step.line, step.exposures_before)) == [(6, 0), (8, 2), (10, 3)]
+  expect night.steps[0].settings.filter == "V"
+  expect night.steps[1].settings == Settings { ..night.steps[0].settings, filter: "R" }
+  expect night.steps[2].settings == Settings { ..night.steps[1].settings, exposure_time: 5s }
+}
+
+test "an exposure is refused if one of its settings was never set" {
+  name = each("point", "filter", "binning", "readout", "exptime")
+  others = preamble.replace(name, "#")
+  expect night_of("{others}; expose; {preamble}") fails Mistake { line: 6, .. }
+}

@@ -2,11 +2,20 @@
 import ./script { Action, Line, Mistake, exposures_taken, repeated, settings_after }
 import ./settings { Settings }
 
+// Positions from `from` up to `to`, which is left out. Exposures are counted from 0 here, and from
+// 1 in what the user reads.
+pub data Span { from: Int, to: Int }
+
 pub data Step { line: Int, action: Action, settings: Settings, exposures_before: Int }
+
+pub fn Step.exposures(self) -> Span {
+  Span { from: @exposures_before, to: @exposures_before + @action.exposure_count() }
+}
 
 pub type Night { pub readonly steps: List<Step>, pub readonly exposure_count: Int }
   claim @exposure_count == exposures_of(@steps).size
   claim is_numbered(@steps)
+  claim every exposure in exposures_of(@steps) { exposure.is_complete() }
 
 // The settings of each science exposure of the steps, in order.
 pub spec fn exposures_of(steps: [Step]) -> [Settings] {
@@ -21,10 +30,6 @@ pub spec fn is_numbered(steps: [Step]) -> Bool {
 pub fn Night.new(lines: [Line]) -> Night {
   claim if succeeds {
     exposures_of(result.steps) == exposures_taken(Settings {}, lines)
-  }
-
-  claim if succeeds {
-    every exposure in exposures_of(result.steps) { exposure.is_complete() }
   }
 
   var steps = List<Step>(), current = Settings {}, exposure_count = 0

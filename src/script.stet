@@ -15,7 +15,9 @@ pub data Line { number: Int, command: Command }
 pub data Mistake { line: Int, message: Text }
 
 pub fn Action.exposure_count(self) -> Size {
-  if self is :expose(count) { count } else { 0 }
+  match self {
+    :expose(count) => count
+  }
 }
 
 // The state that a telescope is left in, if it starts in `start` and runs the lines.

@@ -39,6 +39,34 @@ pub fn Settings.after(self, change: Change) -> Settings {
   }
 }
 
+// Returns a change that brings these settings closer to `wanted`, or none if they meet it.
+pub fn Settings.next_change(self, wanted: Settings) -> Change? {
+  claim (result is none) == @meets(wanted)
+
+  // The pointing comes first, because it clears the offset.
+  if unmet(@pointing, wanted.pointing) is some(pointing) { return :point(pointing) }
+  if unmet(@offset, wanted.offset) is some(offset) { return :offset(offset) }
+  if unmet(@filter, wanted.filter) is some(filter) { return :filter(filter) }
+  if unmet(@binning, wanted.binning) is some(binning) { return :binning(binning) }
+  if unmet(@readout, wanted.readout) is some(readout) { return :readout(readout) }
+  if unmet(@exposure_time, wanted.exposure_time) is some(time) { return :exposure_time(time) }
+  none
+}
+
+fn unmet<T: Equal + Copy>(current: T?, wanted: T?) -> T? {
+  if current == wanted { none } else { wanted }
+}
+
+// These settings agree with every one that `wanted` has.
+pub spec fn Settings.meets(self, wanted: Settings) -> Bool {
+  (wanted.pointing is none or @pointing == wanted.pointing)
+    and (wanted.offset is none or @offset == wanted.offset)
+    and (wanted.filter is none or @filter == wanted.filter)
+    and (wanted.binning is none or @binning == wanted.binning)
+    and (wanted.readout is none or @readout == wanted.readout)
+    and (wanted.exposure_time is none or @exposure_time == wanted.exposure_time)
+}
+
 // Names the command for a setting that has never been set.
 pub fn Settings.first_unset(self) -> Text? {
   claim (result is none) == @is_complete()

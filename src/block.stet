@@ -1,0 +1,70 @@
+// Builds the self-contained block for a span of a night's science exposures.
+import ./night { Night, Span, Step, exposures_of }
+import ./script { Count, Line, exposures_taken, repeated, settings_after }
+import ./settings { Settings }
+
+pub data Block { exposures: Span, lines: List<Line> }
+
+// Whatever state the telescope starts in, the block takes just its share of the night's exposures.
+pub spec fn Block.is_faithful(self, night: Night) -> Bool {
+  0 <= @exposures.from < @exposures.to <= night.exposure_count and every start: Settings {
+    exposures_taken(start, @lines) == exposures_of(night.steps)[@exposures.from..@exposures.to]
+  }
+}
+
+pub fn Block.new(night: Night, exposures: Span) -> Block {
+  require 0 <= exposures.from < exposures.to <= night.exposure_count
+  claim result.exposures == exposures and result.is_faithful(night)
+
+  Block { exposures, lines: with_setup(steps_for(night, exposures)) }
+}
+
+fn steps_for(night: Night, exposures: Span) -> List<Step> {
+  require 0 <= exposures.from < exposures.to <= night.exposure_count
+  tested claim exposures_of(result) == exposures_of(night.steps)[exposures.from..exposures.to]
+
+  first = night.steps.partition_point(step => step.exposures().to < exposures.from)
+  end = night.steps.partition_point(step => step.exposures_before <= exposures.to)
+  var steps = List<Step>()
+  for index in first..end {
+    if share_of(night.steps[index], exposures) is some(step) { steps.push(step) }
+  }
+
+  steps
+}
+
+// Returns the part of a step that falls to the block with these exposures.
+fn share_of(step: Step, exposures: Span) -> Step? {
+  own = step.exposures()
+  count = try Count.of(min(own.to, exposures.to) - max(own.from, exposures.from))
+  Step { ..step, action: :expose(count) }
+}
+
+// Puts the changes that each step needs in front of it, assuming nothing about the telescope.
+// Each line gets the number of the script's line that it serves.
+fn with_setup(steps: [Step]) -> List<Line> {
+  proved require every exposure in exposures_of(steps) { exposure.is_complete() }
+  claim every start: Settings { exposures_taken(start, result) == exposures_of(steps) }
+
+  var lines = List<Line>(), known = Settings {}
+  for index, step in steps {
+    invariant every start: Settings { settings_after(start, lines).meets(known) }
+    invariant every start: Settings {
+      exposures_taken(start, lines) == exposures_of(steps[..index])
+    }
+
+    while known.next_change(step.settings) is some(change) {
+      invariant every start: Settings { settings_after(start, lines).meets(known) }
+      invariant every start: Settings {
+        exposures_taken(start, lines) == exposures_of(steps[..index])
+      }
+
+      known = known.after(change)
+      lines.push(Line { number: step.line, command: :set(change) })
+    }
+
+    lines.push(Line { number: step.line, command: :act(step.action) })
+  }
+
+  lines
+}

@@ -1,0 +1,76 @@
+// Estimates how long scripts and blocks take.
+import ./script { Action, Line, Mistake, day }
+import ./settings { Change, Settings }
+
+// How long the telescope takes to change each setting, and to read out a frame.
+pub data Overheads {
+  point: Duration = 60s,
+  offset: Duration = 5s,
+  filter: Duration = 15s,
+  binning: Duration = 2s,
+  readout: Duration = 2s,
+  frame: Duration = 30s,
+}
+
+// Where the time goes. The time for a frame includes reading it out.
+pub data Costs { science: Duration = 0s, setup: Duration = 0s }
+
+pub fn Costs.total(self) -> Duration { @science + @setup }
+
+pub fn costs(lines: [Line], overheads: Overheads) -> Costs {
+  var sum = Costs {}
+  for index, duration in durations(lines, overheads) {
+    match lines[index].command {
+      :set(_) => sum.setup += duration
+      :act(:expose(_)) => sum.science += duration
+    }
+  }
+
+  sum
+}
+
+// Refuses a line that can't be part of one night, such as one with a mistyped count.
+pub fn check_lengths(lines: [Line], overheads: Overheads) {
+  if durations(lines, overheads).find_where(duration => duration > day) is some(index) {
+    fail Mistake { line: lines[index].number, message: "this line would take more than a day" }
+  }
+}
+
+// Returns each line's duration. Nothing is assumed about how the telescope starts, so the first
+// change of each setting is always paid for.
+fn durations(lines: [Line], overheads: Overheads) -> List<Duration> {
+  var times = List<Duration>(), current = Settings {}
+  for line in lines {
+    match line.command {
+      :set(change) => {
+        next = current.after(change)
+        times.push(if next == current { 0s } else { overheads.change_time(change) })
+        current = next
+      }
+      :act(action) => times.push(overheads.action_time(action, current))
+    }
+  }
+
+  times
+}
+
+fn Overheads.change_time(self, change: Change) -> Duration {
+  match change {
+    :point(_) => @point
+    :offset(_) => @offset
+    :filter(_) => @filter
+    :binning(_) => @binning
+    :readout(_) => @readout
+    :exposure_time(_) => 0s
+  }
+}
+
+fn Overheads.action_time(self, action: Action, current: Settings) -> Duration {
+  match action {
+    :expose(count) => (exposure_time(current) + @frame) * count
+  }
+}
+
+fn exposure_time(current: Settings) -> Duration {
+  current.exposure_time else panic("a night refuses a timed frame that has no exposure time")
+}

@@ -27,17 +27,21 @@ fn steps_for(night: Night, exposures: Span) -> List<Step> {
   end = night.steps.partition_point(step => step.exposures_before <= exposures.to)
   var steps = List<Step>()
   for index in first..end {
-    if share_of(night.steps[index], exposures) is some(step) { steps.push(step) }
+    if share_of(night, night.steps[index], exposures) is some(step) { steps.push(step) }
   }
 
   steps
 }
 
 // Returns the part of a step that falls to the block with these exposures.
-fn share_of(step: Step, exposures: Span) -> Step? {
-  own = step.exposures()
-  count = try Count.of(min(own.to, exposures.to) - max(own.from, exposures.from))
-  Step { ..step, action: :expose(count) }
+fn share_of(night: Night, step: Step, exposures: Span) -> Step? {
+  if step.action is :expose(_) {
+    count = try Count.of(step.exposures().overlap(exposures))
+    return Step { ..step, action: :expose(count) }
+  }
+
+  sequence = night.sequences[try step.sequence]
+  if sequence.exposures.overlap(exposures) > 0 { step } else { none }
 }
 
 // Puts the changes that each step needs in front of it, assuming nothing about the telescope.

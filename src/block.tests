@@ -21,3 +21,9 @@ test "an offset is set again after a slew has cleared it" {
     "{preamble}; expose 1; offset 5 0; expose 1; point B 02:00:00 -30:00:00; offset 5 0; expose 1"
   expect block_of(commands, 0, 3) == commands
 }
+
+test "a block keeps the marks of its own sequences, and not its neighbors'" {
+  sequence = "inseparable; expose 2; end"
+  expect block_of("{preamble}; {sequence}; {sequence}; {sequence}", 2, 4)
+    == "inseparable; {preamble}; expose 2; end"
+}

@@ -6,13 +6,29 @@ import ./settings { Settings }
 // 1 in what the user reads.
 pub data Span { from: Int, to: Int }
 
-pub data Step { line: Int, action: Action, settings: Settings, exposures_before: Int }
+pub fn Span.overlap(self, other: Span) -> Int {
+  max(min(@to, other.to) - max(@from, other.from), 0)
+}
+
+pub data Step {
+  line: Int,
+  action: Action,
+  settings: Settings,
+  exposures_before: Int,
+  sequence: Size?,  // the inseparable sequence that it begins, ends or is in
+}
+
+pub data Sequence { steps: Span, exposures: Span }
 
 pub fn Step.exposures(self) -> Span {
   Span { from: @exposures_before, to: @exposures_before + @action.exposure_count() }
 }
 
-pub type Night { pub readonly steps: List<Step>, pub readonly exposure_count: Int }
+pub type Night {
+  pub readonly steps: List<Step>,
+  pub readonly sequences: List<Sequence>,
+  pub readonly exposure_count: Int,
+}
   claim @exposure_count == exposures_of(@steps).size
   claim is_numbered(@steps)
   claim every exposure in exposures_of(@steps) { exposure.is_complete() }
@@ -33,6 +49,7 @@ pub fn Night.new(lines: [Line]) -> Night {
   }
 
   var steps = List<Step>(), current = Settings {}, exposure_count = 0
+  var sequences = List<Sequence>(), open: Size? = none
   for index, line in lines {
     invariant current == settings_after(Settings {}, lines[..index])
     invariant exposures_of(steps) == exposures_taken(Settings {}, lines[..index])
@@ -42,20 +59,47 @@ pub fn Night.new(lines: [Line]) -> Night {
     match line.command {
       :set(change) => current = current.after(change)
       :act(action) => {
-        needed = inherited(line.number, action, current)
+        if action is :begin_sequence {
+          if open is not none {
+            fail Mistake { line: line.number, message: "sequences can't be nested" }
+          }
+
+          open = steps.size
+        }
+
         steps.push(Step {
           line: line.number,
           action,
-          settings: needed,
+          settings: inherited(line.number, action, current),
           exposures_before: exposure_count,
+          sequence: if open is none { none } else { sequences.size },
         })
 
         exposure_count += action.exposure_count()
+        if action is :end_sequence {
+          first = open.take()
+            else fail Mistake { line: line.number, message: "there's no sequence to end" }
+          sequences.push(Sequence {
+            steps: Span { from: first, to: steps.size },
+            exposures: Span { from: steps[first].exposures_before, to: exposure_count },
+          })
+        }
       }
     }
   }
 
-  Night { steps, exposure_count }
+  if open is some(first) {
+    fail Mistake { line: steps[first].line, message: "this sequence has no 'end'" }
+  }
+
+  Night { steps, sequences, exposure_count }
+}
+
+// Returns the first permitted cut that has at least `position` exposures before it.
+pub fn Night.next_cut(self, position: Int) -> Int {
+  index = @sequences.partition_point(sequence => sequence.exposures.to <= position)
+  sequence = @sequences.get(index) else return position
+  if sequence.exposures.from < position { sequence.exposures.to } else { position }
 }
 
 // Returns the settings that an action depends on. One that was never set is refused, since in the
@@ -69,5 +113,6 @@ fn inherited(line: Int, action: Action, current: Settings) -> Settings {
 
       current
     }
+    :begin_sequence | :end_sequence => Settings {}
   }
 }

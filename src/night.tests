@@ -14,3 +14,17 @@ test "an exposure is refused if one of its settings was never set" {
   others = preamble.replace(name, "#")
   expect night_of("{others}; expose; {preamble}") fails Mistake { line: 6, .. }
 }
+
+test "a cut is permitted anywhere but inside a sequence" {
+  night = night_of(
+    "{preamble}; expose 2; inseparable; expose; expose 2; end; inseparable; end; inseparable; expose 2; end; expose"
+  )
+  expect [1, 2, 3, 4, 5, 6, 7, 8].map(position => night.next_cut(position))
+    == [1, 2, 5, 5, 5, 7, 7, 8]
+}
+
+test "the marks of sequences have to pair up" {
+  expect night_of("{preamble}; inseparable; expose") fails Mistake { line: 6, .. }
+  expect night_of("inseparable; end; end") fails Mistake { line: 3, .. }
+  expect night_of("inseparable; inseparable; end; end") fails Mistake { line: 2, .. }
+}

@@ -7,7 +7,8 @@ pub const day = 24h
 // A day holds this many frames of a millisecond, which is the shortest exposure time.
 pub type Count = Int where 1 <= it <= 86_400_000
 
-pub type Action = | expose(Count)
+pub type Action = expose(Count) | begin_sequence | end_sequence
+
 pub type Command = set(Change) | act(Action)
 pub data Line { number: Int, command: Command }
 
@@ -15,9 +16,7 @@ pub data Line { number: Int, command: Command }
 pub data Mistake { line: Int, message: Text }
 
 pub fn Action.exposure_count(self) -> Size {
-  match self {
-    :expose(count) => count
-  }
+  if self is :expose(count) { count } else { 0 }
 }
 
 // The state that a telescope is left in, if it starts in `start` and runs the lines.

@@ -12,6 +12,8 @@ table Keyword | usage: Str {
   readout     | "MODE"
   exptime     | "SECONDS, from 0.001 to 86400 to at most 3 places"
   expose      | "[COUNT], from 1 to as many as fit in a day"
+  inseparable | "on a line of its own"
+  end         | "on a line of its own"
 }
 
 pub fn read_script(text: Str) -> List<Line> {
@@ -52,6 +54,8 @@ fn read_command(keyword: Keyword, arguments: [Str]) -> Command? {
     :readout => Command.set(:readout(try only(arguments)))
     :exptime => Command.set(:exposure_time(try read_positive_seconds(try only(arguments))))
     :expose => Command.act(:expose(try read_count(arguments)))
+    :inseparable => if arguments.is_empty() { Command.act(:begin_sequence) } else { none }
+    :end => if arguments.is_empty() { Command.act(:end_sequence) } else { none }
   }
 }
 
@@ -148,6 +152,8 @@ fn change_text(change: Change) -> Text {
 fn action_text(action: Action) -> Text {
   match action {
     :expose(count) => "expose {count}"
+    :begin_sequence => "inseparable"
+    :end_sequence => "end"
   }
 }
 

@@ -14,6 +14,8 @@ test "a command is written as it was read" {
     "exptime 0.001",
     "exptime 86400",
     "expose 30",
+    "inseparable",
+    "end",
   )
 
   expect rewritten(line) == line
@@ -52,6 +54,7 @@ test "a line that isn't understood is refused" {
     "exptime -1",
     "exptime 1.0005",
     "exptime 86400.001",
+    "inseparable expose",
     "expose 0",
     "expose 1 2",
     "expose 99999999999999999999",

@@ -23,6 +23,7 @@ pub fn costs(lines: [Line], overheads: Overheads) -> Costs {
     match lines[index].command {
       :set(_) => sum.setup += duration
       :act(:expose(_)) => sum.science += duration
+      :act(:begin_sequence | :end_sequence) => {}
     }
   }
 
@@ -68,6 +69,7 @@ fn Overheads.change_time(self, change: Change) -> Duration {
 fn Overheads.action_time(self, action: Action, current: Settings) -> Duration {
   match action {
     :expose(count) => (exposure_time(current) + @frame) * count
+    :begin_sequence | :end_sequence => 0s
   }
 }
 

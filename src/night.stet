@@ -6,6 +6,8 @@ import ./settings { Settings }
 // 1 in what the user reads.
 pub data Span { from: Int, to: Int }
 
+pub fn Span.size(self) -> Int { @to - @from }
+
 pub fn Span.overlap(self, other: Span) -> Int {
   max(min(@to, other.to) - max(@from, other.from), 0)
 }
@@ -93,6 +95,10 @@ pub fn Night.new(lines: [Line]) -> Night {
   }
 
   Night { steps, sequences, exposure_count }
+}
+
+pub fn Night.step_of_exposure(self, exposure: Int) -> read Step {
+  @steps[@steps.partition_point(step => step.exposures().to <= exposure)]
 }
 
 // Returns the first permitted cut that has at least `position` exposures before it.

@@ -6,7 +6,7 @@ fn sizes(commands: Str, limit: Duration) -> Text {
   planner = Planner { night: night_of("{preamble}; {commands}"), overheads: Overheads {}, limit }
   planner.cut()
     .map(block => {
-      size = block.exposures.to - block.exposures.from
+      size = block.exposures.size()
       if planner.fits(block) { "{size}" } else { "[{size}]" }
     })
     .join(" ")

@@ -1,0 +1,58 @@
+// The whole job, from a script's text to the texts of its blocks and its report.
+import ./block { Block }
+import ./night { Night, Span }
+import ./plan { Planner }
+import ./report
+import ./syntax
+import ./timing { Overheads }
+import ./wording { duration_text, exposures_text }
+
+pub data BlockFile { name: Text, text: Text }
+pub data Conversion { files: List<BlockFile>, report: Text, has_withheld: Bool }
+
+pub fn convert(script: Str, limit: Duration, overheads: Overheads) -> Conversion {
+  lines = syntax.read_script(script)
+  planner = Planner { night: Night(lines), overheads, limit }
+  timing.check_lengths(lines, overheads)
+  blocks = planner.cut()
+  files = block_files(planner, blocks)
+  Conversion {
+    has_withheld: files.size < blocks.size,
+    files,
+    report: report.write(planner, blocks),
+  }
+}
+
+// A withheld block keeps its number and gets no file, so that the queue can't run it.
+fn block_files(planner: Planner, blocks: [Block]) -> List<BlockFile> {
+  digits = max(3, "{blocks.size}".size)
+  var files = List<BlockFile>()
+  for index, block in blocks {
+    if not planner.fits(block) { continue }
+    duration = duration_text(timing.costs(block.lines, planner.overheads).total())
+    heading = "# Block {index + 1} of {blocks.size}, which takes {duration}.\n"
+    files.push(BlockFile {
+      name: "block-{(index + 1).zero_pad(digits)}.obs",
+      text: heading + block_text(block),
+    })
+  }
+
+  files
+}
+
+// Each action gets a comment that says where it was in the original script.
+fn block_text(block: Block) -> Text {
+  var text = "", position = block.exposures.from
+  for line in block.lines {
+    text.add(syntax.command_text(line.command))
+    if line.command is :act(_) { text.add("  # line {line.number}") }
+    if line.command is :act(:expose(count)) {
+      text.add(", {exposures_text(Span { from: position, to: position + count })}")
+      position += count
+    }
+
+    text.add("\n")
+  }
+
+  text
+}

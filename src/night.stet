@@ -1,6 +1,6 @@
 // Follows a script from top to bottom, and gives each action the settings that it inherits.
 import ./script { Action, Line, Mistake, exposures_taken, repeated, settings_after }
-import ./settings { Settings }
+import ./settings { Name, Settings }
 
 // Positions from `from` up to `to`, which is left out. Exposures are counted from 0 here, and from
 // 1 in what the user reads.
@@ -111,14 +111,35 @@ pub fn Night.next_cut(self, position: Int) -> Int {
 // Returns the settings that an action depends on. One that was never set is refused, since in the
 // queue it would be whatever the previous block left.
 fn inherited(line: Int, action: Action, current: Settings) -> Settings {
-  match action {
-    :expose(_) => {
-      if current.first_unset() is some(name) {
-        fail Mistake { line, message: "no '{name}' line comes before this exposure" }
-      }
+  claim if succeeds and action is :expose(_) { result == current and result.is_complete() }
 
-      current
-    }
+  if required(action).first_where(name => not current.has(name)) is some(unset) {
+    fail Mistake { line, message: "no '{unset.name}' line comes before this exposure" }
+  }
+
+  detector = Settings { binning: current.binning, readout: current.readout }
+  match action {
+    :calibrate(:bias, _) => detector
+    :calibrate(:dark, _) => Settings { ..detector, exposure_time: current.exposure_time }
+    :expose(_) | :calibrate(:flat | :arc | :standard, _) => current
     :begin_sequence | :end_sequence => Settings {}
+  }
+}
+
+// A lamp works anywhere, so a flat or an arc may come before the first pointing.
+fn required(action: Action) -> List<Name> {
+  match action {
+    :expose(_) | :calibrate(:standard, _) => [
+      :point,
+      :offset,
+      :filter,
+      :binning,
+      :readout,
+      :exptime,
+    ]
+    :calibrate(:flat | :arc, _) => [:filter, :binning, :readout, :exptime]
+    :calibrate(:dark, _) => [:binning, :readout, :exptime]
+    :calibrate(:bias, _) => [:binning, :readout]
+    :begin_sequence | :end_sequence => []
   }
 }

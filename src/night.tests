@@ -28,3 +28,18 @@ test "the marks of sequences have to pair up" {
   expect night_of("inseparable; end; end") fails Mistake { line: 3, .. }
   expect night_of("inseparable; inseparable; end; end") fails Mistake { line: 2, .. }
 }
+
+test "a calibration needs only the settings that it depends on" {
+  detector = "binning 1x1; readout slow"
+  expect night_of("{detector}; bias; exptime 5; dark; filter V; flat; arc").steps.size == 4
+  expect night_of("binning 1x1; bias") fails Mistake { line: 2, .. }
+  expect night_of("{detector}; dark") fails Mistake { line: 3, .. }
+  expect night_of("{detector}; exptime 5; flat") fails Mistake { line: 4, .. }
+  expect night_of("{detector}; exptime 5; filter V; standard") fails Mistake { line: 5, .. }
+}
+
+test "a bias doesn't inherit a pointing, but a flat does" {
+  night = night_of("{preamble}; bias; flat; expose")
+  expect night.steps[0].settings.pointing is none
+  expect night.steps[1].settings == night.steps[2].settings
+}

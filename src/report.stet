@@ -30,7 +30,9 @@ fn summary(planner: Planner, blocks: [Block]) -> Text {
 }
 
 fn block_table(planner: Planner, blocks: [Block]) -> Text {
-  var rows: List<List<Text>> = [["Block", "Status", "Exposures", "Total", "Science", "Setup"]]
+  var rows: List<List<Text>> = [
+    ["Block", "Status", "Exposures", "Total", "Science", "Calibration", "Setup"],
+  ]
   for index, block in blocks {
     costs = timing.costs(block.lines, planner.overheads)
     rows.push([
@@ -39,6 +41,7 @@ fn block_table(planner: Planner, blocks: [Block]) -> Text {
       numbers_text(block.exposures),
       duration_text(costs.total()),
       duration_text(costs.science),
+      duration_text(costs.calibration),
       duration_text(costs.setup),
     ])
   }

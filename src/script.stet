@@ -7,7 +7,10 @@ pub const day = 24h
 // A day holds this many frames of a millisecond, which is the shortest exposure time.
 pub type Count = Int where 1 <= it <= 86_400_000
 
-pub type Action = expose(Count) | begin_sequence | end_sequence
+// The kinds of calibration exposure.
+pub type Kind = bias | dark | flat | arc | standard
+
+pub type Action = expose(Count) | calibrate(Kind, Count) | begin_sequence | end_sequence
 
 pub type Command = set(Change) | act(Action)
 pub data Line { number: Int, command: Command }

@@ -67,17 +67,18 @@ pub spec fn Settings.meets(self, wanted: Settings) -> Bool {
     and (wanted.exposure_time is none or @exposure_time == wanted.exposure_time)
 }
 
-// Names the command for a setting that has never been set.
-pub fn Settings.first_unset(self) -> Text? {
-  claim (result is none) == @is_complete()
+// Each is named for the command that sets it.
+pub type Name = point | offset | filter | binning | readout | exptime
 
-  if @pointing is none { return "point" }
-  if @offset is none { return "offset" }
-  if @filter is none { return "filter" }
-  if @binning is none { return "binning" }
-  if @readout is none { return "readout" }
-  if @exposure_time is none { return "exptime" }
-  none
+pub fn Settings.has(self, name: Name) -> Bool {
+  match name {
+    :point => @pointing is not none
+    :offset => @offset is not none
+    :filter => @filter is not none
+    :binning => @binning is not none
+    :readout => @readout is not none
+    :exptime => @exposure_time is not none
+  }
 }
 
 pub spec fn Settings.is_complete(self) -> Bool {

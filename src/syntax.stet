@@ -4,6 +4,8 @@ import ./settings { Arcseconds, Binning, Change, Offset, Pointing, Position }
 
 type Seconds = Decimal(3)
 
+const count_usage = "[COUNT], from 1 to as many as fit in a day"
+
 table Keyword | usage: Str {
   point       | "NAME HH:MM:SS +DD:MM:SS"
   offset      | "EAST NORTH, in arcseconds to at most 6 places"
@@ -11,7 +13,12 @@ table Keyword | usage: Str {
   binning     | "COLUMNSxROWS, as in 2x2"
   readout     | "MODE"
   exptime     | "SECONDS, from 0.001 to 86400 to at most 3 places"
-  expose      | "[COUNT], from 1 to as many as fit in a day"
+  expose      | count_usage
+  bias        | count_usage
+  dark        | count_usage
+  flat        | count_usage
+  arc         | count_usage
+  standard    | count_usage
   inseparable | "on a line of its own"
   end         | "on a line of its own"
 }
@@ -54,6 +61,11 @@ fn read_command(keyword: Keyword, arguments: [Str]) -> Command? {
     :readout => Command.set(:readout(try only(arguments)))
     :exptime => Command.set(:exposure_time(try read_positive_seconds(try only(arguments))))
     :expose => Command.act(:expose(try read_count(arguments)))
+    :bias => Command.act(:calibrate(:bias, try read_count(arguments)))
+    :dark => Command.act(:calibrate(:dark, try read_count(arguments)))
+    :flat => Command.act(:calibrate(:flat, try read_count(arguments)))
+    :arc => Command.act(:calibrate(:arc, try read_count(arguments)))
+    :standard => Command.act(:calibrate(:standard, try read_count(arguments)))
     :inseparable => if arguments.is_empty() { Command.act(:begin_sequence) } else { none }
     :end => if arguments.is_empty() { Command.act(:end_sequence) } else { none }
   }
@@ -152,6 +164,7 @@ fn change_text(change: Change) -> Text {
 fn action_text(action: Action) -> Text {
   match action {
     :expose(count) => "expose {count}"
+    :calibrate(kind, count) => "{kind.name} {count}"
     :begin_sequence => "inseparable"
     :end_sequence => "end"
   }

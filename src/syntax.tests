@@ -14,6 +14,11 @@ test "a command is written as it was read" {
     "exptime 0.001",
     "exptime 86400",
     "expose 30",
+    "bias 2",
+    "dark 2",
+    "flat 2",
+    "arc 2",
+    "standard 2",
     "inseparable",
     "end",
   )

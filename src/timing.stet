@@ -13,9 +13,9 @@ pub data Overheads {
 }
 
 // Where the time goes. The time for a frame includes reading it out.
-pub data Costs { science: Duration = 0s, setup: Duration = 0s }
+pub data Costs { science: Duration = 0s, calibration: Duration = 0s, setup: Duration = 0s }
 
-pub fn Costs.total(self) -> Duration { @science + @setup }
+pub fn Costs.total(self) -> Duration { @science + @calibration + @setup }
 
 pub fn costs(lines: [Line], overheads: Overheads) -> Costs {
   var sum = Costs {}
@@ -23,6 +23,7 @@ pub fn costs(lines: [Line], overheads: Overheads) -> Costs {
     match lines[index].command {
       :set(_) => sum.setup += duration
       :act(:expose(_)) => sum.science += duration
+      :act(:calibrate(_, _)) => sum.calibration += duration
       :act(:begin_sequence | :end_sequence) => {}
     }
   }
@@ -68,7 +69,8 @@ fn Overheads.change_time(self, change: Change) -> Duration {
 
 fn Overheads.action_time(self, action: Action, current: Settings) -> Duration {
   match action {
-    :expose(count) => (exposure_time(current) + @frame) * count
+    :calibrate(:bias, count) => @frame * count
+    :expose(count) | :calibrate(_, count) => (exposure_time(current) + @frame) * count
     :begin_sequence | :end_sequence => 0s
   }
 }

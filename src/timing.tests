@@ -21,3 +21,7 @@ test "a line may last a day, and no longer" {
     ..,
   }
 }
+
+test "a bias takes only its readout" {
+  expect costs(lines_of("exptime 100; bias 2; dark 1"), Overheads {}) == Costs { calibration: 190s }
+}

@@ -1,4 +1,5 @@
 // Builds the self-contained block for a span of a night's science exposures.
+import ./calibrations { Calibrations }
 import ./night { Night, Span, Step, exposures_of }
 import ./script { Count, Line, exposures_taken, repeated, settings_after }
 import ./settings { Settings }
@@ -12,34 +13,48 @@ pub spec fn Block.is_faithful(self, night: Night) -> Bool {
   }
 }
 
-pub fn Block.new(night: Night, exposures: Span) -> Block {
+pub fn Block.new(night: Night, calibrations: Calibrations, exposures: Span) -> Block {
   require 0 <= exposures.from < exposures.to <= night.exposure_count
   claim result.exposures == exposures and result.is_faithful(night)
 
-  Block { exposures, lines: with_setup(steps_for(night, exposures)) }
+  Block { exposures, lines: with_setup(steps_for(night, calibrations, exposures)) }
 }
 
-fn steps_for(night: Night, exposures: Span) -> List<Step> {
+// The steps keep the script's order, so a calibration stays on the same side of its exposures.
+fn steps_for(night: Night, calibrations: Calibrations, exposures: Span) -> List<Step> {
   require 0 <= exposures.from < exposures.to <= night.exposure_count
   tested claim exposures_of(result) == exposures_of(night.steps)[exposures.from..exposures.to]
 
   first = night.steps.partition_point(step => step.exposures().to < exposures.from)
   end = night.steps.partition_point(step => step.exposures_before <= exposures.to)
-  var steps = List<Step>()
+  var science = List<Size>()
   for index in first..end {
-    if share_of(night, night.steps[index], exposures) is some(step) { steps.push(step) }
+    if night.steps[index].exposures().overlap(exposures) > 0 { science.push(index) }
   }
 
-  steps
+  needed = calibrations.needed_by(science)
+  var steps = copies(night, needed.keys().filter(index => index < first))
+  for index in first..end {
+    if share_of(night, night.steps[index], exposures, needed.has(index)) is some(step) {
+      steps.push(step)
+    }
+  }
+
+  steps + copies(night, needed.keys().filter(index => index >= end))
+}
+
+fn copies(night: Night, indexes: [Size]) -> List<Step> {
+  indexes.sorted().map(index => night.steps[index])
 }
 
 // Returns the part of a step that falls to the block with these exposures.
-fn share_of(night: Night, step: Step, exposures: Span) -> Step? {
+fn share_of(night: Night, step: Step, exposures: Span, is_needed: Bool) -> Step? {
   if step.action is :expose(_) {
     count = try Count.of(step.exposures().overlap(exposures))
     return Step { ..step, action: :expose(count) }
   }
 
+  if is_needed { return step }
   sequence = night.sequences[try step.sequence]
   if sequence.exposures.overlap(exposures) > 0 { step } else { none }
 }

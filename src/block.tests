@@ -2,7 +2,8 @@ import ./samples { night_of, preamble }
 import ./syntax
 
 fn block_of(commands: Str, from: Int, to: Int) -> Text {
-  block = Block(night_of(commands), Span { from, to })
+  night = night_of(commands)
+  block = Block(night, Calibrations(night), Span { from, to })
   block.lines.map(line => syntax.command_text(line.command)).join("; ")
 }
 
@@ -26,4 +27,16 @@ test "a block keeps the marks of its own sequences, and not its neighbors'" {
   sequence = "inseparable; expose 2; end"
   expect block_of("{preamble}; {sequence}; {sequence}; {sequence}", 2, 4)
     == "inseparable; {preamble}; expose 2; end"
+}
+
+test "a block gets the calibrations that it needs, in the script's order and with their settings" {
+  commands = "binning 1x1; readout slow; bias 5; {preamble}; flat 3; expose 2; filter R; expose 2; exptime 2; flat 4"
+  expect block_of(commands, 3, 4)
+    == "binning 1x1; readout slow; bias 5; point A 01:00:00 -30:00:00; "
+      + "filter R; exptime 100; expose 1; exptime 2; flat 4"
+}
+
+test "a sequence keeps all of its calibrations, and gets no second copy" {
+  expect block_of("{preamble}; inseparable; arc; expose; arc; end", 0, 1)
+    == "inseparable; {preamble}; arc 1; expose 1; arc 1; end"
 }

@@ -12,7 +12,7 @@ pub data Conversion { files: List<BlockFile>, report: Text, has_withheld: Bool }
 
 pub fn convert(script: Str, limit: Duration, overheads: Overheads) -> Conversion {
   lines = syntax.read_script(script)
-  planner = Planner { night: Night(lines), overheads, limit }
+  planner = Planner(Night(lines), overheads, limit)
   timing.check_lengths(lines, overheads)
   blocks = planner.cut()
   files = block_files(planner, blocks)

@@ -1,9 +1,14 @@
 // Chooses where to cut a night, and which blocks to withhold.
 import ./block { Block }
+import ./calibrations { Calibrations }
 import ./night { Night, Span }
 import ./timing { Overheads }
 
-pub data Planner { night: Night, overheads: Overheads, limit: Duration }
+pub data Planner { night: Night, calibrations: Calibrations, overheads: Overheads, limit: Duration }
+
+pub fn Planner.new(take night: Night, overheads: Overheads, limit: Duration) -> Planner {
+  Planner { calibrations: Calibrations(night), night, overheads, limit }
+}
 
 pub fn Planner.fits(self, block: Block) -> Bool {
   timing.costs(block.lines, @overheads).total() <= @limit
@@ -41,5 +46,5 @@ fn Planner.longest_block(self, from: Int) -> Block {
 }
 
 fn Planner.block_reaching(self, from: Int, position: Int) -> Block {
-  Block(@night, Span { from, to: @night.next_cut(position) })
+  Block(@night, @calibrations, Span { from, to: @night.next_cut(position) })
 }

@@ -3,7 +3,7 @@ import ./samples { night_of, preamble }
 // Lists each block's number of exposures, in brackets if it's withheld. After the preamble, a
 // block's setup takes 79 s and each exposure 130 s.
 fn sizes(commands: Str, limit: Duration) -> Text {
-  planner = Planner { night: night_of("{preamble}; {commands}"), overheads: Overheads {}, limit }
+  planner = Planner(night_of("{preamble}; {commands}"), Overheads {}, limit)
   planner.cut()
     .map(block => {
       size = block.exposures.size()
@@ -27,3 +27,8 @@ test "what can't fit is withheld alone" {
 }
 
 test "a night without science has no blocks" { expect sizes("inseparable; end", 1h) == "" }
+
+test "calibrations count toward the limit" {
+  expect sizes("flat 1; expose 4", 469s) == "2 2"
+  expect sizes("flat 3; expose 1; filter R; expose 3", 469s) == "[1] 3"
+}

@@ -1,0 +1,38 @@
+import ./samples { night_of, preamble }
+
+// Returns the numbers of the lines that calibrate the last science exposure.
+fn inherited(commands: Str) -> List<Int> {
+  night = night_of("{preamble}; {commands}")
+  last = night.steps.find_last_where(step => step.action is :expose(_)) else panic("there's one")
+  Calibrations(night).needed_by([last]).keys().map(index => night.steps[index].line).sorted()
+}
+
+test "the latest match before an exposure wins, or else the first after it" {
+  expect inherited("bias; expose; bias; expose; bias") == [8]
+  expect inherited("expose; bias; inseparable; bias; end") == [7]
+}
+
+test "each kind has its own settings to match" {
+  all = "bias; dark; flat; arc; standard"
+  expect inherited("{all}; point B 02:00:00 -30:00:00; expose") == [6, 7, 8, 9, 10]
+  expect inherited("{all}; exptime 5; expose") == [6, 8, 9, 10]
+  expect inherited("{all}; filter v; expose") == [6, 7]
+  expect inherited("{all}; binning 2x2; expose") == []
+  expect inherited("{all}; readout fast; expose") == []
+}
+
+test "matching lines with no science between them go together" {
+  expect inherited("flat; filter R; flat; filter V; exptime 2; flat; expose") == [6, 11]
+}
+
+test "an arc on the same target beats an earlier one elsewhere" {
+  expect inherited("arc; expose; point B 02:00:00 -30:00:00; expose; arc") == [10]
+}
+
+test "a sequence without science goes whole" {
+  expect inherited("inseparable; flat; filter R; flat; end; expose") == [6, 7, 9, 10]
+}
+
+test "a sequence with science lends just its calibration" {
+  expect inherited("inseparable; arc; expose; arc; end; expose") == [9]
+}

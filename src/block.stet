@@ -49,14 +49,17 @@ fn copies(night: Night, indexes: [Size]) -> List<Step> {
 
 // Returns the part of a step that falls to the block with these exposures.
 fn share_of(night: Night, step: Step, exposures: Span, is_needed: Bool) -> Step? {
-  if step.action is :expose(_) {
-    count = try Count.of(step.exposures().overlap(exposures))
-    return Step { ..step, action: :expose(count) }
+  is_kept = is_needed
+    or (step.sequence is some(index) and night.sequences[index].exposures.overlap(exposures) > 0)
+  match step.action {
+    :expose(_) => Step {
+      ..step,
+      action: :expose(try Count.of(step.exposures().overlap(exposures))),
+    }
+    :calibrate(_, _) | :begin_sequence | :end_sequence => if is_kept { step } else { none }
+    :wait(_) => if is_kept or exposures.is_split_by(step.exposures_before) { step } else { none }
+    :wait_until(_) => none  // The queue decides when a block runs.
   }
-
-  if is_needed { return step }
-  sequence = night.sequences[try step.sequence]
-  if sequence.exposures.overlap(exposures) > 0 { step } else { none }
 }
 
 // Puts the changes that each step needs in front of it, assuming nothing about the telescope.

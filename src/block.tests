@@ -40,3 +40,13 @@ test "a sequence keeps all of its calibrations, and gets no second copy" {
   expect block_of("{preamble}; inseparable; arc; expose; arc; end", 0, 1)
     == "inseparable; {preamble}; arc 1; expose 1; arc 1; end"
 }
+
+test "a wait between a block's exposures is kept, after the changes that came before it" {
+  commands = "{preamble}; wait 1; expose; offset 5 0; wait 2; filter R; expose; wait 3; expose"
+  expect block_of(commands, 0, 2) == "{preamble}; expose 1; offset 5 0; wait 2; filter R; expose 1"
+}
+
+test "a sequence keeps all of its waits, but no time of day" {
+  expect block_of("{preamble}; inseparable; at 03:00:00; wait 1; expose; wait 2; end", 0, 1)
+    == "inseparable; {preamble}; wait 1; expose 1; wait 2; end"
+}

@@ -8,6 +8,8 @@ pub data Span { from: Int, to: Int }
 
 pub fn Span.size(self) -> Int { @to - @from }
 
+pub fn Span.is_split_by(self, position: Int) -> Bool { @from < position < @to }
+
 pub fn Span.overlap(self, other: Span) -> Int {
   max(min(@to, other.to) - max(@from, other.from), 0)
 }
@@ -122,7 +124,8 @@ fn inherited(line: Int, action: Action, current: Settings) -> Settings {
     :calibrate(:bias, _) => detector
     :calibrate(:dark, _) => Settings { ..detector, exposure_time: current.exposure_time }
     :expose(_) | :calibrate(:flat | :arc | :standard, _) => current
-    :begin_sequence | :end_sequence => Settings {}
+    :wait(_) => current  // It may be there to let a slew settle, so the slew has to come first.
+    :wait_until(_) | :begin_sequence | :end_sequence => Settings {}
   }
 }
 
@@ -140,6 +143,6 @@ fn required(action: Action) -> List<Name> {
     :calibrate(:flat | :arc, _) => [:filter, :binning, :readout, :exptime]
     :calibrate(:dark, _) => [:binning, :readout, :exptime]
     :calibrate(:bias, _) => [:binning, :readout]
-    :begin_sequence | :end_sequence => []
+    :wait(_) | :wait_until(_) | :begin_sequence | :end_sequence => []
   }
 }

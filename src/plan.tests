@@ -32,3 +32,9 @@ test "calibrations count toward the limit" {
   expect sizes("flat 1; expose 4", 469s) == "2 2"
   expect sizes("flat 3; expose 1; filter R; expose 3", 469s) == "[1] 3"
 }
+
+test "a wait counts toward the limit, unless the cut falls on it" {
+  expect sizes("expose; wait 130; expose 2", 469s) == "2 1"
+  expect sizes("expose; wait 9000; expose 2", 469s) == "1 2"
+  expect sizes("inseparable; expose; wait 9000; expose; end", 469s) == "[2]"
+}

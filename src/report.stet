@@ -31,7 +31,7 @@ fn summary(planner: Planner, blocks: [Block]) -> Text {
 
 fn block_table(planner: Planner, blocks: [Block]) -> Text {
   var rows: List<List<Text>> = [
-    ["Block", "Status", "Exposures", "Total", "Science", "Calibration", "Setup"],
+    ["Block", "Status", "Exposures", "Total", "Science", "Calibration", "Setup", "Waits"],
   ]
   for index, block in blocks {
     costs = timing.costs(block.lines, planner.overheads)
@@ -43,6 +43,7 @@ fn block_table(planner: Planner, blocks: [Block]) -> Text {
       duration_text(costs.science),
       duration_text(costs.calibration),
       duration_text(costs.setup),
+      duration_text(costs.waits),
     ])
   }
 

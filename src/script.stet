@@ -10,7 +10,13 @@ pub type Count = Int where 1 <= it <= 86_400_000
 // The kinds of calibration exposure.
 pub type Kind = bias | dark | flat | arc | standard
 
-pub type Action = expose(Count) | calibrate(Kind, Count) | begin_sequence | end_sequence
+pub type Action =
+  | expose(Count)
+  | calibrate(Kind, Count)
+  | wait(Duration)
+  | wait_until(time_of_day: Text)
+  | begin_sequence
+  | end_sequence
 
 pub type Command = set(Change) | act(Action)
 pub data Line { number: Int, command: Command }

@@ -19,6 +19,8 @@ table Keyword | usage: Str {
   flat        | count_usage
   arc         | count_usage
   standard    | count_usage
+  wait        | "SECONDS, from 0 to 86400 to at most 3 places"
+  at          | "HH:MM:SS"
   inseparable | "on a line of its own"
   end         | "on a line of its own"
 }
@@ -66,6 +68,8 @@ fn read_command(keyword: Keyword, arguments: [Str]) -> Command? {
     :flat => Command.act(:calibrate(:flat, try read_count(arguments)))
     :arc => Command.act(:calibrate(:arc, try read_count(arguments)))
     :standard => Command.act(:calibrate(:standard, try read_count(arguments)))
+    :wait => Command.act(:wait(try read_seconds(try only(arguments))))
+    :at => Command.act(:wait_until(try read_hours(try only(arguments))))
     :inseparable => if arguments.is_empty() { Command.act(:begin_sequence) } else { none }
     :end => if arguments.is_empty() { Command.act(:end_sequence) } else { none }
   }
@@ -165,6 +169,8 @@ fn action_text(action: Action) -> Text {
   match action {
     :expose(count) => "expose {count}"
     :calibrate(kind, count) => "{kind.name} {count}"
+    :wait(duration) => "wait {seconds_text(duration)}"
+    :wait_until(time_of_day) => "at {time_of_day}"
     :begin_sequence => "inseparable"
     :end_sequence => "end"
   }

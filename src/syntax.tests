@@ -19,6 +19,8 @@ test "a command is written as it was read" {
     "flat 2",
     "arc 2",
     "standard 2",
+    "wait 0.5",
+    "at 03:15:00",
     "inseparable",
     "end",
   )
@@ -60,6 +62,8 @@ test "a line that isn't understood is refused" {
     "exptime 1.0005",
     "exptime 86400.001",
     "inseparable expose",
+    "wait -1",
+    "at 24:00:00",
     "expose 0",
     "expose 1 2",
     "expose 99999999999999999999",

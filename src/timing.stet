@@ -13,9 +13,14 @@ pub data Overheads {
 }
 
 // Where the time goes. The time for a frame includes reading it out.
-pub data Costs { science: Duration = 0s, calibration: Duration = 0s, setup: Duration = 0s }
+pub data Costs {
+  science: Duration = 0s,
+  calibration: Duration = 0s,
+  setup: Duration = 0s,
+  waits: Duration = 0s,
+}
 
-pub fn Costs.total(self) -> Duration { @science + @calibration + @setup }
+pub fn Costs.total(self) -> Duration { @science + @calibration + @setup + @waits }
 
 pub fn costs(lines: [Line], overheads: Overheads) -> Costs {
   var sum = Costs {}
@@ -24,6 +29,7 @@ pub fn costs(lines: [Line], overheads: Overheads) -> Costs {
       :set(_) => sum.setup += duration
       :act(:expose(_)) => sum.science += duration
       :act(:calibrate(_, _)) => sum.calibration += duration
+      :act(:wait(_) | :wait_until(_)) => sum.waits += duration
       :act(:begin_sequence | :end_sequence) => {}
     }
   }
@@ -71,6 +77,8 @@ fn Overheads.action_time(self, action: Action, current: Settings) -> Duration {
   match action {
     :calibrate(:bias, count) => @frame * count
     :expose(count) | :calibrate(_, count) => (exposure_time(current) + @frame) * count
+    :wait(duration) => duration
+    :wait_until(_) => 0s  // This depends on when the night began, so the least is counted.
     :begin_sequence | :end_sequence => 0s
   }
 }

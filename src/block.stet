@@ -90,3 +90,19 @@ fn with_setup(steps: [Step]) -> List<Line> {
 
   lines
 }
+
+// How many blocks have each of the script's steps.
+pub type Usage { by_line: Map<Int, Int> }
+
+pub fn Usage.new(blocks: [Block]) -> Usage {
+  var by_line = Map<Int, Int>()
+  for block in blocks {
+    for line in block.lines {
+      if line.command is :act(_) { by_line.increment(line.number) }
+    }
+  }
+
+  Usage { by_line }
+}
+
+pub fn Usage.of(self, step: Step) -> Int { @by_line.get(step.line) else 0 }

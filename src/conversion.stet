@@ -19,7 +19,7 @@ pub fn convert(script: Str, limit: Duration, overheads: Overheads) -> Conversion
   Conversion {
     has_withheld: files.size < blocks.size,
     files,
-    report: report.write(planner, blocks),
+    report: report.write(lines, planner, blocks),
   }
 }
 

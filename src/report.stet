@@ -1,16 +1,19 @@
 // Tells the observer what became of the script.
 import unicode
 import ./block { Block }
+import ./lost_timing
 import ./night { Night }
 import ./plan { Planner }
+import ./script { Line }
 import ./timing
 import ./wording { duration_text, exposures_text, numbers_text }
 
-pub fn write(planner: Planner, blocks: [Block]) -> Text {
+pub fn write(original: [Line], planner: Planner, blocks: [Block]) -> Text {
   sections = [
     summary(planner, blocks),
     block_table(planner, blocks),
     section("Withheld", withheld_blocks(planner, blocks)),
+    section("Lost timing", lost_timing.describe(original, planner, blocks)),
   ]
 
   sections.filter(text => not text.is_empty()).join("\n")

@@ -37,6 +37,26 @@ pub fn costs(lines: [Line], overheads: Overheads) -> Costs {
   sum
 }
 
+// The time from the end of one science exposure to the start of the next.
+pub data Gap { duration: Duration = 0s, waits_for_clock: Bool = false }
+
+// Returns the gap before each expose line but the first, by the line's number.
+pub fn gaps(lines: [Line], overheads: Overheads) -> Map<Int, Gap> {
+  var by_line = Map<Int, Gap>(), open: Gap? = none
+  for index, duration in durations(lines, overheads) {
+    line = lines[index]
+    if line.command is :act(:expose(_)) {
+      if open is some(gap) { by_line[line.number] = gap }
+      open = Gap {}
+    } else if edit open is some(gap) {
+      gap.duration += duration
+      if line.command is :act(:wait_until(_)) { gap.waits_for_clock = true }
+    }
+  }
+
+  by_line
+}
+
 // Refuses a line that can't be part of one night, such as one with a mistyped count.
 pub fn check_lengths(lines: [Line], overheads: Overheads) {
   if durations(lines, overheads).find_where(duration => duration > day) is some(index) {

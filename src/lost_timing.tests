@@ -1,0 +1,40 @@
+import ./night { Night }
+import ./samples { lines_of, preamble }
+
+// Three of the preamble's exposures fit in a block.
+fn losses_of(commands: Str) -> List<Text> {
+  lines = lines_of("{preamble}; {commands}")
+  planner = Planner(Night(lines), timing.Overheads {}, 500s)
+  describe(lines, planner, planner.cut())
+}
+
+test "a script that fits in one block loses nothing" {
+  expect losses_of("expose; wait 10; filter V; filter R; expose") == []
+}
+
+test "each cut is reported with the gap that it replaces" {
+  expect losses_of("expose 4; filter R; wait 600; expose") == [
+    "Line 6: exposure 4 followed 3 at once, but blocks 1 and 2 now part them.",
+    "Line 8: 'wait 600' is in no block.",
+    "Line 9: exposure 5 followed 4 after 0:10:15, but blocks 2 and 3 now part them.",
+  ]
+}
+
+test "a time of day is lost, even in a sequence" {
+  expect losses_of("inseparable; expose; at 03:00:00; expose; end") == [
+    "Line 8: 'at 03:00:00' is in no block.",
+    "Line 9: the gap since the last science exposure was at least 0:00:00, and is 0:00:00 in block 1.",
+  ]
+}
+
+test "leaving out a calibration closes a gap" {
+  expect losses_of("expose; filter R; flat; filter V; expose")
+    == ["Line 10: the gap since the last science exposure was 0:02:40, and is 0:00:00 in block 1."]
+}
+
+test "a calibration's copy loses the wait before it, unless they're inseparable" {
+  expect losses_of("bias; expose; wait 5; bias; expose 4")
+    .has("Line 8: 'wait 5' isn't copied along with line 9.")
+  expect not losses_of("bias; expose; inseparable; wait 5; bias; end; expose 4")
+    .any(loss => loss.contains("wait"))
+}

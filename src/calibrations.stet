@@ -46,6 +46,10 @@ pub fn Calibrations.needed_by(self, steps: [Size]) -> Set<Size> {
   needed
 }
 
+pub fn Calibrations.has_match(self, step: Size, kind: Kind) -> Bool {
+  @needs[step].any(need => need.kind == kind)
+}
+
 // A sequence without science is only ever copied whole. Otherwise, lines with one purpose and no
 // science between them belong together, as twilight flats of different lengths do.
 fn group_key(night: Night, step: Step) -> GroupKey? {

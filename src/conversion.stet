@@ -29,7 +29,7 @@ fn block_files(planner: Planner, blocks: [Block]) -> List<BlockFile> {
   var files = List<BlockFile>()
   for index, block in blocks {
     if not planner.fits(block) { continue }
-    duration = duration_text(timing.costs(block.lines, planner.overheads).total())
+    duration = duration_text(planner.costs(block).total())
     heading = "# Block {index + 1} of {blocks.size}, which takes {duration}.\n"
     files.push(BlockFile {
       name: "block-{(index + 1).zero_pad(digits)}.obs",

@@ -2,7 +2,7 @@
 import ./block { Block }
 import ./calibrations { Calibrations }
 import ./night { Night, Span }
-import ./timing { Overheads }
+import ./timing { Costs, Overheads }
 
 pub data Planner { night: Night, calibrations: Calibrations, overheads: Overheads, limit: Duration }
 
@@ -10,9 +10,9 @@ pub fn Planner.new(take night: Night, overheads: Overheads, limit: Duration) -> 
   Planner { calibrations: Calibrations(night), night, overheads, limit }
 }
 
-pub fn Planner.fits(self, block: Block) -> Bool {
-  timing.costs(block.lines, @overheads).total() <= @limit
-}
+pub fn Planner.costs(self, block: Block) -> Costs { timing.costs(block.lines, @overheads) }
+
+pub fn Planner.fits(self, block: Block) -> Bool { @costs(block).total() <= @limit }
 
 // Returns all of the night's blocks in order, including those that don't fit.
 pub fn Planner.cut(self) -> List<Block> {

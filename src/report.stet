@@ -1,18 +1,22 @@
 // Tells the observer what became of the script.
 import unicode
-import ./block { Block }
+import ./block { Block, Usage }
 import ./lost_timing
-import ./night { Night }
+import ./night { Night, Span }
 import ./plan { Planner }
-import ./script { Line }
-import ./timing
+import ./script { Kind, Line }
+import ./syntax
+import ./timing { Costs }
 import ./wording { duration_text, exposures_text, numbers_text }
 
 pub fn write(original: [Line], planner: Planner, blocks: [Block]) -> Text {
   sections = [
     summary(planner, blocks),
-    block_table(planner, blocks),
+    section("Blocks", block_table(planner, blocks)),
     section("Withheld", withheld_blocks(planner, blocks)),
+    section("Overhead", overhead(original, planner, blocks)),
+    section("Calibrations that the script lacks", missing_calibrations(planner)),
+    section("Calibrations that no block needs", unused_calibrations(planner.night, blocks)),
     section("Lost timing", lost_timing.describe(original, planner, blocks)),
   ]
 
@@ -32,32 +36,34 @@ fn summary(planner: Planner, blocks: [Block]) -> Text {
     + "{(blocks.size - ready).with_commas()} withheld. The limit is {duration_text(planner.limit)}.\n"
 }
 
-fn block_table(planner: Planner, blocks: [Block]) -> Text {
-  var rows: List<List<Text>> = [
-    ["Block", "Status", "Exposures", "Total", "Science", "Calibration", "Setup", "Waits"],
-  ]
+const cost_headings: List<Text> = ["Total", "Science", "Calibration", "Setup", "Waits"]
+
+fn cost_cells(costs: Costs) -> List<Text> {
+  [costs.total(), costs.science, costs.calibration, costs.setup, costs.waits].map(duration_text)
+}
+
+fn table_lines(rows: [List<Text>]) -> List<Text> {
+  unicode.format_table(rows, []).lines().map(line => copy line)
+}
+
+fn block_table(planner: Planner, blocks: [Block]) -> List<Text> {
+  if blocks.is_empty() { return [] }
+  var rows: List<List<Text>> = [["Block", "Status", "Exposures"] + cost_headings]
   for index, block in blocks {
-    costs = timing.costs(block.lines, planner.overheads)
-    rows.push([
-      "{index + 1}",
-      if planner.fits(block) { "ready" } else { "WITHHELD" },
-      numbers_text(block.exposures),
-      duration_text(costs.total()),
-      duration_text(costs.science),
-      duration_text(costs.calibration),
-      duration_text(costs.setup),
-      duration_text(costs.waits),
-    ])
+    status = if planner.fits(block) { "ready" } else { "WITHHELD" }
+    rows.push(
+      ["{index + 1}", status, numbers_text(block.exposures)] + cost_cells(planner.costs(block))
+    )
   }
 
-  unicode.format_table(rows, [:right])
+  table_lines(rows)
 }
 
 fn withheld_blocks(planner: Planner, blocks: [Block]) -> List<Text> {
   var entries = List<Text>()
   for index, block in blocks {
     if planner.fits(block) { continue }
-    excess = timing.costs(block.lines, planner.overheads).total() - planner.limit
+    excess = planner.costs(block).total() - planner.limit
     entries.push(
       "Block {index + 1} is {duration_text(excess)} over the limit: {origin(planner.night, block)}."
     )
@@ -73,4 +79,67 @@ fn origin(night: Night, block: Block) -> Text {
   sequence = step.sequence else return "{exposures}, from line {step.line}"
   steps = night.sequences[sequence].steps
   "{exposures}, inseparable on lines {night.steps[steps.from].line}-{night.steps[steps.to - 1].line}"
+}
+
+// The withheld blocks are counted too, so that both sides have the same science.
+fn overhead(original: [Line], planner: Planner, blocks: [Block]) -> List<Text> {
+  before = timing.costs(original, planner.overheads)
+  var ready = Costs {}, withheld = Costs {}
+  for block in blocks {
+    edit sum = if planner.fits(block) { ready } else { withheld }
+    sum = sum.plus(planner.costs(block))
+  }
+
+  var rows: List<List<Text>> = [
+    [""] + cost_headings,
+    ["Original script"] + cost_cells(before),
+    ["Ready blocks"] + cost_cells(ready),
+  ]
+
+  added = ready.plus(withheld).overhead() - before.overhead()
+  var verdict = "Added setup and calibration: {duration_text(added)}"
+  if withheld != Costs {} {
+    rows.push(["Withheld blocks"] + cost_cells(withheld))
+    verdict += ", counting the withheld blocks"
+  }
+
+  table_lines(rows) + ["{verdict}."]
+}
+
+// A kind that the script never takes is presumably one that the instrument doesn't need.
+fn missing_calibrations(planner: Planner) -> List<Text> {
+  steps = planner.night.steps
+  kinds = Kind.all.filter(
+    kind => steps.any(step => step.action is :calibrate(taken, _) and taken == kind)
+  )
+  if kinds.is_empty() {
+    return ["The script takes none at all, so its blocks have none."]
+  }
+
+  kinds.flat_map(
+    kind => unmatched(planner, kind).map(span => "No {kind.name} matches {exposures_text(span)}.")
+  )
+}
+
+// Returns each run of science exposures that has no calibration of this kind.
+fn unmatched(planner: Planner, kind: Kind) -> List<Span> {
+  var runs = List<Span>()
+  for index, step in planner.night.steps {
+    if step.action is not :expose(_) or planner.calibrations.has_match(index, kind) { continue }
+    exposures = step.exposures()
+    if runs.last()?.to == exposures.from {
+      runs[runs.size - 1].to = exposures.to
+    } else {
+      runs.push(exposures)
+    }
+  }
+
+  runs
+}
+
+fn unused_calibrations(night: Night, blocks: [Block]) -> List<Text> {
+  usage = Usage(blocks)
+  night.steps
+    .filter(step => step.action is :calibrate(_, _) and usage.of(step) == 0)
+    .map(step => "Line {step.line}: {syntax.command_text(:act(step.action))}")
 }

@@ -22,6 +22,18 @@ pub data Costs {
 
 pub fn Costs.total(self) -> Duration { @science + @calibration + @setup + @waits }
 
+pub fn Costs.plus(self, other: Costs) -> Costs {
+  Costs {
+    science: @science + other.science,
+    calibration: @calibration + other.calibration,
+    setup: @setup + other.setup,
+    waits: @waits + other.waits,
+  }
+}
+
+// Waits aren't overhead, since the observer asked for them.
+pub fn Costs.overhead(self) -> Duration { @calibration + @setup }
+
 pub fn costs(lines: [Line], overheads: Overheads) -> Costs {
   var sum = Costs {}
   for index, duration in durations(lines, overheads) {

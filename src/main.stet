@@ -4,6 +4,8 @@ import file_trees
 import io
 import system
 import ./conversion { Conversion }
+import ./overheads_file
+import ./script { Mistake }
 import ./timing { Overheads }
 
 type Limit = Duration where it > 0s, "must be more than 0"
@@ -11,12 +13,16 @@ type Limit = Duration where it > 0s, "must be more than 0"
 // Cuts a night's telescope script into self-contained observing blocks, and prints a report.
 data Options {
   script: cli.File,
-  limit: Limit = 1h,  // the longest that a block may take, as in 45m
-  out: cli.File?,     // a new or empty folder for the blocks; without it, nothing is written
+  limit: Limit = 1h,     // the longest that a block may take, as in 45m
+  overheads: cli.File?,  // how long the telescope takes to slew, read out and so on
+  out: cli.File?,        // a new or empty folder for the blocks; without it, nothing is written
 }
 
 Options is cli.Cli {
-  script as "SCRIPT", limit as "-l --limit TIME", out as "-o --out FOLDER"
+  script as "SCRIPT",
+  limit as "-l --limit TIME",
+  overheads as "--overheads FILE",
+  out as "-o --out FOLDER"
 }
 
 const some_withheld: u8 = 1
@@ -27,6 +33,15 @@ type Failure { exit_code: u8, message: Text }
 
 fn read(file: cli.File) -> Text {
   io.read_text(file.path()) catch e { fail Failure { exit_code: bad_input, message: "{e}" } }
+}
+
+fn mistake_in(file: cli.File, mistake: Mistake) -> Failure {
+  Failure { exit_code: bad_input, message: "{file.text()}:{mistake.line}: {mistake.message}" }
+}
+
+fn read_overheads(named: cli.File?) -> Overheads {
+  file = named else return Overheads {}
+  overheads_file.read(read(file)) catch Mistake(mistake) { fail mistake_in(file, mistake) }
 }
 
 // The folder appears whole or not at all. One that has files is refused, since blocks that were
@@ -54,12 +69,10 @@ fn save(folder: cli.File, converted: Conversion) {
 }
 
 fn run(options: Options) -> u8 {
-  script = read(options.script)
-  converted = conversion.convert(script, options.limit, Overheads {}) catch mistake {
-    fail Failure {
-      exit_code: bad_input,
-      message: "{options.script.text()}:{mistake.line}: {mistake.message}",
-    }
+  text = read(options.script)
+  overheads = read_overheads(options.overheads)
+  converted = conversion.convert(text, options.limit, overheads) catch mistake {
+    fail mistake_in(options.script, mistake)
   }
 
   if options.out is some(folder) { save(folder, converted) }

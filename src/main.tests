@@ -67,6 +67,14 @@ test "bad input is explained, and nothing is written" with scenarios {
   })
 }
 
+test "the observatory's overheads decide what fits" with scenarios {
+  with_tool(() => {
+    write_file("quick", "point 10\nframe slow 5\n")
+    expect run_command("night --limit 6m --overheads quick").exit_code == 0
+    expect run_command("night --overheads night").stderr.starts_with("blocks: night:1: expected")
+  })
+}
+
 test "whatever fails, the folder has every block or none" with scenarios {
   with_tool(() => check_all_or_nothing("night --limit 12m --out queue"))
 }

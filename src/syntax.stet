@@ -39,7 +39,7 @@ pub fn read_script(text: Str) -> List<Line> {
 }
 
 // Passes on each line's number, first word and other words, without comments and blank lines.
-fn each_line(text: Str, handle: fn(Int, Str, [Str]) fails Mistake) {
+pub fn each_line(text: Str, handle: fn(Int, Str, [Str]) fails Mistake) {
   for index, line in text.lines() {
     number = index + 1
 
@@ -85,7 +85,7 @@ fn read_count(arguments: [Str]) -> Count? {
   Count.of(try digits.to_int())
 }
 
-fn read_seconds(word: Str) -> Duration? {
+pub fn read_seconds(word: Str) -> Duration? {
   seconds = try Seconds.read(word)
   duration = Duration.from_ms(seconds.units)
   if 0s <= duration <= day { duration } else { none }
@@ -101,7 +101,7 @@ fn read_offset(arguments: [Str]) -> Offset? {
   Offset { east: try Arcseconds.read(east), north: try Arcseconds.read(north) }
 }
 
-fn read_binning(word: Str) -> Binning? {
+pub fn read_binning(word: Str) -> Binning? {
   (across, some(down)) = word.cut('x') else return none
   binning = Binning { columns: try across.to_int(), rows: try down.to_int() }
   if binning.columns >= 1 and binning.rows >= 1 { binning } else { none }

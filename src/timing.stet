@@ -1,6 +1,6 @@
 // Estimates how long scripts and blocks take.
 import ./script { Action, Line, Mistake, day }
-import ./settings { Change, Settings }
+import ./settings { Binning, Change, Settings }
 
 // How long the telescope takes to change each setting, and to read out a frame.
 pub data Overheads {
@@ -10,6 +10,8 @@ pub data Overheads {
   binning: Duration = 2s,
   readout: Duration = 2s,
   frame: Duration = 30s,
+  frame_by_mode: Map<Text, Duration> = Map(),
+  frame_by_mode_and_binning: Map<(Text, Binning), Duration> = Map(),
 }
 
 // Where the time goes. The time for a frame includes reading it out.
@@ -107,12 +109,18 @@ fn Overheads.change_time(self, change: Change) -> Duration {
 
 fn Overheads.action_time(self, action: Action, current: Settings) -> Duration {
   match action {
-    :calibrate(:bias, count) => @frame * count
-    :expose(count) | :calibrate(_, count) => (exposure_time(current) + @frame) * count
+    :calibrate(:bias, count) => @frame_time(current) * count
+    :expose(count) | :calibrate(_, count) => (exposure_time(current) + @frame_time(current)) * count
     :wait(duration) => duration
     :wait_until(_) => 0s  // This depends on when the night began, so the least is counted.
     :begin_sequence | :end_sequence => 0s
   }
+}
+
+fn Overheads.frame_time(self, current: Settings) -> Duration {
+  (some(mode), some(binning)) = (current.readout, current.binning)
+    else panic("a night refuses a frame whose detector isn't set up")
+  @frame_by_mode_and_binning.get((mode, binning)) else @frame_by_mode.get(mode) else @frame
 }
 
 fn exposure_time(current: Settings) -> Duration {

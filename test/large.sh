@@ -1,0 +1,31 @@
+#!/bin/sh
+# Runs the built program, $PROGRAM, on far more than a real night holds.
+set -eu
+
+setup='point A 01:00:00 -30:00:00
+filter V
+binning 1x1
+readout fast'
+
+exposures_in() {
+  cat "$1"/*.obs | awk '$1 == "expose" { sum += $2 } END { printf "%d", sum }'
+}
+
+# The longest line that's allowed: a day of millisecond frames, with no time to read them out.
+printf '%s\nexptime 0.001\nbias 100\nexpose 86400000\n' "$setup" > fast.obs
+echo 'frame 0' > overheads
+"$PROGRAM" fast.obs --overheads overheads --limit 10m --out fast > report
+test "$(exposures_in fast)" = 86400000
+
+# A script of about 130,000 lines.
+{
+  printf '%s\nexptime 1\nbias 5\n' "$setup"
+  awk 'BEGIN {
+    for (i = 0; i < 25000; i++) {
+      if (i % 10 == 0) printf "filter F%d\nflat 2\n", i % 7
+      printf "offset %d 0\ninseparable\nexpose 2\nend\nwait 1\n", i % 5
+    }
+  }'
+} > long.obs
+"$PROGRAM" long.obs --out long > report
+test "$(exposures_in long)" = 50000

@@ -1,6 +1,6 @@
 // Builds the self-contained block for a span of a night's science exposures.
 import ./calibrations { Calibrations }
-import ./night { Night, Span, Step, exposures_of }
+import ./night { Night, Span, Step, exposures_of, exposures_of_join, step_has_its_exposures }
 import ./script { Count, Line, exposures_taken, repeated, settings_after }
 import ./settings { Settings }
 
@@ -23,28 +23,59 @@ pub fn Block.new(night: Night, calibrations: Calibrations, exposures: Span) -> B
 // The steps keep the script's order, so a calibration stays on the same side of its exposures.
 fn steps_for(night: Night, calibrations: Calibrations, exposures: Span) -> List<Step> {
   require 0 <= exposures.from < exposures.to <= night.exposure_count
-  tested claim exposures_of(result) == exposures_of(night.steps)[exposures.from..exposures.to]
+  claim exposures_of(result) == exposures_of(night.steps)[exposures.from..exposures.to]
 
-  first = night.steps.partition_point(step => step.exposures().to < exposures.from)
-  end = night.steps.partition_point(step => step.exposures_before <= exposures.to)
+  nearby = night.steps_around(exposures)
   var science = List<Size>()
-  for index in first..end {
+  for index in nearby.from..nearby.to {
     if night.steps[index].exposures().overlap(exposures) > 0 { science.push(index) }
   }
 
   needed = calibrations.needed_by(science)
-  var steps = copies(night, needed.keys().filter(index => index < first))
-  for index in first..end {
+  earlier = copies(night, needed.keys().filter(index => index < nearby.from))
+  own = own_steps(night, exposures, needed)
+  later = copies(night, needed.keys().filter(index => index >= nearby.to))
+  proof exposures_of_join(earlier, own)
+  proof exposures_of_join(earlier + own, later)
+  earlier + own + later
+}
+
+fn copies(night: Night, indexes: [Size]) -> List<Step> {
+  claim exposures_of(result).size == 0
+
+  var steps = List<Step>()
+  for index in indexes.sorted() {
+    invariant exposures_of(steps).size == 0
+
+    step = night.steps[index]
+    if step.action is :expose(_) { panic("a group of calibrations has no science") }
+    steps.push(step)
+  }
+
+  steps
+}
+
+fn own_steps(night: Night, exposures: Span, needed: Set<Size>) -> List<Step> {
+  require 0 <= exposures.from < exposures.to <= night.exposure_count
+  claim exposures_of(result) == exposures_of(night.steps)[exposures.from..exposures.to]
+
+  nearby = night.steps_around(exposures)
+  var steps = List<Step>()
+  for index in nearby.from..nearby.to {
+    invariant exposures_of(steps).size
+      == exposures_of(night.steps[..index]).size.clamp(exposures.from, exposures.to)
+        - exposures.from
+    invariant every at in 0..exposures_of(steps).size {
+      exposures_of(steps)[at] == exposures_of(night.steps)[exposures.from + at]
+    }
+
+    proof step_has_its_exposures(night.steps, index)
     if share_of(night, night.steps[index], exposures, needed.has(index)) is some(step) {
       steps.push(step)
     }
   }
 
-  steps + copies(night, needed.keys().filter(index => index >= end))
-}
-
-fn copies(night: Night, indexes: [Size]) -> List<Step> {
-  indexes.sorted().map(index => night.steps[index])
+  steps
 }
 
 // Returns the part of a step that falls to the block with these exposures.

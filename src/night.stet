@@ -47,6 +47,23 @@ pub spec fn is_numbered(steps: [Step]) -> Bool {
   every index, step in steps { step.exposures_before == exposures_of(steps[..index]).size }
 }
 
+pub proof fn exposures_of_join(first: [Step], second: [Step]) {
+  claim exposures_of(first + second) == exposures_of(first) + exposures_of(second)
+}
+
+pub proof fn step_has_its_exposures(steps: [Step], index: Int) {
+  require 0 <= index < steps.size
+  claim exposures_of(steps[..index + 1]).size
+    == exposures_of(steps[..index]).size + steps[index].action.exposure_count()
+  claim exposures_of(steps[..index + 1]).size <= exposures_of(steps).size
+  claim every at in exposures_of(steps[..index]).size..exposures_of(steps[..index + 1]).size {
+    exposures_of(steps)[at] == steps[index].settings
+  }
+
+  exposures_of_join(steps[..index + 1], steps[index + 1..])
+  prove steps[..index + 1] + steps[index + 1..] == steps
+}
+
 pub fn Night.new(lines: [Line]) -> Night {
   claim if succeeds {
     exposures_of(result.steps) == exposures_taken(Settings {}, lines)
@@ -101,6 +118,18 @@ pub fn Night.new(lines: [Line]) -> Night {
 
 pub fn Night.step_of_exposure(self, exposure: Int) -> read Step {
   @steps[@steps.partition_point(step => step.exposures().to <= exposure)]
+}
+
+// Returns the steps that take these exposures, with all that lies between them and their neighbors.
+pub fn Night.steps_around(self, exposures: Span) -> Span {
+  require 0 <= exposures.from < exposures.to <= @exposure_count
+  claim 0 <= result.from <= result.to <= @steps.size
+  claim exposures_of(@steps[..result.from]).size <= exposures.from
+  claim exposures_of(@steps[..result.to]).size >= exposures.to
+
+  from = @steps.partition_point(step => step.exposures().to < exposures.from)
+  size = @steps[from..].partition_point(step => step.exposures_before <= exposures.to)
+  Span { from, to: from + size }
 }
 
 // Returns the first permitted cut that has at least `position` exposures before it.

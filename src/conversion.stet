@@ -25,19 +25,34 @@ pub fn convert(script: Str, limit: Duration, overheads: Overheads) -> Conversion
 
 // A withheld block keeps its number and gets no file, so that the queue can't run it.
 fn block_files(planner: Planner, blocks: [Block]) -> List<BlockFile> {
-  digits = max(3, "{blocks.size}".size)
+  claim result.size == blocks.count(block => planner.fits(block))
+  claim every index, block in blocks {
+    if planner.fits(block) { result.has(block_file(planner, blocks, index)) }
+  }
+
+  claim every file in result {
+    any index, block in blocks {
+      planner.fits(block) and file == block_file(planner, blocks, index)
+    }
+  }
+
   var files = List<BlockFile>()
   for index, block in blocks {
-    if not planner.fits(block) { continue }
-    duration = duration_text(planner.costs(block).total())
-    heading = "# Block {index + 1} of {blocks.size}, which takes {duration}.\n"
-    files.push(BlockFile {
-      name: "block-{(index + 1).zero_pad(digits)}.obs",
-      text: heading + block_text(block),
-    })
+    if planner.fits(block) { files.push(block_file(planner, blocks, index)) }
   }
 
   files
+}
+
+fn block_file(planner: Planner, blocks: [Block], index: Size) -> BlockFile {
+  number = index + 1
+  digits = max(3, "{blocks.size}".size)
+  duration = duration_text(planner.costs(blocks[index]).total())
+  heading = "# Block {number} of {blocks.size}, which takes {duration}.\n"
+  BlockFile {
+    name: "block-{number.zero_pad(digits)}.obs",
+    text: heading + block_text(blocks[index]),
+  }
 }
 
 // Each action gets a comment that says where it was in the original script.

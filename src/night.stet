@@ -1,5 +1,8 @@
 // Follows a script from top to bottom, and gives each action the settings that it inherits.
-import ./script { Action, Line, Mistake, exposures_taken, repeated, settings_after }
+import ./script {
+  Action, Line, Mistake, exposures_before_sequence, exposures_taken, repeated, settings_after,
+  splits_a_sequence,
+}
 import ./settings { Name, Settings }
 
 // Positions from `from` up to `to`, which is left out. Exposures are counted from 0 here, and from
@@ -35,6 +38,7 @@ pub type Night {
 }
   claim @exposure_count == exposures_of(@steps).size
   claim is_numbered(@steps)
+  claim are_in_order(@sequences, @exposure_count)
   claim every exposure in exposures_of(@steps) { exposure.is_complete() }
 
 // The settings of each science exposure of the steps, in order.
@@ -46,6 +50,21 @@ pub spec fn exposures_of(steps: [Step]) -> [Settings] {
 pub spec fn is_numbered(steps: [Step]) -> Bool {
   every index, step in steps { step.exposures_before == exposures_of(steps[..index]).size }
 }
+
+pub spec fn are_in_order(sequences: [Sequence], end: Int) -> Bool {
+  every later in 0..sequences.size {
+    sequences[later].exposures.from <= sequences[later].exposures.to <= end
+      and every earlier in 0..later {
+        sequences[earlier].exposures.to <= sequences[later].exposures.from
+      }
+  }
+}
+
+pub spec fn splits_any(sequences: [Sequence], position: Int) -> Bool {
+  any sequence in sequences { sequence.exposures.from < position < sequence.exposures.to }
+}
+
+pub spec fn Night.permits_cut(self, position: Int) -> Bool { not splits_any(@sequences, position) }
 
 pub proof fn exposures_of_join(first: [Step], second: [Step]) {
   claim exposures_of(first + second) == exposures_of(first) + exposures_of(second)
@@ -69,6 +88,12 @@ pub fn Night.new(lines: [Line]) -> Night {
     exposures_of(result.steps) == exposures_taken(Settings {}, lines)
   }
 
+  claim if succeeds {
+    every position: Int {
+      result.permits_cut(position) == not splits_a_sequence(lines, position)
+    }
+  }
+
   var steps = List<Step>(), current = Settings {}, exposure_count = 0
   var sequences = List<Sequence>(), open: Size? = none
   for index, line in lines {
@@ -76,6 +101,17 @@ pub fn Night.new(lines: [Line]) -> Night {
     invariant exposures_of(steps) == exposures_taken(Settings {}, lines[..index])
     invariant every exposure in exposures_of(steps) { exposure.is_complete() }
     invariant exposure_count == exposures_of(steps).size and is_numbered(steps)
+    invariant are_in_order(sequences, exposure_count)
+    invariant if open is some(first) {
+      first < steps.size
+        and steps[first].exposures_before == exposures_before_sequence(lines[..index])
+        and steps[first].exposures_before <= exposure_count
+        and are_in_order(sequences, steps[first].exposures_before)
+    }
+
+    invariant every position: Int {
+      splits_any(sequences, position) == splits_a_sequence(lines[..index], position)
+    }
 
     match line.command {
       :set(change) => current = current.after(change)
@@ -134,6 +170,10 @@ pub fn Night.steps_around(self, exposures: Span) -> Span {
 
 // Returns the first permitted cut that has at least `position` exposures before it.
 pub fn Night.next_cut(self, position: Int) -> Int {
+  require position <= @exposure_count
+  claim position <= result <= @exposure_count and @permits_cut(result)
+  claim every skipped in position..result { not @permits_cut(skipped) }
+
   index = @sequences.partition_point(sequence => sequence.exposures.to <= position)
   sequence = @sequences.get(index) else return position
   if sequence.exposures.from < position { sequence.exposures.to } else { position }

@@ -14,10 +14,33 @@ pub fn Planner.costs(self, block: Block) -> Costs { timing.costs(block.lines, @o
 
 pub fn Planner.fits(self, block: Block) -> Bool { @costs(block).total() <= @limit }
 
+// Each block begins where the one before it ends, so they hold each exposure up to `end` once.
+spec fn tile(blocks: [Block], end: Int) -> Bool {
+  end == end_of(blocks, blocks.size)
+    and every index, block in blocks { block.exposures.from == end_of(blocks, index) }
+}
+
+spec fn end_of(blocks: [Block], count: Int) -> Int {
+  if blocks.get(count - 1) is some(last) { last.exposures.to } else { 0 }
+}
+
+spec fn Planner.is_uncuttable(self, block: Block) -> Bool {
+  every position in block.exposures.from + 1..block.exposures.to {
+    not @night.permits_cut(position)
+  }
+}
+
 // Returns all of the night's blocks in order, including those that don't fit.
 pub fn Planner.cut(self) -> List<Block> {
+  claim tile(result, @night.exposure_count)
+  claim every block in result { block.is_faithful(@night) }
+  claim every block in result { @night.permits_cut(block.exposures.to) }
+  claim every block in result { @fits(block) or @is_uncuttable(block) }
+
   var blocks = List<Block>(), position = 0
   while position < @night.exposure_count {
+    invariant 0 <= position <= @night.exposure_count and tile(blocks, position)
+
     block = @longest_block(position)
     position = block.exposures.to
     blocks.push(block)
@@ -29,6 +52,11 @@ pub fn Planner.cut(self) -> List<Block> {
 // Grows a block until the next permitted cut would be over the limit. Each candidate is built and
 // timed whole, so the stride doubles and halves to keep their number small.
 fn Planner.longest_block(self, from: Int) -> Block {
+  require 0 <= from < @night.exposure_count
+  claim result.exposures.from == from and result.is_faithful(@night)
+  claim @night.permits_cut(result.exposures.to)
+  claim @fits(result) or @is_uncuttable(result)
+
   var best = @block_reaching(from, from + 1), stride = 1
   if not @fits(best) { return best }
 

@@ -44,6 +44,28 @@ pub spec fn exposures_taken(start: Settings, lines: [Line]) -> [Settings] {
     + repeated(settings_after(start, earlier), action.exposure_count())
 }
 
+// A cut after this many science exposures would part two that are marked as inseparable.
+pub spec fn splits_a_sequence(lines: [Line], position: Int) -> Bool {
+  last = lines.last() else return false
+  earlier = lines[..lines.size - 1]
+  splits_a_sequence(earlier, position)
+    or (last.command is :act(:end_sequence)
+      and exposures_before_sequence(earlier)
+        < position
+        < exposures_taken(Settings {}, earlier).size)
+}
+
+// How many science exposures come before the last sequence that the lines begin.
+pub spec fn exposures_before_sequence(lines: [Line]) -> Int {
+  last = lines.last() else return 0
+  earlier = lines[..lines.size - 1]
+  if last.command is :act(:begin_sequence) {
+    exposures_taken(Settings {}, earlier).size
+  } else {
+    exposures_before_sequence(earlier)
+  }
+}
+
 pub spec fn repeated(item: Settings, count: Int) -> [Settings] {
   claim result.size == max(count, 0)
   claim every index in 0..result.size { result[index] == item }

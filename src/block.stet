@@ -1,7 +1,7 @@
 // Builds the self-contained block for a span of a night's science exposures.
 import ./calibrations { Calibrations }
 import ./night { Night, Span, Step, exposures_of, exposures_of_join, step_has_its_exposures }
-import ./script { Count, Line, exposures_taken, repeated, settings_after }
+import ./script { Count, Line, exposures_taken, settings_after }
 import ./settings { Settings }
 
 pub data Block { exposures: Span, lines: List<Line> }
@@ -35,6 +35,8 @@ fn steps_for(night: Night, calibrations: Calibrations, exposures: Span) -> List<
   earlier = copies(night, needed.keys().filter(index => index < nearby.from))
   own = own_steps(night, exposures, needed)
   later = copies(night, needed.keys().filter(index => index >= nearby.to))
+
+  // The copies have no science, so joining them on adds none.
   proof exposures_of_join(earlier, own)
   proof exposures_of_join(earlier + own, later)
   earlier + own + later
@@ -45,8 +47,6 @@ fn copies(night: Night, indexes: [Size]) -> List<Step> {
 
   var steps = List<Step>()
   for index in indexes.sorted() {
-    invariant exposures_of(steps).size == 0
-
     step = night.steps[index]
     if step.action is :expose(_) { panic("a group of calibrations has no science") }
     steps.push(step)
@@ -62,6 +62,7 @@ fn own_steps(night: Night, exposures: Span, needed: Set<Size>) -> List<Step> {
   nearby = night.steps_around(exposures)
   var steps = List<Step>()
   for index in nearby.from..nearby.to {
+    // So far, the block has those of its exposures that come before this step.
     invariant exposures_of(steps).size
       == exposures_of(night.steps[..index]).size.clamp(exposures.from, exposures.to)
         - exposures.from

@@ -78,9 +78,6 @@ pub proof fn step_has_its_exposures(steps: [Step], index: Int) {
   claim every at in exposures_of(steps[..index]).size..exposures_of(steps[..index + 1]).size {
     exposures_of(steps)[at] == steps[index].settings
   }
-
-  exposures_of_join(steps[..index + 1], steps[index + 1..])
-  prove steps[..index + 1] + steps[index + 1..] == steps
 }
 
 pub fn Night.new(lines: [Line]) -> Night {
@@ -99,7 +96,6 @@ pub fn Night.new(lines: [Line]) -> Night {
   for index, line in lines {
     invariant current == settings_after(Settings {}, lines[..index])
     invariant exposures_of(steps) == exposures_taken(Settings {}, lines[..index])
-    invariant every exposure in exposures_of(steps) { exposure.is_complete() }
     invariant exposure_count == exposures_of(steps).size and is_numbered(steps)
     invariant are_in_order(sequences, exposure_count)
     invariant if open is some(first) {
@@ -107,10 +103,6 @@ pub fn Night.new(lines: [Line]) -> Night {
         and steps[first].exposures_before == exposures_before_sequence(lines[..index])
         and steps[first].exposures_before <= exposure_count
         and are_in_order(sequences, steps[first].exposures_before)
-    }
-
-    invariant every position: Int {
-      splits_any(sequences, position) == splits_a_sequence(lines[..index], position)
     }
 
     match line.command {

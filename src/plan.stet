@@ -39,6 +39,7 @@ pub fn Planner.cut(self) -> List<Block> {
 
   var blocks = List<Block>(), position = 0
   while position < @night.exposure_count {
+    // The blocks so far hold just the exposures before `position`.
     invariant 0 <= position <= @night.exposure_count and tile(blocks, position)
 
     block = @longest_block(position)

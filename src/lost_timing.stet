@@ -30,7 +30,7 @@ fn cuts(original_gaps: Map<Int, Gap>, planner: Planner, blocks: [Block]) -> List
     }
 
     delay = if gap == Gap {} { "at once" } else { "after {gap_text(gap)}" }
-    text = "exposure {position + 1} followed {position} {delay}, and they're now in blocks {index + 1} and {index}"
+    text = "exposure {position + 1} followed {position} {delay}, but is now the first in block {index + 1}"
     losses.push(Loss { line: step.line, text })
   }
 

@@ -14,9 +14,9 @@ test "a script that fits in one block loses nothing" {
 
 test "each cut is reported with the gap that it replaces" {
   expect losses_of("expose 4; filter R; wait 600; expose") == [
-    "Line 6: exposure 4 followed 3 at once, and they're now in blocks 2 and 1.",
+    "Line 6: exposure 4 followed 3 at once, but is now the first in block 2.",
     "Line 8: 'wait 600' is in no block.",
-    "Line 9: exposure 5 followed 4 after 0:10:15, and they're now in blocks 3 and 2.",
+    "Line 9: exposure 5 followed 4 after 0:10:15, but is now the first in block 3.",
   ]
 }
 

@@ -1,4 +1,4 @@
-// blocks SCRIPT [--limit TIME] [--out FOLDER]
+// blocks SCRIPT [--limit TIME] [--overheads FILE] [--out FOLDER]
 import cli
 import file_trees
 import io
@@ -58,13 +58,8 @@ fn save(folder: cli.File, converted: Conversion) {
     for file in converted.files { tree.add_file(file.name, fill: add => add(file.text)) }
     tree.add_file("report.txt", fill: add => add(converted.report))
   }) catch e {
-    message = if e.code == "exists" {
-      "{folder.text()} is in use: --out needs a new or empty folder"
-    } else {
-      "couldn't write the blocks: {e}"
-    }
-
-    fail Failure { exit_code: output_failed, message }
+    reason = if e.code == "exists" { "--out needs a new or empty folder" } else { "{e}" }
+    fail Failure { exit_code: output_failed, message: "couldn't create {folder.text()}: {reason}" }
   }
 }
 

@@ -33,8 +33,8 @@ test "a report with every section" {
       Line 8: flat 2
 
     Lost timing
-      Line 7: exposure 4 followed 3 at once, and they're now in blocks 2 and 1.
-      Line 11: exposure 5 followed 4 after 0:04:35, and they're now in blocks 3 and 2.
+      Line 7: exposure 4 followed 3 at once, but is now the first in block 2.
+      Line 11: exposure 5 followed 4 after 0:04:35, but is now the first in block 3.
 
     """
 }

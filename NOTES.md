@@ -16,3 +16,18 @@ SPEC.md is a short brief, so these were decided without the observatory.
 5. No written block runs over the time limit. A block is withheld only if it's too long and can't be cut.
 6. Every timing relationship that's lost is reported.
 7. The output folder holds all of one run's blocks, and none from another run.
+
+## Other rules
+- A set of calibrations is all the matching lines of one kind that have no science between them, and are in the same sequence or in none.
+- A block keeps the script's order, so calibrations that followed its exposures still follow them.
+- An inseparable sequence with science keeps all of its calibrations and waits. Other blocks may get copies of those calibrations.
+- An inseparable sequence without science is copied whole to each block that needs any of it.
+- A calibration that no block needs is left out and reported. So the added overhead can be negative.
+- A flat, an arc or a standard is retaken at its original pointing. A flat or an arc from before the first `point` is taken wherever the telescope is.
+- Outside a sequence, a wait is kept only between two science exposures of one block. A wait always runs with its original settings.
+- An `at` is dropped even inside a sequence, and counts as no time in the original script's total.
+- The lost timing that's reported is each cut, each gap between science exposures that changes inside a block, and each `wait` or `at` that's dropped or isn't copied with the calibration after it. How long before an exposure its calibration was taken isn't reported.
+- A block pays for a slew and a full setup, since nothing is known about the block before it. Changes that no exposure or wait uses are left out, as are the script's comments.
+- Names are case-sensitive, since `r` and `R` are different filters.
+- A line that would take more than a day is refused as a mistake, since a script covers one night. The script as a whole has no limit.
+- A script without science gives a report and no blocks, and isn't an error.

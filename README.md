@@ -52,6 +52,7 @@ Durations are estimates, so give your telescope's own figures, as [examples/over
 
 **Only tested,** by examples and by running the blocks of generated scripts in shuffled order on a separate model of a telescope:
 - Reading and writing the text, and what each command does to the settings, which the proofs take as given.
+- The code that joins the proved steps together, and names the files.
 - The estimates of time.
 - Choosing calibrations, their settings, and keeping a sequence's calibrations and waits with it.
 - The report.

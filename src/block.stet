@@ -4,7 +4,9 @@ import ./night { Night, Span, Step, exposures_of, exposures_of_join, step_has_it
 import ./script { Count, Line, exposures_taken, settings_after }
 import ./settings { Settings }
 
-pub data Block { exposures: Span, lines: List<Line> }
+pub type Block { pub readonly exposures: Span, pub readonly lines: List<Line> }
+  // The queue may start a block at any hour, so one that waited for the clock would stall it.
+  claim every line in @lines { line.command is not :act(:wait_until(_)) }
 
 // Whatever state the telescope starts in, the block takes just its share of the night's exposures.
 pub spec fn Block.is_faithful(self, night: Night) -> Bool {

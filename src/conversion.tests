@@ -4,7 +4,13 @@ import random
 import ./samples { preamble, script_text }
 
 type Frame { kind: Text, line: Int, settings: Map<Text, Text>, sequence: Int? }
-type Telescope { settings: Map<Text, Text> = Map(), seconds: Int = 0 }
+type ClockWait { line: Int, time: Text }
+
+type Telescope {
+  settings: Map<Text, Text> = Map(),
+  seconds: Int = 0,
+  clock_waits: List<ClockWait> = [],
+}
 
 const change_seconds: Map<Text, Int> = Map.of_pairs([
   ("point", 60),
@@ -26,7 +32,8 @@ fn Telescope.run(edit self, text: Str) -> List<Frame> {
     value = rest else ""
     line = if comment is some(origin) { number_in(origin.cut(',').0) } else { index + 1 }
     match name {
-      "#" | "at" => {}
+      "#" => {}
+      "at" => @clock_waits.push(ClockWait { line, time: value })
       "inseparable" => sequence = line
       "end" => sequence = none
       "wait" => @seconds += number_in(value)
@@ -96,6 +103,9 @@ fn check_rules(script: Str, limit_seconds: Int, edit rng: random.Rng) {
   expect converted.files.size == rows.count(row => row.contains("ready"))
   expect converted.has_withheld == rows.any(row => row.contains("WITHHELD"))
 
+  expect converted.report.lines().filter(line => line.contains("'at ")).map(line => copy line)
+    == telescope.clock_waits.map(wait => "  Line {wait.line}: 'at {wait.time}' is in no block.")
+
   var times_seen = List.filled(science.size, 0)
   rng.shuffle(edit rows)
   for row in rows {
@@ -111,9 +121,10 @@ fn check_rules(script: Str, limit_seconds: Int, edit rng: random.Rng) {
     name = "block-{row.words().list()[0].pad_start(3, '0')}.obs"
     file =
       converted.files.first_where(file => file.name == name) else panic("a ready block has no file")
-    telescope.seconds = 0
+    telescope = Telescope { settings: telescope.settings }
     block = telescope.run(file.text)
     expect telescope.seconds <= limit_seconds
+    expect telescope.clock_waits == []
     expect block.filter(frame => frame.kind == "expose") == science[from..to]
     for exposure in science[from..to] {
       check_calibrations(night, block, exposure)
@@ -133,8 +144,13 @@ const vocabulary = """
   bias 2; dark 1; flat 2; arc 1; standard 1
   """
 
-fn random_script(size: Int, edit rng: random.Rng) -> Text {
-  text = script_text(vocabulary)
+// With few changes of settings, most of the sequences have calibrations that some block needs.
+const timed_vocabulary = """
+  expose 2; mark; mark; wait 45; at 03:00:00; at 23:10:00; filter V; filter R; bias 1; flat 1
+  """
+
+fn random_script(commands: Str, size: Int, edit rng: random.Rng) -> Text {
+  text = script_text(commands)
   choices = text.lines()
   var script = script_text(preamble), is_open = false
   for _ in 0..size {
@@ -155,7 +171,17 @@ type LimitSeconds = Int where 200 <= it <= 3000
 test "blocks that run in any order keep the rules" (seed: u32, limit: LimitSeconds) {
   var rng = random.new(seed)
   size = rng.below(80)
-  script = random_script(size, edit rng)
+  script = random_script(vocabulary, size, edit rng)
+  check_rules(script, limit, edit rng)
+}
+
+test "scripts that are full of sequences and times of day keep the rules" (
+  seed: u32,
+  limit: LimitSeconds,
+) {
+  var rng = random.new(seed)
+  size = rng.below(40)
+  script = random_script(timed_vocabulary, size, edit rng)
   check_rules(script, limit, edit rng)
 }
 
@@ -164,7 +190,7 @@ test "a damaged script is cut or refused, and never crashes the program" (
   new_byte: u8?,
 ) {
   var rng = random.new(seed)
-  var bytes = random_script(30, edit rng).into_bytes()
+  var bytes = random_script(vocabulary, 30, edit rng).into_bytes()
   index = rng.below(bytes.size)
   if new_byte is some(byte) { bytes[index] = byte } else { bytes.truncate(index) }
   script = bytes.utf8_lossy()

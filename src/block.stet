@@ -91,12 +91,14 @@ fn share_of(night: Night, step: Step, exposures: Span, is_needed: Bool) -> Step?
       action: :expose(try Count.of(step.exposures().overlap(exposures))),
     }
     :calibrate(_, _) | :begin_sequence | :end_sequence => if is_kept { step } else { none }
-    :wait(_) => if is_kept or exposures.is_split_by(step.exposures_before) { step } else { none }
-    :wait_until(_) => none  // The queue decides when a block runs.
+    :wait(_) | :wait_until(_) => {
+      if is_kept or exposures.is_split_by(step.exposures_before) { step } else { none }
+    }
   }
 }
 
 // Puts the changes that each step needs in front of it, assuming nothing about the telescope.
+// A wait for a time of day is left out, since the queue decides when a block runs.
 // Each line gets the number of the script's line that it serves.
 fn with_setup(steps: [Step]) -> List<Line> {
   proved require every exposure in exposures_of(steps) { exposure.is_complete() }
@@ -108,6 +110,8 @@ fn with_setup(steps: [Step]) -> List<Line> {
     invariant every start: Settings {
       exposures_taken(start, lines) == exposures_of(steps[..index])
     }
+
+    if step.action is :wait_until(_) { continue }
 
     while known.next_change(step.settings) is some(change) {
       invariant every start: Settings { settings_after(start, lines).meets(known) }

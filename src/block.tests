@@ -50,3 +50,9 @@ test "a sequence keeps all of its waits, but no time of day" {
   expect block_of("{preamble}; inseparable; at 03:00:00; wait 1; expose; wait 2; end", 0, 1)
     == "inseparable; {preamble}; wait 1; expose 1; wait 2; end"
 }
+
+test "a copied sequence keeps its marks and waits, but no time of day" {
+  commands = "{preamble}; inseparable; at 03:00:00; flat; wait 1; at 03:10:00; flat; end; expose 2"
+  expect block_of(commands, 1, 2)
+    == "inseparable; {preamble}; flat 1; wait 1; flat 1; end; expose 1"
+}

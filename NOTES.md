@@ -1,12 +1,7 @@
 # Notes
 
 ## Open questions
-SPEC.md is a short brief, so these were decided without the observatory.
-
-- **What do the real scripts look like?** There was no sample. README.md defines a small language with six settings. Any other command is refused, since it might be state that a block would lose.
-- **Where is a cut permitted?** Between any two science exposures outside an inseparable sequence, even two of the same `expose` line.
-- **Which calibrations are required?** The ones that an exposure inherited from its own script: of each kind, the latest matching set before it, or else the first after it. None is invented.
-- **How long does the telescope take to slew or read out?** The defaults are guesses, and the observatory should supply its own.
+None.
 
 ## Rules that must always hold
 1. Every science exposure is in exactly one block, which is either written or reported as withheld.
@@ -16,17 +11,22 @@ SPEC.md is a short brief, so these were decided without the observatory.
 5. No written block runs over the time limit. A block is withheld only if it's too long and can't be cut.
 6. Every timing relationship that's lost is reported.
 7. The output folder holds all of one run's blocks, and none from another run.
+8. No written block ever waits for a time of day.
+9. Every `at` of the script is reported once, as being in no block.
 
 ## Other rules
+- A command that README.md doesn't list is refused, since it might be state that a block would lose.
+- A cut may fall even between two exposures of the same `expose` line.
+- A block's calibrations all come from its own script. None is invented.
 - A set of calibrations is all the matching lines of one kind that have no science between them, and are in the same sequence or in none.
 - A block keeps the script's order, so calibrations that followed its exposures still follow them.
 - An inseparable sequence with science keeps all of its calibrations and waits. Other blocks may get copies of those calibrations.
-- An inseparable sequence without science is copied whole to each block that needs any of it.
+- An inseparable sequence without science is copied whole, but for any `at`, to each block that needs any of it.
 - A calibration that no block needs is left out and reported. So the added overhead can be negative.
 - A flat, an arc or a standard is retaken at its original pointing. A flat or an arc from before the first `point` is taken wherever the telescope is.
 - Outside a sequence, a wait is kept only between two science exposures of one block. A wait always runs with its original settings.
 - An `at` is dropped even inside a sequence, and counts as no time in the original script's total.
-- The lost timing that's reported is each cut, each gap between science exposures that changes inside a block, and each `wait` or `at` that's dropped or isn't copied with the calibration after it. How long before an exposure its calibration was taken isn't reported.
+- The lost timing that's reported is each cut, each gap between science exposures that changes inside a block, each `at`, and each `wait` that's dropped or isn't copied with the calibration after it. How long before an exposure its calibration was taken isn't reported.
 - A block pays for a slew and a full setup, since nothing is known about the block before it. Changes that no exposure or wait uses are left out, as are the script's comments.
 - Names are case-sensitive, since `r` and `R` are different filters.
 - A line that would take more than a day is refused as a mistake, since a script covers one night. The script as a whole has no limit.

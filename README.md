@@ -24,7 +24,7 @@ A script is UTF-8 text with one command on each line, and `#` begins a comment. 
 | `expose 3` | Take science exposures, or one if there's no count |
 | `bias`, `dark`, `flat`, `arc`, `standard` | Take calibration exposures, with a count in the same way |
 | `wait 20` | Wait for some seconds |
-| `at 01:30:00` | Wait for a time of day. A queue can't, so this is reported as lost |
+| `at 01:30:00` | Wait for a time of day. A queue can't, so no block has this line, and it's reported as lost |
 | `inseparable` … `end` | Never cut between these two lines |
 
 Settings carry forward. An exposure is refused if it depends on one that was never set.
@@ -48,6 +48,7 @@ Durations are estimates, so give your telescope's own figures, as [examples/over
 - Every science exposure is in exactly one block, ready or withheld.
 - It's taken there with exactly its original settings, whatever state the telescope starts in.
 - No cut falls between two science exposures of an inseparable sequence.
+- No block has a command that waits for a time of day.
 - A block gets a file just when its estimated time is within the limit, and one that's over has no permitted cut inside it.
 
 **Only tested,** by examples and by running the blocks of generated scripts in shuffled order on a separate model of a telescope:
@@ -55,5 +56,5 @@ Durations are estimates, so give your telescope's own figures, as [examples/over
 - The code that joins the proved steps together, and names the files.
 - The estimates of time.
 - Choosing calibrations, their settings, and keeping a sequence's calibrations and waits with it.
-- The report.
+- The report, including that it names each `at` once, as being in no block.
 - That the folder gets all of a run's files or none, despite a crash or another run.

@@ -1,58 +1,10 @@
-// Runs generated scripts, and the text of their blocks, on a plain model of a telescope that
-// shares no code with the program.
+// Runs generated scripts, and the text of their blocks, on the model telescope.
 import random
-import ./samples { preamble, script_text }
-
-type Frame { kind: Text, line: Int, settings: Map<Text, Text>, sequence: Int? }
-type ClockWait { line: Int, time: Text }
-
-type Telescope {
-  settings: Map<Text, Text> = Map(),
-  seconds: Int = 0,
-  clock_waits: List<ClockWait> = [],
+import ./overheads_file
+import ./random_scripts {
+  calibrated_commands, random_overheads, random_script, timed_commands, varied_commands,
 }
-
-const change_seconds: Map<Text, Int> = Map.of_pairs([
-  ("point", 60),
-  ("offset", 5),
-  ("filter", 15),
-  ("binning", 2),
-  ("readout", 2),
-  ("exptime", 0),
-])
-
-fn number_in(text: Str) -> Int { text.to_int() else panic("not a number") }
-
-// A frame's line is the one that its comment names, if it has one.
-fn Telescope.run(edit self, text: Str) -> List<Frame> {
-  var frames = List<Frame>(), sequence: Int? = none
-  for index, whole in text.lines() {
-    (code, comment) = whole.cut_text("  # line ")
-    (name, rest) = code.cut(' ')
-    value = rest else ""
-    line = if comment is some(origin) { number_in(origin.cut(',').0) } else { index + 1 }
-    match name {
-      "#" => {}
-      "at" => @clock_waits.push(ClockWait { line, time: value })
-      "inseparable" => sequence = line
-      "end" => sequence = none
-      "wait" => @seconds += number_in(value)
-      _ if change_seconds.has(name) => @change(name, value)
-      else => for _ in 0..number_in(value) {
-        @seconds += 30 + (if name == "bias" { 0 } else { number_in(@settings["exptime"]) })
-        frames.push(Frame { kind: name, line, settings: @settings, sequence })
-      }
-    }
-  }
-
-  frames
-}
-
-fn Telescope.change(edit self, name: Str, value: Str) {
-  @settings[name] = value
-  if name == "point" { @settings["offset"] = "0 0" }
-  @seconds += change_seconds[name]
-}
+import ./telescope { Event, Run, Telescope, Times, number_in }
 
 table Calibration | must_match: Str           | depends_on: Str {
   bias            | "binning readout"         | "binning readout"
@@ -62,127 +14,146 @@ table Calibration | must_match: Str           | depends_on: Str {
   standard        | "binning readout filter"  | "binning readout filter exptime point offset"
 }
 
-fn agree(a: Frame, b: Frame, names: Str) -> Bool {
-  names.words().all(name => a.settings.get(name) == b.settings.get(name))
+// The event has each of these settings that the original had.
+fn agrees(event: Event, original: Event, names: Str) -> Bool {
+  names.words().all(
+    name => not original.settings.has(name)
+      or event.settings.get(name) == original.settings.get(name)
+  )
 }
 
-fn inherited(night: [Frame], exposure: Frame, kind: Calibration) -> Frame? {
-  matches =
-    night.filter(frame => frame.kind == kind.name and agree(frame, exposure, kind.must_match))
-  on_target = matches.filter(frame => kind is :arc and agree(frame, exposure, "point"))
+fn coordinates(event: Event) -> Str? { event.settings.get("point")?.cut(' ').1 }
+
+fn inherited(night: Run, exposure: Event, kind: Calibration) -> Event? {
+  matches = night.named(kind.name).filter(frame => agrees(frame, exposure, kind.must_match))
+  on_target = matches.filter(frame => kind is :arc and coordinates(frame) == coordinates(exposure))
   best = if on_target.is_empty() { matches } else { on_target }
   best.last_where(frame => frame.line < exposure.line) else best.first()
 }
 
-fn check_calibrations(night: [Frame], block: [Frame], exposure: Frame) {
+fn check_calibrations(night: Run, block: Run, exposure: Event) {
   for kind in Calibration.all {
     original = inherited(night, exposure, kind) else continue
-    copies = block.filter(frame => frame.line == original.line)
-    expect copies.size == night.count(frame => frame.line == original.line)
-    expect copies.all(frame => frame.kind == kind.name and agree(frame, original, kind.depends_on))
+    copies = block.events.filter(frame => frame.line == original.line)
+    expect copies.size == night.events.count(frame => frame.line == original.line)
+    expect copies.all(frame => frame.name == kind.name and agrees(frame, original, kind.depends_on))
   }
 }
 
-fn lines_in_sequence(frames: [Frame], sequence: Int) -> List<Int> {
-  frames.filter(frame => frame.sequence == sequence).map(frame => frame.line)
+fn lines_in_sequence(run: Run, sequence: Int) -> List<Int> {
+  run.events
+    .filter(event => event.sequence == sequence and event.name != "at")
+    .map(event => event.line)
 }
 
-// Returns the exposures that the report lists for a block, counted from 0.
-fn listed(row: Str) -> (Int, Int) {
-  (first, last) = row.words().list()[2].cut('-')
-  (number_in(first) - 1, number_in(last else first))
+// A row of the report's table of blocks. Its exposures are counted from 0.
+data Row { number: Int, is_ready: Bool, from: Int, to: Int, times: Text }
+
+fn read_row(line: Str) -> Row? {
+  words = line.words().list()
+  [number, status, exposures, ..] = words else return none
+  if status is not ("ready" | "WITHHELD") { return none }
+  (first, last) = exposures.cut('-')
+  Row {
+    number: number_in(number),
+    is_ready: status == "ready",
+    from: number_in(first) - 1,
+    to: number_in(last else first),
+    times: words[3..].join(" "),
+  }
 }
 
-fn check_rules(script: Str, limit_seconds: Int, edit rng: random.Rng) {
-  var telescope = Telescope {}
+fn clock_text(ms: Int) -> Text {
+  if ms < 0 { return "-{clock_text(-ms)}" }
+  seconds = ms / 1000
+  var text = "{seconds / 3600}:{(seconds % 3600 / 60).zero_pad(2)}:{(seconds % 60).zero_pad(2)}"
+  if ms % 1000 > 0 {
+    text.add(".{(ms % 1000).zero_pad(3)}")
+    while text.ends_with("0") { text.truncate(text.size - 1) }
+  }
+
+  text
+}
+
+fn times_text(times: Times) -> Text {
+  [times.total(), times.science, times.calibration, times.setup, times.waits].map(clock_text)
+    .join(" ")
+}
+
+// The telescope is as the previous block left it.
+fn check_ready_block(night: Run, row: Row, text: Str, limit: Int, edit telescope: Telescope) {
+  estimate = telescope.run_afresh(text).times
+  expect row.times == times_text(estimate)
+  expect text.lines()[0].ends_with("which takes {clock_text(estimate.total())}.")
+
+  block = telescope.run(text)
+  expect block.times.total() <= estimate.total() <= limit
+  expect block.named("at") == []
+
+  science = night.named("expose")
+  expect block.named("expose").map(frame => (frame.line, frame.settings, frame.sequence))
+    == science[row.from..row.to].map(frame => (frame.line, frame.settings, frame.sequence))
+  for exposure in science[row.from..row.to] {
+    check_calibrations(night, block, exposure)
+    sequence = exposure.sequence else continue
+    expect lines_in_sequence(block, sequence) == lines_in_sequence(night, sequence)
+  }
+}
+
+fn check_rules(script: Str, overheads: Str, limit: Duration, edit rng: random.Rng) {
+  var telescope = Telescope(overheads)
   night = telescope.run(script)
-  science = night.filter(frame => frame.kind == "expose")
-  converted = convert(script, limit_seconds * 1s, Overheads {})
-  var rows =
-    converted.report.lines().filter(line => line.words().get(1) is some("ready" | "WITHHELD"))
-  expect converted.files.size == rows.count(row => row.contains("ready"))
-  expect converted.has_withheld == rows.any(row => row.contains("WITHHELD"))
+  science = night.named("expose")
+  converted = convert(script, limit, overheads_file.read(overheads))
+  var rows = converted.report.lines().filter_map(read_row)
+  expect converted.files.size == rows.count(row => row.is_ready)
+  expect converted.has_withheld == rows.any(row => not row.is_ready)
 
   expect converted.report.lines().filter(line => line.contains("'at ")).map(line => copy line)
-    == telescope.clock_waits.map(wait => "  Line {wait.line}: 'at {wait.time}' is in no block.")
+    == night.named("at").map(wait => "  Line {wait.line}: 'at {wait.value}' is in no block.")
 
   var times_seen = List.filled(science.size, 0)
   rng.shuffle(edit rows)
   for row in rows {
-    (from, to) = listed(row)
-    for index in from..to { times_seen[index] += 1 }
-    if row.contains("WITHHELD") {
-      is_one_sequence =
-        science[from].sequence is not none and science[from].sequence == science[to - 1].sequence
-      expect to == from + 1 or is_one_sequence
+    for index in row.from..row.to { times_seen[index] += 1 }
+    if not row.is_ready {
+      sequence = science[row.from].sequence
+      expect row.to == row.from + 1
+        or (sequence is not none and sequence == science[row.to - 1].sequence)
       continue
     }
 
-    name = "block-{row.words().list()[0].pad_start(3, '0')}.obs"
-    file =
-      converted.files.first_where(file => file.name == name) else panic("a ready block has no file")
-    telescope = Telescope { settings: telescope.settings }
-    block = telescope.run(file.text)
-    expect telescope.seconds <= limit_seconds
-    expect telescope.clock_waits == []
-    expect block.filter(frame => frame.kind == "expose") == science[from..to]
-    for exposure in science[from..to] {
-      check_calibrations(night, block, exposure)
-      sequence = exposure.sequence else continue
-      expect lines_in_sequence(block, sequence) == lines_in_sequence(night, sequence)
-    }
+    file = converted.files.first_where(file => file.name == "block-{row.number.zero_pad(3)}.obs")
+      else panic("a ready block has no file")
+    check_ready_block(night, row, file.text, limit.ms(), edit telescope)
   }
 
   expect times_seen.all(times => times == 1)
 }
 
-// "mark" begins or ends a sequence.
-const vocabulary = """
-  expose 1; expose 1; expose 2; expose 5; mark; mark; wait 45; at 03:00:00
-  point A 01:00:00 -30:00:00; point B 02:00:00 -00:30:00; offset 5 0; offset 0 0
-  filter V; filter R; binning 1x1; binning 2x2; readout slow; readout fast; exptime 10; exptime 100
-  bias 2; dark 1; flat 2; arc 1; standard 1
-  """
-
-// With few changes of settings, most of the sequences have calibrations that some block needs.
-const timed_vocabulary = """
-  expose 2; mark; mark; wait 45; at 03:00:00; at 23:10:00; filter V; filter R; bias 1; flat 1
-  """
-
-fn random_script(commands: Str, size: Int, edit rng: random.Rng) -> Text {
-  text = script_text(commands)
-  choices = text.lines()
-  var script = script_text(preamble), is_open = false
-  for _ in 0..size {
-    choice = choices[rng.below(choices.size)]
-    if choice == "mark" {
-      script.add(if is_open { "\nend" } else { "\ninseparable" })
-      is_open = not is_open
-    } else {
-      script.add("\n{choice}")
-    }
-  }
-
-  if is_open { script + "\nend" } else { script }
-}
-
 type LimitSeconds = Int where 200 <= it <= 3000
 
-test "blocks that run in any order keep the rules" (seed: u32, limit: LimitSeconds) {
+fn check_random_script(commands: Str, max_size: Int, seed: u32, limit: LimitSeconds) {
   var rng = random.new(seed)
-  size = rng.below(80)
-  script = random_script(vocabulary, size, edit rng)
-  check_rules(script, limit, edit rng)
+  size = rng.below(max_size)
+  script = random_script(commands, size, edit rng)
+  overheads = random_overheads(edit rng)
+  check_rules(script, overheads, limit * 1s, edit rng)
+}
+
+test "blocks that run in any order keep the rules" (seed: u32, limit: LimitSeconds) {
+  check_random_script(varied_commands, 80, seed, limit)
 }
 
 test "scripts that are full of sequences and times of day keep the rules" (
   seed: u32,
   limit: LimitSeconds,
 ) {
-  var rng = random.new(seed)
-  size = rng.below(40)
-  script = random_script(timed_vocabulary, size, edit rng)
-  check_rules(script, limit, edit rng)
+  check_random_script(timed_commands, 40, seed, limit)
+}
+
+test "scripts that are full of calibrations keep the rules" (seed: u32, limit: LimitSeconds) {
+  check_random_script(calibrated_commands, 50, seed, limit)
 }
 
 test "a damaged script is cut or refused, and never crashes the program" (
@@ -190,7 +161,7 @@ test "a damaged script is cut or refused, and never crashes the program" (
   new_byte: u8?,
 ) {
   var rng = random.new(seed)
-  var bytes = random_script(vocabulary, 30, edit rng).into_bytes()
+  var bytes = random_script(varied_commands, 30, edit rng).into_bytes()
   index = rng.below(bytes.size)
   if new_byte is some(byte) { bytes[index] = byte } else { bytes.truncate(index) }
   script = bytes.utf8_lossy()

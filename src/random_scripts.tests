@@ -1,0 +1,73 @@
+// Draws scripts and overheads files for the tests.
+import random
+import ./samples { preamble, script_text }
+
+// "mark" begins or ends a sequence. A and C have the same coordinates.
+pub const varied_commands = """
+  expose 1; expose 1; expose 2; expose 5; mark; mark; wait 45; wait 0.25; at 03:00:00
+  point A 01:00:00 -30:00:00; point B 02:00:00 -00:30:00; point C 01:00:00 -30:00:00
+  offset 5 0; offset 0 0; filter V; filter R; binning 1x1; binning 2x2; readout slow; readout fast
+  exptime 10; exptime 100; exptime 0.125; bias 2; dark 1; flat 2; arc 1; standard 1
+  """
+
+// With few changes of settings, most of the sequences have calibrations that some block needs.
+pub const timed_commands = """
+  expose 2; mark; mark; wait 45; at 03:00:00; at 23:10:00; filter V; filter R; bias 1; flat 1
+  """
+
+// Most of these calibrations match, so an exposure has many to choose from.
+pub const calibrated_commands = """
+  expose 1; expose 2; mark; wait 5; bias 1; dark 1; flat 1; flat 2; arc 1; arc 2; standard 1
+  point A 01:00:00 -30:00:00; point B 02:00:00 -00:30:00; point C 01:00:00 -30:00:00
+  offset 5 0; filter V; filter R; exptime 10; exptime 100
+  """
+
+// These are all allowed before the first `point`.
+const afternoon_commands = """
+  bias 2; dark 1; flat 1; arc 1; mark; wait 5; at 21:00:00
+  offset 5 0; filter V; filter R; exptime 10; exptime 100; binning 1x1; binning 2x2
+  """
+
+// Half of the scripts begin with an afternoon, in which the telescope points nowhere yet.
+pub fn random_script(commands: Str, size: Int, edit rng: random.Rng) -> Text {
+  var lines = List<Text>()
+  if rng.below(2) == 0 {
+    lines.push("binning 1x1; readout slow; exptime 10; filter V")
+    lines += draw(afternoon_commands, rng.below(10), edit rng)
+  }
+
+  lines.push(preamble)
+  lines += draw(commands, size, edit rng)
+
+  var is_open = false
+  for edit line in lines {
+    if line != "mark" { continue }
+    line = if is_open { "end" } else { "inseparable" }
+    is_open = not is_open
+  }
+
+  if is_open { lines.push("end") }
+  script_text(lines.join("; "))
+}
+
+fn draw(commands: Str, size: Int, edit rng: random.Rng) -> List<Text> {
+  text = script_text(commands)
+  choices = text.lines()
+  var lines = List<Text>()
+  for _ in 0..size { lines.push(choices[rng.below(choices.size)]) }
+  lines
+}
+
+const overhead_names = "point; offset; filter; binning; readout; frame; frame slow; frame fast; frame slow 1x1; frame fast 2x2"
+
+// A third of the files are empty, which leaves the defaults.
+pub fn random_overheads(edit rng: random.Rng) -> Text {
+  size = if rng.below(3) == 0 { 0 } else { rng.below(12) }
+  var text = ""
+  for name in draw(overhead_names, size, edit rng) {
+    seconds = if rng.below(5) == 0 { "0" } else { "{rng.below(70)}.{rng.below(1000)}" }
+    text.add("{name} {seconds}\n")
+  }
+
+  text
+}

@@ -1,35 +1,12 @@
 // Runs generated scripts, and the text of their blocks, on the model telescope.
 import random
 import ./overheads_file
+import ./plain_blocks { Calibration, agrees, depends_on, inherited }
 import ./random_scripts {
   calibrated_commands, random_overheads, random_script, timed_commands, varied_commands,
 }
+import ./samples { preamble, script_text }
 import ./telescope { Event, Run, Telescope, Times, number_in }
-
-table Calibration | must_match: Str           | depends_on: Str {
-  bias            | "binning readout"         | "binning readout"
-  dark            | "binning readout exptime" | "binning readout exptime"
-  flat            | "binning readout filter"  | "binning readout filter exptime point offset"
-  arc             | "binning readout filter"  | "binning readout filter exptime point offset"
-  standard        | "binning readout filter"  | "binning readout filter exptime point offset"
-}
-
-// The event has each of these settings that the original had.
-fn agrees(event: Event, original: Event, names: Str) -> Bool {
-  names.words().all(
-    name => not original.settings.has(name)
-      or event.settings.get(name) == original.settings.get(name)
-  )
-}
-
-fn coordinates(event: Event) -> Str? { event.settings.get("point")?.cut(' ').1 }
-
-fn inherited(night: Run, exposure: Event, kind: Calibration) -> Event? {
-  matches = night.named(kind.name).filter(frame => agrees(frame, exposure, kind.must_match))
-  on_target = matches.filter(frame => kind is :arc and coordinates(frame) == coordinates(exposure))
-  best = if on_target.is_empty() { matches } else { on_target }
-  best.last_where(frame => frame.line < exposure.line) else best.first()
-}
 
 fn check_calibrations(night: Run, block: Run, exposure: Event) {
   for kind in Calibration.all {
@@ -90,6 +67,12 @@ fn check_ready_block(night: Run, row: Row, text: Str, limit: Int, edit telescope
   expect block.times.total() <= estimate.total() <= limit
   expect block.named("at") == []
 
+  for event in block.events {
+    original = night.events.first_where(other => other.line == event.line)
+      else panic("a block names a line that the script doesn't have")
+    expect event.name == original.name and agrees(event, original, depends_on(original))
+  }
+
   science = night.named("expose")
   expect block.named("expose").map(frame => (frame.line, frame.settings, frame.sequence))
     == science[row.from..row.to].map(frame => (frame.line, frame.settings, frame.sequence))
@@ -116,16 +99,25 @@ fn check_rules(script: Str, overheads: Str, limit: Duration, edit rng: random.Rn
   rng.shuffle(edit rows)
   for row in rows {
     for index in row.from..row.to { times_seen[index] += 1 }
+    plain = plain_blocks.text_for(night, row.from, row.to)
+    times = telescope.run_afresh(plain).times
+    expect row.times == times_text(times)
+    expect row.is_ready == (times.total() <= limit.ms())
     if not row.is_ready {
-      sequence = science[row.from].sequence
-      expect row.to == row.from + 1
-        or (sequence is not none and sequence == science[row.to - 1].sequence)
+      expect row.to == plain_blocks.next_cut(night, row.from)
       continue
     }
 
     file = converted.files.first_where(file => file.name == "block-{row.number.zero_pad(3)}.obs")
       else panic("a ready block has no file")
+    expect file.text
+      == "# Block {row.number} of {rows.size}, which takes {clock_text(times.total())}.\n{plain}"
     check_ready_block(night, row, file.text, limit.ms(), edit telescope)
+
+    // The block is full.
+    if row.to == science.size { continue }
+    longer = plain_blocks.text_for(night, row.from, plain_blocks.next_cut(night, row.to))
+    expect telescope.run_afresh(longer).times.total() > limit.ms()
   }
 
   expect times_seen.all(times => times == 1)
@@ -154,6 +146,13 @@ test "scripts that are full of sequences and times of day keep the rules" (
 
 test "scripts that are full of calibrations keep the rules" (seed: u32, limit: LimitSeconds) {
   check_random_script(calibrated_commands, 50, seed, limit)
+}
+
+test "blocks sort by name in the script's order, even if there are a thousand" {
+  converted = convert(script_text("{preamble}; expose 500; expose 500"), 209s, Overheads {})
+  names = converted.files.map(file => file.name)
+  expect names.size == 1000 and names.is_sorted()
+  expect names[0] == "block-0001.obs" and names[999] == "block-1000.obs"
 }
 
 test "a damaged script is cut or refused, and never crashes the program" (

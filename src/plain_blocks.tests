@@ -1,0 +1,113 @@
+// A slow and plain version of what goes into a block, written from README.md and NOTES.md. It
+// works on what the model telescope did in the original night, and shares no code with the program.
+import ./telescope { Event, Run, Telescope, setting_names }
+
+pub table Calibration | must_match: Str           | depends_on: Str {
+  bias                | "binning readout"         | "binning readout"
+  dark                | "binning readout exptime" | "binning readout exptime"
+  flat                | "binning readout filter"  | setting_names
+  arc                 | "binning readout filter"  | setting_names
+  standard            | "binning readout filter"  | setting_names
+}
+
+// The event has each of these settings that the original had.
+pub fn agrees(event: Event, original: Event, names: Str) -> Bool {
+  names.words().all(
+    name => not original.settings.has(name)
+      or event.settings.get(name) == original.settings.get(name)
+  )
+}
+
+pub fn depends_on(event: Event) -> Str {
+  if Calibration.from_name(event.name) is some(kind) { return kind.depends_on }
+  if event.name is "expose" | "wait" { setting_names } else { "" }
+}
+
+fn coordinates(event: Event) -> Str? { event.settings.get("point")?.cut(' ').1 }
+
+// Returns a frame from the set of this kind that the exposure inherits.
+pub fn inherited(night: Run, exposure: Event, kind: Calibration) -> Event? {
+  matches = night.named(kind.name).filter(frame => agrees(frame, exposure, kind.must_match))
+  on_target = matches.filter(frame => kind is :arc and coordinates(frame) == coordinates(exposure))
+  best = if on_target.is_empty() { matches } else { on_target }
+  best.last_where(frame => frame.line < exposure.line) else best.first()
+}
+
+// Returns the lines that go wherever this frame does.
+fn set_of(night: Run, frame: Event, kind: Calibration) -> List<Int> {
+  sequence =
+    night.events.filter(event => frame.sequence is not none and event.sequence == frame.sequence)
+  if sequence.size > 0 and not sequence.any(event => event.name == "expose") {
+    return sequence.map(event => event.line)
+  }
+
+  night.named(kind.name)
+    .filter(
+      other => agrees(other, frame, kind.must_match)
+        and (kind is not :arc or coordinates(other) == coordinates(frame))
+        and other.exposures_before == frame.exposures_before
+        and other.sequence == frame.sequence
+    )
+    .map(other => other.line)
+}
+
+// Returns the events of the block that has the exposures from `from` up to `to`.
+pub fn events_for(night: Run, from: Int, to: Int) -> List<Event> {
+  science = night.named("expose").filter(frame => from <= frame.exposures_before < to)
+  var needed = Set<Int>()
+  for exposure in science {
+    for kind in Calibration.all {
+      if inherited(night, exposure, kind) is some(frame) {
+        needed.extend(set_of(night, frame, kind))
+      }
+    }
+  }
+
+  night.events.filter(event => match event.name {
+    "expose" => from <= event.exposures_before < to
+    "at" => false
+    else => needed.has(event.line)
+      or (event.sequence is not none and science.any(frame => frame.sequence == event.sequence))
+      or (event.name == "wait" and from < event.exposures_before < to)
+  })
+}
+
+// Returns the text of that block, without its heading.
+pub fn text_for(night: Run, from: Int, to: Int) -> Text {
+  events = events_for(night, from, to)
+  var text = "", telescope = Telescope("")
+  for same_line in events.chunks_by(event => event.line) {
+    event = same_line[0]
+    for name in depends_on(event).words() {
+      value = event.settings.get(name) else continue
+      if telescope.settings.get(name) == value { continue }
+      _ = telescope.change(name, value)
+      text.add("{name} {value}\n")
+    }
+
+    text.add("{action_text(event, same_line.size)}\n")
+  }
+
+  text
+}
+
+fn action_text(event: Event, count: Int) -> Text {
+  origin = "  # line {event.line}"
+  first = event.exposures_before
+  match event.name {
+    "inseparable" | "end" => "{event.name}{origin}"
+    "expose" => "expose {count}{origin}, {exposures_text(first, first + count)}"
+    else => "{event.name} {event.value}{origin}"
+  }
+}
+
+pub fn exposures_text(from: Int, to: Int) -> Text {
+  if to == from + 1 { "exposure {to}" } else { "exposures {from + 1}-{to}" }
+}
+
+// Returns the first position after `position` at which a block may end.
+pub fn next_cut(night: Run, position: Int) -> Int {
+  science = night.named("expose")
+  sequence = science[position].sequence else return position + 1
+  position + science[position..].count(frame => frame.sequence == sequence)
+}

@@ -2,11 +2,12 @@
 import random
 import ./overheads_file
 import ./plain_blocks { Calibration, agrees, depends_on, inherited }
+import ./plain_report { BlockRun, clock_text, times_text }
 import ./random_scripts {
   calibrated_commands, random_overheads, random_script, timed_commands, varied_commands,
 }
 import ./samples { preamble, script_text }
-import ./telescope { Event, Run, Telescope, Times, number_in }
+import ./telescope { Event, Run, Telescope, number_in }
 
 fn check_calibrations(night: Run, block: Run, exposure: Event) {
   for kind in Calibration.all {
@@ -40,21 +41,24 @@ fn read_row(line: Str) -> Row? {
   }
 }
 
-fn clock_text(ms: Int) -> Text {
-  if ms < 0 { return "-{clock_text(-ms)}" }
-  seconds = ms / 1000
-  var text = "{seconds / 3600}:{(seconds % 3600 / 60).zero_pad(2)}:{(seconds % 60).zero_pad(2)}"
-  if ms % 1000 > 0 {
-    text.add(".{(ms % 1000).zero_pad(3)}")
-    while text.ends_with("0") { text.truncate(text.size - 1) }
+// Returns the entries under a title, with one space between their words.
+fn section(report: Str, title: Str) -> List<Text> {
+  for part in report.split_text("\n\n") {
+    lines = part.lines()
+    if lines[0] == title { return lines[1..].map(line => line.words().list().join(" ")) }
   }
 
-  text
+  []
 }
 
-fn times_text(times: Times) -> Text {
-  [times.total(), times.science, times.calibration, times.setup, times.waits].map(clock_text)
-    .join(" ")
+fn check_report(report: Str, night: Run, blocks: [BlockRun], limit: Int) {
+  expect report.lines()[0] == plain_report.summary(night, blocks, limit)
+  expect section(report, "Withheld") == plain_report.withheld(night, blocks, limit)
+  expect section(report, "Overhead") == plain_report.overhead(night, blocks)
+  expect section(report, "Calibrations that the script lacks")
+    == plain_report.missing_calibrations(night)
+  expect section(report, "Calibrations that no block needs")
+    == plain_report.unused_calibrations(night, blocks)
 }
 
 // The telescope is as the previous block left it.
@@ -95,12 +99,21 @@ fn check_rules(script: Str, overheads: Str, limit: Duration, edit rng: random.Rn
   expect converted.report.lines().filter(line => line.contains("'at ")).map(line => copy line)
     == night.named("at").map(wait => "  Line {wait.line}: 'at {wait.value}' is in no block.")
 
+  blocks = rows.map(row => BlockRun {
+    from: row.from,
+    to: row.to,
+    is_ready: row.is_ready,
+    run: telescope.run_afresh(plain_blocks.text_for(night, row.from, row.to)),
+  })
+
+  check_report(converted.report, night, blocks, limit.ms())
+
   var times_seen = List.filled(science.size, 0)
   rng.shuffle(edit rows)
   for row in rows {
     for index in row.from..row.to { times_seen[index] += 1 }
     plain = plain_blocks.text_for(night, row.from, row.to)
-    times = telescope.run_afresh(plain).times
+    times = blocks[row.number - 1].run.times
     expect row.times == times_text(times)
     expect row.is_ready == (times.total() <= limit.ms())
     if not row.is_ready {

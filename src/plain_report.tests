@@ -1,0 +1,107 @@
+// A plain version of the report, from what the model telescope did in the night and in each block.
+// It doesn't line up its tables, and shares no code with the program.
+import ./plain_blocks { Calibration, exposures_text, inherited }
+import ./telescope { Run, Times }
+
+// A block has the exposures from `from` up to `to`.
+pub data BlockRun { from: Int, to: Int, is_ready: Bool, run: Run }
+
+pub fn clock_text(ms: Int) -> Text {
+  if ms < 0 { return "-{clock_text(-ms)}" }
+  seconds = ms / 1000
+  var text = "{seconds / 3600}:{(seconds % 3600 / 60).zero_pad(2)}:{(seconds % 60).zero_pad(2)}"
+  if ms % 1000 > 0 {
+    text.add(".{(ms % 1000).zero_pad(3)}")
+    while text.ends_with("0") { text.truncate(text.size - 1) }
+  }
+
+  text
+}
+
+pub fn times_text(times: Times) -> Text {
+  [times.total(), times.science, times.calibration, times.setup, times.waits].map(clock_text)
+    .join(" ")
+}
+
+pub fn summary(night: Run, blocks: [BlockRun], limit: Int) -> Text {
+  ready = blocks.count(block => block.is_ready)
+  "{night.named("expose").size.with_noun("science exposure")} in {blocks.size.with_noun("block")}: "
+    + "{ready} ready, {blocks.size - ready} withheld. The limit is {clock_text(limit)}."
+}
+
+pub fn withheld(night: Run, blocks: [BlockRun], limit: Int) -> List<Text> {
+  var entries = List<Text>()
+  for index, block in blocks {
+    if block.is_ready { continue }
+    first = night.named("expose")[block.from]
+    origin = if night.named("end").first_where(end => end.sequence == first.sequence) is some(end) {
+      "inseparable on lines {end.sequence else 0}-{end.line}"
+    } else {
+      "from line {first.line}"
+    }
+
+    excess = clock_text(block.run.times.total() - limit)
+    entries.push(
+      "Block {index + 1} is {excess} over the limit: {exposures_text(block.from, block.to)}, {origin}."
+    )
+  }
+
+  entries
+}
+
+fn sum_of(blocks: [BlockRun]) -> Times {
+  Times {
+    science: blocks.sum(block => block.run.times.science),
+    calibration: blocks.sum(block => block.run.times.calibration),
+    setup: blocks.sum(block => block.run.times.setup),
+    waits: blocks.sum(block => block.run.times.waits),
+  }
+}
+
+pub fn overhead(night: Run, blocks: [BlockRun]) -> List<Text> {
+  all = sum_of(blocks)
+  added = clock_text(all.setup + all.calibration - night.times.setup - night.times.calibration)
+  rows: List<Text> = [
+    "Total Science Calibration Setup Waits",
+    "Original script {times_text(night.times)}",
+    "Ready blocks {times_text(sum_of(blocks.filter(block => block.is_ready)))}",
+  ]
+
+  if blocks.all(block => block.is_ready) { return rows + ["Added setup and calibration: {added}."] }
+  rows + [
+    "Withheld blocks {times_text(sum_of(blocks.filter(block => not block.is_ready)))}",
+    "Added setup and calibration: {added}, counting the withheld blocks.",
+  ]
+}
+
+pub fn missing_calibrations(night: Run) -> List<Text> {
+  kinds = Calibration.all.filter(kind => night.named(kind.name).size > 0)
+  if kinds.is_empty() {
+    return ["The script takes none at all, so its blocks have none."]
+  }
+
+  var entries = List<Text>()
+  science = night.named("expose")
+  for kind in kinds {
+    for alike in science.chunks_by(exposure => inherited(night, exposure, kind) is none) {
+      if inherited(night, alike[0], kind) is not none { continue }
+      from = alike[0].exposures_before
+      entries.push("No {kind.name} matches {exposures_text(from, from + alike.size)}.")
+    }
+  }
+
+  entries
+}
+
+fn BlockRun.has_line(self, line: Int) -> Bool { @run.events.any(event => event.line == line) }
+
+pub fn unused_calibrations(night: Run, blocks: [BlockRun]) -> List<Text> {
+  var entries = List<Text>()
+  for event in night.events {
+    if Calibration.from_name(event.name) is none { continue }
+    if blocks.any(block => block.has_line(event.line)) { continue }
+    entries.push_unique("Line {event.line}: {event.name} {event.value}")
+  }
+
+  entries
+}

@@ -26,7 +26,7 @@ None.
 - A flat, an arc or a standard is retaken at its original pointing. A flat or an arc from before the first `point` is taken wherever the telescope is.
 - Outside a sequence, a wait is kept only between two science exposures of one block. A wait always runs with its original settings.
 - An `at` is dropped even inside a sequence, and counts as no time in the original script's total.
-- The lost timing that's reported is each cut, each gap between science exposures that changes inside a block, each `at`, and each `wait` that's dropped or isn't copied with the calibration after it. How long before an exposure its calibration was taken isn't reported.
+- The lost timing that's reported is each cut, each gap between science exposures that changes inside a block, each `at`, and each `wait` that's dropped or isn't copied with the calibration after it. The calibration after a wait is the script's next frame, whatever waits or marks come between them. How long before an exposure its calibration was taken isn't reported.
 - A block pays for a slew and a full setup, since nothing is known about the block before it. Changes that no exposure or wait uses are left out, as are the script's comments.
 - Names are case-sensitive, since `r` and `R` are different filters.
 - A line that would take more than a day is refused as a mistake, since a script covers one night. The script as a whole has no limit.

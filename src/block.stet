@@ -129,18 +129,27 @@ fn with_setup(steps: [Step]) -> List<Line> {
   lines
 }
 
-// How many blocks have each of the script's steps.
-pub type Usage { by_line: Map<Int, Int> }
+// Which blocks have each of the script's calibrations and waits.
+pub type Usage { by_line: Map<Int, Set<Size>> }
 
 pub fn Usage.new(blocks: [Block]) -> Usage {
-  var by_line = Map<Int, Int>()
-  for block in blocks {
+  var by_line = Map<Int, Set<Size>>()
+  for index, block in blocks {
     for line in block.lines {
-      if line.command is :act(_) { by_line.increment(line.number) }
+      if line.command is :act(:calibrate(_, _) | :wait(_) | :wait_until(_)) {
+        by_line.get_or_insert(line.number, Set()).add(index)
+      }
     }
   }
 
   Usage { by_line }
 }
 
-pub fn Usage.of(self, step: Step) -> Int { @by_line.get(step.line) else 0 }
+pub fn Usage.has(self, step: Step) -> Bool { @by_line.has(step.line) }
+
+// Some block has `step` but not `other`.
+pub fn Usage.has_without(self, step: Step, other: Step) -> Bool {
+  with_step = @by_line.get(step.line) else return false
+  with_other = @by_line.get(other.line) else return true
+  not with_other.has_all(with_step)
+}

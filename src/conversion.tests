@@ -59,6 +59,7 @@ fn check_report(report: Str, night: Run, blocks: [BlockRun], limit: Int) {
     == plain_report.missing_calibrations(night)
   expect section(report, "Calibrations that no block needs")
     == plain_report.unused_calibrations(night, blocks)
+  expect section(report, "Lost timing") == plain_report.lost_timing(night, blocks)
 }
 
 // The telescope is as the previous block left it.

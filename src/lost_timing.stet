@@ -1,6 +1,6 @@
 // Finds the timing that the script guaranteed and its blocks don't.
 import ./block { Block, Usage }
-import ./night { Step }
+import ./night { Night, Step }
 import ./plan { Planner }
 import ./script { Line }
 import ./syntax
@@ -14,7 +14,7 @@ pub fn describe(original: [Line], planner: Planner, blocks: [Block]) -> List<Tex
   gaps = timing.gaps(original, planner.overheads)
   losses = cuts(gaps, planner, blocks)
     + changed_gaps(gaps, planner, blocks)
-    + lost_waits(planner.night.steps, blocks)
+    + lost_waits(planner.night, blocks)
   losses.sorted_by(loss => loss.line).map(loss => "Line {loss.line}: {loss.text}.")
 }
 
@@ -52,25 +52,37 @@ fn changed_gaps(original_gaps: Map<Int, Gap>, planner: Planner, blocks: [Block])
   losses
 }
 
-fn lost_waits(steps: [Step], blocks: [Block]) -> List<Loss> {
+fn lost_waits(night: Night, blocks: [Block]) -> List<Loss> {
   usage = Usage(blocks)
-  var losses = List<Loss>()
-  for index, step in steps {
+  var losses = List<Loss>(), next_frame: Size? = none
+  for index, step in reverse night.steps {
+    if step.action is :expose(_) | :calibrate(_, _) { next_frame = index }
     if step.action is not (:wait(_) | :wait_until(_)) { continue }
     command = syntax.command_text(:act(step.action))
-    if usage.of(step) == 0 {
+    if not usage.has(step) {
       losses.push(Loss { line: step.line, text: "'{command}' is in no block" })
-    } else if steps.get(index + 1) is some(next)
-        and next.action is not :expose(_)
-        and usage.of(next) > usage.of(step) {
+    } else if next_frame is some(next)
+        and night.steps[next].action is :calibrate(_, _)
+        and usage.has_without(night.steps[next], step) {
       losses.push(Loss {
         line: step.line,
-        text: "'{command}' isn't copied along with line {next.line}",
+        text: "'{command}' isn't copied along with line {copied_line(night, night.steps[next])}",
       })
     }
   }
 
   losses
+}
+
+// A sequence without science is copied whole, so its first line stands for its calibrations.
+fn copied_line(night: Night, calibration: Step) -> Int {
+  index = calibration.sequence else return calibration.line
+  sequence = night.sequences[index]
+  if sequence.exposures.size() == 0 {
+    night.steps[sequence.steps.from].line
+  } else {
+    calibration.line
+  }
 }
 
 fn gap_before(line: Int, gaps: Map<Int, Gap>) -> Gap {

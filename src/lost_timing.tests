@@ -38,3 +38,22 @@ test "a calibration's copy loses the wait before it, unless they're inseparable"
   expect not losses_of("bias; expose; inseparable; wait 5; bias; end; expose 4")
     .any(loss => loss.contains("wait"))
 }
+
+test "a wait is lost if it stays in one block, and its calibration goes only to another" {
+  expect losses_of("expose; wait 5; filter R; flat; filter V; expose 2; filter R; expose")
+    .has("Line 7: 'wait 5' isn't copied along with line 9.")
+}
+
+test "a wait is lost even if another wait, a time of day or a mark comes before its calibration" {
+  between = each("wait 6", "at 03:00:00", "inseparable; end")
+  line = 9 + between.count("; ") + 1
+  expect losses_of("bias; expose; wait 5; {between}; bias; expose 4")
+    .has("Line 8: 'wait 5' isn't copied along with line {line}.")
+}
+
+test "a wait is lost if the sequence after it lends its calibration, or is copied whole" {
+  expect losses_of("bias; expose; wait 5; inseparable; bias; expose; end; expose 3")
+    .has("Line 8: 'wait 5' isn't copied along with line 10.")
+  expect losses_of("bias; expose; wait 5; inseparable; bias; end; expose 4")
+    .has("Line 8: 'wait 5' isn't copied along with line 9.")
+}

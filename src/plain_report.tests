@@ -1,7 +1,7 @@
 // A plain version of the report, from what the model telescope did in the night and in each block.
 // It doesn't line up its tables, and shares no code with the program.
 import ./plain_blocks { Calibration, exposures_text, inherited }
-import ./telescope { Run, Times }
+import ./telescope { Event, Run, Times }
 
 // A block has the exposures from `from` up to `to`.
 pub data BlockRun { from: Int, to: Int, is_ready: Bool, run: Run }
@@ -104,4 +104,66 @@ pub fn unused_calibrations(night: Run, blocks: [BlockRun]) -> List<Text> {
   }
 
   entries
+}
+
+pub fn lost_timing(night: Run, blocks: [BlockRun]) -> List<Text> {
+  var entries = List<(Int, Text)>()
+  for index, event in night.events {
+    loss = match event.name {
+      "expose" => lost_gap(night, blocks, event.exposures_before)
+      "at" | "wait" => lost_wait(event, night.events[index + 1..], blocks)
+      else => none
+    }
+
+    if loss is some(text) { entries.push((event.line, text)) }
+  }
+
+  // A line's cuts are listed before its changed gap.
+  entries
+    .sorted_by(((line, text)) => (line, text.starts_with("the gap")))
+    .map(((line, text)) => "Line {line}: {text}.")
+}
+
+// Returns the time between the run's science exposure at this position and the one before it.
+fn gap_text(run: Run, position: Int) -> Text {
+  science = run.named("expose")
+  text = clock_text(science[position].began - science[position - 1].ended)
+  is_open_ended = run.named("at").any(event => event.exposures_before == position)
+  if is_open_ended { "at least {text}" } else { text }
+}
+
+fn lost_gap(night: Run, blocks: [BlockRun], position: Int) -> Text? {
+  if position == 0 { return none }
+  index = blocks.find_where(block => block.from <= position < block.to)
+    else panic("an exposure is in no block")
+  before = gap_text(night, position)
+  if position == blocks[index].from {
+    delay = if before == "0:00:00" { "at once" } else { "after {before}" }
+    return "exposure {position + 1} followed {position} {delay}, but is now the first in block {index + 1}"
+  }
+
+  after = gap_text(blocks[index].run, position - blocks[index].from)
+  if after == before { return none }
+  "the gap since the last science exposure was {before}, and is {after} in block {index + 1}"
+}
+
+fn lost_wait(wait: Event, later: [Event], blocks: [BlockRun]) -> Text? {
+  command = "{wait.name} {wait.value}"
+  if not blocks.any(block => block.has_line(wait.line)) { return "'{command}' is in no block" }
+
+  frame = try later.first_where(event => event.name is not ("wait" | "at" | "inseparable" | "end"))
+  if frame.name == "expose" { return none }
+  if not blocks.any(block => block.has_line(frame.line) and not block.has_line(wait.line)) {
+    return none
+  }
+
+  // A sequence that's copied whole is named by its first line.
+  has_science = later.any(event => event.name == "expose" and event.sequence == frame.sequence)
+  line = if frame.sequence is some(first) and first > wait.line and not has_science {
+    first
+  } else {
+    frame.line
+  }
+
+  "'{command}' isn't copied along with line {line}"
 }

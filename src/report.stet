@@ -140,6 +140,6 @@ fn unmatched(planner: Planner, kind: Kind) -> List<Span> {
 fn unused_calibrations(night: Night, blocks: [Block]) -> List<Text> {
   usage = Usage(blocks)
   night.steps
-    .filter(step => step.action is :calibrate(_, _) and usage.of(step) == 0)
+    .filter(step => step.action is :calibrate(_, _) and not usage.has(step))
     .map(step => "Line {step.line}: {syntax.command_text(:act(step.action))}")
 }

@@ -1,3 +1,5 @@
+import ./script
+
 fn rewritten(text: Str) -> Text {
   read_script(text).map(line => command_text(line.command)).join("\n")
 }
@@ -72,4 +74,74 @@ test "a line that isn't understood is refused" {
   )
 
   expect read_script("expose\n{line}") fails Mistake { line: 2, .. }
+}
+
+test "an end with more on its line is refused" {
+  expect read_script("end 2") fails Mistake { line: 1, .. }
+}
+
+fn expect_to_read_back(command: Command) {
+  expect read_script("{command_text(command)}  # line 7\n") == [Line { number: 1, command }]
+}
+
+type Milliseconds = Int where 1 <= it <= 86_400_000
+type Pixels = Int where it >= 1
+
+test "every number reads back as it was written" (
+  offset: Offset,
+  columns: Pixels,
+  rows: Pixels,
+  ms: Milliseconds,
+  kind: script.Kind,
+  count: Count,
+) {
+  expect_to_read_back(:set(:offset(offset)))
+  expect_to_read_back(:set(:binning(Binning { columns, rows })))
+  expect_to_read_back(:set(:exposure_time(ms * 1ms)))
+  expect_to_read_back(:act(:wait(ms * 1ms)))
+  expect_to_read_back(:act(:wait(ms * 1ms - 1ms)))
+  expect_to_read_back(:act(:expose(count)))
+  expect_to_read_back(:act(:calibrate(kind, count)))
+}
+
+test "any name that's accepted reads back as it was written" (name: Text, more: Text) {
+  for text in ["filter {name}", "readout {name}", "point {name} {more} 01:00:00 -30:00:00"] {
+    lines = read_script(text) catch _ { continue }
+    for line in lines { expect_to_read_back(line.command) }
+  }
+}
+
+type Hours = Int where 0 <= it < 24
+type Degrees = Int where 0 <= it < 90
+type Sixtieths = Int where 0 <= it < 60
+type Digit = Int where 0 <= it <= 9
+type Sign = plus | minus | unsigned
+
+test "coordinates and times of day keep every digit" (
+  hours: Hours,
+  degrees: Degrees,
+  minutes: Sixtieths,
+  seconds: Sixtieths,
+  digits: List<Digit>,
+  sign: Sign,
+) {
+  fraction = digits.map(digit => "{digit}").join("")
+  significant = (digits.find_last_where(digit => digit != 0) else -1) + 1
+  whole = ":{minutes.zero_pad(2)}:{seconds.zero_pad(2)}"
+  given = if fraction == "" { whole } else { "{whole}.{fraction}" }
+  kept = if significant == 0 { whole } else { "{whole}.{fraction[..significant]}" }
+  is_south = sign is :minus and degrees + minutes + seconds + significant > 0
+
+  time = hours.zero_pad(2)
+  angle = degrees.zero_pad(2)
+  prefix = match sign {
+    :plus => "+"
+    :minus => "-"
+    :unsigned => ""
+  }
+
+  text = "at {time}{given}\npoint M 31 {time}{given} {prefix}{angle}{given}"
+  expect rewritten(text)
+    == "at {time}{kept}\npoint M 31 {time}{kept} {if is_south { "-" } else { "+" }}{angle}{kept}"
+  for line in read_script(text) { expect_to_read_back(line.command) }
 }

@@ -1,7 +1,8 @@
 // Follows a script from top to bottom, and gives each action the settings that it inherits.
 import ./script {
-  Action, Line, Mistake, exposures_before_sequence, exposures_taken, repeated, settings_after,
-  splits_a_sequence,
+  Action, Extent, Line, Mistake, Performed, actions_performed, exposures_before_sequence,
+  exposures_taken, has_open_sequence, is_valid, may_follow, repeated, sequence_extents,
+  settings_after, splits_a_sequence,
 }
 import ./settings { Name, Settings }
 
@@ -40,6 +41,7 @@ pub type Night {
   claim is_numbered(@steps)
   claim are_in_order(@sequences, @exposure_count)
   claim every exposure in exposures_of(@steps) { exposure.is_complete() }
+  claim every step in @steps { step.is_within(@sequences) }
 
 // The settings of each science exposure of the steps, in order.
 pub spec fn exposures_of(steps: [Step]) -> [Settings] {
@@ -57,6 +59,35 @@ pub spec fn are_in_order(sequences: [Sequence], end: Int) -> Bool {
       and every earlier in 0..later {
         sequences[earlier].exposures.to <= sequences[later].exposures.from
       }
+  }
+}
+
+pub spec fn Step.is_within(self, sequences: [Sequence]) -> Bool {
+  index = @sequence else return true
+  index < sequences.size
+    and sequences[index].exposures.from <= @exposures_before
+    and @exposures_before + @action.exposure_count() <= sequences[index].exposures.to
+}
+
+// The steps are the script's actions, each with the original settings that it depends on.
+pub spec fn Night.follows(self, lines: [Line]) -> Bool {
+  opaque
+  record_actions(@steps, actions_performed(Settings {}, lines))
+    and record_extents(@sequences, sequence_extents(lines))
+}
+
+spec fn record_actions(steps: [Step], actions: [Performed]) -> Bool {
+  steps.size == actions.size and every index, step in steps {
+    step.line == actions[index].line
+      and step.action == actions[index].action
+      and step.settings == step.action.depends_on(actions[index].settings)
+      and step.sequence == actions[index].sequence
+  }
+}
+
+spec fn record_extents(sequences: [Sequence], extents: [Extent]) -> Bool {
+  sequences.size == extents.size and every index, sequence in sequences {
+    sequence.exposures.from == extents[index].from and sequence.exposures.to == extents[index].to
   }
 }
 
@@ -81,6 +112,8 @@ pub proof fn step_has_its_exposures(steps: [Step], index: Int) {
 }
 
 pub fn Night.new(lines: [Line]) -> Night {
+  claim succeeds == is_valid(lines)
+  claim if succeeds { result.follows(lines) }
   claim if succeeds {
     exposures_of(result.steps) == exposures_taken(Settings {}, lines)
   }
@@ -103,6 +136,18 @@ pub fn Night.new(lines: [Line]) -> Night {
         and steps[first].exposures_before == exposures_before_sequence(lines[..index])
         and steps[first].exposures_before <= exposure_count
         and are_in_order(sequences, steps[first].exposures_before)
+    }
+
+    invariant (open is not none) == has_open_sequence(lines[..index])
+    invariant every at in 0..index { may_follow(lines[..at], lines[at]) }
+    invariant record_actions(steps, actions_performed(Settings {}, lines[..index]))
+    invariant record_extents(sequences, sequence_extents(lines[..index]))
+    invariant every step in steps {
+      step.is_within(sequences)
+        or (open is not none
+          and step.sequence == sequences.size
+          and exposures_before_sequence(lines[..index]) <= step.exposures_before
+          and step.exposures_before + step.action.exposure_count() <= exposure_count)
     }
 
     match line.command {
@@ -175,6 +220,8 @@ pub fn Night.next_cut(self, position: Int) -> Int {
 // queue it would be whatever the previous block left.
 fn inherited(line: Int, action: Action, current: Settings) -> Settings {
   claim if succeeds and action is :expose(_) { result == current and result.is_complete() }
+  claim succeeds == action.can_run_with(current)
+  claim if succeeds { result == action.depends_on(current) }
 
   if required(action).first_where(name => not current.has(name)) is some(unset) {
     fail Mistake { line, message: "no '{unset.name}' line comes before this exposure" }

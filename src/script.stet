@@ -44,6 +44,87 @@ pub spec fn exposures_taken(start: Settings, lines: [Line]) -> [Settings] {
     + repeated(settings_after(start, earlier), action.exposure_count())
 }
 
+// An action, with the state that the telescope was in when it ran.
+pub spec data Performed {
+  line: Int,
+  action: Action,
+  settings: Settings,
+  sequence: Int?,  // the inseparable sequence that it begins, ends or is in, counted from 0
+}
+
+// Every action that it performs on the way, in order.
+pub spec fn actions_performed(start: Settings, lines: [Line]) -> [Performed] {
+  last = lines.last() else return []
+  earlier = lines[..lines.size - 1]
+  :act(action) = last.command else return actions_performed(start, earlier)
+  is_in_sequence = action is :begin_sequence or has_open_sequence(earlier)
+  actions_performed(start, earlier) + [
+    Performed {
+      line: last.number,
+      action,
+      settings: settings_after(start, earlier),
+      sequence: if is_in_sequence { sequence_extents(earlier).size } else { none },
+    },
+  ]
+}
+
+// The settings that make a difference to an action.
+pub spec fn Action.depends_on(self, all: Settings) -> Settings {
+  match self {
+    :expose(_) | :calibrate(:flat | :arc | :standard, _) | :wait(_) => all
+    :calibrate(:dark, _) => Settings { ..all, pointing: none, offset: none, filter: none }
+    :calibrate(:bias, _) => Settings { binning: all.binning, readout: all.readout }
+    :wait_until(_) | :begin_sequence | :end_sequence => Settings {}
+  }
+}
+
+pub spec fn has_open_sequence(lines: [Line]) -> Bool {
+  last = lines.last() else return false
+  if last.command is :act(:end_sequence) { return false }
+  last.command is :act(:begin_sequence) or has_open_sequence(lines[..lines.size - 1])
+}
+
+// How many science exposures come before a sequence's beginning, and before its end.
+pub spec data Extent { from: Int, to: Int }
+
+pub spec fn sequence_extents(lines: [Line]) -> [Extent] {
+  last = lines.last() else return []
+  earlier = lines[..lines.size - 1]
+  if last.command is not :act(:end_sequence) { return sequence_extents(earlier) }
+  sequence_extents(earlier) + [
+    Extent {
+      from: exposures_before_sequence(earlier),
+      to: exposures_taken(Settings {}, earlier).size,
+    },
+  ]
+}
+
+// The marks of sequences pair up, and no frame depends on a setting that was never set.
+pub spec fn is_valid(lines: [Line]) -> Bool {
+  not has_open_sequence(lines) and every index, line in lines { may_follow(lines[..index], line) }
+}
+
+pub spec fn may_follow(earlier: [Line], line: Line) -> Bool {
+  match line.command {
+    :act(:begin_sequence) => not has_open_sequence(earlier)
+    :act(:end_sequence) => has_open_sequence(earlier)
+    :act(action) => action.can_run_with(settings_after(Settings {}, earlier))
+    :set(_) => true
+  }
+}
+
+pub spec fn Action.can_run_with(self, all: Settings) -> Bool {
+  has_detector = all.binning is not none and all.readout is not none
+  is_timed = has_detector and all.exposure_time is not none
+  match self {
+    :expose(_) | :calibrate(:standard, _) => all.is_complete()
+    :calibrate(:flat | :arc, _) => is_timed and all.filter is not none
+    :calibrate(:dark, _) => is_timed
+    :calibrate(:bias, _) => has_detector
+    :wait(_) | :wait_until(_) | :begin_sequence | :end_sequence => true
+  }
+}
+
 // A cut after this many science exposures would part two that are marked as inseparable.
 pub spec fn splits_a_sequence(lines: [Line], position: Int) -> Bool {
   last = lines.last() else return false

@@ -1,76 +1,174 @@
 // Works out which of a script's calibrations each science exposure used to inherit.
+part proofs/calibrations
+
+import ./inheritance { goes_with, inherits, is_candidate, is_chosen, matches, matches_closely }
 import ./night { Night, Step }
 import ./script { Kind }
 import ./settings { Position, Settings }
 
-// A group is the steps that are copied together, as indexes into the night's steps.
-pub type Calibrations { groups: List<List<Size>>, needs: List<List<Need>> }
+// Steps are named by their indexes in the night. Each step has a list of needs.
+pub type Calibrations { groups: Groups, needs: List<List<Need>> }
 
-data Need { kind: Kind, group: Size }
+// A group is the steps that are copied together.
+data Groups { members: List<List<Size>>, of_step: List<Size?> }
+
+data Need { kind: Kind, step: Size }
 
 // What a calibration is good for. An exposure can use one whose purpose is the same as its own.
 data Purpose { kind: Kind, settings: Settings, position: Position? = none }
-data Offer { step: Size, group: Size }
 
 type GroupKey =
   | whole_sequence(Size)
   | batch(purpose: Purpose, exposures_before: Int, sequence: Size?)
 
+// These are the calibrations of this night.
+pub spec fn Calibrations.are_for(self, night: Night) -> Bool {
+  opaque
+  @groups.are_for(night)
+    and @needs.size == night.steps.size
+    and every index, needs in @needs { are_needs_of(night.steps, index, needs) }
+}
+
 pub fn Calibrations.new(night: Night) -> Calibrations {
-  var groups = List<List<Size>>(), numbers = Map<GroupKey, Size>()
-  var offers = Map<Purpose, List<Offer>>()
-  for index, step in night.steps {
-    key = group_key(night, step) else continue
-    group = numbers.get_or_insert(key, groups.size)
-    if group == groups.size { groups.push([]) }
-    groups[group].push(index)
+  claim result.are_for(night)
 
-    :calibrate(kind, _) = step.action else continue
-    for purpose in purposes(kind, step.settings) {
-      offers.get_or_insert(purpose, []).push(Offer { step: index, group })
-    }
-  }
-
-  needs = List.filled_by(night.steps.size, index => needs_of(index, night.steps[index], offers))
-  Calibrations { groups, needs }
+  offers = find_offers(night.steps)
+  needs = List.filled_by(night.steps.size, index => needs_of(night.steps, index, offers))
+  Calibrations { groups: find_groups(night), needs }
 }
 
 // Returns the indexes of the steps that calibrate any of these steps.
 pub fn Calibrations.needed_by(self, steps: [Size]) -> Set<Size> {
-  var groups = Set<Size>(), needed = Set<Size>()
-  for step in steps {
-    for need in @needs[step] { groups.add(need.group) }
+  claim every index: Size {
+    result.has(index) == any step in steps { @give(step, index) }
   }
 
-  for group in groups { needed.extend(@groups[group]) }
+  var groups = Set<Size>(), needed = Set<Size>()
+  for done, step in steps {
+    invariant every group: Size {
+      groups.has(group) == any earlier in steps[..done] { @uses(earlier, group) }
+    }
+
+    for at, need in @needs[step] {
+      invariant every group: Size {
+        groups.has(group)
+          == ((any earlier in steps[..done] { @uses(earlier, group) })
+            or any earlier in @needs[step][..at] {
+              @groups.of_step.get(earlier.step) is some(some(its)) and its == group
+            })
+      }
+
+      groups.add(@groups.of_step[need.step] else panic("every calibration is in a group"))
+    }
+  }
+
+  for group in groups {
+    invariant every index: Size {
+      needed.has(index) == any done in groups { not _rest.has(done) and @groups.has(done, index) }
+    }
+
+    needed.extend(@groups.members[group])
+  }
+
   needed
 }
 
+// The other step is in one of the groups that this step needs.
+pub spec fn Calibrations.give(self, step: Size, other: Size) -> Bool {
+  any group in 0..@groups.members.size { @uses(step, group) and @groups.has(group, other) }
+}
+
+pub proof fn gives_what_is_inherited(
+  calibrations: Calibrations,
+  night: Night,
+  step: Size,
+  other: Size,
+) {
+  require calibrations.are_for(night)
+  claim calibrations.give(step, other) == inherits(night, step, other)
+}
+
 pub fn Calibrations.has_match(self, step: Size, kind: Kind) -> Bool {
+  claim every night: Night {
+    if @are_for(night) {
+      result == any chosen in 0..night.steps.size { is_chosen(night.steps, step, kind, chosen) }
+    }
+  }
+
   @needs[step].any(need => need.kind == kind)
+}
+
+fn find_groups(night: Night) -> Groups {
+  claim result.are_for(night)
+
+  var members = List<List<Size>>(), of_step = List<Size?>(), numbers = Map<GroupKey, Size>()
+  for index, step in night.steps {
+    invariant of_step.size == index
+    invariant every _, group in numbers { group < members.size }
+    invariant every key, group in numbers {
+      every other, other_group in numbers {
+        if group == other_group { key == other }
+      }
+    }
+
+    invariant every at in 0..index {
+      if key_of(night, night.steps[at]) is some(key) {
+        numbers.has(key) and of_step[at] == numbers.get(key)
+      } else {
+        of_step[at] is none
+      }
+    }
+
+    invariant every group in 0..members.size {
+      every at: Size {
+        members[group].has(at) == (at < index and of_step[at] == group)
+      }
+    }
+
+    key = group_key(night, step) else {
+      of_step.push(none)
+      continue
+    }
+
+    group = numbers.get_or_insert(key, members.size)
+    if group == members.size { members.push([]) }
+    members[group].push(index)
+    of_step.push(group)
+  }
+
+  prove every step in night.steps {
+    every other in night.steps {
+      if step.action is :calibrate(_, _) {
+        key_of(night, step) is not none
+          and (key_of(night, step) == key_of(night, other)) == goes_with(night, step, other)
+      }
+    }
+  }
+
+  Groups { members, of_step }
 }
 
 // A sequence without science is only ever copied whole. Otherwise, lines with one purpose and no
 // science between them belong together, as twilight flats of different lengths do.
 fn group_key(night: Night, step: Step) -> GroupKey? {
+  claim result == key_of(night, step)
+
   if step.sequence is some(sequence) and night.sequences[sequence].exposures.size() == 0 {
     return :whole_sequence(sequence)
   }
 
   :calibrate(kind, _) = step.action else return none
-  :batch(purposes(kind, step.settings)[0], step.exposures_before, step.sequence)
+  :batch(closest_purpose(kind, step.settings), step.exposures_before, step.sequence)
 }
 
-// Returns the closest match first.
-fn purposes(kind: Kind, settings: Settings) -> List<Purpose> {
-  general = Purpose { kind, settings: must_match(kind, settings) }
+fn general_purpose(kind: Kind, settings: Settings) -> Purpose {
+  Purpose { kind, settings: must_match(kind, settings) }
+}
 
-  // An instrument flexes as it moves, so the best arc is one that was taken on the same target.
-  if kind is :arc and settings.pointing is some(pointing) {
-    return [Purpose { ..general, position: pointing.position }, general]
-  }
-
-  [general]
+// An instrument flexes as it moves, so the best arc is one that was taken on the same target.
+fn closest_purpose(kind: Kind, settings: Settings) -> Purpose {
+  position = if kind is :arc { settings.pointing?.position } else { none }
+  Purpose { kind, settings: must_match(kind, settings), position }
 }
 
 fn must_match(kind: Kind, settings: Settings) -> Settings {
@@ -82,24 +180,67 @@ fn must_match(kind: Kind, settings: Settings) -> Settings {
   }
 }
 
-fn needs_of(index: Int, step: Step, offers: Map<Purpose, List<Offer>>) -> List<Need> {
-  if step.action is not :expose(_) { return [] }
-  Kind.all.filter_map(kind => find_need(kind, index, step.settings, offers))
+// The steps that are good for each purpose, in order.
+type Offers = Map<Purpose, List<Size>>
+
+fn find_offers(steps: [Step]) -> Offers {
+  claim are_offers_of(steps, steps.size, result)
+
+  var offers: Offers = Map()
+  for index, step in steps {
+    invariant are_offers_of(steps, index, offers)
+
+    :calibrate(kind, _) = step.action else continue
+    general = general_purpose(kind, step.settings)
+    closest = closest_purpose(kind, step.settings)
+    prove every purpose: Purpose {
+      serves(step, purpose) == (purpose == general or purpose == closest)
+    }
+
+    if closest != general { offers.get_or_insert(closest, []).push(index) }
+    offers.get_or_insert(general, []).push(index)
+  }
+
+  offers
+}
+
+fn needs_of(steps: [Step], index: Size, offers: Offers) -> List<Need> {
+  proved require index < steps.size and are_offers_of(steps, steps.size, offers)
+  proved require steps[index].action is not :expose(_) or steps[index].settings.pointing is not none
+  claim are_needs_of(steps, index, result)
+
+  if steps[index].action is not :expose(_) { return [] }
+  Kind.all.filter_map(kind => find_need(steps, index, kind, offers))
 }
 
 // Chooses the latest match before the step, or else the first one after it.
-fn find_need(
-  kind: Kind,
-  index: Int,
-  settings: Settings,
-  offers: Map<Purpose, List<Offer>>,
-) -> Need? {
-  for purpose in purposes(kind, settings) {
-    matches = offers.get(purpose) else continue
-    earlier = matches.partition_point(offer => offer.step < index)
-    chosen = if earlier > 0 { matches[earlier - 1] } else { matches[0] }
-    return Need { kind, group: chosen.group }
+fn find_need(steps: [Step], index: Size, kind: Kind, offers: Offers) -> Need? {
+  proved require index < steps.size and are_offers_of(steps, steps.size, offers)
+  proved require steps[index].action is :expose(_) and steps[index].settings.pointing is not none
+  claim if result is some(need) {
+    need.kind == kind and is_chosen(steps, index, kind, need.step)
   }
 
-  none
+  claim every chosen in 0..steps.size {
+    if is_chosen(steps, index, kind, chosen) { result is some(need) and need.step == chosen }
+  }
+
+  settings = steps[index].settings
+  prove every step in steps {
+    serves(step, closest_purpose(kind, settings)) == matches_closely(step, kind, steps[index])
+  }
+
+  prove every step in steps {
+    serves(step, general_purpose(kind, settings)) == matches(step, kind, steps[index])
+  }
+
+  closest = closest_purpose(kind, settings)
+  purpose = if offers.has(closest) { closest } else { general_purpose(kind, settings) }
+  candidates = try offers.get(purpose)
+  prove every at in 0..steps.size {
+    candidates.has(at) == is_candidate(steps, steps[index], kind, steps[at])
+  }
+
+  earlier = candidates.partition_point(step => step < index)
+  Need { kind, step: if earlier > 0 { candidates[earlier - 1] } else { candidates[0] } }
 }

@@ -1,7 +1,13 @@
 // Builds the self-contained block for a span of a night's science exposures.
-import ./calibrations { Calibrations }
+part proofs/block
+
+import ./calibrations { Calibrations, gives_what_is_inherited }
+import ./contents {
+  carry_out, contents, is_inherited, share, shares, takes_any, without_times_of_day,
+}
+import ./inheritance { inherits }
 import ./night { Night, Span, Step, exposures_of, exposures_of_join, step_has_its_exposures }
-import ./script { Count, Line, exposures_taken, settings_after }
+import ./script { Count, Line, actions_performed, exposures_taken, settings_after }
 import ./settings { Settings }
 
 pub type Block { pub readonly exposures: Span, pub readonly lines: List<Line> }
@@ -15,9 +21,19 @@ pub spec fn Block.is_faithful(self, night: Night) -> Bool {
   }
 }
 
+// It also takes just the calibrations, waits and marks that go with them, with their settings.
+pub spec fn Block.is_self_contained(self, night: Night) -> Bool {
+  opaque
+  every start: Settings {
+    carry_out(actions_performed(start, @lines), contents(night, @exposures))
+  }
+}
+
 pub fn Block.new(night: Night, calibrations: Calibrations, exposures: Span) -> Block {
   require 0 <= exposures.from < exposures.to <= night.exposure_count
+  proved require calibrations.are_for(night)
   claim result.exposures == exposures and result.is_faithful(night)
+  claim if night.permits_block(exposures) { result.is_self_contained(night) }
 
   Block { exposures, lines: with_setup(steps_for(night, calibrations, exposures)) }
 }
@@ -25,43 +41,108 @@ pub fn Block.new(night: Night, calibrations: Calibrations, exposures: Span) -> B
 // The steps keep the script's order, so a calibration stays on the same side of its exposures.
 fn steps_for(night: Night, calibrations: Calibrations, exposures: Span) -> List<Step> {
   require 0 <= exposures.from < exposures.to <= night.exposure_count
+  proved require calibrations.are_for(night)
   claim exposures_of(result) == exposures_of(night.steps)[exposures.from..exposures.to]
-
-  nearby = night.steps_around(exposures)
-  var science = List<Size>()
-  for index in nearby.from..nearby.to {
-    if night.steps[index].exposures().overlap(exposures) > 0 { science.push(index) }
+  claim if night.permits_block(exposures) {
+    result == shares(night, exposures, 0, night.steps.size)
   }
 
-  needed = calibrations.needed_by(science)
-  earlier = copies(night, needed.keys().filter(index => index < nearby.from))
-  own = own_steps(night, exposures, needed)
-  later = copies(night, needed.keys().filter(index => index >= nearby.to))
+  nearby = night.steps_around(exposures)
+  needed = inherited_steps(night, calibrations, exposures)
+  earlier = copies(night, needed, Span { from: 0, to: nearby.from })
+  own = own_steps(night, exposures, nearby, needed)
+  later = copies(night, needed, Span { from: nearby.to, to: night.steps.size })
 
   // The copies have no science, so joining them on adds none.
   proof exposures_of_join(earlier, own)
   proof exposures_of_join(earlier + own, later)
+
+  prove if night.permits_block(exposures) {
+    earlier == shares(night, exposures, 0, nearby.from)
+      and later == shares(night, exposures, nearby.to, night.steps.size)
+  } by {
+    shares_from_afar(night, exposures, needed, 0, nearby.from)
+    shares_from_afar(night, exposures, needed, nearby.to, night.steps.size)
+  }
+
+  proof shares_join(night, exposures, 0, nearby.from, nearby.to)
+  proof shares_join(night, exposures, 0, nearby.to, night.steps.size)
   earlier + own + later
 }
 
-fn copies(night: Night, indexes: [Size]) -> List<Step> {
-  claim exposures_of(result).size == 0
-
-  var steps = List<Step>()
-  for index in indexes.sorted() {
-    step = night.steps[index]
-    if step.action is :expose(_) { panic("a group of calibrations has no science") }
-    steps.push(step)
+fn inherited_steps(night: Night, calibrations: Calibrations, exposures: Span) -> Set<Size> {
+  require 0 <= exposures.from < exposures.to <= night.exposure_count
+  proved require calibrations.are_for(night)
+  claim every index in 0..night.steps.size {
+    result.has(index) == is_inherited(night, exposures, index)
   }
 
+  nearby = night.steps_around(exposures)
+  var science = List<Size>()
+  for index in nearby.from..nearby.to {
+    invariant every at: Size {
+      science.has(at) == (at < index and takes_any(night.steps[at], exposures))
+    }
+
+    if night.steps[index].exposures().overlap(exposures) > 0 { science.push(index) }
+  }
+
+  prove every step in science {
+    every index in 0..night.steps.size {
+      calibrations.give(step, index) == inherits(night, step, index)
+    }
+  } by {
+    gives_what_is_inherited(calibrations, night, step, index)
+  }
+
+  calibrations.needed_by(science)
+}
+
+// Returns the needed steps that lie in a part of the night.
+fn copies(night: Night, needed: Set<Size>, within: Span) -> List<Step> {
+  proved require 0 <= within.from <= within.to <= night.steps.size
+  claim exposures_of(result).size == 0
+  claim result == picked(night.steps, needed, within.from, within.to)
+
+  indexes = needed.keys().filter(index => within.from <= index < within.to).sorted()
+  prove every index: Size {
+    indexes.has(index) == (needed.has(index) and within.from <= index < within.to)
+  }
+
+  prove every later in 0..indexes.size {
+    every earlier in 0..later { indexes[earlier] < indexes[later] }
+  }
+
+  var steps = List<Step>()
+  spec var next = within.from
+  for at, index in indexes {
+    invariant exposures_of(steps).size == 0
+    invariant next == if at == 0 { within.from } else { indexes[at - 1] + 1 }
+    invariant steps == picked(night.steps, needed, within.from, next)
+
+    step = night.steps[index]
+    if step.action is :expose(_) { panic("a group of calibrations has no science") }
+    proof none_picked(night.steps, needed, within.from, next, index)
+    steps.push(step)
+    spec next = index + 1
+  }
+
+  proof none_picked(night.steps, needed, within.from, next, within.to)
   steps
 }
 
-fn own_steps(night: Night, exposures: Span, needed: Set<Size>) -> List<Step> {
+fn own_steps(night: Night, exposures: Span, nearby: Span, needed: Set<Size>) -> List<Step> {
   require 0 <= exposures.from < exposures.to <= night.exposure_count
-  claim exposures_of(result) == exposures_of(night.steps)[exposures.from..exposures.to]
+  proved require 0 <= nearby.from <= nearby.to <= night.steps.size
+  proved require exposures_of(night.steps[..nearby.from]).size <= exposures.from
+  proved require exposures_of(night.steps[..nearby.to]).size >= exposures.to
+  proved require every index in 0..night.steps.size {
+    needed.has(index) == is_inherited(night, exposures, index)
+  }
 
-  nearby = night.steps_around(exposures)
+  claim exposures_of(result) == exposures_of(night.steps)[exposures.from..exposures.to]
+  claim result == shares(night, exposures, nearby.from, nearby.to)
+
   var steps = List<Step>()
   for index in nearby.from..nearby.to {
     // So far, the block has those of its exposures that come before this step.
@@ -72,10 +153,12 @@ fn own_steps(night: Night, exposures: Span, needed: Set<Size>) -> List<Step> {
       exposures_of(steps)[at] == exposures_of(night.steps)[exposures.from + at]
     }
 
+    invariant steps == shares(night, exposures, nearby.from, index)
+
     proof step_has_its_exposures(night.steps, index)
-    if share_of(night, night.steps[index], exposures, needed.has(index)) is some(step) {
-      steps.push(step)
-    }
+    kept = share_of(night, night.steps[index], exposures, needed.has(index))
+    prove kept == share(night, exposures, index)
+    if kept is some(step) { steps.push(step) }
   }
 
   steps
@@ -103,6 +186,9 @@ fn share_of(night: Night, step: Step, exposures: Span, is_needed: Bool) -> Step?
 fn with_setup(steps: [Step]) -> List<Line> {
   proved require every exposure in exposures_of(steps) { exposure.is_complete() }
   claim every start: Settings { exposures_taken(start, result) == exposures_of(steps) }
+  claim every start: Settings {
+    carry_out(actions_performed(start, result), without_times_of_day(steps))
+  }
 
   var lines = List<Line>(), known = Settings {}
   for index, step in steps {
@@ -111,12 +197,20 @@ fn with_setup(steps: [Step]) -> List<Line> {
       exposures_taken(start, lines) == exposures_of(steps[..index])
     }
 
+    invariant every start: Settings {
+      carry_out(actions_performed(start, lines), without_times_of_day(steps[..index]))
+    }
+
     if step.action is :wait_until(_) { continue }
 
     while known.next_change(step.settings) is some(change) {
       invariant every start: Settings { settings_after(start, lines).meets(known) }
       invariant every start: Settings {
         exposures_taken(start, lines) == exposures_of(steps[..index])
+      }
+
+      invariant every start: Settings {
+        carry_out(actions_performed(start, lines), without_times_of_day(steps[..index]))
       }
 
       known = known.after(change)

@@ -42,6 +42,7 @@ pub type Night {
   claim are_in_order(@sequences, @exposure_count)
   claim every exposure in exposures_of(@steps) { exposure.is_complete() }
   claim every step in @steps { step.is_within(@sequences) }
+  claim are_counted_in_order(@steps, @exposure_count)
 
 // The settings of each science exposure of the steps, in order.
 pub spec fn exposures_of(steps: [Step]) -> [Settings] {
@@ -53,9 +54,21 @@ pub spec fn is_numbered(steps: [Step]) -> Bool {
   every index, step in steps { step.exposures_before == exposures_of(steps[..index]).size }
 }
 
+pub spec fn are_counted_in_order(steps: [Step], end: Int) -> Bool {
+  every later in 0..steps.size {
+    steps[later].exposures_before >= 0
+      and steps[later].exposures_after() <= end
+      and every earlier in 0..later {
+        steps[earlier].exposures_after() <= steps[later].exposures_before
+      }
+  }
+}
+
+pub spec fn Step.exposures_after(self) -> Int { @exposures_before + @action.exposure_count() }
+
 pub spec fn are_in_order(sequences: [Sequence], end: Int) -> Bool {
   every later in 0..sequences.size {
-    sequences[later].exposures.from <= sequences[later].exposures.to <= end
+    0 <= sequences[later].exposures.from <= sequences[later].exposures.to <= end
       and every earlier in 0..later {
         sequences[earlier].exposures.to <= sequences[later].exposures.from
       }
@@ -66,7 +79,7 @@ pub spec fn Step.is_within(self, sequences: [Sequence]) -> Bool {
   index = @sequence else return true
   index < sequences.size
     and sequences[index].exposures.from <= @exposures_before
-    and @exposures_before + @action.exposure_count() <= sequences[index].exposures.to
+    and @exposures_after() <= sequences[index].exposures.to
 }
 
 // The steps are the script's actions, each with the original settings that it depends on.
@@ -96,6 +109,10 @@ pub spec fn splits_any(sequences: [Sequence], position: Int) -> Bool {
 }
 
 pub spec fn Night.permits_cut(self, position: Int) -> Bool { not splits_any(@sequences, position) }
+
+pub spec fn Night.permits_block(self, exposures: Span) -> Bool {
+  @permits_cut(exposures.from) and @permits_cut(exposures.to)
+}
 
 pub proof fn exposures_of_join(first: [Step], second: [Step]) {
   claim exposures_of(first + second) == exposures_of(first) + exposures_of(second)
@@ -131,6 +148,7 @@ pub fn Night.new(lines: [Line]) -> Night {
     invariant exposures_of(steps) == exposures_taken(Settings {}, lines[..index])
     invariant exposure_count == exposures_of(steps).size and is_numbered(steps)
     invariant are_in_order(sequences, exposure_count)
+    invariant are_counted_in_order(steps, exposure_count)
     invariant if open is some(first) {
       first < steps.size
         and steps[first].exposures_before == exposures_before_sequence(lines[..index])
@@ -147,7 +165,7 @@ pub fn Night.new(lines: [Line]) -> Night {
         or (open is not none
           and step.sequence == sequences.size
           and exposures_before_sequence(lines[..index]) <= step.exposures_before
-          and step.exposures_before + step.action.exposure_count() <= exposure_count)
+          and step.exposures_after() <= exposure_count)
     }
 
     match line.command {
@@ -199,6 +217,8 @@ pub fn Night.steps_around(self, exposures: Span) -> Span {
   claim 0 <= result.from <= result.to <= @steps.size
   claim exposures_of(@steps[..result.from]).size <= exposures.from
   claim exposures_of(@steps[..result.to]).size >= exposures.to
+  claim every index in 0..result.from { @steps[index].exposures_after() < exposures.from }
+  claim every index in result.to..@steps.size { @steps[index].exposures_before > exposures.to }
 
   from = @steps.partition_point(step => step.exposures().to < exposures.from)
   size = @steps[from..].partition_point(step => step.exposures_before <= exposures.to)

@@ -4,7 +4,13 @@ import ./calibrations { Calibrations }
 import ./night { Night, Span }
 import ./timing { Costs, Overheads }
 
-pub data Planner { night: Night, calibrations: Calibrations, overheads: Overheads, limit: Duration }
+pub type Planner {
+  pub readonly night: Night,
+  pub readonly calibrations: Calibrations,
+  pub readonly overheads: Overheads,
+  pub readonly limit: Duration,
+}
+  claim @calibrations.are_for(@night)
 
 pub fn Planner.new(take night: Night, overheads: Overheads, limit: Duration) -> Planner {
   Planner { calibrations: Calibrations(night), night, overheads, limit }
@@ -34,6 +40,7 @@ spec fn Planner.is_uncuttable(self, block: Block) -> Bool {
 pub fn Planner.cut(self) -> List<Block> {
   claim tile(result, @night.exposure_count)
   claim every block in result { block.is_faithful(@night) }
+  claim every block in result { block.is_self_contained(@night) }
   claim every block in result { @night.permits_cut(block.exposures.to) }
   claim every block in result { @fits(block) or @is_uncuttable(block) }
 
@@ -41,6 +48,7 @@ pub fn Planner.cut(self) -> List<Block> {
   while position < @night.exposure_count {
     // The blocks so far hold just the exposures before `position`.
     invariant 0 <= position <= @night.exposure_count and tile(blocks, position)
+    invariant @night.permits_cut(position)
 
     block = @longest_block(position)
     position = block.exposures.to
@@ -56,6 +64,7 @@ fn Planner.longest_block(self, from: Int) -> Block {
   require 0 <= from < @night.exposure_count
   claim result.exposures.from == from and result.is_faithful(@night)
   claim @night.permits_cut(result.exposures.to)
+  claim if @night.permits_cut(from) { result.is_self_contained(@night) }
   claim @fits(result) or @is_uncuttable(result)
 
   var best = @block_reaching(from, from + 1), stride = 1

@@ -1,0 +1,50 @@
+// Lemmas about the shares that a block gets of a night's steps.
+part of block
+
+proof fn shares_join(night: Night, exposures: Span, from: Int, middle: Int, to: Int) {
+  require from <= middle <= to
+  decreases to - middle
+  claim shares(night, exposures, from, to)
+    == shares(night, exposures, from, middle) + shares(night, exposures, middle, to)
+
+  if middle < to { shares_join(night, exposures, from, middle, to - 1) }
+}
+
+// The steps from `from` up to `to` whose indexes are in the set.
+spec fn picked(steps: [Step], indexes: Set<Size>, from: Int, to: Int) -> [Step] {
+  if to <= from or to <= 0 or to > steps.size { return [] }
+  picked(steps, indexes, from, to - 1)
+    + if any index in indexes { index == to - 1 } { [steps[to - 1]] } else { [] }
+}
+
+proof fn none_picked(steps: [Step], indexes: Set<Size>, from: Int, middle: Int, to: Int) {
+  require 0 <= from <= middle <= to <= steps.size
+  require every index in indexes { not (middle <= index < to) }
+  claim picked(steps, indexes, from, to) == picked(steps, indexes, from, middle)
+}
+
+// Away from its own exposures, a block that splits no sequence gets only what they inherit.
+proof fn shares_from_afar(night: Night, exposures: Span, needed: Set<Size>, from: Int, to: Int) {
+  require 0 <= from <= to <= night.steps.size and night.permits_block(exposures)
+  require every index in 0..night.steps.size {
+    needed.has(index) == is_inherited(night, exposures, index)
+  }
+
+  require every index in from..to {
+    night.steps[index].exposures_after() < exposures.from
+      or night.steps[index].exposures_before > exposures.to
+  }
+
+  claim shares(night, exposures, from, to) == picked(night.steps, needed, from, to)
+
+  if from == to { return }
+  shares_from_afar(night, exposures, needed, from, to - 1)
+  last = night.steps[to - 1]
+  if last.action is :expose(_) { science_is_not_inherited(night, exposures, to - 1) }
+  prove share(night, exposures, to - 1) == if needed.has(to - 1) { last } else { none }
+}
+
+proof fn science_is_not_inherited(night: Night, exposures: Span, index: Int) {
+  require 0 <= index < night.steps.size and night.steps[index].action is :expose(_)
+  claim not is_inherited(night, exposures, index)
+}

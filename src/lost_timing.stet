@@ -4,74 +4,195 @@ import ./night { Night, Step }
 import ./plan { Planner }
 import ./script { Line }
 import ./syntax
-import ./timing { Gap }
+import ./timing { Gap, Overheads }
 import ./wording { duration_text }
 
-data Loss { line: Int, text: Text }
+// Blocks and steps are named by their indexes.
+type Loss =
+  | cut(block: Size)
+  | changed_gap(block: Size, line: Int, gap: Gap)
+  | dropped_wait(wait: Size)
+  | parted_wait(wait: Size, calibration: Size)
 
 // Returns a sentence for each loss, in the script's order.
 pub fn describe(original: [Line], planner: Planner, blocks: [Block]) -> List<Text> {
   gaps = timing.gaps(original, planner.overheads)
-  losses = cuts(gaps, planner, blocks)
-    + changed_gaps(gaps, planner, blocks)
-    + lost_waits(planner.night, blocks)
-  losses.sorted_by(loss => loss.line).map(loss => "Line {loss.line}: {loss.text}.")
+  find_losses(planner, blocks, gaps)
+    .map(loss => explain(loss, planner.night, blocks, gaps))
+    .sorted_by(entry => entry.line)
+    .map(entry => "Line {entry.line}: {entry.text}.")
 }
 
-fn cuts(original_gaps: Map<Int, Gap>, planner: Planner, blocks: [Block]) -> List<Loss> {
+fn find_losses(planner: Planner, blocks: [Block], original_gaps: Map<Int, Gap>) -> List<Loss> {
+  claim every block: Size {
+    result.count_of(:cut(block)) == if 0 < block < blocks.size { 1 } else { 0 }
+  }
+
+  claim every index, block in blocks {
+    if timing.gaps(block.lines, planner.overheads) returns gaps {
+      every line, gap in gaps {
+        if original_gaps.get(line) != gap { result.has(:changed_gap(index, line, gap)) }
+      }
+    }
+  }
+
+  claim every wait: Size {
+    result.count_of(:dropped_wait(wait))
+      == if is_dropped(planner.night.steps, blocks, wait) { 1 } else { 0 }
+  }
+
+  claim every wait: Size {
+    every calibration: Size {
+      result.has(:parted_wait(wait, calibration))
+        == is_parted(planner.night.steps, blocks, wait, calibration)
+    }
+  }
+
   var losses = List<Loss>()
-  for index in 1..blocks.size {
-    position = blocks[index].exposures.from
-    step = planner.night.step_of_exposure(position)
-    gap = if step.exposures().is_split_by(position) {
-      Gap {}
-    } else {
-      gap_before(step.line, original_gaps)
+  for block in 1..blocks.size {
+    invariant every other: Size {
+      losses.count_of(:cut(other)) == if 0 < other < block { 1 } else { 0 }
     }
 
-    delay = if gap == Gap {} { "at once" } else { "after {gap_text(gap)}" }
-    text = "exposure {position + 1} followed {position} {delay}, but is now the first in block {index + 1}"
-    losses.push(Loss { line: step.line, text })
+    invariant every loss in losses { loss is :cut(_) }
+
+    losses.push(:cut(block))
   }
 
   losses
+    + changed_gaps(original_gaps, planner.overheads, blocks)
+    + lost_waits(planner.night.steps, blocks)
+}
+
+// Every `at` is dropped, and so is a wait that no block has.
+spec fn is_dropped(steps: [Step], blocks: [Block], wait: Int) -> Bool {
+  step = steps.get(wait) else return false
+  step.action is :wait_until(_)
+    or (step.action is :wait(_) and not any block in blocks { block.holds(step.line) })
+}
+
+// The calibration is the next frame after the wait, and some block takes it without waiting.
+spec fn is_parted(steps: [Step], blocks: [Block], wait: Int, calibration: Int) -> Bool {
+  0 <= wait < calibration < steps.size
+    and steps[wait].action is :wait(_)
+    and steps[calibration].action is :calibrate(_, _)
+    and not is_dropped(steps, blocks, wait)
+    and has_no_frame(steps, wait + 1, calibration)
+    and any block in blocks {
+      block.holds(steps[calibration].line) and not block.holds(steps[wait].line)
+    }
+}
+
+spec fn has_no_frame(steps: [Step], from: Int, to: Int) -> Bool {
+  every index, step in steps {
+    if from <= index < to { step.action is not (:expose(_) | :calibrate(_, _)) }
+  }
 }
 
 // A gap inside a block shrinks if something in it was left out, such as an unneeded calibration.
-fn changed_gaps(original_gaps: Map<Int, Gap>, planner: Planner, blocks: [Block]) -> List<Loss> {
+fn changed_gaps(original_gaps: Map<Int, Gap>, overheads: Overheads, blocks: [Block]) -> List<Loss> {
+  claim every loss in result {
+    loss is :changed_gap(_, line, gap) and original_gaps.get(line) != gap
+  }
+
+  claim every index, block in blocks {
+    if timing.gaps(block.lines, overheads) returns gaps {
+      every line, gap in gaps {
+        if original_gaps.get(line) != gap { result.has(:changed_gap(index, line, gap)) }
+      }
+    }
+  }
+
   var losses = List<Loss>()
   for index, block in blocks {
-    for line, gap in timing.gaps(block.lines, planner.overheads) {
-      original = gap_before(line, original_gaps)
-      if gap == original { continue }
-      text = "the gap since the last science exposure was {gap_text(original)}, and is {gap_text(gap)} in block {index + 1}"
-      losses.push(Loss { line, text })
+    for line, gap in timing.gaps(block.lines, overheads) {
+      if gap != gap_before(line, original_gaps) { losses.push(:changed_gap(index, line, gap)) }
     }
   }
 
   losses
 }
 
-fn lost_waits(night: Night, blocks: [Block]) -> List<Loss> {
+fn lost_waits(steps: [Step], blocks: [Block]) -> List<Loss> {
+  claim every loss in result { loss is :dropped_wait(_) | :parted_wait(_, _) }
+  claim every wait: Size {
+    result.count_of(:dropped_wait(wait)) == if is_dropped(steps, blocks, wait) { 1 } else { 0 }
+  }
+
+  claim every wait: Size {
+    every calibration: Size {
+      result.has(:parted_wait(wait, calibration)) == is_parted(steps, blocks, wait, calibration)
+    }
+  }
+
   usage = Usage(blocks)
   var losses = List<Loss>(), next_frame: Size? = none
-  for index, step in reverse night.steps {
-    if step.action is :expose(_) | :calibrate(_, _) { next_frame = index }
-    if step.action is not (:wait(_) | :wait_until(_)) { continue }
-    command = syntax.command_text(:act(step.action))
-    if not usage.has(step) {
-      losses.push(Loss { line: step.line, text: "'{command}' is in no block" })
-    } else if next_frame is some(next)
-        and night.steps[next].action is :calibrate(_, _)
-        and usage.has_without(night.steps[next], step) {
-      losses.push(Loss {
-        line: step.line,
-        text: "'{command}' isn't copied along with line {copied_line(night, night.steps[next])}",
-      })
+  for index, step in reverse steps {
+    invariant has_no_frame(steps, index, next_frame else steps.size)
+    invariant if next_frame is some(next) {
+      index <= next < steps.size and steps[next].action is :expose(_) | :calibrate(_, _)
+    }
+
+    invariant every wait: Size {
+      losses.count_of(:dropped_wait(wait))
+        == if wait >= index and is_dropped(steps, blocks, wait) { 1 } else { 0 }
+    }
+
+    invariant every wait: Size {
+      every calibration: Size {
+        losses.has(:parted_wait(wait, calibration))
+          == (wait >= index and is_parted(steps, blocks, wait, calibration))
+      }
+    }
+
+    match step.action {
+      :expose(_) | :calibrate(_, _) => next_frame = index
+      :wait_until(_) => losses.push(:dropped_wait(index))
+      :wait(_) if not usage.has(step) => losses.push(:dropped_wait(index))
+      :wait(_) => if next_frame is some(next)
+          and steps[next].action is :calibrate(_, _)
+          and usage.has_without(steps[next], step) {
+        losses.push(:parted_wait(index, next))
+      }
+      :begin_sequence | :end_sequence => {}
     }
   }
 
   losses
+}
+
+data Entry { line: Int, text: Text }
+
+fn explain(loss: Loss, night: Night, blocks: [Block], original_gaps: Map<Int, Gap>) -> Entry {
+  match loss {
+    :cut(block) => {
+      position = blocks[block].exposures.from
+      step = night.step_of_exposure(position)
+      gap = if step.exposures().is_split_by(position) {
+        Gap {}
+      } else {
+        gap_before(step.line, original_gaps)
+      }
+
+      delay = if gap == Gap {} { "at once" } else { "after {gap_text(gap)}" }
+      text = "exposure {position + 1} followed {position} {delay}, but is now the first in block {block + 1}"
+      Entry { line: step.line, text }
+    }
+    :changed_gap(block, line, gap) => {
+      original = gap_before(line, original_gaps)
+      text = "the gap since the last science exposure was {gap_text(original)}, and is {gap_text(gap)} in block {block + 1}"
+      Entry { line, text }
+    }
+    :dropped_wait(wait) => wait_entry(night.steps[wait], "is in no block")
+    :parted_wait(wait, calibration) => {
+      line = copied_line(night, night.steps[calibration])
+      wait_entry(night.steps[wait], "isn't copied along with line {line}")
+    }
+  }
+}
+
+fn wait_entry(wait: Step, fate: Str) -> Entry {
+  Entry { line: wait.line, text: "'{syntax.command_text(:act(wait.action))}' {fate}" }
 }
 
 // A sequence without science is copied whole, so its first line stands for its calibrations.

@@ -45,13 +45,36 @@ fn block_files(planner: Planner, blocks: [Block]) -> List<BlockFile> {
 }
 
 fn block_file(planner: Planner, blocks: [Block], index: Size) -> BlockFile {
+  claim spells(result.text, blocks[index])
+
   number = index + 1
   digits = max(3, "{blocks.size}".size)
   duration = duration_text(planner.costs(blocks[index]).total())
   heading = "# Block {number} of {blocks.size}, which takes {duration}.\n"
-  BlockFile {
-    name: "block-{number.zero_pad(digits)}.obs",
-    text: heading + block_text(blocks[index]),
+  text = heading + block_text(blocks[index])
+  check_text(text, blocks[index])
+  BlockFile { name: "block-{number.zero_pad(digits)}.obs", text }
+}
+
+// The text is a script with just the block's commands.
+spec fn spells(text: Str, block: Block) -> Bool {
+  opaque
+  syntax.read_script(text) returns lines
+    and lines.size == block.lines.size
+    and every index, line in lines { line.command == block.lines[index].command }
+}
+
+// The telescope gets only the text, so a slip in writing it would undo all that's proved of a
+// block.
+fn check_text(text: Str, block: Block) {
+  claim spells(text, block)
+
+  lines = syntax.read_script(text) catch _ { panic("a block's text is a script") }
+  if lines.size != block.lines.size { panic("a block's text has a line for each command") }
+  for index, line in lines {
+    if line.command != block.lines[index].command {
+      panic("a command reads back as it was written")
+    }
   }
 }
 

@@ -2,7 +2,7 @@
 import ./block { Block }
 import ./calibrations { Calibrations }
 import ./night { Night, Span }
-import ./timing { Costs, Overheads }
+import ./timing { Costs, Overheads, is_within }
 
 pub type Planner {
   pub readonly night: Night,
@@ -18,7 +18,11 @@ pub fn Planner.new(take night: Night, overheads: Overheads, limit: Duration) -> 
 
 pub fn Planner.costs(self, block: Block) -> Costs { timing.costs(block.lines, @overheads) }
 
-pub fn Planner.fits(self, block: Block) -> Bool { @costs(block).total() <= @limit }
+pub fn Planner.fits(self, block: Block) -> Bool {
+  claim result == is_within(block.lines, @limit, @overheads)
+
+  @costs(block).total() <= @limit
+}
 
 // Each block begins where the one before it ends, so they hold each exposure up to `end` once.
 spec fn tile(blocks: [Block], end: Int) -> Bool {
@@ -42,7 +46,9 @@ pub fn Planner.cut(self) -> List<Block> {
   claim every block in result { block.is_faithful(@night) }
   claim every block in result { block.is_self_contained(@night) }
   claim every block in result { @night.permits_cut(block.exposures.to) }
-  claim every block in result { @fits(block) or @is_uncuttable(block) }
+  claim every block in result {
+    is_within(block.lines, @limit, @overheads) or @is_uncuttable(block)
+  }
 
   var blocks = List<Block>(), position = 0
   while position < @night.exposure_count {
@@ -65,7 +71,7 @@ fn Planner.longest_block(self, from: Int) -> Block {
   claim result.exposures.from == from and result.is_faithful(@night)
   claim @night.permits_cut(result.exposures.to)
   claim if @night.permits_cut(from) { result.is_self_contained(@night) }
-  claim @fits(result) or @is_uncuttable(result)
+  claim is_within(result.lines, @limit, @overheads) or @is_uncuttable(result)
 
   var best = @block_reaching(from, from + 1), stride = 1
   if not @fits(best) { return best }

@@ -1,5 +1,5 @@
 // Estimates how long scripts and blocks take.
-import ./script { Action, Line, Mistake, day }
+import ./script { Action, Command, Line, Mistake, day, settings_after }
 import ./settings { Binning, Change, Settings }
 
 // How long the telescope takes to change each setting, and to read out a frame.
@@ -36,9 +36,63 @@ pub fn Costs.plus(self, other: Costs) -> Costs {
 // Waits aren't overhead, since the observer asked for them.
 pub fn Costs.overhead(self) -> Duration { @calibration + @setup }
 
+// What the lines cost on a telescope of which nothing has been set.
+pub spec fn estimate(lines: [Line], overheads: Overheads) -> Costs {
+  last = lines.last() else return Costs {}
+  earlier = lines[..lines.size - 1]
+  sum = estimate(earlier, overheads)
+  time = time_for(last.command, settings_after(Settings {}, earlier), overheads)
+  match last.command {
+    :set(_) => Costs { ..sum, setup: sum.setup + time }
+    :act(:expose(_)) => Costs { ..sum, science: sum.science + time }
+    :act(:calibrate(_, _)) => Costs { ..sum, calibration: sum.calibration + time }
+    :act(_) => Costs { ..sum, waits: sum.waits + time }
+  }
+}
+
+pub spec fn time_for(command: Command, before: Settings, overheads: Overheads) -> Duration {
+  opaque
+  readout = readout_time(before, overheads)
+  match command {
+    :set(change) if before.after(change) == before => 0s
+    :set(:point(_)) => overheads.point
+    :set(:offset(_)) => overheads.offset
+    :set(:filter(_)) => overheads.filter
+    :set(:binning(_)) => overheads.binning
+    :set(:readout(_)) => overheads.readout
+    :act(:calibrate(:bias, count)) => readout * count
+    :act(:expose(count) | :calibrate(_, count)) =>
+      ((before.exposure_time else 0s) + readout) * count
+    :act(:wait(duration)) => duration
+    :set(:exposure_time(_)) | :act(:wait_until(_) | :begin_sequence | :end_sequence) => 0s
+  }
+}
+
+spec fn readout_time(settings: Settings, overheads: Overheads) -> Duration {
+  (some(mode), some(binning)) = (settings.readout, settings.binning) else return overheads.frame
+  if overheads.frame_by_mode_and_binning.get((mode, binning)) is some(time) { return time }
+  overheads.frame_by_mode.get(mode) else overheads.frame
+}
+
+pub spec fn is_within(lines: [Line], limit: Duration, overheads: Overheads) -> Bool {
+  opaque
+  sum = estimate(lines, overheads)
+  sum.science + sum.calibration + sum.setup + sum.waits <= limit
+}
+
+pub spec fn has_line_over_a_day(lines: [Line], overheads: Overheads) -> Bool {
+  any index, line in lines {
+    time_for(line.command, settings_after(Settings {}, lines[..index]), overheads) > 24h
+  }
+}
+
 pub fn costs(lines: [Line], overheads: Overheads) -> Costs {
+  claim result == estimate(lines, overheads)
+
   var sum = Costs {}
   for index, duration in durations(lines, overheads) {
+    invariant sum == estimate(lines[..index], overheads)
+
     match lines[index].command {
       :set(_) => sum.setup += duration
       :act(:expose(_)) => sum.science += duration
@@ -73,6 +127,8 @@ pub fn gaps(lines: [Line], overheads: Overheads) -> Map<Int, Gap> {
 
 // Refuses a line that can't be part of one night, such as one with a mistyped count.
 pub fn check_lengths(lines: [Line], overheads: Overheads) {
+  claim fails == has_line_over_a_day(lines, overheads)
+
   if durations(lines, overheads).find_where(duration => duration > day) is some(index) {
     fail Mistake { line: lines[index].number, message: "this line would take more than a day" }
   }
@@ -81,8 +137,17 @@ pub fn check_lengths(lines: [Line], overheads: Overheads) {
 // Returns each line's duration. Nothing is assumed about how the telescope starts, so the first
 // change of each setting is always paid for.
 fn durations(lines: [Line], overheads: Overheads) -> List<Duration> {
+  claim result.size == lines.size and every index, line in lines {
+    result[index] == time_for(line.command, settings_after(Settings {}, lines[..index]), overheads)
+  }
+
   var times = List<Duration>(), current = Settings {}
-  for line in lines {
+  for index, line in lines {
+    invariant current == settings_after(Settings {}, lines[..index]) and times.size == index
+    invariant every at in 0..index {
+      times[at] == time_for(lines[at].command, settings_after(Settings {}, lines[..at]), overheads)
+    }
+
     match line.command {
       :set(change) => {
         next = current.after(change)

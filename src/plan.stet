@@ -25,7 +25,7 @@ pub fn Planner.fits(self, block: Block) -> Bool {
 }
 
 // Each block begins where the one before it ends, so they hold each exposure up to `end` once.
-spec fn tile(blocks: [Block], end: Int) -> Bool {
+pub spec fn tile(blocks: [Block], end: Int) -> Bool {
   end == end_of(blocks, blocks.size)
     and every index, block in blocks { block.exposures.from == end_of(blocks, index) }
 }

@@ -8,6 +8,15 @@ import ./overheads_file
 import ./script { Mistake }
 import ./timing { Overheads }
 
+// Files are written only by `save`, and it's given just what `convert` returned.
+claim never uses files except [io.read_text, save]
+
+claim before save(_, saved) {
+  any conversion.convert(_, _, _) returned converted {
+    saved.files == converted.files and saved.report == converted.report
+  }
+}
+
 type Limit = Duration where it > 0s, "must be more than 0"
 
 // Cuts a night's telescope script into self-contained observing blocks, and prints a report.
@@ -64,6 +73,15 @@ fn save(folder: cli.File, converted: Conversion) {
 }
 
 fn run(options: Options) -> u8 {
+  claim before conversion.convert(_, given_limit, _) { given_limit == options.limit }
+  claim if options.out is none { save never called }
+  claim if succeeds and options.out is not none { save returned _ }
+  claim if succeeds {
+    any conversion.convert(_, _, _) returned converted {
+      result == if converted.has_withheld { 1 } else { 0 }
+    }
+  }
+
   text = read(options.script)
   overheads = read_overheads(options.overheads)
   converted = conversion.convert(text, options.limit, overheads) catch mistake {

@@ -32,6 +32,17 @@ test "writes the blocks that fit, and reports the one that doesn't" with scenari
   })
 }
 
+test "every ready block is saved whole, under its own name" with scenarios {
+  with_tool(() => {
+    script = read_file("night") else panic("the test wrote it")
+    converted = conversion.convert(script, 6m, Overheads {})
+    expect converted.files.map(file => file.name)
+      == ["block-001.obs", "block-002.obs", "block-004.obs"]
+    expect run_command("night --limit 6m --out queue").stdout == converted.report
+    for file in converted.files { expect read_file("queue/{file.name}") == file.text }
+  })
+}
+
 test "the report is the same without --out" with scenarios {
   with_tool(() => {
     preview = run_command("night")

@@ -153,6 +153,7 @@ fn own_steps(night: Night, exposures: Span, nearby: Span, needed: Set<Size>) -> 
       exposures_of(steps)[at] == exposures_of(night.steps)[exposures.from + at]
     }
 
+    // It has its share of every other step so far, too.
     invariant steps == shares(night, exposures, nearby.from, index)
 
     proof step_has_its_exposures(night.steps, index)
@@ -251,12 +252,6 @@ pub fn Usage.new(blocks: [Block]) -> Usage {
 
   var by_line = Map<Int, Set<Size>>()
   for index, block in blocks {
-    invariant every number: Int {
-      every other: Size {
-        lists(by_line, number, other) == (other < index and blocks[other].holds(number))
-      }
-    }
-
     for at, line in block.lines {
       invariant every number: Int {
         every other: Size {
@@ -281,7 +276,6 @@ pub fn Usage.new(blocks: [Block]) -> Usage {
 pub fn Usage.has(self, step: Step) -> Bool {
   claim result == any block: Size { @lists(step.line, block) }
 
-  prove if @by_line.get(step.line) is some(blocks) { @lists(step.line, blocks.keys()[0]) }
   @by_line.has(step.line)
 }
 
@@ -290,7 +284,6 @@ pub fn Usage.has_without(self, step: Step, other: Step) -> Bool {
   claim result == any block: Size { @lists(step.line, block) and not @lists(other.line, block) }
 
   with_step = @by_line.get(step.line) else return false
-  prove @lists(step.line, with_step.keys()[0])
   with_other = @by_line.get(other.line) else return true
   not with_other.has_all(with_step)
 }

@@ -2,7 +2,7 @@
 part proofs/calibrations
 
 import ./inheritance { goes_with, inherits, is_candidate, is_chosen, matches, matches_closely }
-import ./night { Night, Step }
+import ./night { Night, Step, exposures_of, step_has_its_exposures }
 import ./script { Kind }
 import ./settings { Position, Settings }
 
@@ -32,8 +32,21 @@ pub spec fn Calibrations.are_for(self, night: Night) -> Bool {
 pub fn Calibrations.new(night: Night) -> Calibrations {
   claim result.are_for(night)
 
+  // Every science exposure has a pointing, so an arc that has none is never on its target.
+  prove every index, step in night.steps {
+    step.action is not :expose(_) or step.settings.pointing is not none
+  } by {
+    step_has_its_exposures(night.steps, index)
+    prove if step.action is :expose(_) {
+      exposures_of(night.steps)[step.exposures_before] == step.settings
+    }
+  }
+
   offers = find_offers(night.steps)
   needs = List.filled_by(night.steps.size, index => needs_of(night.steps, index, offers))
+
+  // What `needs_of` claims holds for each step.
+  prove every index in 0..needs.size { are_needs_of(night.steps, index, needs[index]) }
   Calibrations { groups: find_groups(night), needs }
 }
 

@@ -87,9 +87,7 @@ pub proof fn no_exposure_goes_uncalibrated(
     else steps.find_where(step => is_candidate(steps, exposure, kind, step))
     else 0
   prove is_chosen(steps, science, kind, chosen)
-  prove goes_with(night, steps[chosen], steps[chosen])
   prove inherits(night, science, chosen)
-  prove share(night, exposures, chosen) == steps[chosen]
   shares_have(night, exposures, chosen, steps.size)
   only_times_of_day_go(shares(night, exposures, 0, steps.size), steps[chosen])
 }

@@ -105,11 +105,6 @@ fn block_files(planner: Planner, blocks: [Block]) -> List<BlockFile> {
 
   var files = List<BlockFile>()
   for index, block in blocks {
-    invariant spell_each(
-      files,
-      blocks[..index].filter(earlier => is_within(earlier.lines, planner.limit, planner.overheads)),
-    )
-
     if planner.fits(block) { files.push(block_file(planner, blocks, index)) }
   }
 

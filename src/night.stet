@@ -148,7 +148,6 @@ pub fn Night.new(lines: [Line]) -> Night {
     invariant exposures_of(steps) == exposures_taken(Settings {}, lines[..index])
     invariant exposure_count == exposures_of(steps).size and is_numbered(steps)
     invariant are_in_order(sequences, exposure_count)
-    invariant are_counted_in_order(steps, exposure_count)
     invariant if open is some(first) {
       first < steps.size
         and steps[first].exposures_before == exposures_before_sequence(lines[..index])
@@ -158,6 +157,8 @@ pub fn Night.new(lines: [Line]) -> Night {
 
     invariant (open is not none) == has_open_sequence(lines[..index])
     invariant every at in 0..index { may_follow(lines[..at], lines[at]) }
+
+    // Each action so far has its step, and each sequence that has ended has its extent.
     invariant record_actions(steps, actions_performed(Settings {}, lines[..index]))
     invariant record_extents(sequences, sequence_extents(lines[..index]))
     invariant every step in steps {

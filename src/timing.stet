@@ -91,8 +91,6 @@ pub fn costs(lines: [Line], overheads: Overheads) -> Costs {
 
   var sum = Costs {}
   for index, duration in durations(lines, overheads) {
-    invariant sum == estimate(lines[..index], overheads)
-
     match lines[index].command {
       :set(_) => sum.setup += duration
       :act(:expose(_)) => sum.science += duration

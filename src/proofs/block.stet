@@ -41,7 +41,6 @@ proof fn shares_from_afar(night: Night, exposures: Span, needed: Set<Size>, from
   shares_from_afar(night, exposures, needed, from, to - 1)
   last = night.steps[to - 1]
   if last.action is :expose(_) { science_is_not_inherited(night, exposures, to - 1) }
-  prove share(night, exposures, to - 1) == if needed.has(to - 1) { last } else { none }
 }
 
 proof fn science_is_not_inherited(night: Night, exposures: Span, index: Int) {

@@ -1,7 +1,8 @@
 # Notes
 
 ## Open questions
-None.
+- In `wait 5`, `at …`, `bias`, is the wait lost when a copy of the bias goes without it? The `at` may be what set the bias's start. For now it's reported, since a line too many is the safer mistake.
+- Should a block keep a wait from a sequence of calibrations that it doesn't need, if that lies between two of its exposures? For now it does, since the wait was part of the gap between them, though it may only have served those calibrations.
 
 ## Rules that must always hold
 1. Every science exposure is in exactly one block, which is either written or reported as withheld.
@@ -18,15 +19,15 @@ None.
 - A command that README.md doesn't list is refused, since it might be state that a block would lose.
 - A cut may fall even between two exposures of the same `expose` line.
 - A block's calibrations all come from its own script. None is invented.
-- A set of calibrations is all the matching lines of one kind that have no science between them, and are in the same sequence or in none.
+- A set of calibrations is all the matching lines of one kind that have no science between them, and are in the same sequence or in none. Arcs at different coordinates are in different sets.
 - A block keeps the script's order, so calibrations that followed its exposures still follow them.
 - An inseparable sequence with science keeps all of its calibrations and waits. Other blocks may get copies of those calibrations.
 - An inseparable sequence without science is copied whole, but for any `at`, to each block that needs any of it.
 - A calibration that no block needs is left out and reported. So the added overhead can be negative.
 - A flat, an arc or a standard is retaken at its original pointing. A flat or an arc from before the first `point` is taken wherever the telescope is.
-- Outside a sequence, a wait is kept only between two science exposures of one block. A wait always runs with its original settings.
+- Unless it comes with its sequence, a wait is kept only between two science exposures of one block. A wait always runs with its original settings.
 - An `at` is dropped even inside a sequence, and counts as no time in the original script's total.
-- The lost timing that's reported is each cut, each gap between science exposures that changes inside a block, each `at`, and each `wait` that's dropped or isn't copied with the calibration after it. The calibration after a wait is the script's next frame, whatever waits or marks come between them. How long before an exposure its calibration was taken isn't reported.
+- The lost timing that's reported is each cut, each gap between science exposures that changes inside a block, each `at`, and each `wait` that's dropped or isn't copied with the calibration after it. The calibration after a wait is the script's next frame, whatever waits, `at` lines or marks come between them. How long before an exposure its calibration was taken isn't reported.
 - A block pays for a slew and a full setup, since nothing is known about the block before it. Changes that no exposure or wait uses are left out, as are the script's comments.
 - Names are case-sensitive, since `r` and `R` are different filters.
 - A line that would take more than a day is refused as a mistake, since a script covers one night. The script as a whole has no limit.

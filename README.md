@@ -44,17 +44,30 @@ Durations are estimates, so give your telescope's own figures, as [examples/over
 
 ## What's checked
 
-**Proved,** for the commands of every script that's accepted:
+**Proved,** from the commands that are read from any script to the commands of its blocks:
 - Every science exposure is in exactly one block, ready or withheld.
 - It's taken there with exactly its original settings, whatever state the telescope starts in.
 - No cut falls between two science exposures of an inseparable sequence.
+- A block has all of each set of calibrations that its exposures inherit, the calibrations and waits of its own sequences, and the waits between its exposures. It takes no other frame and has no other wait. They're in the script's order, each with the original settings that it depends on.
+- No exposure goes without a kind of calibration that the script has a match for.
 - No block has a command that waits for a time of day.
-- A block gets a file just when its estimated time is within the limit, and one that's over has no permitted cut inside it.
+- A block's estimated time is the sum of its frames, waits and changes of settings, at the given overheads.
+- A block gets a file just when that time is within the limit, and one that's over has no permitted cut inside it.
+- A script whose lines can all be read is refused only for marks that don't pair up, a frame that depends on a setting that was never set, or a line that would take more than a day.
 
-**Only tested,** by examples and by running the blocks of generated scripts in shuffled order on a separate model of a telescope:
-- Reading and writing the text, and what each command does to the settings, which the proofs take as given.
-- The code that joins the proved steps together, and names the files.
-- The estimates of time.
-- Choosing calibrations, their settings, and keeping a sequence's calibrations and waits with it.
-- The report, including that it names each `at` once, as being in no block.
+**Also proved:**
+- The losses of timing that are found for the report include each cut, each `at` and each dropped wait just once, and each wait that some block's copy of the next calibration goes without. They include each gap inside a block that's measured as changed. Measuring the gaps and putting the losses into the report are only tested.
+- Only the one step that saves the folder writes files, only with `--out`, and it's given the blocks and the report that were made. A run that finishes exits with 1 just when a block was withheld.
+
+The claims on `convert`, in src/conversion.stet, state most of this. src/script.stet, src/inheritance.stet, src/contents.stet and src/timing.stet define their terms.
+
+**Checked on every run:** each block's text is read back before anything is written, and the program stops unless it gives just the block's commands.
+
+**Only tested:**
+- Reading a script and numbering its lines, reading an overheads file, and what each command does to the settings and to the count of exposures. The proofs take these as given.
+- That a block is filled until no more fits, and has no needless change of settings.
+- The files' names, headings and comments.
+- All of the report's text, including its times, the added overhead, the missing and unneeded calibrations, and that it names each `at` once, as being in no block.
 - That the folder gets all of a run's files or none, despite a crash or another run.
+
+Besides examples, the tests draw scripts and overheads, and run the blocks in shuffled order on a separate model of a telescope. They compare every block and every entry of the report with a plain version that shares no code with the program.

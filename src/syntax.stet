@@ -44,7 +44,7 @@ pub fn each_line(text: Str, handle: fn(Int, Str, [Str]) fails Mistake) {
     number = index + 1
 
     // Comments are checked too, or one that ends in a lone CR would hide the commands after it.
-    if line.char_list().any(char => char != '\t' and char.is_unsafe_to_print()) {
+    if line.chars.any(char => char != '\t' and char.is_unsafe_to_print()) {
       fail Mistake { line: number, message: "the line has a control character" }
     }
 

@@ -1,6 +1,8 @@
 // These tests run the real main on a simulated machine.
+import file_details
 import server/scenarios {
-  CommandResult, check_all_or_nothing, check_concurrent, read_file, run_command, write_file,
+  CommandResult, check_all_or_nothing, check_concurrent, main_host, read_file, run_command,
+  write_file,
 }
 import ./samples { preamble, script_text }
 
@@ -60,6 +62,28 @@ test "a folder that holds another run's blocks is left alone" with scenarios {
     }
 
     expect read_file("queue/report.txt") == first.stdout
+  })
+}
+
+fn make_folder(name: Str) {
+  main_host().edit_disk(disk => { disk.folders[name] = true })
+}
+
+fn make_link(target: Path, at: Path) {
+  main_host().edit_disk(disk => {
+    with Fs, Disk, FileInfo, FileControl = edit disk { file_details.make_symlink(target, at) }
+  })
+}
+
+test "a link to an empty folder is followed, and one to a full folder is refused" with scenarios {
+  with_tool(() => {
+    make_folder("queue")
+    make_link("queue", "tonight")
+    out = each("tonight", "tonight/")
+    report = report_from("night --out {out}")
+    expect read_file("queue/report.txt") == report
+    expect run_command("night --limit 6m --out {out}").exit_code == 3
+    expect read_file("queue/report.txt") == report
   })
 }
 

@@ -1,5 +1,6 @@
 // blocks SCRIPT [--limit TIME] [--overheads FILE] [--out FOLDER]
 import cli
+import file_details
 import file_trees
 import io
 import system
@@ -63,13 +64,18 @@ fn save(folder: cli.File, converted: Conversion) {
     allow_empty_target: true,
   }
 
-  file_trees.save_tree_with(folder.path(), options, tree => {
+  path = file_details.resolve_link(folder.path()) catch e { fail not_created(folder, "{e}") }
+  file_trees.save_tree_with(path, options, tree => {
     for file in converted.files { tree.add_file(file.name, fill: add => add(file.text)) }
     tree.add_file("report.txt", fill: add => add(converted.report))
   }) catch e {
     reason = if e.code == "exists" { "--out needs a new or empty folder" } else { "{e}" }
-    fail Failure { exit_code: output_failed, message: "couldn't create {folder.text()}: {reason}" }
+    fail not_created(folder, reason)
   }
+}
+
+fn not_created(folder: cli.File, reason: Str) -> Failure {
+  Failure { exit_code: output_failed, message: "couldn't create {folder.text()}: {reason}" }
 }
 
 fn run(options: Options) -> u8 {

@@ -87,6 +87,37 @@ test "a link to an empty folder is followed, and one to a full folder is refused
   })
 }
 
+data Access { group: Int, mode: Int }
+
+fn set_access(path: Path, access: Access) {
+  main_host().edit_disk(disk => {
+    with Fs, Disk, FileInfo, FileControl = edit disk {
+      file_details.chown(path, none, access.group)
+      file_details.chmod(path, access.mode)
+    }
+  })
+}
+
+fn access_to(path: Path) -> Access {
+  main_host().edit_disk(disk => {
+    with Fs, Disk, FileInfo, FileControl = edit disk {
+      details = file_details.metadata(path, follow: true) else panic("it's missing")
+      Access { group: details.group, mode: details.mode }
+    }
+  })
+}
+
+test "a folder that's shared with the scheduler's group stays shared" with scenarios {
+  with_tool(() => {
+    shared_folder = Access { group: 50, mode: 0o2770 }
+    make_folder("queue")
+    set_access("queue", shared_folder)
+    _ = report_from("night --out queue")
+    expect access_to("queue") == shared_folder
+    expect access_to("queue/block-001.obs").group == 50
+  })
+}
+
 test "bad input is explained, and nothing is written" with scenarios {
   with_tool(() => {
     write_file("bad", "point A 01:00:00 -30:00:00\nexpose\n")

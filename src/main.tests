@@ -118,6 +118,28 @@ test "a folder that's shared with the scheduler's group stays shared" with scena
   })
 }
 
+type Digit = Int where 0 <= it <= 7
+
+test "a run doesn't change who may use its folder" (
+  group: u16,
+  special: Digit,
+  for_group: Digit,
+  for_others: Digit,
+) with scenarios {
+  with_tool(() => {
+    access = Access { group, mode: special * 0o1000 + 0o700 + for_group * 0o10 + for_others }
+    make_folder("queue")
+    set_access("queue", access)
+    _ = report_from("night --out queue")
+    expect access_to("queue") == access
+
+    passes_on_group = access.mode & 0o2000 != 0
+    for name in ["block-001.obs", "report.txt"] {
+      expect access_to("queue/{name}").group == if passes_on_group { access.group } else { 0 }
+    }
+  })
+}
+
 test "bad input is explained, and nothing is written" with scenarios {
   with_tool(() => {
     write_file("bad", "point A 01:00:00 -30:00:00\nexpose\n")

@@ -6,6 +6,7 @@ import io
 import system
 import ./conversion { Conversion }
 import ./overheads_file
+import ./permissions
 import ./script { Mistake }
 import ./timing { Overheads }
 
@@ -65,6 +66,7 @@ fn save(folder: cli.File, converted: Conversion) {
   }
 
   path = file_details.resolve_link(folder.path()) catch e { fail not_created(folder, "{e}") }
+  replaced = existing_folder(path) catch e { fail not_created(folder, "{e}") }
   file_trees.save_tree_with(path, options, tree => {
     for file in converted.files { tree.add_file(file.name, fill: add => add(file.text)) }
     tree.add_file("report.txt", fill: add => add(converted.report))
@@ -72,6 +74,19 @@ fn save(folder: cli.File, converted: Conversion) {
     reason = if e.code == "exists" { "--out needs a new or empty folder" } else { "{e}" }
     fail not_created(folder, reason)
   }
+
+  // The blocks are saved by now, so a failure would invite a second copy of them.
+  if replaced is some(empty) {
+    permissions.restore(empty, path) catch e {
+      io.print_error(
+        "blocks: the blocks are saved, but their folder's permissions weren't kept: {e}"
+      )
+    }
+  }
+}
+
+fn existing_folder(path: Path) -> io.Folder? {
+  if io.stat(path)?.kind == :folder { io.Folder.open_to_read(path) } else { none }
 }
 
 fn not_created(folder: cli.File, reason: Str) -> Failure {

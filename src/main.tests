@@ -98,6 +98,12 @@ fn set_access(path: Path, access: Access) {
   })
 }
 
+fn set_owner(path: Path, user: Int) {
+  main_host().edit_disk(disk => {
+    with Fs, Disk, FileInfo, FileControl = edit disk { file_details.chown(path, user, none) }
+  })
+}
+
 fn access_to(path: Path) -> Access {
   main_host().edit_disk(disk => {
     with Fs, Disk, FileInfo, FileControl = edit disk {
@@ -140,6 +146,19 @@ test "a run doesn't change who may use its folder" (
   })
 }
 
+test "a group that can't be kept is warned of, and the blocks stay" with scenarios {
+  with_tool(() => {
+    make_folder("queue")
+    set_access("queue", Access { group: 50, mode: 0o770 })
+    set_owner("queue", 7)
+    main_host().edit_disk(disk => { disk.user = 7 })
+    ran = run_command("night --out queue")
+    expect ran.exit_code == 0 and read_file("queue/report.txt") == ran.stdout
+    expect ran.stderr.contains("permissions weren't kept")
+    expect access_to("queue") == Access { group: 0, mode: 0o750 }
+  })
+}
+
 test "bad input is explained, and nothing is written" with scenarios {
   with_tool(() => {
     write_file("bad", "point A 01:00:00 -30:00:00\nexpose\n")
@@ -165,6 +184,13 @@ test "the observatory's overheads decide what fits" with scenarios {
 
 test "whatever fails, the folder has every block or none" with scenarios {
   with_tool(() => check_all_or_nothing("night --limit 12m --out queue"))
+}
+
+test "whatever fails, a folder that was there has every block or none" with scenarios {
+  with_tool(() => {
+    make_folder("queue")
+    check_all_or_nothing("night --limit 12m --out queue")
+  })
 }
 
 test "two runs at once don't mix their blocks" with scenarios {

@@ -11,10 +11,12 @@ exptime 600
 expose 12
 END
 
-# An empty folder will do as well as a new one.
+# An empty folder will do as well as a new one, and keeps its mode.
 mkdir queue
+chmod 2770 queue
 "$PROGRAM" night.obs --out queue/ > report
 diff report queue/report.txt
+test "$(ls -ld queue | cut -c 1-10)" = drwxrws---
 test "$(ls -A queue | tr '\n' ' ')" = "block-001.obs block-002.obs block-003.obs report.txt "
 
 # Each block is a whole script, which needs no further cut.

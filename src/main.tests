@@ -159,6 +159,17 @@ test "a group that can't be kept is warned of, and the blocks stay" with scenari
   })
 }
 
+test "another user's empty folder is refused, with the reason" with scenarios {
+  with_tool(() => {
+    make_folder("queue")
+    set_owner("queue", 7)
+    expect run_command("night --out queue") == CommandResult {
+      exit_code: 3,
+      stderr: "blocks: couldn't create queue: --out needs a new or empty folder of your own\n",
+    }
+  })
+}
+
 test "bad input is explained, and nothing is written" with scenarios {
   with_tool(() => {
     write_file("bad", "point A 01:00:00 -30:00:00\nexpose\n")

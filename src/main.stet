@@ -71,7 +71,12 @@ fn save(folder: cli.File, converted: Conversion) {
     for file in converted.files { tree.add_file(file.name, fill: add => add(file.text)) }
     tree.add_file("report.txt", fill: add => add(converted.report))
   }) catch e {
-    reason = if e.code == "exists" { "--out needs a new or empty folder" } else { "{e}" }
+    reason = if e.code == "exists" {
+      "--out needs a new or empty folder of your own"
+    } else {
+      "{e}"
+    }
+
     fail not_created(folder, reason)
   }
 

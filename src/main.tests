@@ -58,7 +58,7 @@ test "a folder that holds another run's blocks is left alone" with scenarios {
     first = run_command("night --limit 6m --out queue")
     expect run_command("night --out queue") == CommandResult {
       exit_code: 3,
-      stderr: "blocks: couldn't create queue: --out needs a new or empty folder\n",
+      stderr: "blocks: couldn't create queue: --out needs a new or empty folder of your own\n",
     }
 
     expect read_file("queue/report.txt") == first.stdout

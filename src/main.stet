@@ -99,7 +99,16 @@ fn not_created(folder: cli.File, reason: Str) -> Failure {
 }
 
 fn run(options: Options) -> u8 {
-  claim before conversion.convert(_, given_limit, _) { given_limit == options.limit }
+  claim before conversion.convert(given_text, given_limit, given_overheads) {
+    given_limit == options.limit
+      and (any read(file) returned script {
+        file.text() == options.script.text() and given_text == script
+      })
+      and any read_overheads(named) returned found {
+        named?.text() == options.overheads?.text() and given_overheads == found
+      }
+  }
+
   claim if options.out is none { save never called }
   claim if succeeds and options.out is not none { save returned _ }
   claim if succeeds {
@@ -123,6 +132,8 @@ fn run(options: Options) -> u8 {
 }
 
 fn main() -> u8 {
+  claim every run(_) returned exit_code { result == exit_code }
+
   options = cli.read<Options>("blocks") catch e { return cli.report(e) }
   run(options) catch failure {
     io.report(failure.exit_code, "blocks: {system.unquoted_line(failure.message)}")

@@ -53,6 +53,12 @@ test "the report is the same without --out" with scenarios {
   })
 }
 
+test "the limit is an hour by default" with scenarios {
+  with_tool(() => {
+    expect report_from("night") == report_from("night --limit 60m")
+  })
+}
+
 test "a folder that holds another run's blocks is left alone" with scenarios {
   with_tool(() => {
     first = run_command("night --limit 6m --out queue")
@@ -110,6 +116,14 @@ fn access_to(path: Path) -> Access {
       details = file_details.metadata(path, follow: true) else panic("it's missing")
       Access { group: details.group, mode: details.mode }
     }
+  })
+}
+
+test "a scheduler that runs as another user can read the blocks" with scenarios {
+  with_tool(() => {
+    _ = report_from("night --out queue")
+    expect access_to("queue").mode == 0o755
+    expect access_to("queue/block-001.obs").mode == 0o644
   })
 }
 

@@ -25,5 +25,12 @@ for block in queue/*.obs; do
   grep -q 'in 1 block: 1 ready' report
 done
 
+# A report that can't be printed is a failure, though the folder is saved by then.
+code=0
+"$PROGRAM" night.obs --out unprinted >&- 2> errors || code=$?
+test "$code" = 3
+grep -q "couldn't print the report" errors
+diff queue unprinted
+
 "$PROGRAM" --help > help
 grep -q usage help

@@ -1,6 +1,13 @@
 # Notes
 
 ## Open questions
+- Should a wait that lets a slew settle be repeated in each block that makes that slew? In `expose`, `point B …`, `wait 20`, `expose 5`, a block that begins among the five slews to B and exposes at once. For now the report gives the cut, and doesn't name the wait if an earlier block has it.
+- Should flats from before the first `point` be copied? They may be dome or twilight flats, and for now a block retakes them at any hour, wherever the last block left the telescope, with no warning. They could be reported, or left to a block of their own.
+- Can a name contain `#`? For now it always begins a comment, so `filter V#641` is written as `filter V`. It could begin one only at the start of a word.
+- Should a `frame` overhead for a mode that the script never uses be reported? For now `frame Slow 90` or `frame 2x2 90` does nothing for `readout slow`, so a ready block may really be too long. But one file may rightly list modes that only other nights use.
+- May neighboring withheld exposures be reported as one block? For now each is its own, so `expose 1000000` whose calibrations don't fit takes 1.4 GB and gives a 250 MB report. The largest count would need over 100 GB. Joining them would change rule 5 and the blocks' numbers.
+- Does a flat or a standard need its own dark? For now only science exposures inherit calibrations, so a dark that matches only the flats is left out, and reported as unneeded.
+- May part of a sequence with science be copied? For now another block gets just the calibrations that it needs from it, without the marks or the frames between them, and the report doesn't say so. It could get all of the sequence's calibrations.
 - In `wait 5`, `at …`, `bias`, is the wait lost when a copy of the bias goes without it? The `at` may be what set the bias's start. For now it's reported, since a line too many is the safer mistake.
 - Should a block keep a wait from a sequence of calibrations that it doesn't need, if that lies between two of its exposures? For now it does, since the wait was part of the gap between them, though it may only have served those calibrations.
 
@@ -32,3 +39,5 @@
 - Names are case-sensitive, since `r` and `R` are different filters.
 - A line that would take more than a day is refused as a mistake, since a script covers one night. The script as a whole has no limit.
 - A script without science gives a report and no blocks, and isn't an error.
+- If the output folder's group or mode can't be kept, the run warns, and its exit code is unchanged. A crash just after the folder appears can also lose them. The files don't inherit the folder's default access list.
+- The folder is saved before the report is printed, so it stays if printing fails.

@@ -9,7 +9,9 @@ Cuts a night-long telescope script into self-contained observing blocks that a q
 
 This prints the report, and writes `block-001.obs`, `block-002.obs` and `report.txt`. Block 3, a long transit, is withheld and gets no file.
 
-The limit is an hour by default. `--out` names a new or empty folder, inside one that exists, and without it nothing is written. The exit code is 0 if every block is ready, 1 if some were withheld, 2 for bad input, and 3 if the output couldn't be written.
+The limit is an hour by default. Without `--out` nothing is written. The exit code is 0 if every block is ready, 1 if some were withheld, 2 for bad input, and 3 if the output couldn't be written.
+
+`--out` names a new folder inside one that exists, an empty folder of your own, or a link to either. So that all the blocks appear at once, an empty folder is replaced by a new one, which then gets its group and mode. Run the command from outside that folder, since `--out .` is refused.
 
 ## Scripts
 
@@ -57,9 +59,9 @@ Durations are estimates, so give your telescope's own figures, as [examples/over
 
 **Also proved:**
 - The losses of timing that are found for the report include each cut, each `at` and each dropped wait just once, and each wait that some block's copy of the next calibration goes without. They include each gap inside a block that's measured as changed. Measuring the gaps and putting the losses into the report are only tested.
-- Only the one step that saves the folder writes files, only with `--out`, and it's given the blocks and the report that were made. A run that finishes exits with 1 just when a block was withheld.
+- Only the one step that saves the folder writes files, only with `--out`, and it's given the blocks and the report that were made. They're made with the limit that was given, from the script and the overheads that were read. A run that finishes exits with 1 just when a block was withheld.
 
-The claims on `convert`, in src/conversion.stet, state most of this. src/script.stet, src/inheritance.stet, src/contents.stet and src/timing.stet define their terms.
+The claims on `convert`, in src/conversion.stet, state most of this. src/script.stet, src/inheritance.stet, src/contents.stet and src/timing.stet define their terms. They're about a run that finishes, and it isn't proved that every run does. A million blocks take about 1.4 GB of memory.
 
 **Checked on every run:** each block's text is read back before anything is written, and the program stops unless it gives just the block's commands.
 
@@ -69,5 +71,6 @@ The claims on `convert`, in src/conversion.stet, state most of this. src/script.
 - The files' names, headings and comments.
 - All of the report's text, including its times, the added overhead, the missing and unneeded calibrations, and that it names each `at` once, as being in no block.
 - That the folder gets all of a run's files or none, despite a crash or another run.
+- That the folder keeps its group and mode, and the exit codes 2 and 3.
 
 Besides examples, the tests draw scripts and overheads, and run the blocks in shuffled order on a separate model of a telescope. They compare every block and every entry of the report with a plain version that shares no code with the program.

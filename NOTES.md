@@ -8,6 +8,7 @@
 - May neighboring withheld exposures be reported as one block? For now each is its own, so `expose 1000000` whose calibrations don't fit takes 1.4 GB and gives a 250 MB report. The largest count would need over 100 GB. Joining them would change rule 5 and the blocks' numbers.
 - Does a flat or a standard need its own dark? For now only science exposures inherit calibrations, so a dark that matches only the flats is left out, and reported as unneeded.
 - May part of a sequence with science be copied? For now another block gets just the calibrations that it needs from it, without the marks or the frames between them, and the report doesn't say so. It could get all of the sequence's calibrations.
+- Is the time between a calibration and its exposure a timing relationship under rule 6? It may matter for an arc or a standard. For now a change in it isn't reported.
 - In `wait 5`, `at …`, `bias`, is the wait lost when a copy of the bias goes without it? The `at` may be what set the bias's start. For now it's reported, since a line too many is the safer mistake.
 - Should a block keep a wait from a sequence of calibrations that it doesn't need, if that lies between two of its exposures? For now it does, since the wait was part of the gap between them, though it may only have served those calibrations.
 
@@ -25,6 +26,7 @@
 ## Other rules
 - A command that README.md doesn't list is refused, since it might be state that a block would lose.
 - A cut may fall even between two exposures of the same `expose` line.
+- An exposure or a sequence is withheld if it's too long alone. That holds even if a longer block would fit, as it can when an offset takes longer than two slews.
 - A block's calibrations all come from its own script. None is invented.
 - A set of calibrations is all the matching lines of one kind that have no science between them, and are in the same sequence or in none. Arcs at different coordinates are in different sets.
 - A block keeps the script's order, so calibrations that followed its exposures still follow them.

@@ -2,15 +2,9 @@
 
 ## Open questions
 - Should a wait that lets a slew settle be repeated in each block that makes that slew? In `expose`, `point B …`, `wait 20`, `expose 5`, a block that begins among the five slews to B and exposes at once. For now the report gives the cut, and doesn't name the wait if an earlier block has it.
-- Should flats from before the first `point` be copied? They may be dome or twilight flats, and for now a block retakes them at any hour, wherever the last block left the telescope, with no warning. They could be reported, or left to a block of their own.
 - Can a name contain `#`? For now it always begins a comment, so `filter V#641` is written as `filter V`. It could begin one only at the start of a word.
 - Should a `frame` overhead for a mode that the script never uses be reported? For now `frame Slow 90` or `frame 2x2 90` does nothing for `readout slow`, so a ready block may really be too long. But one file may rightly list modes that only other nights use.
-- May neighboring withheld exposures be reported as one block? For now each is its own, so `expose 1000000` whose calibrations don't fit takes 1.4 GB and gives a 250 MB report. The largest count would need over 100 GB. Joining them would change rule 5 and the blocks' numbers.
 - Does a flat or a standard need its own dark? For now only science exposures inherit calibrations, so a dark that matches only the flats is left out, and reported as unneeded.
-- May part of a sequence with science be copied? For now another block gets just the calibrations that it needs from it, without the marks or the frames between them, and the report doesn't say so. It could get all of the sequence's calibrations.
-- Is the time between a calibration and its exposure a timing relationship under rule 6? It may matter for an arc or a standard. For now a change in it isn't reported.
-- In `wait 5`, `at …`, `bias`, is the wait lost when a copy of the bias goes without it? The `at` may be what set the bias's start. For now it's reported, since a line too many is the safer mistake.
-- Should a block keep a wait from a sequence of calibrations that it doesn't need, if that lies between two of its exposures? For now it does, since the wait was part of the gap between them, though it may only have served those calibrations.
 
 ## Rules that must always hold
 1. Every science exposure is in exactly one block, which is either written or reported as withheld.
@@ -27,16 +21,19 @@
 - A command that README.md doesn't list is refused, since it might be state that a block would lose.
 - A cut may fall even between two exposures of the same `expose` line.
 - An exposure or a sequence is withheld if it's too long alone. That holds even if a longer block would fit, as it can when an offset takes longer than two slews.
+- Each withheld exposure or sequence is a block of its own, even if its neighbors are withheld too.
 - A block's calibrations all come from its own script. None is invented.
 - A set of calibrations is all the matching lines of one kind that have no science between them, and are in the same sequence or in none. Arcs at different coordinates are in different sets.
 - A block keeps the script's order, so calibrations that followed its exposures still follow them.
-- An inseparable sequence with science keeps all of its calibrations and waits. Other blocks may get copies of those calibrations.
+- An inseparable sequence with science keeps all of its calibrations and waits. Another block gets just the calibrations that it needs from it, without the marks or the frames between them, and the report doesn't say so.
 - An inseparable sequence without science is copied whole, but for any `at`, to each block that needs any of it.
 - A calibration that no block needs is left out and reported. So the added overhead can be negative.
-- A flat, an arc or a standard is retaken at its original pointing. A flat or an arc from before the first `point` is taken wherever the telescope is.
+- A flat, an arc or a standard is retaken at its original pointing. A flat or an arc from before the first `point` is retaken at any hour, wherever the telescope is, with no warning.
 - Unless it comes with its sequence, a wait is kept only between two science exposures of one block. A wait always runs with its original settings.
+- A wait between two of a block's exposures is kept even if it's in a sequence of calibrations that the block doesn't need.
 - An `at` is dropped even inside a sequence, and counts as no time in the original script's total.
-- The lost timing that's reported is each cut, each gap between science exposures that changes inside a block, each `at`, and each `wait` that's dropped or isn't copied with the calibration after it. The calibration after a wait is the script's next frame, whatever waits, `at` lines or marks come between them. How long before an exposure its calibration was taken isn't reported.
+- The lost timing that's reported is each cut, each gap between science exposures that changes inside a block, each `at`, and each `wait` that's dropped or isn't copied with the calibration after it. The calibration after a wait is the script's next frame, whatever waits, `at` lines or marks come between them. So in `wait 5`, `at …`, `bias`, the wait is reported if a copy of the bias goes without it.
+- The time between a calibration and its exposure isn't a timing relationship under rule 6, so a change in it isn't reported.
 - A block pays for a slew and a full setup, since nothing is known about the block before it. Changes that no exposure or wait uses are left out, as are the script's comments.
 - Names are case-sensitive, since `r` and `R` are different filters.
 - A line that would take more than a day is refused as a mistake, since a script covers one night. The script as a whole has no limit.

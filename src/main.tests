@@ -367,3 +367,58 @@ test "flats that are copied to an earlier block keep their wait, but no time of 
       """
   })
 }
+
+test "filters whose names differ after a # don't share their flats" with scenarios {
+  commands = "binning 1x1; readout slow; exptime 5; filter V#641 #Bessel; flat 3\t# dome; "
+    + "point Field#2 00:47:33.1 -25:17:18; exptime 600; expose; filter V#642; expose; #expose"
+  with_tool(() => {
+    write_file("night.obs", script_text(commands))
+    expect report_from("night.obs --limit 30m --out q") == """
+      2 science exposures in 1 block: 1 ready, 0 withheld. The limit is 0:30:00.
+
+      Blocks
+        Block  Status  Exposures  Total    Science  Calibration  Setup    Waits
+        1      ready   1-2        0:24:19  0:21:00  0:01:45      0:01:34  0:00:00
+
+      Overhead
+                         Total    Science  Calibration  Setup    Waits
+        Original script  0:24:19  0:21:00  0:01:45      0:01:34  0:00:00
+        Ready blocks     0:24:19  0:21:00  0:01:45      0:01:34  0:00:00
+        Added setup and calibration: 0:00:00.
+
+      Calibrations that the script lacks
+        No flat matches exposure 2.
+
+      """
+
+    expect report_from("q/block-001.obs --limit 30m") == """
+      2 science exposures in 1 block: 1 ready, 0 withheld. The limit is 0:30:00.
+
+      Blocks
+        Block  Status  Exposures  Total    Science  Calibration  Setup    Waits
+        1      ready   1-2        0:24:19  0:21:00  0:01:45      0:01:34  0:00:00
+
+      Overhead
+                         Total    Science  Calibration  Setup    Waits
+        Original script  0:24:19  0:21:00  0:01:45      0:01:34  0:00:00
+        Ready blocks     0:24:19  0:21:00  0:01:45      0:01:34  0:00:00
+        Added setup and calibration: 0:00:00.
+
+      Calibrations that the script lacks
+        No flat matches exposure 2.
+
+      """
+  })
+}
+
+test "a count with a # in it is refused" with scenarios {
+  commands = "binning 1x1; readout slow; filter V; exptime 60; point NGC 253 00:47:33.1 -25:17:18; "
+    + "expose 3#deep"
+  with_tool(() => {
+    write_file("night.obs", script_text(commands))
+    expect run_command("night.obs") == CommandResult {
+      exit_code: 2,
+      stderr: "blocks: night.obs:6: expected expose [COUNT], from 1 to as many as fit in a day\n",
+    }
+  })
+}

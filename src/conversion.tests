@@ -4,7 +4,8 @@ import ./overheads_file
 import ./plain_blocks { Calibration, agrees, depends_on, inherited }
 import ./plain_report { BlockRun, clock_text, times_text }
 import ./random_scripts {
-  calibrated_commands, random_overheads, random_script, timed_commands, varied_commands,
+  calibrated_commands, random_name, random_overheads, random_script, timed_commands,
+  varied_commands, with_comments,
 }
 import ./samples { preamble, script_text }
 import ./telescope { Event, Run, Telescope, number_in }
@@ -160,6 +161,23 @@ test "scripts that are full of sequences and times of day keep the rules" (
 
 test "scripts that are full of calibrations keep the rules" (seed: u32, limit: LimitSeconds) {
   check_random_script(calibrated_commands, 50, seed, limit)
+}
+
+test "a block spells every name in full, and an overhead finds its mode by it" (seed: u32) {
+  var rng = random.new(seed)
+  mode = random_name(edit rng)
+  setup: List<Text> = [
+    "point {random_name(edit rng)} {random_name(edit rng)} 01:00:00 -30:00:00",
+    "filter {random_name(edit rng)}",
+    "binning 1x1",
+    "readout {mode}",
+    "exptime 100",
+  ]
+
+  overheads = overheads_file.read(with_comments(["frame {mode} 1", "frame {mode}#2 9"], edit rng))
+  converted = convert(with_comments(setup + ["expose"], edit rng), 1h, overheads)
+  expect converted.files[0].text.cut_text("  # line ").0
+    == "# Block 1 of 1, which takes 0:03:00.\n{setup.join("\n")}\nexpose 1"
 }
 
 test "blocks sort by name in the script's order, even if there are a thousand" {

@@ -58,6 +58,20 @@ fn draw(commands: Str, size: Int, edit rng: random.Rng) -> List<Text> {
   lines
 }
 
+// Returns a word that has a # anywhere but at its start, or none at all.
+pub fn random_name(edit rng: random.Rng) -> Text {
+  others = "V; r; 6; -; +; .; /; '; \"; \\; %; ñ; α"
+  (draw(others, 1, edit rng) + draw("#; #; #; #; {others}", rng.below(6), edit rng)).join("")
+}
+
+// Ends some of the lines with a comment, and puts comments between some of them.
+pub fn with_comments(lines: [Text], edit rng: random.Rng) -> Text {
+  comments = ["", " #", " #a", " ## a#b #c", "\t#1", "\n#expose", "\n  # a"]
+  var text = ""
+  for line in lines { text.add("{line}{comments[rng.below(comments.size)]}\n") }
+  text
+}
+
 const overhead_names = "point; offset; filter; binning; readout; frame; frame slow; frame fast; frame slow 1x1; frame fast 2x2"
 
 // A third of the files are empty, which leaves the defaults.

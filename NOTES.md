@@ -2,7 +2,6 @@
 
 ## Open questions
 - Should a wait that lets a slew settle be repeated in each block that makes that slew? In `expose`, `point B …`, `wait 20`, `expose 5`, a block that begins among the five slews to B and exposes at once. For now the report gives the cut, and doesn't name the wait if an earlier block has it.
-- Can a name contain `#`? For now it always begins a comment, so `filter V#641` is written as `filter V`. It could begin one only at the start of a word.
 - Should a `frame` overhead for a mode that the script never uses be reported? For now `frame Slow 90` or `frame 2x2 90` does nothing for `readout slow`, so a ready block may really be too long. But one file may rightly list modes that only other nights use.
 - Does a flat or a standard need its own dark? For now only science exposures inherit calibrations, so a dark that matches only the flats is left out, and reported as unneeded.
 
@@ -16,6 +15,7 @@
 7. The output folder holds all of one run's blocks, and none from another run.
 8. No written block ever waits for a time of day.
 9. Every `at` of the script is reported once, as being in no block.
+10. A block spells every target, filter and readout mode in full, as the script did.
 
 ## Other rules
 - A command that README.md doesn't list is refused, since it might be state that a block would lose.

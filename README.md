@@ -15,7 +15,7 @@ The limit is an hour by default. Without `--out` nothing is written. The exit co
 
 ## Scripts
 
-A script is UTF-8 text with one command on each line, and `#` begins a comment. Blocks are written in the same language, with comments that lead back to the original lines.
+A script is UTF-8 text with one command on each line. A `#` at the start of a word begins a comment, here and in an overheads file. Elsewhere it's part of the word, as in `filter V#641`. Blocks are written in the same language, with comments that lead back to the original lines.
 
 | Command | Meaning |
 |-|-|
@@ -66,7 +66,7 @@ The claims on `convert`, in src/conversion.stet, state most of this. src/script.
 **Checked on every run:** each block's text is read back before anything is written, and the program stops unless it gives just the block's commands.
 
 **Only tested:**
-- Reading a script and numbering its lines, reading an overheads file, and what each command does to the settings and to the count of exposures. The proofs take these as given.
+- Reading a script and numbering its lines, reading an overheads file, and what each command does to the settings and to the count of exposures. The proofs take these as given, so it's only tested that each name is read in full.
 - That a block is filled until no more fits, and has no needless change of settings.
 - The files' names, headings and comments.
 - All of the report's text, including its times, the added overhead, the missing and unneeded calibrations, and that it names each `at` once, as being in no block.

@@ -48,9 +48,10 @@ pub fn each_line(text: Str, handle: fn(Int, Str, [Str]) fails Mistake) {
       fail Mistake { line: number, message: "the line has a control character" }
     }
 
-    (code, _) = line.cut('#')
-    words = code.words().list()
-    if words.size > 0 { handle(number, words[0], words[1..]) }
+    // Only a word's first character can begin a comment, since V#641 is a filter's name.
+    words = line.words().list()
+    end = words.find_where(word => word.starts_with("#")) else words.size
+    if end > 0 { handle(number, words[0], words[1..end]) }
   }
 }
 

@@ -422,3 +422,82 @@ test "a count with a # in it is refused" with scenarios {
     }
   })
 }
+
+test "every block that slews to a target waits for it to settle" with scenarios {
+  commands =
+    "binning 1x1; readout slow; filter V; exptime 600; point NGC 253 00:47:33.1 -25:17:18; "
+      + "expose; point NGC 1365 03:33:36.4 -36:08:25; wait 20; expose 5"
+  with_tool(() => {
+    write_file("night.obs", script_text(commands))
+    expect report_from("night.obs --limit 30m --out q") == """
+      6 science exposures in 3 blocks: 3 ready, 0 withheld. The limit is 0:30:00.
+
+      Blocks
+        Block  Status  Exposures  Total    Science  Calibration  Setup    Waits
+        1      ready   1-2        0:23:39  0:21:00  0:00:00      0:02:19  0:00:20
+        2      ready   3-4        0:22:39  0:21:00  0:00:00      0:01:19  0:00:20
+        3      ready   5-6        0:22:39  0:21:00  0:00:00      0:01:19  0:00:20
+
+      Overhead
+                         Total    Science  Calibration  Setup    Waits
+        Original script  1:05:39  1:03:00  0:00:00      0:02:19  0:00:20
+        Ready blocks     1:08:57  1:03:00  0:00:00      0:04:57  0:01:00
+        Added setup and calibration: 0:02:38.
+
+      Calibrations that the script lacks
+        The script takes none at all, so its blocks have none.
+
+      Lost timing
+        Line 9: exposure 3 followed 2 at once, but is now the first in block 2.
+        Line 9: exposure 5 followed 4 at once, but is now the first in block 3.
+
+      """
+
+    expect report_from("q/block-003.obs --limit 30m") == """
+      2 science exposures in 1 block: 1 ready, 0 withheld. The limit is 0:30:00.
+
+      Blocks
+        Block  Status  Exposures  Total    Science  Calibration  Setup    Waits
+        1      ready   1-2        0:22:39  0:21:00  0:00:00      0:01:19  0:00:20
+
+      Overhead
+                         Total    Science  Calibration  Setup    Waits
+        Original script  0:22:39  0:21:00  0:00:00      0:01:19  0:00:20
+        Ready blocks     0:22:39  0:21:00  0:00:00      0:01:19  0:00:20
+        Added setup and calibration: 0:00:00.
+
+      Calibrations that the script lacks
+        The script takes none at all, so its blocks have none.
+
+      """
+  })
+}
+
+test "a standard's copy settles for 120 seconds, but a longer wait isn't for settling"
+    with scenarios {
+  commands =
+    "binning 1x1; readout slow; filter V; exptime 10; point SA 92-342 00:55:09.9 +00:43:13; "
+      + "wait 120; standard; point NGC 253 00:47:33.1 -25:17:18; wait 121; exptime 750; expose 2"
+  with_tool(() => {
+    write_file("night.obs", script_text(commands))
+    expect report_from("night.obs --limit 30m") == """
+      2 science exposures in 2 blocks: 2 ready, 0 withheld. The limit is 0:30:00.
+
+      Blocks
+        Block  Status  Exposures  Total    Science  Calibration  Setup    Waits
+        1      ready   1          0:17:59  0:13:00  0:00:40      0:02:19  0:02:00
+        2      ready   2          0:17:59  0:13:00  0:00:40      0:02:19  0:02:00
+
+      Overhead
+                         Total    Science  Calibration  Setup    Waits
+        Original script  0:33:00  0:26:00  0:00:40      0:02:19  0:04:01
+        Ready blocks     0:35:58  0:26:00  0:01:20      0:04:38  0:04:00
+        Added setup and calibration: 0:02:59.
+
+      Lost timing
+        Line 9: 'wait 121' is in no block.
+        Line 11: exposure 2 followed 1 at once, but is now the first in block 2.
+
+      """
+  })
+}

@@ -3,6 +3,7 @@
 import ./inheritance { goes_with, inherits, is_candidate, is_chosen, matches }
 import ./night { Night, Span, Step }
 import ./script { Kind, Performed }
+import ./settling { settles }
 
 // The block's steps, in the script's order.
 pub spec fn contents(night: Night, exposures: Span) -> [Step] {
@@ -32,15 +33,28 @@ pub spec fn share(night: Night, exposures: Span, index: Int) -> Step? {
     return if count > 0 { Step { ..step, action: :expose(count) } } else { none }
   }
 
-  is_in_own_sequence = step.sequence is some(number)
-    and night.sequences.get(number) is some(sequence)
-    and common(sequence.exposures.from, sequence.exposures.to, exposures) > 0
   is_wait_between = step.action is :wait(_) | :wait_until(_)
     and exposures.from < step.exposures_before < exposures.to
-  if is_inherited(night, exposures, index) or is_in_own_sequence or is_wait_between {
+  if is_needed(night, exposures, index) or is_own(night, exposures, step) or is_wait_between {
     step
   } else {
     none
+  }
+}
+
+// The step takes some of these exposures, or is in a sequence that does.
+pub spec fn is_own(night: Night, exposures: Span, step: Step) -> Bool {
+  takes_any(step, exposures)
+    or (step.sequence is some(number)
+      and night.sequences.get(number) is some(sequence)
+      and common(sequence.exposures.from, sequence.exposures.to, exposures) > 0)
+}
+
+// The block needs the step, however far that is from its exposures.
+pub spec fn is_needed(night: Night, exposures: Span, index: Int) -> Bool {
+  is_inherited(night, exposures, index) or any at, frame in night.steps {
+    (is_own(night, exposures, frame) or is_inherited(night, exposures, at))
+      and settles(night.steps, index, frame)
   }
 }
 
@@ -90,6 +104,32 @@ pub proof fn no_exposure_goes_uncalibrated(
   prove inherits(night, science, chosen)
   shares_have(night, exposures, chosen, steps.size)
   only_times_of_day_go(shares(night, exposures, 0, steps.size), steps[chosen])
+}
+
+// Whatever brings a frame into a block, its settling waits come before it there.
+pub proof fn no_frame_is_unsettled(night: Night, exposures: Span, wait: Size) {
+  claim every at, frame in contents(night, exposures) {
+    if settles(night.steps, wait, frame) { contents(night, exposures)[..at].has(night.steps[wait]) }
+  }
+
+  settled_so_far(night, exposures, wait, night.steps.size)
+}
+
+proof fn settled_so_far(night: Night, exposures: Span, wait: Size, end: Int) {
+  require 0 <= end <= night.steps.size
+  decreases end
+  spec so_far = without_times_of_day(shares(night, exposures, 0, end))
+  claim every at, frame in so_far {
+    if settles(night.steps, wait, frame) { so_far[..at].has(night.steps[wait]) }
+  }
+
+  if end == 0 { return }
+  settled_so_far(night, exposures, wait, end - 1)
+  if share(night, exposures, end - 1) is some(frame) and settles(night.steps, wait, frame) {
+    prove share(night, exposures, wait) == night.steps[wait]
+    shares_have(night, exposures, wait, end - 1)
+    only_times_of_day_go(shares(night, exposures, 0, end - 1), night.steps[wait])
+  }
 }
 
 proof fn shares_have(night: Night, exposures: Span, index: Int, end: Int) {

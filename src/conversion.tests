@@ -4,8 +4,8 @@ import ./overheads_file
 import ./plain_blocks { Calibration, agrees, depends_on, inherited }
 import ./plain_report { BlockRun, clock_text, times_text }
 import ./random_scripts {
-  calibrated_commands, random_name, random_overheads, random_script, timed_commands,
-  varied_commands, with_comments,
+  calibrated_commands, random_name, random_overheads, random_script, slewing_commands,
+  timed_commands, varied_commands, with_comments,
 }
 import ./samples { preamble, script_text }
 import ./telescope { Event, Run, Telescope, number_in }
@@ -73,10 +73,13 @@ fn check_ready_block(night: Run, row: Row, text: Str, limit: Int, edit telescope
   expect block.times.total() <= estimate.total() <= limit
   expect block.named("at") == []
 
-  for event in block.events {
+  for index, event in block.events {
     original = night.events.first_where(other => other.line == event.line)
       else panic("a block names a line that the script doesn't have")
     expect event.name == original.name and agrees(event, original, depends_on(original))
+    for wait in plain_blocks.settling_waits(night, original) {
+      expect block.events[..index].count(earlier => earlier.line == wait) == 1
+    }
   }
 
   science = night.named("expose")
@@ -161,6 +164,10 @@ test "scripts that are full of sequences and times of day keep the rules" (
 
 test "scripts that are full of calibrations keep the rules" (seed: u32, limit: LimitSeconds) {
   check_random_script(calibrated_commands, 50, seed, limit)
+}
+
+test "scripts that are full of slews and waits keep the rules" (seed: u32, limit: LimitSeconds) {
+  check_random_script(slewing_commands, 60, seed, limit)
 }
 
 test "a block spells every name in full, and an overhead finds its mode by it" (seed: u32) {

@@ -1,7 +1,7 @@
 // Follows a script from top to bottom, and gives each action the settings that it inherits.
 import ./script {
   Action, Extent, Line, Mistake, Performed, actions_performed, exposures_before_sequence,
-  exposures_taken, has_open_sequence, is_valid, may_follow, repeated, sequence_extents,
+  exposures_taken, has_open_sequence, is_valid, may_follow, points_in, repeated, sequence_extents,
   settings_after, splits_a_sequence,
 }
 import ./settings { Name, Settings }
@@ -23,6 +23,7 @@ pub data Step {
   action: Action,
   settings: Settings,
   exposures_before: Int,
+  points_before: Int,  // the same for all the steps from one `point` line to the next
   sequence: Size?,  // the inseparable sequence that it begins, ends or is in
 }
 
@@ -94,6 +95,7 @@ spec fn record_actions(steps: [Step], actions: [Performed]) -> Bool {
     step.line == actions[index].line
       and step.action == actions[index].action
       and step.settings == step.action.depends_on(actions[index].settings)
+      and step.points_before == actions[index].points_before
       and step.sequence == actions[index].sequence
   }
 }
@@ -141,10 +143,11 @@ pub fn Night.new(lines: [Line]) -> Night {
     }
   }
 
-  var steps = List<Step>(), current = Settings {}, exposure_count = 0
+  var steps = List<Step>(), current = Settings {}, exposure_count = 0, point_count = 0
   var sequences = List<Sequence>(), open: Size? = none
   for index, line in lines {
     invariant current == settings_after(Settings {}, lines[..index])
+    invariant point_count == points_in(lines[..index])
     invariant exposures_of(steps) == exposures_taken(Settings {}, lines[..index])
     invariant exposure_count == exposures_of(steps).size and is_numbered(steps)
     invariant are_in_order(sequences, exposure_count)
@@ -170,7 +173,10 @@ pub fn Night.new(lines: [Line]) -> Night {
     }
 
     match line.command {
-      :set(change) => current = current.after(change)
+      :set(change) => {
+        current = current.after(change)
+        if change is :point(_) { point_count += 1 }
+      }
       :act(action) => {
         if action is :begin_sequence {
           if open is not none {
@@ -185,6 +191,7 @@ pub fn Night.new(lines: [Line]) -> Night {
           action,
           settings: inherited(line.number, action, current),
           exposures_before: exposure_count,
+          points_before: point_count,
           sequence: if open is none { none } else { sequences.size },
         })
 

@@ -51,6 +51,19 @@ fn set_of(night: Run, frame: Event, kind: Calibration) -> List<Int> {
     .map(other => other.line)
 }
 
+// Returns the lines of the settling waits that have to come before this event.
+pub fn settling_waits(night: Run, frame: Event) -> List<Int> {
+  if frame.point is none or frame.name is not ("expose" | "flat" | "arc" | "standard") { return [] }
+  var lines = List<Int>()
+  for event in night.events {
+    if event.point != frame.point { continue }
+    if event.is_frame() { break }
+    if event.name == "wait" and event.ended - event.began <= 120_000 { lines.push(event.line) }
+  }
+
+  lines
+}
+
 // Returns the events of the block that has the exposures from `from` up to `to`.
 pub fn events_for(night: Run, from: Int, to: Int) -> List<Event> {
   science = night.named("expose").filter(frame => from <= frame.exposures_before < to)
@@ -63,13 +76,17 @@ pub fn events_for(night: Run, from: Int, to: Int) -> List<Event> {
     }
   }
 
-  night.events.filter(event => match event.name {
+  taken = night.events.filter(event => match event.name {
     "expose" => from <= event.exposures_before < to
     "at" => false
     else => needed.has(event.line)
       or (event.sequence is not none and science.any(frame => frame.sequence == event.sequence))
       or (event.name == "wait" and from < event.exposures_before < to)
   })
+
+  waits = taken.flat_map(frame => settling_waits(night, frame))
+  added = night.events.filter(event => waits.has(event.line) and not taken.has(event))
+  (taken + added).sorted_by(event => event.line)
 }
 
 // Returns the text of that block, without its heading.

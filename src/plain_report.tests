@@ -151,7 +151,7 @@ fn lost_wait(wait: Event, later: [Event], blocks: [BlockRun]) -> Text? {
   command = "{wait.name} {wait.value}"
   if not blocks.any(block => block.has_line(wait.line)) { return "'{command}' is in no block" }
 
-  frame = try later.first_where(event => event.name is not ("wait" | "at" | "inseparable" | "end"))
+  frame = try later.first_where(event => event.is_frame())
   if frame.name == "expose" { return none }
   if not blocks.any(block => block.has_line(frame.line) and not block.has_line(wait.line)) {
     return none

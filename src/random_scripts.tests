@@ -22,6 +22,14 @@ pub const calibrated_commands = """
   offset 5 0; filter V; filter R; exptime 10; exptime 100
   """
 
+// Most slews are followed by waits, on either side of the limit for settling.
+pub const slewing_commands = """
+  expose 1; expose 4; mark; mark; bias 1; dark 1; flat 1; arc 1; standard 1; at 03:00:00
+  point A 01:00:00 -30:00:00; point A 01:00:00 -30:00:00; point B 02:00:00 -00:30:00
+  point B 02:00:00 -00:30:00; wait 0; wait 20; wait 20; wait 120; wait 120.001
+  offset 5 0; filter V; filter R; exptime 10
+  """
+
 // These are all allowed before the first `point`.
 const afternoon_commands = """
   bias 2; dark 1; flat 1; arc 1; mark; wait 5; at 21:00:00

@@ -49,6 +49,7 @@ pub spec data Performed {
   line: Int,
   action: Action,
   settings: Settings,
+  points_before: Int,
   sequence: Int?,  // the inseparable sequence that it begins, ends or is in, counted from 0
 }
 
@@ -63,10 +64,14 @@ pub spec fn actions_performed(start: Settings, lines: [Line]) -> [Performed] {
       line: last.number,
       action,
       settings: settings_after(start, earlier),
+      points_before: points_in(earlier),
       sequence: if is_in_sequence { sequence_extents(earlier).size } else { none },
     },
   ]
 }
+
+// How many `point` lines there are, even if some of them name the same target.
+pub spec fn points_in(lines: [Line]) -> Int { lines.count(line => line.command is :set(:point(_))) }
 
 // The settings that make a difference to an action.
 pub spec fn Action.depends_on(self, all: Settings) -> Settings {

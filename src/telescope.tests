@@ -7,11 +7,14 @@ pub data Event {
   value: Text,  // what followed the name
   line: Int,    // the one that its comment names, if it has one
   settings: Map<Text, Text>,
+  point: Int?,  // the last `point` line before it
   sequence: Int?,  // the line that began it
   exposures_before: Int,
   began: Int,
   ended: Int,
 }
+
+pub fn Event.is_frame(self) -> Bool { @name is not ("at" | "wait" | "inseparable" | "end") }
 
 pub data Times { science: Int = 0, calibration: Int = 0, setup: Int = 0, waits: Int = 0 }
 
@@ -47,13 +50,14 @@ fn milliseconds_in(seconds: Str) -> Int {
 }
 
 pub fn Telescope.run(edit self, text: Str) -> Run {
-  var run = Run {}, sequence: Int? = none, exposures = 0
+  var run = Run {}, point: Int? = none, sequence: Int? = none, exposures = 0
   for index, whole in text.lines() {
     (code, comment) = whole.cut_text("  # line ")
     (name, rest) = code.cut(' ')
     value = rest else ""
     line = if comment is some(origin) { number_in(origin.cut(',').0) } else { index + 1 }
     if name == "#" { continue }
+    if name == "point" { point = line }
     if setting_names.words().has(name) {
       if @change(name, value) { run.times.setup += @overheads[name] }
       continue
@@ -69,6 +73,7 @@ pub fn Telescope.run(edit self, text: Str) -> Run {
         value,
         line,
         settings: @settings,
+        point,
         sequence,
         exposures_before: exposures,
         began,

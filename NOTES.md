@@ -1,7 +1,6 @@
 # Notes
 
 ## Open questions
-- Should a wait that lets a slew settle be repeated in each block that makes that slew? In `expose`, `point B …`, `wait 20`, `expose 5`, a block that begins among the five slews to B and exposes at once. For now the report gives the cut, and doesn't name the wait if an earlier block has it.
 - Should a `frame` overhead for a mode that the script never uses be reported? For now `frame Slow 90` or `frame 2x2 90` does nothing for `readout slow`, so a ready block may really be too long. But one file may rightly list modes that only other nights use.
 - Does a flat or a standard need its own dark? For now only science exposures inherit calibrations, so a dark that matches only the flats is left out, and reported as unneeded.
 
@@ -16,6 +15,7 @@
 8. No written block ever waits for a time of day.
 9. Every `at` of the script is reported once, as being in no block.
 10. A block spells every target, filter and readout mode in full, as the script did.
+11. No block takes a science exposure, flat, arc or standard without first having the settling waits of its `point` line.
 
 ## Other rules
 - A command that README.md doesn't list is refused, since it might be state that a block would lose.
@@ -29,7 +29,9 @@
 - An inseparable sequence without science is copied whole, but for any `at`, to each block that needs any of it.
 - A calibration that no block needs is left out and reported. So the added overhead can be negative.
 - A flat, an arc or a standard is retaken at its original pointing. A flat or an arc from before the first `point` is retaken at any hour, wherever the telescope is, with no warning.
-- Unless it comes with its sequence, a wait is kept only between two science exposures of one block. A wait always runs with its original settings.
+- Every `point` line has its own settling waits, even if it repeats the last one. A longer wait, an `at`, a mark or a change of settings before a short wait doesn't stop it from being one.
+- A frame that's in a block only because of its sequence still brings its settling waits.
+- Unless it's a settling wait or comes with its sequence, a wait is kept only between two science exposures of one block. A wait always runs with its original settings.
 - A wait between two of a block's exposures is kept even if it's in a sequence of calibrations that the block doesn't need.
 - An `at` is dropped even inside a sequence, and counts as no time in the original script's total.
 - The lost timing that's reported is each cut, each gap between science exposures that changes inside a block, each `at`, and each `wait` that's dropped or isn't copied with the calibration after it. The calibration after a wait is the script's next frame, whatever waits, `at` lines or marks come between them. So in `wait 5`, `at …`, `bias`, the wait is reported if a copy of the bias goes without it.

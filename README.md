@@ -40,6 +40,8 @@ Blocks are filled in the script's order, and a cut may fall between any two scie
 | flat, standard | binning, readout and filter |
 | arc | the same, and one at the same coordinates is preferred |
 
+A `wait` of at most 120 seconds is a settling wait if it follows a `point` line with no frame and no other `point` between them. Longer waits aren't taken for settling. A block has all of a `point` line's settling waits, once each, if it takes a science exposure, flat, arc or standard from between that line and the next `point`. One that lies in a sequence that the block doesn't take is copied alone. They count toward the limit.
+
 ## Overheads
 
 Durations are estimates, so give your telescope's own figures, as [examples/overheads.txt](examples/overheads.txt) does. The defaults, in seconds, are `point 60`, `offset 5`, `filter 15`, `binning 2` and `readout 2` to change a setting, and `frame 30` to read out a frame. `frame` may also name a readout mode, and after it a binning.
@@ -50,8 +52,9 @@ Durations are estimates, so give your telescope's own figures, as [examples/over
 - Every science exposure is in exactly one block, ready or withheld.
 - It's taken there with exactly its original settings, whatever state the telescope starts in.
 - No cut falls between two science exposures of an inseparable sequence.
-- A block has all of each set of calibrations that its exposures inherit, the calibrations and waits of its own sequences, and the waits between its exposures. It takes no other frame and has no other wait. They're in the script's order, each with the original settings that it depends on.
+- A block has all of each set of calibrations that its exposures inherit, the calibrations and waits of its own sequences, the waits between its exposures, and its frames' settling waits. It takes no other frame and has no other wait. They're in the script's order, each with the original settings that it depends on.
 - No exposure goes without a kind of calibration that the script has a match for.
+- Each science exposure, flat, arc and standard in a block comes after all the settling waits of its `point` line.
 - No block has a command that waits for a time of day.
 - A block's estimated time is the sum of its frames, waits and changes of settings, at the given overheads.
 - A block gets a file just when that time is within the limit, and one that's over has no permitted cut inside it.

@@ -3,12 +3,14 @@ part proofs/block
 
 import ./calibrations { Calibrations, gives_what_is_inherited }
 import ./contents {
-  carry_out, contents, is_inherited, share, shares, takes_any, without_times_of_day,
+  carry_out, contents, is_inherited, is_needed, is_own, share, shares, takes_any,
+  without_times_of_day,
 }
 import ./inheritance { inherits }
 import ./night { Night, Span, Step, exposures_of, exposures_of_join, step_has_its_exposures }
 import ./script { Count, Line, actions_performed, exposures_taken, settings_after }
 import ./settings { Settings }
+import ./settling { Settling }
 
 pub type Block { pub readonly exposures: Span, pub readonly lines: List<Line> }
   // The queue may start a block at any hour, so one that waited for the clock would stall it.
@@ -29,26 +31,30 @@ pub spec fn Block.is_self_contained(self, night: Night) -> Bool {
   }
 }
 
-pub fn Block.new(night: Night, calibrations: Calibrations, exposures: Span) -> Block {
+pub fn Block.new(
+  night: Night,
+  calibrations: Calibrations,
+  settling: Settling,
+  exposures: Span,
+) -> Block {
   require 0 <= exposures.from < exposures.to <= night.exposure_count
-  proved require calibrations.are_for(night)
+  proved require calibrations.are_for(night) and settling.is_for(night.steps)
   claim result.exposures == exposures and result.is_faithful(night)
   claim if night.permits_block(exposures) { result.is_self_contained(night) }
 
-  Block { exposures, lines: with_setup(steps_for(night, calibrations, exposures)) }
+  needed = needed_steps(night, calibrations, settling, exposures)
+  Block { exposures, lines: with_setup(steps_for(night, exposures, needed)) }
 }
 
 // The steps keep the script's order, so a calibration stays on the same side of its exposures.
-fn steps_for(night: Night, calibrations: Calibrations, exposures: Span) -> List<Step> {
+fn steps_for(night: Night, exposures: Span, needed: Set<Size>) -> List<Step> {
   require 0 <= exposures.from < exposures.to <= night.exposure_count
-  proved require calibrations.are_for(night)
   claim exposures_of(result) == exposures_of(night.steps)[exposures.from..exposures.to]
-  claim if night.permits_block(exposures) {
+  claim if night.permits_block(exposures) and are_needed(night, exposures, needed) {
     result == shares(night, exposures, 0, night.steps.size)
   }
 
   nearby = night.steps_around(exposures)
-  needed = inherited_steps(night, calibrations, exposures)
   earlier = copies(night, needed, Span { from: 0, to: nearby.from })
   own = own_steps(night, exposures, nearby, needed)
   later = copies(night, needed, Span { from: nearby.to, to: night.steps.size })
@@ -57,7 +63,7 @@ fn steps_for(night: Night, calibrations: Calibrations, exposures: Span) -> List<
   proof exposures_of_join(earlier, own)
   proof exposures_of_join(earlier + own, later)
 
-  prove if night.permits_block(exposures) {
+  prove if night.permits_block(exposures) and are_needed(night, exposures, needed) {
     earlier == shares(night, exposures, 0, nearby.from)
       and later == shares(night, exposures, nearby.to, night.steps.size)
   } by {
@@ -68,6 +74,41 @@ fn steps_for(night: Night, calibrations: Calibrations, exposures: Span) -> List<
   proof shares_join(night, exposures, 0, nearby.from, nearby.to)
   proof shares_join(night, exposures, 0, nearby.to, night.steps.size)
   earlier + own + later
+}
+
+// The settling waits come last, since they're for every frame that the block takes.
+fn needed_steps(
+  night: Night,
+  calibrations: Calibrations,
+  settling: Settling,
+  exposures: Span,
+) -> Set<Size> {
+  require 0 <= exposures.from < exposures.to <= night.exposure_count
+  proved require calibrations.are_for(night) and settling.is_for(night.steps)
+  claim if night.permits_block(exposures) { are_needed(night, exposures, result) }
+
+  nearby = night.steps_around(exposures)
+  var needed = inherited_steps(night, calibrations, exposures)
+  var taken = needed.keys()
+  for index in nearby.from..nearby.to {
+    invariant every at: Size {
+      taken.has(at)
+        == (needed.has(at)
+          or (nearby.from <= at < index and is_own(night, exposures, night.steps[at])))
+    }
+
+    step = night.steps[index]
+    if step.exposures().overlap(exposures) > 0 or is_in_own_sequence(night, step, exposures) {
+      taken.push(index)
+    }
+  }
+
+  needed.add_all(settling.needed_by(night.steps, taken))
+  needed
+}
+
+fn is_in_own_sequence(night: Night, step: Step, exposures: Span) -> Bool {
+  step.sequence is some(index) and night.sequences[index].exposures.overlap(exposures) > 0
 }
 
 fn inherited_steps(night: Night, calibrations: Calibrations, exposures: Span) -> Set<Size> {
@@ -136,12 +177,10 @@ fn own_steps(night: Night, exposures: Span, nearby: Span, needed: Set<Size>) -> 
   proved require 0 <= nearby.from <= nearby.to <= night.steps.size
   proved require exposures_of(night.steps[..nearby.from]).size <= exposures.from
   proved require exposures_of(night.steps[..nearby.to]).size >= exposures.to
-  proved require every index in 0..night.steps.size {
-    needed.has(index) == is_inherited(night, exposures, index)
-  }
-
   claim exposures_of(result) == exposures_of(night.steps)[exposures.from..exposures.to]
-  claim result == shares(night, exposures, nearby.from, nearby.to)
+  claim if are_needed(night, exposures, needed) {
+    result == shares(night, exposures, nearby.from, nearby.to)
+  }
 
   var steps = List<Step>()
   for index in nearby.from..nearby.to {
@@ -154,11 +193,13 @@ fn own_steps(night: Night, exposures: Span, nearby: Span, needed: Set<Size>) -> 
     }
 
     // It has its share of every other step so far, too.
-    invariant steps == shares(night, exposures, nearby.from, index)
+    invariant if are_needed(night, exposures, needed) {
+      steps == shares(night, exposures, nearby.from, index)
+    }
 
     proof step_has_its_exposures(night.steps, index)
     kept = share_of(night, night.steps[index], exposures, needed.has(index))
-    prove kept == share(night, exposures, index)
+    prove if are_needed(night, exposures, needed) { kept == share(night, exposures, index) }
     if kept is some(step) { steps.push(step) }
   }
 
@@ -166,9 +207,8 @@ fn own_steps(night: Night, exposures: Span, nearby: Span, needed: Set<Size>) -> 
 }
 
 // Returns the part of a step that falls to the block with these exposures.
-fn share_of(night: Night, step: Step, exposures: Span, is_needed: Bool) -> Step? {
-  is_kept = is_needed
-    or (step.sequence is some(index) and night.sequences[index].exposures.overlap(exposures) > 0)
+fn share_of(night: Night, step: Step, exposures: Span, is_wanted: Bool) -> Step? {
+  is_kept = is_wanted or is_in_own_sequence(night, step, exposures)
   match step.action {
     :expose(_) => Step {
       ..step,

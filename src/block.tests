@@ -3,7 +3,7 @@ import ./syntax
 
 fn block_of(commands: Str, from: Int, to: Int) -> Text {
   night = night_of(commands)
-  block = Block(night, Calibrations(night), Span { from, to })
+  block = Block(night, Calibrations(night), Settling(night.steps), Span { from, to })
   block.lines.map(line => syntax.command_text(line.command)).join("; ")
 }
 
@@ -43,7 +43,8 @@ test "a sequence keeps all of its calibrations, and gets no second copy" {
 
 test "a wait between a block's exposures is kept, after the changes that came before it" {
   commands = "{preamble}; wait 1; expose; offset 5 0; wait 2; filter R; expose; wait 3; expose"
-  expect block_of(commands, 0, 2) == "{preamble}; expose 1; offset 5 0; wait 2; filter R; expose 1"
+  expect block_of(commands, 0, 2)
+    == "{preamble}; wait 1; expose 1; offset 5 0; wait 2; filter R; expose 1"
 }
 
 test "a sequence keeps all of its waits, but no time of day" {
@@ -55,4 +56,43 @@ test "a copied sequence keeps its marks and waits, but no time of day" {
   commands = "{preamble}; inseparable; at 03:00:00; flat; wait 1; at 03:10:00; flat; end; expose 2"
   expect block_of(commands, 1, 2)
     == "inseparable; {preamble}; flat 1; wait 1; flat 1; end; expose 1"
+}
+
+const point_b = "point B 02:00:00 -30:00:00"
+
+test "a later block has each settling wait, with its own settings" {
+  commands =
+    "{preamble}; wait 1; wait 120.001; at 03:00:00; offset 5 0; wait 120; filter R; expose 2"
+  expect block_of(commands, 1, 2) == "{preamble}; wait 1; offset 5 0; wait 120; filter R; expose 1"
+}
+
+test "a wait isn't for settling before the first slew, after a frame, or past another slew" {
+  commands = each(
+    "wait 1; {preamble}",
+    "{preamble}; binning 2x2; bias; binning 1x1; wait 1",
+    "{point_b}; wait 1; {preamble}",
+    "{preamble}; wait 1; {preamble}",
+  )
+
+  expect block_of("{commands}; expose", 0, 1) == "{preamble}; expose 1"
+}
+
+test "a flat, an arc or a standard brings its settling wait, and a bias or a dark doesn't" {
+  kind = each("flat", "arc", "standard", "bias", "dark")
+  block = block_of("{preamble}; wait 1; {kind}; {point_b}; expose", 0, 1)
+  expect block.contains("{kind} 1")
+  expect block.contains("wait 1") == (kind is not ("bias" | "dark"))
+}
+
+test "a frame that only comes with its sequence still brings its settling wait" {
+  rest = each("end; {point_b}; expose 1", "{point_b}; expose 1; end")
+  commands = "{preamble}; wait 1; inseparable; readout fast; flat 1; readout slow; bias 1; {rest}"
+  expect block_of(commands, 0, 1) == commands
+}
+
+test "a settling wait is copied alone from a sequence that the block doesn't take" {
+  expect block_of("{preamble}; inseparable; wait 1; expose; wait 2; end; expose", 1, 2)
+    == "{preamble}; wait 1; expose 1"
+  expect block_of("{preamble}; inseparable; wait 1; flat; end; filter R; expose", 0, 1)
+    == "{preamble}; wait 1; filter R; expose 1"
 }

@@ -118,6 +118,7 @@ pub proof fn no_frame_is_unsettled(night: Night, exposures: Span, wait: Size) {
 proof fn settled_so_far(night: Night, exposures: Span, wait: Size, end: Int) {
   require 0 <= end <= night.steps.size
   decreases end
+
   spec so_far = without_times_of_day(shares(night, exposures, 0, end))
   claim every at, frame in so_far {
     if settles(night.steps, wait, frame) { so_far[..at].has(night.steps[wait]) }

@@ -24,7 +24,7 @@ pub data Step {
   settings: Settings,
   exposures_before: Int,
   points_before: Int,  // the same for all the steps from one `point` line to the next
-  sequence: Size?,  // the inseparable sequence that it begins, ends or is in
+  sequence: Size?,     // the inseparable sequence that it begins, ends or is in
 }
 
 pub data Sequence { steps: Span, exposures: Span }

@@ -2,18 +2,27 @@
 import ./block { Block }
 import ./calibrations { Calibrations }
 import ./night { Night, Span }
+import ./settling { Settling }
 import ./timing { Costs, Overheads, is_within }
 
 pub type Planner {
   pub readonly night: Night,
   pub readonly calibrations: Calibrations,
+  pub readonly settling: Settling,
   pub readonly overheads: Overheads,
   pub readonly limit: Duration,
 }
   claim @calibrations.are_for(@night)
+  claim @settling.is_for(@night.steps)
 
 pub fn Planner.new(take night: Night, overheads: Overheads, limit: Duration) -> Planner {
-  Planner { calibrations: Calibrations(night), night, overheads, limit }
+  Planner {
+    calibrations: Calibrations(night),
+    settling: Settling(night.steps),
+    night,
+    overheads,
+    limit,
+  }
 }
 
 pub fn Planner.costs(self, block: Block) -> Costs { timing.costs(block.lines, @overheads) }
@@ -90,5 +99,5 @@ fn Planner.longest_block(self, from: Int) -> Block {
 }
 
 fn Planner.block_reaching(self, from: Int, position: Int) -> Block {
-  Block(@night, @calibrations, Span { from, to: @night.next_cut(position) })
+  Block(@night, @calibrations, @settling, Span { from, to: @night.next_cut(position) })
 }

@@ -7,7 +7,7 @@ pub data Event {
   value: Text,  // what followed the name
   line: Int,    // the one that its comment names, if it has one
   settings: Map<Text, Text>,
-  point: Int?,  // the last `point` line before it
+  point: Int?,     // the last `point` line before it
   sequence: Int?,  // the line that began it
   exposures_before: Int,
   began: Int,

@@ -1,6 +1,10 @@
 // Lemmas about the shares that a block gets of a night's steps.
 part of block
 
+spec fn are_needed(night: Night, exposures: Span, indexes: Set<Size>) -> Bool {
+  every index in 0..night.steps.size { indexes.has(index) == is_needed(night, exposures, index) }
+}
+
 proof fn shares_join(night: Night, exposures: Span, from: Int, middle: Int, to: Int) {
   require from <= middle <= to
   decreases to - middle
@@ -23,13 +27,10 @@ proof fn none_picked(steps: [Step], indexes: Set<Size>, from: Int, middle: Int, 
   claim picked(steps, indexes, from, to) == picked(steps, indexes, from, middle)
 }
 
-// Away from its own exposures, a block that splits no sequence gets only what they inherit.
+// Away from its own exposures, a block that splits no sequence gets only what it needs.
 proof fn shares_from_afar(night: Night, exposures: Span, needed: Set<Size>, from: Int, to: Int) {
   require 0 <= from <= to <= night.steps.size and night.permits_block(exposures)
-  require every index in 0..night.steps.size {
-    needed.has(index) == is_inherited(night, exposures, index)
-  }
-
+  require are_needed(night, exposures, needed)
   require every index in from..to {
     night.steps[index].exposures_after() < exposures.from
       or night.steps[index].exposures_before > exposures.to

@@ -501,3 +501,33 @@ test "a standard's copy settles for 120 seconds, but a longer wait isn't for set
       """
   })
 }
+
+test "flats bring their darks, from before them or else after" with scenarios {
+  commands = "binning 1x1; readout slow; filter V; exptime 5; dark 3; flat 3; exptime 8; filter R; "
+    + "flat 2; point NGC 253 00:47:33.1 -25:17:18; exptime 600; filter V; expose; filter R; "
+    + "expose; dark; exptime 8; dark 2; exptime 5; dark 4"
+  with_tool(() => {
+    write_file("night.obs", script_text(commands))
+    expect report_from("night.obs --limit 30m") == """
+      2 science exposures in 2 blocks: 2 ready, 0 withheld. The limit is 0:30:00.
+
+      Blocks
+        Block  Status  Exposures  Total    Science  Calibration  Setup    Waits
+        1      ready   1          0:25:49  0:10:30  0:14:00      0:01:19  0:00:00
+        2      ready   2          0:24:51  0:10:30  0:13:02      0:01:19  0:00:00
+
+      Overhead
+                         Total    Science  Calibration  Setup    Waits
+        Original script  0:41:56  0:21:00  0:18:52      0:02:04  0:00:00
+        Ready blocks     0:50:40  0:21:00  0:27:02      0:02:38  0:00:00
+        Added setup and calibration: 0:08:44.
+
+      Calibrations that no block needs
+        Line 20: dark 4
+
+      Lost timing
+        Line 15: exposure 2 followed 1 after 0:00:15, but is now the first in block 2.
+
+      """
+  })
+}

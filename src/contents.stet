@@ -1,6 +1,8 @@
 // What the block for a span of exposures has to hold, as NOTES.md states it. The claims use these
 // definitions, and the code in block.stet doesn't.
-import ./inheritance { goes_with, inherits, is_candidate, is_chosen, matches }
+import ./inheritance {
+  brings, inherits, is_candidate, is_chosen, is_corrected_by, is_in_chosen_set, matches,
+}
 import ./night { Night, Span, Step }
 import ./script { Kind, Performed }
 import ./settling { settles }
@@ -95,15 +97,51 @@ pub proof fn no_exposure_goes_uncalibrated(
   require any step in night.steps { matches(step, kind, night.steps[science]) }
   claim any step in contents(night, exposures) { matches(step, kind, night.steps[science]) }
 
-  steps = night.steps
-  exposure = steps[science]
-  chosen = steps[..science].find_last_where(step => is_candidate(steps, exposure, kind, step))
-    else steps.find_where(step => is_candidate(steps, exposure, kind, step))
-    else 0
-  prove is_chosen(steps, science, kind, chosen)
+  chosen = chosen_match(night, science, kind)
   prove inherits(night, science, chosen)
-  shares_have(night, exposures, chosen, steps.size)
-  only_times_of_day_go(shares(night, exposures, 0, steps.size), steps[chosen])
+  block_has_inherited(night, exposures, chosen)
+}
+
+// Nor does a flat, an arc or a standard that it inherits go without darks.
+pub proof fn no_calibration_goes_without_darks(
+  night: Night,
+  exposures: Span,
+  science: Size,
+  frame: Size,
+) {
+  require science < night.steps.size and takes_any(night.steps[science], exposures)
+  require frame < night.steps.size and is_in_chosen_set(night, science, frame)
+  require night.steps[frame].action is :calibrate(:flat | :arc | :standard, _)
+  require any step in night.steps { matches(step, :dark, night.steps[frame]) }
+  claim any step in contents(night, exposures) { matches(step, :dark, night.steps[frame]) }
+
+  chosen = chosen_match(night, frame, :dark)
+  prove inherits(night, science, chosen)
+  block_has_inherited(night, exposures, chosen)
+}
+
+// If a frame has any match of a kind that corrects it, this is one that it brings.
+spec fn chosen_match(night: Night, index: Int, kind: Kind) -> Int {
+  claim if night.steps.get(index) is some(frame)
+      and is_corrected_by(frame, kind)
+      and any step in night.steps { matches(step, kind, frame) } {
+    is_chosen(night.steps, index, kind, result) and brings(night, index, result)
+  }
+
+  steps = night.steps
+  frame = steps.get(index) else return 0
+  steps[..index].find_last_where(step => is_candidate(steps, frame, kind, step))
+    else steps.find_where(step => is_candidate(steps, frame, kind, step))
+    else 0
+}
+
+proof fn block_has_inherited(night: Night, exposures: Span, index: Int) {
+  require 0 <= index < night.steps.size and night.steps[index].action is :calibrate(_, _)
+  require is_inherited(night, exposures, index)
+  claim contents(night, exposures).has(night.steps[index])
+
+  shares_have(night, exposures, index, night.steps.size)
+  only_times_of_day_go(shares(night, exposures, 0, night.steps.size), night.steps[index])
 }
 
 // Whatever brings a frame into a block, its settling waits come before it there.

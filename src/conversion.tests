@@ -4,8 +4,8 @@ import ./overheads_file
 import ./plain_blocks { Calibration, agrees, depends_on, inherited }
 import ./plain_report { BlockRun, clock_text, times_text }
 import ./random_scripts {
-  calibrated_commands, random_name, random_overheads, random_script, slewing_commands,
-  timed_commands, varied_commands, with_comments,
+  calibrated_commands, dark_commands, random_name, random_overheads, random_script,
+  slewing_commands, timed_commands, varied_commands, with_comments,
 }
 import ./samples { preamble, script_text }
 import ./telescope { Event, Run, Telescope, number_in }
@@ -13,10 +13,17 @@ import ./telescope { Event, Run, Telescope, number_in }
 fn check_calibrations(night: Run, block: Run, exposure: Event) {
   for kind in Calibration.all {
     original = inherited(night, exposure, kind) else continue
-    copies = block.events.filter(frame => frame.line == original.line)
-    expect copies.size == night.events.count(frame => frame.line == original.line)
-    expect copies.all(frame => frame.name == kind.name and agrees(frame, original, kind.depends_on))
+    check_copy(night, block, original, kind)
+    for dark in plain_blocks.darks_for(night, original, kind) {
+      check_copy(night, block, dark, :dark)
+    }
   }
+}
+
+fn check_copy(night: Run, block: Run, original: Event, kind: Calibration) {
+  copies = block.events.filter(frame => frame.line == original.line)
+  expect copies.size == night.events.count(frame => frame.line == original.line)
+  expect copies.all(frame => frame.name == kind.name and agrees(frame, original, kind.depends_on))
 }
 
 fn lines_in_sequence(run: Run, sequence: Int) -> List<Int> {
@@ -164,6 +171,10 @@ test "scripts that are full of sequences and times of day keep the rules" (
 
 test "scripts that are full of calibrations keep the rules" (seed: u32, limit: LimitSeconds) {
   check_random_script(calibrated_commands, 50, seed, limit)
+}
+
+test "scripts that are full of darks keep the rules" (seed: u32, limit: LimitSeconds) {
+  check_random_script(dark_commands, 60, seed, limit)
 }
 
 test "scripts that are full of slews and waits keep the rules" (seed: u32, limit: LimitSeconds) {

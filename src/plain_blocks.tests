@@ -33,22 +33,30 @@ pub fn inherited(night: Run, exposure: Event, kind: Calibration) -> Event? {
   best.last_where(frame => frame.line < exposure.line) else best.first()
 }
 
+fn set_of(night: Run, frame: Event, kind: Calibration) -> List<Event> {
+  night.named(kind.name).filter(
+    other => agrees(other, frame, kind.must_match)
+      and (kind is not :arc or coordinates(other) == coordinates(frame))
+      and other.exposures_before == frame.exposures_before
+      and other.sequence == frame.sequence
+  )
+}
+
 // Returns the lines that go wherever this frame does.
-fn set_of(night: Run, frame: Event, kind: Calibration) -> List<Int> {
+fn lines_with(night: Run, frame: Event, kind: Calibration) -> List<Int> {
   sequence =
     night.events.filter(event => frame.sequence is not none and event.sequence == frame.sequence)
   if sequence.size > 0 and not sequence.any(event => event.name == "expose") {
     return sequence.map(event => event.line)
   }
 
-  night.named(kind.name)
-    .filter(
-      other => agrees(other, frame, kind.must_match)
-        and (kind is not :arc or coordinates(other) == coordinates(frame))
-        and other.exposures_before == frame.exposures_before
-        and other.sequence == frame.sequence
-    )
-    .map(other => other.line)
+  set_of(night, frame, kind).map(other => other.line)
+}
+
+// Returns a frame from each set of darks that this frame's set brings.
+pub fn darks_for(night: Run, frame: Event, kind: Calibration) -> List<Event> {
+  if kind is :bias | :dark { return [] }
+  set_of(night, frame, kind).filter_map(member => inherited(night, member, :dark))
 }
 
 // Returns the lines of the settling waits that have to come before this event.
@@ -70,9 +78,9 @@ pub fn events_for(night: Run, from: Int, to: Int) -> List<Event> {
   var needed = Set<Int>()
   for exposure in science {
     for kind in Calibration.all {
-      if inherited(night, exposure, kind) is some(frame) {
-        needed.extend(set_of(night, frame, kind))
-      }
+      frame = inherited(night, exposure, kind) else continue
+      needed.extend(lines_with(night, frame, kind))
+      for dark in darks_for(night, frame, kind) { needed.extend(lines_with(night, dark, :dark)) }
     }
   }
 

@@ -22,6 +22,13 @@ pub const calibrated_commands = """
   offset 5 0; filter V; filter R; exptime 10; exptime 100
   """
 
+// The exposure time changes often, so calibrations need other darks than the science does.
+pub const dark_commands = """
+  expose 1; expose 2; mark; mark; dark 1; dark 1; dark 2; flat 1; flat 1; arc 1; standard 1
+  exptime 1; exptime 5; exptime 5; exptime 10; exptime 100; filter V; filter R
+  readout slow; readout slow; readout fast; point B 02:00:00 -00:30:00; wait 20
+  """
+
 // Most slews are followed by waits, on either side of the limit for settling.
 pub const slewing_commands = """
   expose 1; expose 4; mark; mark; bias 1; dark 1; flat 1; arc 1; standard 1; at 03:00:00

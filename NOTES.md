@@ -2,7 +2,6 @@
 
 ## Open questions
 - Should a `frame` overhead for a mode that the script never uses be reported? For now `frame Slow 90` or `frame 2x2 90` does nothing for `readout slow`, so a ready block may really be too long. But one file may rightly list modes that only other nights use.
-- Does a flat or a standard need its own dark? For now only science exposures inherit calibrations, so a dark that matches only the flats is left out, and reported as unneeded.
 
 ## Rules that must always hold
 1. Every science exposure is in exactly one block, which is either written or reported as withheld.
@@ -16,6 +15,7 @@
 9. Every `at` of the script is reported once, as being in no block.
 10. A block spells every target, filter and readout mode in full, as the script did.
 11. No block takes a science exposure, flat, arc or standard without first having the settling waits of its `point` line.
+12. Every flat, arc and standard that an exposure inherits has its darks in the same block, if the script has a match.
 
 ## Other rules
 - A command that README.md doesn't list is refused, since it might be state that a block would lose.

@@ -40,6 +40,8 @@ Blocks are filled in the script's order, and a cut may fall between any two scie
 | flat, standard | binning, readout and filter |
 | arc | the same, and one at the same coordinates is preferred |
 
+Each flat, arc or standard line in a set that an exposure inherits brings its own set of darks, chosen as for a science exposure at that line. If none matches, nothing is added or reported. A frame that only comes along with its sequence brings no darks.
+
 A `wait` of at most 120 seconds is a settling wait if it follows a `point` line with no frame and no other `point` between them. Longer waits aren't taken for settling. A block has all of a `point` line's settling waits, once each, if it takes a science exposure, flat, arc or standard from between that line and the next `point`. One that lies in a sequence that the block doesn't take is copied alone. They count toward the limit.
 
 ## Overheads
@@ -52,8 +54,8 @@ Durations are estimates, so give your telescope's own figures, as [examples/over
 - Every science exposure is in exactly one block, ready or withheld.
 - It's taken there with exactly its original settings, whatever state the telescope starts in.
 - No cut falls between two science exposures of an inseparable sequence.
-- A block has all of each set of calibrations that its exposures inherit, the calibrations and waits of its own sequences, the waits between its exposures, and its frames' settling waits. It takes no other frame and has no other wait. They're in the script's order, each with the original settings that it depends on.
-- No exposure goes without a kind of calibration that the script has a match for.
+- A block has all of each set of calibrations that its exposures inherit, the darks of those sets, the calibrations and waits of its own sequences, the waits between its exposures, and its frames' settling waits. It takes no other frame and has no other wait. They're in the script's order, each with the original settings that it depends on.
+- No exposure goes without a kind of calibration that the script has a match for. No flat, arc or standard that it inherits goes without darks, if the script has a match.
 - Each science exposure, flat, arc and standard in a block comes after all the settling waits of its `point` line.
 - No block has a command that waits for a time of day.
 - A block's estimated time is the sum of its frames, waits and changes of settings, at the given overheads.

@@ -1,15 +1,20 @@
 // Works out which of a script's calibrations each science exposure used to inherit.
 part proofs/calibrations
 
-import ./inheritance { goes_with, inherits, is_candidate, is_chosen, matches, matches_closely }
+import ./inheritance {
+  brings, goes_with, inherits, is_candidate, is_chosen, is_corrected_by, is_in_chosen_set,
+  is_in_set_of, matches, matches_closely,
+}
 import ./night { Night, Step, exposures_of, step_has_its_exposures }
 import ./script { Kind }
 import ./settings { Position, Settings }
 
 // Steps are named by their indexes in the night. Each step has a list of needs.
-pub type Calibrations { groups: Groups, needs: List<List<Need>> }
+pub type Calibrations { sets: Groups, copies: Groups, needs: List<List<Need>> }
 
-// A group is the steps that are copied together.
+// A copy is a set of calibrations, or the set's whole sequence if that has no science.
+type Grouping = sets | copies
+
 data Groups { members: List<List<Size>>, of_step: List<Size?> }
 
 data Need { kind: Kind, step: Size }
@@ -24,7 +29,8 @@ type GroupKey =
 // These are the calibrations of this night.
 pub spec fn Calibrations.are_for(self, night: Night) -> Bool {
   opaque
-  @groups.are_for(night)
+  @sets.are_for(night, :sets)
+    and @copies.are_for(night, :copies)
     and @needs.size == night.steps.size
     and every index, needs in @needs { are_needs_of(night.steps, index, needs) }
 }
@@ -47,7 +53,7 @@ pub fn Calibrations.new(night: Night) -> Calibrations {
 
   // What `needs_of` claims holds for each step.
   prove every index in 0..needs.size { are_needs_of(night.steps, index, needs[index]) }
-  Calibrations { groups: find_groups(night), needs }
+  Calibrations { sets: find_groups(night, :sets), copies: find_groups(night, :copies), needs }
 }
 
 // Returns the indexes of the steps that calibrate any of these steps.
@@ -56,39 +62,51 @@ pub fn Calibrations.needed_by(self, steps: [Size]) -> Set<Size> {
     result.has(index) == any step in steps { @give(step, index) }
   }
 
-  var groups = Set<Size>(), needed = Set<Size>()
+  // A frame that only comes along with its sequence is in none of these sets, so it gets no darks.
+  inherited = @chosen_for(steps, @sets)
+  @chosen_for(steps + inherited.keys(), @copies)
+}
+
+// Returns all of each group that has a need of one of these steps.
+fn Calibrations.chosen_for(self, steps: [Size], groups: Groups) -> Set<Size> {
+  claim every index: Size {
+    result.has(index) == any step in steps { @reach(groups, step, index) }
+  }
+
+  var used = Set<Size>(), needed = Set<Size>()
   for done, step in steps {
     invariant every group: Size {
-      groups.has(group) == any earlier in steps[..done] { @uses(earlier, group) }
+      used.has(group) == any earlier in steps[..done] { @uses(groups, earlier, group) }
     }
 
     for at, need in @needs[step] {
       invariant every group: Size {
-        groups.has(group)
-          == ((any earlier in steps[..done] { @uses(earlier, group) })
+        used.has(group)
+          == ((any earlier in steps[..done] { @uses(groups, earlier, group) })
             or any earlier in @needs[step][..at] {
-              @groups.of_step.get(earlier.step) is some(some(its)) and its == group
+              groups.of_step.get(earlier.step) is some(some(its)) and its == group
             })
       }
 
-      groups.add(@groups.of_step[need.step] else panic("every calibration is in a group"))
+      used.add(groups.of_step[need.step] else panic("every calibration is in a group"))
     }
   }
 
-  for group in groups {
+  for group in used {
     invariant every index: Size {
-      needed.has(index) == any done in groups { not _rest.has(done) and @groups.has(done, index) }
+      needed.has(index) == any done in used { not _rest.has(done) and groups.has(done, index) }
     }
 
-    needed.extend(@groups.members[group])
+    needed.extend(groups.members[group])
   }
 
   needed
 }
 
-// The other step is in one of the groups that this step needs.
+// The other step is copied for this step, or for a frame in one of its sets.
 pub spec fn Calibrations.give(self, step: Size, other: Size) -> Bool {
-  any group in 0..@groups.members.size { @uses(step, group) and @groups.has(group, other) }
+  @reach(@copies, step, other)
+    or any frame: Size { @reach(@sets, step, frame) and @reach(@copies, frame, other) }
 }
 
 pub proof fn gives_what_is_inherited(
@@ -99,6 +117,16 @@ pub proof fn gives_what_is_inherited(
 ) {
   require calibrations.are_for(night)
   claim calibrations.give(step, other) == inherits(night, step, other)
+
+  prove every frame: Size {
+    calibrations.reach(calibrations.sets, step, frame) == is_in_chosen_set(night, step, frame)
+  }
+
+  prove every frame: Size {
+    calibrations.reach(calibrations.copies, frame, other) == brings(night, frame, other)
+  } by {
+    reaches_what_is_brought(calibrations, night, frame, other)
+  }
 }
 
 pub fn Calibrations.has_match(self, step: Size, kind: Kind) -> Bool {
@@ -111,8 +139,8 @@ pub fn Calibrations.has_match(self, step: Size, kind: Kind) -> Bool {
   @needs[step].any(need => need.kind == kind)
 }
 
-fn find_groups(night: Night) -> Groups {
-  claim result.are_for(night)
+fn find_groups(night: Night, grouping: Grouping) -> Groups {
+  claim result.are_for(night, grouping)
 
   var members = List<List<Size>>(), of_step = List<Size?>(), numbers = Map<GroupKey, Size>()
   for index, step in night.steps {
@@ -125,7 +153,7 @@ fn find_groups(night: Night) -> Groups {
     }
 
     invariant every at in 0..index {
-      if key_of(night, night.steps[at]) is some(key) {
+      if key_of(night, grouping, night.steps[at]) is some(key) {
         numbers.has(key) and of_step[at] == numbers.get(key)
       } else {
         of_step[at] is none
@@ -138,7 +166,7 @@ fn find_groups(night: Night) -> Groups {
       }
     }
 
-    key = group_key(night, step) else {
+    key = group_key(night, grouping, step) else {
       of_step.push(none)
       continue
     }
@@ -152,8 +180,9 @@ fn find_groups(night: Night) -> Groups {
   prove every step in night.steps {
     every other in night.steps {
       if step.action is :calibrate(_, _) {
-        key_of(night, step) is not none
-          and (key_of(night, step) == key_of(night, other)) == goes_with(night, step, other)
+        key_of(night, grouping, step) is not none
+          and (key_of(night, grouping, step) == key_of(night, grouping, other))
+            == are_grouped(night, grouping, step, other)
       }
     }
   }
@@ -163,10 +192,12 @@ fn find_groups(night: Night) -> Groups {
 
 // A sequence without science is only ever copied whole. Otherwise, lines with one purpose and no
 // science between them belong together, as twilight flats of different lengths do.
-fn group_key(night: Night, step: Step) -> GroupKey? {
-  claim result == key_of(night, step)
+fn group_key(night: Night, grouping: Grouping, step: Step) -> GroupKey? {
+  claim result == key_of(night, grouping, step)
 
-  if step.sequence is some(sequence) and night.sequences[sequence].exposures.size() == 0 {
+  if grouping is :copies
+      and step.sequence is some(sequence)
+      and night.sequences[sequence].exposures.size() == 0 {
     return :whole_sequence(sequence)
   }
 
@@ -222,14 +253,20 @@ fn needs_of(steps: [Step], index: Size, offers: Offers) -> List<Need> {
   proved require steps[index].action is not :expose(_) or steps[index].settings.pointing is not none
   claim are_needs_of(steps, index, result)
 
-  if steps[index].action is not :expose(_) { return [] }
-  Kind.all.filter_map(kind => find_need(steps, index, kind, offers))
+  kinds: List<Kind> = match steps[index].action {
+    :expose(_) => Kind.all
+    :calibrate(:flat | :arc | :standard, _) => [:dark]
+    else => []
+  }
+
+  kinds.filter_map(kind => find_need(steps, index, kind, offers))
 }
 
 // Chooses the latest match before the step, or else the first one after it.
 fn find_need(steps: [Step], index: Size, kind: Kind, offers: Offers) -> Need? {
   proved require index < steps.size and are_offers_of(steps, steps.size, offers)
-  proved require steps[index].action is :expose(_) and steps[index].settings.pointing is not none
+  proved require is_corrected_by(steps[index], kind)
+  proved require kind is not :arc or steps[index].settings.pointing is not none
   claim if result is some(need) {
     need.kind == kind and is_chosen(steps, index, kind, need.step)
   }

@@ -15,7 +15,8 @@ test "the latest match before an exposure wins, or else the first after it" {
 test "each kind has its own settings to match" {
   all = "bias; dark; flat; arc; standard"
   expect inherited("{all}; point B 02:00:00 -30:00:00; expose") == [6, 7, 8, 9, 10]
-  expect inherited("{all}; exptime 5; expose") == [6, 8, 9, 10]
+  expect inherited("{all}; exptime 5; expose") == [6, 7, 8, 9, 10]  // The flat brings the dark.
+  expect inherited("bias; dark; exptime 5; expose") == [6]
   expect inherited("{all}; filter v; expose") == [6, 7]
   expect inherited("{all}; binning 2x2; expose") == []
   expect inherited("{all}; readout fast; expose") == []
@@ -35,4 +36,31 @@ test "a sequence without science goes whole" {
 
 test "a sequence with science lends just its calibration" {
   expect inherited("inseparable; arc; expose; arc; end; expose") == [9]
+}
+
+test "a flat, an arc or a standard brings the latest darks before it, or else the first after it" {
+  kind = each("flat", "arc", "standard")
+  gap = "readout fast; expose; readout slow"
+  science = "exptime 100; expose"
+  expect inherited("exptime 5; dark; {gap}; dark; {kind}; {gap}; dark; {science}") == [11, 12]
+  expect inherited("exptime 5; {kind}; {gap}; dark; dark; {gap}; dark; {science}") == [7, 11, 12]
+  expect inherited("exptime 5; {kind}; exptime 6; dark; {science}") == [7]
+}
+
+test "each line of a set brings its own darks" {
+  expect inherited(
+    "exptime 1; flat; dark; exptime 2; flat; dark; exptime 3; dark; exptime 4; expose"
+  ) == [7, 8, 10, 11]
+}
+
+test "a frame that only comes with its sequence brings no darks" {
+  darks = "exptime 1; dark; exptime 2; dark"
+  expect inherited("{darks}; inseparable; flat; filter R; exptime 1; flat; end; exptime 9; expose")
+    == [7, 10, 11, 14, 15]
+}
+
+test "a flat's darks bring their whole sequence, whose other frames bring no darks" {
+  sequence = "inseparable; exptime 1; dark; exptime 2; arc; end"
+  expect inherited("{sequence}; dark; filter R; exptime 1; flat; exptime 9; expose")
+    == [6, 8, 10, 11, 15]
 }

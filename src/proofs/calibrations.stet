@@ -2,14 +2,21 @@
 part of calibrations
 
 // Each calibration's group has just the steps that go with it.
-spec fn Groups.are_for(self, night: Night) -> Bool {
+spec fn Groups.are_for(self, night: Night, grouping: Grouping) -> Bool {
   @of_step.size == night.steps.size and every index, step in night.steps {
     if step.action is :calibrate(_, _) {
       @of_step[index] is some(group) and group < @members.size and every other: Size {
         @members[group].has(other)
-          == (other < night.steps.size and goes_with(night, step, night.steps[other]))
+          == (other < night.steps.size and are_grouped(night, grouping, step, night.steps[other]))
       }
     }
+  }
+}
+
+spec fn are_grouped(night: Night, grouping: Grouping, calibration: Step, other: Step) -> Bool {
+  match grouping {
+    :sets => is_in_set_of(calibration, other)
+    :copies => goes_with(night, calibration, other)
   }
 }
 
@@ -18,8 +25,9 @@ spec fn Groups.has(self, group: Size, step: Size) -> Bool {
 }
 
 // What `group_key` returns, with a value for any step.
-spec fn key_of(night: Night, step: Step) -> GroupKey? {
-  if step.sequence is some(index)
+spec fn key_of(night: Night, grouping: Grouping, step: Step) -> GroupKey? {
+  if grouping is :copies
+      and step.sequence is some(index)
       and night.sequences.get(index) is some(sequence)
       and sequence.exposures.from == sequence.exposures.to {
     return :whole_sequence(index)
@@ -54,13 +62,13 @@ spec fn are_offers_of(steps: [Step], end: Int, offers: Offers) -> Bool {
     }
 }
 
-// The needs are just the calibrations that are chosen for the exposure.
-spec fn are_needs_of(steps: [Step], exposure: Int, needs: [Need]) -> Bool {
+// The needs are just the calibrations that are chosen for the frame.
+spec fn are_needs_of(steps: [Step], frame: Int, needs: [Need]) -> Bool {
   opaque
-  (every need in needs { is_chosen(steps, exposure, need.kind, need.step) })
+  (every need in needs { is_chosen(steps, frame, need.kind, need.step) })
     and every kind in Kind.all {
       every chosen in 0..steps.size {
-        if is_chosen(steps, exposure, kind, chosen) {
+        if is_chosen(steps, frame, kind, chosen) {
           any need in needs { need.kind == kind and need.step == chosen }
         }
       }
@@ -68,8 +76,23 @@ spec fn are_needs_of(steps: [Step], exposure: Int, needs: [Need]) -> Bool {
 }
 
 // One of the step's needs is in this group.
-spec fn Calibrations.uses(self, step: Size, group: Size) -> Bool {
+spec fn Calibrations.uses(self, groups: Groups, step: Size, group: Size) -> Bool {
   step < @needs.size and any need in @needs[step] {
-    @groups.of_step.get(need.step) is some(some(its)) and its == group
+    groups.of_step.get(need.step) is some(some(its)) and its == group
   }
+}
+
+// The other step is in one of the groups that this step needs.
+spec fn Calibrations.reach(self, groups: Groups, step: Size, other: Size) -> Bool {
+  any group in 0..groups.members.size { @uses(groups, step, group) and groups.has(group, other) }
+}
+
+proof fn reaches_what_is_brought(
+  calibrations: Calibrations,
+  night: Night,
+  frame: Size,
+  other: Size,
+) {
+  require calibrations.are_for(night)
+  claim calibrations.reach(calibrations.copies, frame, other) == brings(night, frame, other)
 }

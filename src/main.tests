@@ -531,3 +531,40 @@ test "flats bring their darks, from before them or else after" with scenarios {
       """
   })
 }
+
+test "an overhead for a mistyped mode is reported" with scenarios {
+  commands =
+    "binning 1x1; readout slow; filter V; exptime 600; point NGC 253 00:47:33.1 -25:17:18; "
+      + "expose 2; readout fast; binning 2x2; bias"
+  overheads = "# Seconds; frame 40; frame Slow 90; frame fast 9; frame fast 2x2 4; "
+    + "frame slow 2x2 12; frame 2x2 90"
+  with_tool(() => {
+    write_file("night.obs", script_text(commands))
+    write_file("overheads.txt", script_text(overheads))
+    expect report_from("night.obs --limit 30m --overheads overheads.txt") == """
+      2 science exposures in 1 block: 1 ready, 0 withheld. The limit is 0:30:00.
+
+      Blocks
+        Block  Status  Exposures  Total    Science  Calibration  Setup    Waits
+        1      ready   1-2        0:22:39  0:21:20  0:00:00      0:01:19  0:00:00
+
+      Overhead
+                         Total    Science  Calibration  Setup    Waits
+        Original script  0:22:47  0:21:20  0:00:04      0:01:23  0:00:00
+        Ready blocks     0:22:39  0:21:20  0:00:00      0:01:19  0:00:00
+        Added setup and calibration: -0:00:08.
+
+      Overheads that match no frame
+        Line 3 of the overheads: frame Slow
+        Line 6 of the overheads: frame slow 2x2
+        Line 7 of the overheads: frame 2x2
+
+      Calibrations that the script lacks
+        No bias matches exposures 1-2.
+
+      Calibrations that no block needs
+        Line 9: bias 1
+
+      """
+  })
+}

@@ -59,10 +59,12 @@ fn section(report: Str, title: Str) -> List<Text> {
   []
 }
 
-fn check_report(report: Str, night: Run, blocks: [BlockRun], limit: Int) {
+fn check_report(report: Str, night: Run, overheads: Str, blocks: [BlockRun], limit: Int) {
   expect report.lines()[0] == plain_report.summary(night, blocks, limit)
   expect section(report, "Withheld") == plain_report.withheld(night, blocks, limit)
   expect section(report, "Overhead") == plain_report.overhead(night, blocks)
+  expect section(report, "Overheads that match no frame")
+    == plain_report.unmatched_overheads(night, overheads)
   expect section(report, "Calibrations that the script lacks")
     == plain_report.missing_calibrations(night)
   expect section(report, "Calibrations that no block needs")
@@ -118,7 +120,7 @@ fn check_rules(script: Str, overheads: Str, limit: Duration, edit rng: random.Rn
     run: telescope.run_afresh(plain_blocks.text_for(night, row.from, row.to)),
   })
 
-  check_report(converted.report, night, blocks, limit.ms())
+  check_report(converted.report, night, overheads, blocks, limit.ms())
 
   var times_seen = List.filled(science.size, 0)
   rng.shuffle(edit rows)

@@ -74,6 +74,24 @@ pub fn overhead(night: Run, blocks: [BlockRun]) -> List<Text> {
   ]
 }
 
+pub fn unmatched_overheads(night: Run, overheads_file: Str) -> List<Text> {
+  var matched: List<Text> = ["frame"], entries = List<Text>()
+  for event in night.events {
+    if not event.is_frame() { continue }
+    matched.push("frame {event.settings["readout"]}")
+    matched.push("frame {event.settings["readout"]} {event.settings["binning"]}")
+  }
+
+  for index, line in overheads_file.lines() {
+    (name, _) = line.cut_last(' ')
+    if name.starts_with("frame") and not matched.has(name) {
+      entries.push("Line {index + 1} of the overheads: {name}")
+    }
+  }
+
+  entries
+}
+
 pub fn missing_calibrations(night: Run) -> List<Text> {
   kinds = Calibration.all.filter(kind => night.named(kind.name).size > 0)
   if kinds.is_empty() {

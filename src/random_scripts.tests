@@ -87,7 +87,12 @@ pub fn with_comments(lines: [Text], edit rng: random.Rng) -> Text {
   text
 }
 
-const overhead_names = "point; offset; filter; binning; readout; frame; frame slow; frame fast; frame slow 1x1; frame fast 2x2"
+// No script has a frame for those on the last line.
+const overhead_names = """
+  point; offset; filter; binning; readout; frame
+  frame slow; frame fast; frame slow 1x1; frame fast 2x2
+  frame Slow; frame 2x2; frame slow 1x2
+  """
 
 // A third of the files are empty, which leaves the defaults.
 pub fn random_overheads(edit rng: random.Rng) -> Text {

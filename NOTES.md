@@ -1,7 +1,7 @@
 # Notes
 
 ## Open questions
-- Should a `frame` overhead for a mode that the script never uses be reported? For now `frame Slow 90` or `frame 2x2 90` does nothing for `readout slow`, so a ready block may really be too long. But one file may rightly list modes that only other nights use.
+None.
 
 ## Rules that must always hold
 1. Every science exposure is in exactly one block, which is either written or reported as withheld.

@@ -46,7 +46,7 @@ A `wait` of at most 120 seconds is a settling wait if it follows a `point` line 
 
 ## Overheads
 
-Durations are estimates, so give your telescope's own figures, as [examples/overheads.txt](examples/overheads.txt) does. The defaults, in seconds, are `point 60`, `offset 5`, `filter 15`, `binning 2` and `readout 2` to change a setting, and `frame 30` to read out a frame. `frame` may also name a readout mode, and after it a binning.
+Durations are estimates, so give your telescope's own figures, as [examples/overheads.txt](examples/overheads.txt) does. The defaults, in seconds, are `point 60`, `offset 5`, `filter 15`, `binning 2` and `readout 2` to change a setting, and `frame 30` to read out a frame. `frame` may also name a readout mode, and after it a binning. If the script takes no frame of any kind in that mode, or that mode and binning, the report lists the line under "Overheads that match no frame". That changes no time and no exit code, so check the list for mistypings such as `frame Slow 90`.
 
 ## What's checked
 
@@ -74,7 +74,7 @@ The claims on `convert`, in src/conversion.stet, state most of this. src/script.
 - Reading a script and numbering its lines, reading an overheads file, and what each command does to the settings and to the count of exposures. The proofs take these as given, so it's only tested that each name is read in full.
 - That a block is filled until no more fits, and has no needless change of settings.
 - The files' names, headings and comments.
-- All of the report's text, including its times, the added overhead, the missing and unneeded calibrations, and that it names each `at` once, as being in no block.
+- All of the report's text, including its times, the added overhead, the overheads that match no frame, the missing and unneeded calibrations, and that it names each `at` once, as being in no block.
 - That the folder gets all of a run's files or none, despite a crash or another run.
 - That the folder keeps its group and mode, and the exit codes 2 and 3.
 

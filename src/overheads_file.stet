@@ -1,7 +1,7 @@
 // Reads an observatory's own overheads, from lines such as `point 45` and `frame fast 2x2 3.5`.
 import ./script { Mistake }
 import ./syntax
-import ./timing { Overheads }
+import ./timing { FrameLine, Overheads }
 
 const usage =
   "expected point, offset, filter, binning, readout or frame [MODE [BINNING]], and then seconds"
@@ -10,14 +10,14 @@ const usage =
 pub fn read(text: Str) -> Overheads {
   var overheads = Overheads {}
   syntax.each_line(text, (line, name, arguments) => {
-    if not set(edit overheads, name, arguments) { fail Mistake { line, message: usage } }
+    if not set(edit overheads, line, name, arguments) { fail Mistake { line, message: usage } }
   })
 
   overheads
 }
 
 // Returns false if the line isn't understood.
-fn set(edit overheads: Overheads, name: Str, arguments: [Str]) -> Bool {
+fn set(edit overheads: Overheads, number: Int, name: Str, arguments: [Str]) -> Bool {
   seconds = arguments.last() else return false
   duration = syntax.read_seconds(seconds) else return false
   match (name, arguments) {
@@ -27,10 +27,14 @@ fn set(edit overheads: Overheads, name: Str, arguments: [Str]) -> Bool {
     ("binning", [_]) => overheads.binning = duration
     ("readout", [_]) => overheads.readout = duration
     ("frame", [_]) => overheads.frame = duration
-    ("frame", [mode, _]) => overheads.frame_by_mode[mode] = duration
+    ("frame", [mode, _]) => {
+      overheads.frame_by_mode[mode] = duration
+      overheads.frame_lines.push(FrameLine { number, mode })
+    }
     ("frame", [mode, word, _]) => {
       binning = syntax.read_binning(word) else return false
       overheads.frame_by_mode_and_binning[(mode, binning)] = duration
+      overheads.frame_lines.push(FrameLine { number, mode, binning })
     }
     else => return false
   }

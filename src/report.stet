@@ -5,8 +5,9 @@ import ./lost_timing
 import ./night { Night, Span }
 import ./plan { Planner }
 import ./script { Kind, Line }
+import ./settings { Binning }
 import ./syntax
-import ./timing { Costs }
+import ./timing { Costs, FrameLine }
 import ./wording { duration_text, exposures_text, numbers_text }
 
 pub fn write(original: [Line], planner: Planner, blocks: [Block]) -> Text {
@@ -15,6 +16,7 @@ pub fn write(original: [Line], planner: Planner, blocks: [Block]) -> Text {
     section("Blocks", block_table(planner, blocks)),
     section("Withheld", withheld_blocks(planner, blocks)),
     section("Overhead", overhead(original, planner, blocks)),
+    section("Overheads that match no frame", unmatched_overheads(planner).map(overhead_entry)),
     section("Calibrations that the script lacks", missing_calibrations(planner)),
     section("Calibrations that no block needs", unused_calibrations(planner.night, blocks)),
     section("Lost timing", lost_timing.describe(original, planner, blocks)),
@@ -104,6 +106,23 @@ fn overhead(original: [Line], planner: Planner, blocks: [Block]) -> List<Text> {
   }
 
   table_lines(rows) + ["{verdict}."]
+}
+
+fn unmatched_overheads(planner: Planner) -> List<FrameLine> {
+  var matched = Set<(Text, Binning?)>()
+  for step in planner.night.steps {
+    if step.action is not (:expose(_) | :calibrate(_, _)) { continue }
+    mode = step.settings.readout else panic("a night refuses a frame that has no readout mode")
+    matched.add((mode, none))
+    matched.add((mode, step.settings.binning))
+  }
+
+  planner.overheads.frame_lines.filter(line => not matched.has((line.mode, line.binning)))
+}
+
+fn overhead_entry(line: FrameLine) -> Text {
+  entry = "Line {line.number} of the overheads: frame {line.mode}"
+  if line.binning is some(binning) { "{entry} {syntax.binning_text(binning)}" } else { entry }
 }
 
 // A kind that the script never takes is presumably one that the instrument doesn't need.

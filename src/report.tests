@@ -6,7 +6,7 @@ fn report_of(commands: Str) -> Text {
   write(lines, planner, planner.cut())
 }
 
-test "a report with every section" {
+test "a report with every section that the default overheads allow" {
   expect report_of("flat; expose 4; flat 2; filter R; inseparable; expose 2; expose 3; end") == """
     9 science exposures in 3 blocks: 2 ready, 1 withheld. The limit is 0:10:00.
 

@@ -160,11 +160,13 @@ fn change_text(change: Change) -> Text {
       "point {target} {position.right_ascension} {position.declination}"
     :offset(offset) => "offset {decimal_text(offset.east)} {decimal_text(offset.north)}"
     :filter(name) => "filter {name}"
-    :binning(binning) => "binning {binning.columns}x{binning.rows}"
+    :binning(binning) => "binning {binning_text(binning)}"
     :readout(mode) => "readout {mode}"
     :exposure_time(duration) => "exptime {seconds_text(duration)}"
   }
 }
+
+pub fn binning_text(binning: Binning) -> Text { "{binning.columns}x{binning.rows}" }
 
 fn action_text(action: Action) -> Text {
   match action {

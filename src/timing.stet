@@ -12,7 +12,11 @@ pub data Overheads {
   frame: Duration = 30s,
   frame_by_mode: Map<Text, Duration> = Map(),
   frame_by_mode_and_binning: Map<(Text, Binning), Duration> = Map(),
+  frame_lines: List<FrameLine> = [],
 }
+
+// A `frame` line of an overheads file that names a mode. It's kept even if another overrides it.
+pub data FrameLine { number: Int, mode: Text, binning: Binning? = none }
 
 // Where the time goes. The time for a frame includes reading it out.
 pub data Costs {

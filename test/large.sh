@@ -29,3 +29,19 @@ test "$(exposures_in fast)" = 86400000
 } > long.obs
 "$PROGRAM" long.obs --out long > report
 test "$(exposures_in long)" = 50000
+
+# 20,000 targets, each with a settling wait, a flat and its dark, and as many unmatched overheads.
+{
+  printf '%s\n' "$setup"
+  awk 'BEGIN {
+    for (i = 0; i < 20000; i++) {
+      printf "point T#%d 01:00:00 -30:00:00\nwait 20\n", i
+      printf "exptime %d\ndark\nflat\nexptime 30\nexpose 2\n", 1 + i % 9
+    }
+  }'
+} > survey.obs
+awk 'BEGIN { for (i = 0; i < 20000; i++) printf "frame fast#%d 1\n", i }' > overheads
+"$PROGRAM" survey.obs --overheads overheads --out survey > report
+test "$(exposures_in survey)" = 40000
+test "$(grep -c 'of the overheads: frame fast#' report)" = 20000
+test "$(grep -c 'no block' report)" = 0

@@ -68,6 +68,8 @@ fn steps_for(night: Night, exposures: Span, needed: Set<Size>) -> List<Step> {
       and later == shares(night, exposures, nearby.to, night.steps.size)
   } by {
     shares_from_afar(night, exposures, needed, 0, nearby.from)
+
+    // The same holds for the steps after the exposures.
     shares_from_afar(night, exposures, needed, nearby.to, night.steps.size)
   }
 

@@ -43,9 +43,6 @@ pub fn Calibrations.new(night: Night) -> Calibrations {
     step.action is not :expose(_) or step.settings.pointing is not none
   } by {
     step_has_its_exposures(night.steps, index)
-    prove if step.action is :expose(_) {
-      exposures_of(night.steps)[step.exposures_before] == step.settings
-    }
   }
 
   offers = find_offers(night.steps)

@@ -98,7 +98,6 @@ pub proof fn no_exposure_goes_uncalibrated(
   claim any step in contents(night, exposures) { matches(step, kind, night.steps[science]) }
 
   chosen = chosen_match(night, science, kind)
-  prove inherits(night, science, chosen)
   block_has_inherited(night, exposures, chosen)
 }
 
@@ -116,7 +115,6 @@ pub proof fn no_calibration_goes_without_darks(
   claim any step in contents(night, exposures) { matches(step, :dark, night.steps[frame]) }
 
   chosen = chosen_match(night, frame, :dark)
-  prove inherits(night, science, chosen)
   block_has_inherited(night, exposures, chosen)
 }
 

@@ -1,7 +1,7 @@
 # Notes
 
 ## Open questions
-None.
+- Should a `point` line that repeats the last one keep that one's settling waits? In `point B …`, `wait 20`, `expose`, `point B …`, `expose 5`, the second line moves nothing, so the script has no wait after it. For now it has only its own waits, so a block that begins among the five slews to B and exposes at once.
 
 ## Rules that must always hold
 1. Every science exposure is in exactly one block, which is either written or reported as withheld.
@@ -25,11 +25,11 @@ None.
 - A block's calibrations all come from its own script. None is invented.
 - A set of calibrations is all the matching lines of one kind that have no science between them, and are in the same sequence or in none. Arcs at different coordinates are in different sets.
 - A block keeps the script's order, so calibrations that followed its exposures still follow them.
-- An inseparable sequence with science keeps all of its calibrations and waits. Another block gets just the calibrations that it needs from it, without the marks or the frames between them, and the report doesn't say so.
-- An inseparable sequence without science is copied whole, but for any `at`, to each block that needs any of it.
+- An inseparable sequence with science keeps all of its calibrations and waits. Another block gets just the calibrations and settling waits that it needs from it, without the marks or the frames between them, and the report doesn't say so.
+- An inseparable sequence without science is copied whole, but for any `at`, to each block that needs any of its frames. Copying a settling wait alone from a sequence isn't a cut under rule 3.
 - A calibration that no block needs is left out and reported. So the added overhead can be negative.
 - A flat, an arc or a standard is retaken at its original pointing. A flat or an arc from before the first `point` is retaken at any hour, wherever the telescope is, with no warning.
-- Every `point` line has its own settling waits, even if it repeats the last one. A longer wait, an `at`, a mark or a change of settings before a short wait doesn't stop it from being one.
+- A short wait is still a settling wait if a longer wait, an `at`, a mark or a change of settings comes between it and its `point` line.
 - A frame that's in a block only because of its sequence still brings its settling waits.
 - Unless it's a settling wait or comes with its sequence, a wait is kept only between two science exposures of one block. A wait always runs with its original settings.
 - A wait between two of a block's exposures is kept even if it's in a sequence of calibrations that the block doesn't need.

@@ -66,7 +66,7 @@ Durations are estimates, so give your telescope's own figures, as [examples/over
 - The losses of timing that are found for the report include each cut, each `at` and each dropped wait just once, and each wait that some block's copy of the next calibration goes without. They include each gap inside a block that's measured as changed. Measuring the gaps and putting the losses into the report are only tested.
 - Only the one step that saves the folder writes files, only with `--out`, and it's given the blocks and the report that were made. They're made with the limit that was given, from the script and the overheads that were read. A run that finishes exits with 1 just when a block was withheld.
 
-The claims on `convert`, in src/conversion.stet, state most of this. src/script.stet, src/inheritance.stet, src/contents.stet and src/timing.stet define their terms. They're about a run that finishes, and it isn't proved that every run does. A million blocks take about 1.4 GB of memory.
+The claims on `convert`, in src/conversion.stet, state most of this. src/script.stet, src/inheritance.stet, src/settling.stet, src/contents.stet and src/timing.stet define their terms. They're about a run that finishes, and it isn't proved that every run does. A million blocks take about 1.4 GB of memory, and more with each calibration or wait that they repeat.
 
 **Checked on every run:** each block's text is read back before anything is written, and the program stops unless it gives just the block's commands.
 

@@ -78,7 +78,7 @@ fn steps_for(night: Night, exposures: Span, needed: Set<Size>) -> List<Step> {
   earlier + own + later
 }
 
-// The settling waits come last, since they're for every frame that the block takes.
+// The settling waits are found last, since they're for every frame that the block takes.
 fn needed_steps(
   night: Night,
   calibrations: Calibrations,

@@ -1,21 +1,24 @@
 # Notes
 
 ## Open questions
-- Should a `point` line that repeats the last one keep that one's settling waits? In `point B …`, `wait 20`, `expose`, `point B …`, `expose 5`, the second line moves nothing, so the script has no wait after it. For now it has only its own waits, so a block that begins among the five slews to B and exposes at once.
+- Should a science block keep a wait that only served a shared frame? In `expose`, `point S …`, `wait 20`, `standard`, `point A …`, `expose` with `--share standard`, the wait lies between two exposures and in no shared sequence. For now it's kept, so their block slews to S, waits and slews back without taking anything there.
 
 ## Rules that must always hold
 1. Every science exposure is in exactly one block, which is either written or reported as withheld.
 2. Every science exposure is taken with exactly its original settings, whatever ran before its block.
 3. A sequence marked inseparable is never cut.
-4. Every block has the calibrations that its exposures used to inherit, with their original settings.
-5. No written block runs over the time limit. A block is withheld only if it's too long and can't be cut.
+4. Every block has the calibrations that its exposures used to inherit, with their original settings. With `--share`, rule 13 replaces this.
+5. No written block runs over the time limit. A block is withheld only if it can't be cut, and is too long or needs a withheld calibration block.
 6. Every timing relationship that's lost is reported.
 7. The output folder holds all of one run's blocks, and none from another run.
 8. No written block ever waits for a time of day.
 9. Every `at` of the script is reported once, as being in no block.
 10. A block spells every target, filter and readout mode in full, as the script did.
 11. No block takes a science exposure, flat, arc or standard without first having the settling waits of its `point` line.
-12. Every flat, arc and standard that an exposure inherits has its darks in the same block, if the script has a match.
+12. Every flat, arc and standard that an exposure inherits has its darks in the same block, if the script has a match. With `--share`, rule 13 replaces this.
+13. All that a written block's exposures inherit, darks of calibrations included, is in that block or in written calibration blocks that it names as needed.
+14. Every shared frame that's needed is in exactly one calibration block, written or withheld, with its original settings whatever ran before.
+15. Calibration blocks keep the rules on the limit, sequences, settling waits and times of day (3, 5, 8, 9 and 11).
 
 ## Other rules
 - A command that README.md doesn't list is refused, since it might be state that a block would lose.
@@ -26,15 +29,15 @@
 - A set of calibrations is all the matching lines of one kind that have no science between them, and are in the same sequence or in none. Arcs at different coordinates are in different sets.
 - A block keeps the script's order, so calibrations that followed its exposures still follow them.
 - An inseparable sequence with science keeps all of its calibrations and waits. Another block gets just the calibrations and settling waits that it needs from it, without the marks or the frames between them, and the report doesn't say so.
-- An inseparable sequence without science is copied whole, but for any `at`, to each block that needs any of its frames. Copying a settling wait alone from a sequence isn't a cut under rule 3.
+- Unless it's shared, an inseparable sequence without science is copied whole, but for any `at`, to each block that needs any of its frames. Copying a settling wait alone from a sequence isn't a cut under rule 3.
 - A calibration that no block needs is left out and reported. So the added overhead can be negative.
 - A flat, an arc or a standard is retaken at its original pointing. A flat or an arc from before the first `point` is retaken at any hour, wherever the telescope is, with no warning.
 - A short wait is still a settling wait if a longer wait, an `at`, a mark or a change of settings comes between it and its `point` line.
 - A frame that's in a block only because of its sequence still brings its settling waits.
 - Unless it's a settling wait or comes with its sequence, a wait is kept only between two science exposures of one block. A wait always runs with its original settings.
-- A wait between two of a block's exposures is kept even if it's in a sequence of calibrations that the block doesn't need.
+- A wait between two of a block's exposures is kept even if it's in a sequence of calibrations that the block doesn't need, unless that sequence is shared. A sequence is shared whether or not any exposure needs it.
 - An `at` is dropped even inside a sequence, and counts as no time in the original script's total.
-- The lost timing that's reported is each cut, each gap between science exposures that changes inside a block, each `at`, and each `wait` that's dropped or isn't copied with the calibration after it. The calibration after a wait is the script's next frame, whatever waits, `at` lines or marks come between them. So in `wait 5`, `at …`, `bias`, the wait is reported if a copy of the bias goes without it.
+- The lost timing that's reported is each cut between science exposures, each gap between science exposures that changes inside a block, each `at`, and each `wait` that's dropped or isn't copied with the calibration after it. The calibration after a wait is the script's next frame, whatever waits, `at` lines or marks come between them. So in `wait 5`, `at …`, `bias`, the wait is reported if a copy of the bias goes without it, in a block of either sort.
 - The time between a calibration and its exposure isn't a timing relationship under rule 6, so a change in it isn't reported.
 - A block pays for a slew and a full setup, since nothing is known about the block before it. Changes that no exposure or wait uses are left out, as are the script's comments.
 - Names are case-sensitive, since `r` and `R` are different filters.

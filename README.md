@@ -42,7 +42,7 @@ Blocks are filled in the script's order, and a cut may fall between any two scie
 
 Each flat, arc or standard line in a set that an exposure inherits brings its own set of darks, chosen as for a science exposure at that line. If none matches, nothing is added or reported. A frame that only comes along with its sequence brings no darks.
 
-A `wait` of at most 120 seconds is a settling wait if it follows a `point` line with no frame and no other `point` between them. Longer waits aren't taken for settling. A block has all of a `point` line's settling waits, once each, if it takes a science exposure, flat, arc or standard from between that line and the next `point`. One that lies in a sequence that the block doesn't take is copied alone. They count toward the limit.
+A `wait` of at most 120 seconds is a settling wait if it follows a `point` line with no frame and no other `point` between them. Longer waits aren't taken for settling. A block has all of a `point` line's settling waits, once each, if it takes a science exposure, flat, arc or standard from between that line and the next `point`. A `point` line that repeats the last one has only its own settling waits, and not that one's. A settling wait that lies in a sequence that the block doesn't take is copied alone. They count toward the limit.
 
 ## Overheads
 

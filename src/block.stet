@@ -3,7 +3,7 @@ part proofs/block
 
 import ./calibrations { Calibrations, gives_what_is_inherited }
 import ./contents {
-  carry_out, contents, is_inherited, is_needed, is_own, share, shares, takes_any,
+  carry_out, contents, is_inherited, is_needed, is_own, portion, portions, takes_any,
   without_times_of_day,
 }
 import ./inheritance { inherits }
@@ -16,7 +16,8 @@ pub type Block { pub readonly exposures: Span, pub readonly lines: List<Line> }
   // The queue may start a block at any hour, so one that waited for the clock would stall it.
   claim every line in @lines { line.command is not :act(:wait_until(_)) }
 
-// Whatever state the telescope starts in, the block takes just its share of the night's exposures.
+// Whatever state the telescope starts in, the block takes just its portion of the night's
+// exposures.
 pub spec fn Block.is_faithful(self, night: Night) -> Bool {
   0 <= @exposures.from < @exposures.to <= night.exposure_count and every start: Settings {
     exposures_taken(start, @lines) == exposures_of(night.steps)[@exposures.from..@exposures.to]
@@ -51,7 +52,7 @@ fn steps_for(night: Night, exposures: Span, needed: Set<Size>) -> List<Step> {
   require 0 <= exposures.from < exposures.to <= night.exposure_count
   claim exposures_of(result) == exposures_of(night.steps)[exposures.from..exposures.to]
   claim if night.permits_block(exposures) and are_needed(night, exposures, needed) {
-    result == shares(night, exposures, 0, night.steps.size)
+    result == portions(night, exposures, 0, night.steps.size)
   }
 
   nearby = night.steps_around(exposures)
@@ -64,17 +65,17 @@ fn steps_for(night: Night, exposures: Span, needed: Set<Size>) -> List<Step> {
   proof exposures_of_join(earlier + own, later)
 
   prove if night.permits_block(exposures) and are_needed(night, exposures, needed) {
-    earlier == shares(night, exposures, 0, nearby.from)
-      and later == shares(night, exposures, nearby.to, night.steps.size)
+    earlier == portions(night, exposures, 0, nearby.from)
+      and later == portions(night, exposures, nearby.to, night.steps.size)
   } by {
-    shares_from_afar(night, exposures, needed, 0, nearby.from)
+    portions_from_afar(night, exposures, needed, 0, nearby.from)
 
     // The same holds for the steps after the exposures.
-    shares_from_afar(night, exposures, needed, nearby.to, night.steps.size)
+    portions_from_afar(night, exposures, needed, nearby.to, night.steps.size)
   }
 
-  proof shares_join(night, exposures, 0, nearby.from, nearby.to)
-  proof shares_join(night, exposures, 0, nearby.to, night.steps.size)
+  proof portions_join(night, exposures, 0, nearby.from, nearby.to)
+  proof portions_join(night, exposures, 0, nearby.to, night.steps.size)
   earlier + own + later
 }
 
@@ -181,7 +182,7 @@ fn own_steps(night: Night, exposures: Span, nearby: Span, needed: Set<Size>) -> 
   proved require exposures_of(night.steps[..nearby.to]).size >= exposures.to
   claim exposures_of(result) == exposures_of(night.steps)[exposures.from..exposures.to]
   claim if are_needed(night, exposures, needed) {
-    result == shares(night, exposures, nearby.from, nearby.to)
+    result == portions(night, exposures, nearby.from, nearby.to)
   }
 
   var steps = List<Step>()
@@ -194,14 +195,14 @@ fn own_steps(night: Night, exposures: Span, nearby: Span, needed: Set<Size>) -> 
       exposures_of(steps)[at] == exposures_of(night.steps)[exposures.from + at]
     }
 
-    // It has its share of every other step so far, too.
+    // It has its portion of every other step so far, too.
     invariant if are_needed(night, exposures, needed) {
-      steps == shares(night, exposures, nearby.from, index)
+      steps == portions(night, exposures, nearby.from, index)
     }
 
     proof step_has_its_exposures(night.steps, index)
-    kept = share_of(night, night.steps[index], exposures, needed.has(index))
-    prove if are_needed(night, exposures, needed) { kept == share(night, exposures, index) }
+    kept = portion_of(night, night.steps[index], exposures, needed.has(index))
+    prove if are_needed(night, exposures, needed) { kept == portion(night, exposures, index) }
     if kept is some(step) { steps.push(step) }
   }
 
@@ -209,7 +210,7 @@ fn own_steps(night: Night, exposures: Span, nearby: Span, needed: Set<Size>) -> 
 }
 
 // Returns the part of a step that falls to the block with these exposures.
-fn share_of(night: Night, step: Step, exposures: Span, is_wanted: Bool) -> Step? {
+fn portion_of(night: Night, step: Step, exposures: Span, is_wanted: Bool) -> Step? {
   is_kept = is_wanted or is_in_own_sequence(night, step, exposures)
   match step.action {
     :expose(_) => Step {

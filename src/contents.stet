@@ -9,7 +9,7 @@ import ./settling { settles }
 
 // The block's steps, in the script's order.
 pub spec fn contents(night: Night, exposures: Span) -> [Step] {
-  without_times_of_day(shares(night, exposures, 0, night.steps.size))
+  without_times_of_day(portions(night, exposures, 0, night.steps.size))
 }
 
 pub spec fn without_times_of_day(steps: [Step]) -> [Step] {
@@ -19,15 +19,15 @@ pub spec fn without_times_of_day(steps: [Step]) -> [Step] {
 }
 
 // What it gets of the steps from `from` up to `to`.
-pub spec fn shares(night: Night, exposures: Span, from: Int, to: Int) -> [Step] {
+pub spec fn portions(night: Night, exposures: Span, from: Int, to: Int) -> [Step] {
   decreases max(to - from, 0)
 
   if to <= from { return [] }
-  shares(night, exposures, from, to - 1)
-    + if share(night, exposures, to - 1) is some(step) { [step] } else { [] }
+  portions(night, exposures, from, to - 1)
+    + if portion(night, exposures, to - 1) is some(step) { [step] } else { [] }
 }
 
-pub spec fn share(night: Night, exposures: Span, index: Int) -> Step? {
+pub spec fn portion(night: Night, exposures: Span, index: Int) -> Step? {
   opaque
   step = try night.steps.get(index)
   if step.action is :expose(_) {
@@ -138,8 +138,8 @@ proof fn block_has_inherited(night: Night, exposures: Span, index: Int) {
   require is_inherited(night, exposures, index)
   claim contents(night, exposures).has(night.steps[index])
 
-  shares_have(night, exposures, index, night.steps.size)
-  only_times_of_day_go(shares(night, exposures, 0, night.steps.size), night.steps[index])
+  portions_have(night, exposures, index, night.steps.size)
+  only_times_of_day_go(portions(night, exposures, 0, night.steps.size), night.steps[index])
 }
 
 // Whatever brings a frame into a block, its settling waits come before it there.
@@ -155,28 +155,28 @@ proof fn settled_so_far(night: Night, exposures: Span, wait: Size, end: Int) {
   require 0 <= end <= night.steps.size
   decreases end
 
-  spec so_far = without_times_of_day(shares(night, exposures, 0, end))
+  spec so_far = without_times_of_day(portions(night, exposures, 0, end))
   claim every at, frame in so_far {
     if settles(night.steps, wait, frame) { so_far[..at].has(night.steps[wait]) }
   }
 
   if end == 0 { return }
   settled_so_far(night, exposures, wait, end - 1)
-  if share(night, exposures, end - 1) is some(frame) and settles(night.steps, wait, frame) {
-    prove share(night, exposures, wait) == night.steps[wait]
-    shares_have(night, exposures, wait, end - 1)
-    only_times_of_day_go(shares(night, exposures, 0, end - 1), night.steps[wait])
+  if portion(night, exposures, end - 1) is some(frame) and settles(night.steps, wait, frame) {
+    prove portion(night, exposures, wait) == night.steps[wait]
+    portions_have(night, exposures, wait, end - 1)
+    only_times_of_day_go(portions(night, exposures, 0, end - 1), night.steps[wait])
   }
 }
 
-proof fn shares_have(night: Night, exposures: Span, index: Int, end: Int) {
+proof fn portions_have(night: Night, exposures: Span, index: Int, end: Int) {
   require 0 <= index < end
   decreases end
-  claim if share(night, exposures, index) is some(step) {
-    shares(night, exposures, 0, end).has(step)
+  claim if portion(night, exposures, index) is some(step) {
+    portions(night, exposures, 0, end).has(step)
   }
 
-  if index < end - 1 { shares_have(night, exposures, index, end - 1) }
+  if index < end - 1 { portions_have(night, exposures, index, end - 1) }
 }
 
 proof fn only_times_of_day_go(steps: [Step], step: Step) {

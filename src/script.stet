@@ -7,7 +7,7 @@ pub const day = 24h
 // A day holds this many frames of a millisecond, which is the shortest exposure time.
 pub type Count = Int where 1 <= it <= 86_400_000
 
-// The kinds of calibration exposure.
+// The kinds of calibration exposure, in the order that calibration blocks are numbered.
 pub type Kind = bias | dark | flat | arc | standard
 
 pub type Action =

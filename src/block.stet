@@ -114,7 +114,7 @@ fn is_in_own_sequence(night: Night, step: Step, exposures: Span) -> Bool {
   step.sequence is some(index) and night.sequences[index].exposures.overlap(exposures) > 0
 }
 
-fn inherited_steps(night: Night, calibrations: Calibrations, exposures: Span) -> Set<Size> {
+pub fn inherited_steps(night: Night, calibrations: Calibrations, exposures: Span) -> Set<Size> {
   require 0 <= exposures.from < exposures.to <= night.exposure_count
   proved require calibrations.are_for(night)
   claim every index in 0..night.steps.size {
@@ -227,7 +227,7 @@ fn portion_of(night: Night, step: Step, exposures: Span, is_wanted: Bool) -> Ste
 // Puts the changes that each step needs in front of it, assuming nothing about the telescope.
 // A wait for a time of day is left out, since the queue decides when a block runs.
 // Each line gets the number of the script's line that it serves.
-fn with_setup(steps: [Step]) -> List<Line> {
+pub fn with_setup(steps: [Step]) -> List<Line> {
   proved require every exposure in exposures_of(steps) { exposure.is_complete() }
   claim every start: Settings { exposures_taken(start, result) == exposures_of(steps) }
   claim every start: Settings {

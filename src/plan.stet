@@ -30,7 +30,7 @@ pub fn Planner.costs(self, block: Block) -> Costs { timing.costs(block.lines, @o
 pub fn Planner.fits(self, block: Block) -> Bool {
   claim result == is_within(block.lines, @limit, @overheads)
 
-  @costs(block).total() <= @limit
+  timing.fits(block.lines, @limit, @overheads)
 }
 
 // Each block begins where the one before it ends, so they hold each exposure up to `end` once.

@@ -28,6 +28,10 @@ pub fn Action.exposure_count(self) -> Size {
   if self is :expose(count) { count } else { 0 }
 }
 
+pub fn Action.calibration_count(self) -> Size {
+  if self is :calibrate(_, count) { count } else { 0 }
+}
+
 // The state that a telescope is left in, if it starts in `start` and runs the lines.
 pub spec fn settings_after(start: Settings, lines: [Line]) -> Settings {
   last = lines.last() else return start

@@ -107,6 +107,12 @@ pub fn costs(lines: [Line], overheads: Overheads) -> Costs {
   sum
 }
 
+pub fn fits(lines: [Line], limit: Duration, overheads: Overheads) -> Bool {
+  claim result == is_within(lines, limit, overheads)
+
+  costs(lines, overheads).total() <= limit
+}
+
 // The time from the end of one science exposure to the start of the next.
 pub data Gap { duration: Duration = 0s, waits_for_clock: Bool = false }
 

@@ -3,14 +3,15 @@ part proofs/block
 
 import ./calibrations { Calibrations, gives_what_is_inherited }
 import ./contents {
-  carry_out, contents, is_inherited, is_needed, is_own, portion, portions, takes_any,
+  carry_out, contents, is_copied, is_inherited, is_needed, is_own, portion, portions, takes_any,
   without_times_of_day,
 }
 import ./inheritance { inherits }
 import ./night { Night, Span, Step, exposures_of, exposures_of_join, step_has_its_exposures }
-import ./script { Count, Line, actions_performed, exposures_taken, settings_after }
+import ./script { Count, Kind, Line, actions_performed, exposures_taken, settings_after }
 import ./settings { Settings }
 import ./settling { Settling }
+import ./sharing { Sharing }
 
 pub type Block { pub readonly exposures: Span, pub readonly lines: List<Line> }
   // The queue may start a block at any hour, so one that waited for the clock would stall it.
@@ -25,10 +26,10 @@ pub spec fn Block.is_faithful(self, night: Night) -> Bool {
 }
 
 // It also takes just the calibrations, waits and marks that go with them, with their settings.
-pub spec fn Block.is_self_contained(self, night: Night) -> Bool {
+pub spec fn Block.is_self_contained(self, night: Night, kinds: [Kind]) -> Bool {
   opaque
   every start: Settings {
-    carry_out(actions_performed(start, @lines), contents(night, @exposures))
+    carry_out(actions_performed(start, @lines), contents(night, kinds, @exposures))
   }
 }
 
@@ -36,46 +37,50 @@ pub fn Block.new(
   night: Night,
   calibrations: Calibrations,
   settling: Settling,
+  sharing: Sharing,
   exposures: Span,
 ) -> Block {
   require 0 <= exposures.from < exposures.to <= night.exposure_count
-  proved require calibrations.are_for(night) and settling.is_for(night.steps)
+  proved require calibrations.are_for(night)
+    and settling.is_for(night.steps)
+    and sharing.is_for(night)
   claim result.exposures == exposures and result.is_faithful(night)
-  claim if night.permits_block(exposures) { result.is_self_contained(night) }
+  claim if night.permits_block(exposures) { result.is_self_contained(night, sharing.kinds) }
 
-  needed = needed_steps(night, calibrations, settling, exposures)
-  Block { exposures, lines: with_setup(steps_for(night, exposures, needed)) }
+  needed = needed_steps(night, calibrations, settling, sharing, exposures)
+  Block { exposures, lines: with_setup(steps_for(night, sharing, exposures, needed)) }
 }
 
 // The steps keep the script's order, so a calibration stays on the same side of its exposures.
-fn steps_for(night: Night, exposures: Span, needed: Set<Size>) -> List<Step> {
+fn steps_for(night: Night, sharing: Sharing, exposures: Span, needed: Set<Size>) -> List<Step> {
   require 0 <= exposures.from < exposures.to <= night.exposure_count
+  proved require sharing.is_for(night)
   claim exposures_of(result) == exposures_of(night.steps)[exposures.from..exposures.to]
-  claim if night.permits_block(exposures) and are_needed(night, exposures, needed) {
-    result == portions(night, exposures, 0, night.steps.size)
+  claim if night.permits_block(exposures) and are_needed(night, sharing.kinds, exposures, needed) {
+    result == portions(night, sharing.kinds, exposures, 0, night.steps.size)
   }
 
   nearby = night.steps_around(exposures)
   earlier = copies(night, needed, Span { from: 0, to: nearby.from })
-  own = own_steps(night, exposures, nearby, needed)
+  own = own_steps(night, sharing, exposures, nearby, needed)
   later = copies(night, needed, Span { from: nearby.to, to: night.steps.size })
 
   // The copies have no science, so joining them on adds none.
   proof exposures_of_join(earlier, own)
   proof exposures_of_join(earlier + own, later)
 
-  prove if night.permits_block(exposures) and are_needed(night, exposures, needed) {
-    earlier == portions(night, exposures, 0, nearby.from)
-      and later == portions(night, exposures, nearby.to, night.steps.size)
+  prove if night.permits_block(exposures) and are_needed(night, sharing.kinds, exposures, needed) {
+    earlier == portions(night, sharing.kinds, exposures, 0, nearby.from)
+      and later == portions(night, sharing.kinds, exposures, nearby.to, night.steps.size)
   } by {
-    portions_from_afar(night, exposures, needed, 0, nearby.from)
+    portions_from_afar(night, sharing.kinds, exposures, needed, 0, nearby.from)
 
     // The same holds for the steps after the exposures.
-    portions_from_afar(night, exposures, needed, nearby.to, night.steps.size)
+    portions_from_afar(night, sharing.kinds, exposures, needed, nearby.to, night.steps.size)
   }
 
-  proof portions_join(night, exposures, 0, nearby.from, nearby.to)
-  proof portions_join(night, exposures, 0, nearby.to, night.steps.size)
+  proof portions_join(night, sharing.kinds, exposures, 0, nearby.from, nearby.to)
+  proof portions_join(night, sharing.kinds, exposures, 0, nearby.to, night.steps.size)
   earlier + own + later
 }
 
@@ -84,14 +89,18 @@ fn needed_steps(
   night: Night,
   calibrations: Calibrations,
   settling: Settling,
+  sharing: Sharing,
   exposures: Span,
 ) -> Set<Size> {
   require 0 <= exposures.from < exposures.to <= night.exposure_count
-  proved require calibrations.are_for(night) and settling.is_for(night.steps)
-  claim if night.permits_block(exposures) { are_needed(night, exposures, result) }
+  proved require calibrations.are_for(night)
+    and settling.is_for(night.steps)
+    and sharing.is_for(night)
+  claim if night.permits_block(exposures) { are_needed(night, sharing.kinds, exposures, result) }
 
   nearby = night.steps_around(exposures)
   var needed = inherited_steps(night, calibrations, exposures)
+  needed.retain(index => not sharing.has(night.steps[index]))
   var taken = needed.keys()
   for index in nearby.from..nearby.to {
     invariant every at: Size {
@@ -175,14 +184,20 @@ fn copies(night: Night, needed: Set<Size>, within: Span) -> List<Step> {
   steps
 }
 
-fn own_steps(night: Night, exposures: Span, nearby: Span, needed: Set<Size>) -> List<Step> {
+fn own_steps(
+  night: Night,
+  sharing: Sharing,
+  exposures: Span,
+  nearby: Span,
+  needed: Set<Size>,
+) -> List<Step> {
   require 0 <= exposures.from < exposures.to <= night.exposure_count
-  proved require 0 <= nearby.from <= nearby.to <= night.steps.size
+  proved require sharing.is_for(night) and 0 <= nearby.from <= nearby.to <= night.steps.size
   proved require exposures_of(night.steps[..nearby.from]).size <= exposures.from
   proved require exposures_of(night.steps[..nearby.to]).size >= exposures.to
   claim exposures_of(result) == exposures_of(night.steps)[exposures.from..exposures.to]
-  claim if are_needed(night, exposures, needed) {
-    result == portions(night, exposures, nearby.from, nearby.to)
+  claim if are_needed(night, sharing.kinds, exposures, needed) {
+    result == portions(night, sharing.kinds, exposures, nearby.from, nearby.to)
   }
 
   var steps = List<Step>()
@@ -196,13 +211,16 @@ fn own_steps(night: Night, exposures: Span, nearby: Span, needed: Set<Size>) -> 
     }
 
     // It has its portion of every other step so far, too.
-    invariant if are_needed(night, exposures, needed) {
-      steps == portions(night, exposures, nearby.from, index)
+    invariant if are_needed(night, sharing.kinds, exposures, needed) {
+      steps == portions(night, sharing.kinds, exposures, nearby.from, index)
     }
 
     proof step_has_its_exposures(night.steps, index)
-    kept = portion_of(night, night.steps[index], exposures, needed.has(index))
-    prove if are_needed(night, exposures, needed) { kept == portion(night, exposures, index) }
+    kept = portion_of(night, sharing, night.steps[index], exposures, needed.has(index))
+    prove if are_needed(night, sharing.kinds, exposures, needed) {
+      kept == portion(night, sharing.kinds, exposures, index)
+    }
+
     if kept is some(step) { steps.push(step) }
   }
 
@@ -210,7 +228,13 @@ fn own_steps(night: Night, exposures: Span, nearby: Span, needed: Set<Size>) -> 
 }
 
 // Returns the part of a step that falls to the block with these exposures.
-fn portion_of(night: Night, step: Step, exposures: Span, is_wanted: Bool) -> Step? {
+fn portion_of(
+  night: Night,
+  sharing: Sharing,
+  step: Step,
+  exposures: Span,
+  is_wanted: Bool,
+) -> Step? {
   is_kept = is_wanted or is_in_own_sequence(night, step, exposures)
   match step.action {
     :expose(_) => Step {
@@ -219,7 +243,8 @@ fn portion_of(night: Night, step: Step, exposures: Span, is_wanted: Bool) -> Ste
     }
     :calibrate(_, _) | :begin_sequence | :end_sequence => if is_kept { step } else { none }
     :wait(_) | :wait_until(_) => {
-      if is_kept or exposures.is_split_by(step.exposures_before) { step } else { none }
+      is_between = exposures.is_split_by(step.exposures_before) and not sharing.has(step)
+      if is_kept or is_between { step } else { none }
     }
   }
 }

@@ -1,9 +1,10 @@
 import ./samples { night_of, preamble }
 import ./syntax
 
-fn block_of(commands: Str, from: Int, to: Int) -> Text {
+fn block_of(commands: Str, from: Int, to: Int, shared_kinds: [Kind] = []) -> Text {
   night = night_of(commands)
-  block = Block(night, Calibrations(night), Settling(night.steps), Span { from, to })
+  sharing = Sharing(night, shared_kinds)
+  block = Block(night, Calibrations(night), Settling(night.steps), sharing, Span { from, to })
   block.lines.map(line => syntax.command_text(line.command)).join("; ")
 }
 
@@ -95,4 +96,22 @@ test "a settling wait is copied alone from a sequence that the block doesn't tak
     == "{preamble}; wait 1; expose 1"
   expect block_of("{preamble}; inseparable; wait 1; flat; end; filter R; expose", 0, 1)
     == "{preamble}; wait 1; filter R; expose 1"
+}
+
+test "a block leaves out a shared flat and its settling wait, but not its unshared dark" {
+  commands = "{preamble}; {point_b}; wait 1; exptime 5; flat; dark; {preamble}; expose"
+  expect block_of(commands, 0, 1, [:flat])
+    == "binning 1x1; readout slow; exptime 5; dark 1; "
+      + "point A 01:00:00 -30:00:00; filter V; exptime 100; expose 1"
+}
+
+test "a block takes no wait from a shared sequence but its own frames' settling waits" {
+  sequence = "inseparable; wait 1; flat; {point_b}; wait 2; end"
+  expect block_of("{preamble}; expose; {sequence}; wait 300; expose", 0, 2, [:flat])
+    == "{preamble}; expose 1; {point_b}; wait 2; wait 300; expose 1"
+}
+
+test "a sequence with science still lends a calibration of a shared kind" {
+  expect block_of("{preamble}; inseparable; expose; arc; end; expose", 1, 2, [:arc])
+    == "{preamble}; arc 1; expose 1"
 }

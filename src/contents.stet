@@ -1,15 +1,16 @@
 // What the block for a span of exposures has to hold, as NOTES.md states it. The claims use these
-// definitions, and the code in block.stet doesn't.
+// definitions, and the code in block.stet doesn't. `kinds` are the kinds that are shared.
 import ./inheritance {
   brings, inherits, is_candidate, is_chosen, is_corrected_by, is_in_chosen_set, matches,
 }
 import ./night { Night, Span, Step }
 import ./script { Kind, Performed }
 import ./settling { settles }
+import ./sharing { is_shared }
 
 // The block's steps, in the script's order.
-pub spec fn contents(night: Night, exposures: Span) -> [Step] {
-  without_times_of_day(portions(night, exposures, 0, night.steps.size))
+pub spec fn contents(night: Night, kinds: [Kind], exposures: Span) -> [Step] {
+  without_times_of_day(portions(night, kinds, exposures, 0, night.steps.size))
 }
 
 pub spec fn without_times_of_day(steps: [Step]) -> [Step] {
@@ -19,15 +20,15 @@ pub spec fn without_times_of_day(steps: [Step]) -> [Step] {
 }
 
 // What it gets of the steps from `from` up to `to`.
-pub spec fn portions(night: Night, exposures: Span, from: Int, to: Int) -> [Step] {
+pub spec fn portions(night: Night, kinds: [Kind], exposures: Span, from: Int, to: Int) -> [Step] {
   decreases max(to - from, 0)
 
   if to <= from { return [] }
-  portions(night, exposures, from, to - 1)
-    + if portion(night, exposures, to - 1) is some(step) { [step] } else { [] }
+  portions(night, kinds, exposures, from, to - 1)
+    + if portion(night, kinds, exposures, to - 1) is some(step) { [step] } else { [] }
 }
 
-pub spec fn portion(night: Night, exposures: Span, index: Int) -> Step? {
+pub spec fn portion(night: Night, kinds: [Kind], exposures: Span, index: Int) -> Step? {
   opaque
   step = try night.steps.get(index)
   if step.action is :expose(_) {
@@ -37,7 +38,10 @@ pub spec fn portion(night: Night, exposures: Span, index: Int) -> Step? {
 
   is_wait_between = step.action is :wait(_) | :wait_until(_)
     and exposures.from < step.exposures_before < exposures.to
-  if is_needed(night, exposures, index) or is_own(night, exposures, step) or is_wait_between {
+    and not is_shared(night.steps, kinds, step)
+  if is_needed(night, kinds, exposures, index)
+      or is_own(night, exposures, step)
+      or is_wait_between {
     step
   } else {
     none
@@ -53,11 +57,17 @@ pub spec fn is_own(night: Night, exposures: Span, step: Step) -> Bool {
 }
 
 // The block needs the step, however far that is from its exposures.
-pub spec fn is_needed(night: Night, exposures: Span, index: Int) -> Bool {
-  is_inherited(night, exposures, index) or any at, frame in night.steps {
-    (is_own(night, exposures, frame) or is_inherited(night, exposures, at))
+pub spec fn is_needed(night: Night, kinds: [Kind], exposures: Span, index: Int) -> Bool {
+  is_copied(night, kinds, exposures, index) or any at, frame in night.steps {
+    (is_own(night, exposures, frame) or is_copied(night, kinds, exposures, at))
       and settles(night.steps, index, frame)
   }
+}
+
+// The step is inherited, and isn't left to the calibration blocks.
+pub spec fn is_copied(night: Night, kinds: [Kind], exposures: Span, index: Int) -> Bool {
+  step = night.steps.get(index) else return false
+  is_inherited(night, exposures, index) and not is_shared(night.steps, kinds, step)
 }
 
 // One of these exposures inherits the step.
@@ -85,25 +95,36 @@ pub spec fn carry_out(actions: [Performed], steps: [Step]) -> Bool {
   }
 }
 
+// The block has the step, or else the step is one for which it needs calibration blocks.
+pub spec fn is_provided(night: Night, kinds: [Kind], exposures: Span, index: Int) -> Bool {
+  step = night.steps.get(index) else return false
+  contents(night, kinds, exposures).has(step)
+    or (is_shared(night.steps, kinds, step) and is_inherited(night, exposures, index))
+}
+
 // However the choice among calibrations is made, no exposure goes without a kind that the script
 // has a match for.
 pub proof fn no_exposure_goes_uncalibrated(
   night: Night,
+  kinds: [Kind],
   exposures: Span,
   science: Size,
   kind: Kind,
 ) {
   require science < night.steps.size and takes_any(night.steps[science], exposures)
   require any step in night.steps { matches(step, kind, night.steps[science]) }
-  claim any step in contents(night, exposures) { matches(step, kind, night.steps[science]) }
+  claim any index, step in night.steps {
+    matches(step, kind, night.steps[science]) and is_provided(night, kinds, exposures, index)
+  }
 
   chosen = chosen_match(night, science, kind)
-  block_has_inherited(night, exposures, chosen)
+  block_has_inherited(night, kinds, exposures, chosen)
 }
 
 // Nor does a flat, an arc or a standard that it inherits go without darks.
 pub proof fn no_calibration_goes_without_darks(
   night: Night,
+  kinds: [Kind],
   exposures: Span,
   science: Size,
   frame: Size,
@@ -112,10 +133,12 @@ pub proof fn no_calibration_goes_without_darks(
   require frame < night.steps.size and is_in_chosen_set(night, science, frame)
   require night.steps[frame].action is :calibrate(:flat | :arc | :standard, _)
   require any step in night.steps { matches(step, :dark, night.steps[frame]) }
-  claim any step in contents(night, exposures) { matches(step, :dark, night.steps[frame]) }
+  claim any index, step in night.steps {
+    matches(step, :dark, night.steps[frame]) and is_provided(night, kinds, exposures, index)
+  }
 
   chosen = chosen_match(night, frame, :dark)
-  block_has_inherited(night, exposures, chosen)
+  block_has_inherited(night, kinds, exposures, chosen)
 }
 
 // If a frame has any match of a kind that corrects it, this is one that it brings.
@@ -133,50 +156,54 @@ spec fn chosen_match(night: Night, index: Int, kind: Kind) -> Int {
     else 0
 }
 
-proof fn block_has_inherited(night: Night, exposures: Span, index: Int) {
+proof fn block_has_inherited(night: Night, kinds: [Kind], exposures: Span, index: Int) {
   require 0 <= index < night.steps.size and night.steps[index].action is :calibrate(_, _)
   require is_inherited(night, exposures, index)
-  claim contents(night, exposures).has(night.steps[index])
+  claim is_provided(night, kinds, exposures, index)
 
-  portions_have(night, exposures, index, night.steps.size)
-  only_times_of_day_go(portions(night, exposures, 0, night.steps.size), night.steps[index])
+  if is_shared(night.steps, kinds, night.steps[index]) { return }
+  portions_have(night, kinds, exposures, index, night.steps.size)
+  only_times_of_day_go(portions(night, kinds, exposures, 0, night.steps.size), night.steps[index])
 }
 
 // Whatever brings a frame into a block, its settling waits come before it there.
-pub proof fn no_frame_is_unsettled(night: Night, exposures: Span, wait: Size) {
-  claim every at, frame in contents(night, exposures) {
-    if settles(night.steps, wait, frame) { contents(night, exposures)[..at].has(night.steps[wait]) }
+pub proof fn no_frame_is_unsettled(night: Night, kinds: [Kind], exposures: Span, wait: Size) {
+  claim every at, frame in contents(night, kinds, exposures) {
+    if settles(night.steps, wait, frame) {
+      contents(night, kinds, exposures)[..at].has(night.steps[wait])
+    }
   }
 
-  settled_so_far(night, exposures, wait, night.steps.size)
+  settled_so_far(night, kinds, exposures, wait, night.steps.size)
 }
 
-proof fn settled_so_far(night: Night, exposures: Span, wait: Size, end: Int) {
+proof fn settled_so_far(night: Night, kinds: [Kind], exposures: Span, wait: Size, end: Int) {
   require 0 <= end <= night.steps.size
   decreases end
 
-  spec so_far = without_times_of_day(portions(night, exposures, 0, end))
+  spec so_far = without_times_of_day(portions(night, kinds, exposures, 0, end))
   claim every at, frame in so_far {
     if settles(night.steps, wait, frame) { so_far[..at].has(night.steps[wait]) }
   }
 
   if end == 0 { return }
-  settled_so_far(night, exposures, wait, end - 1)
-  if portion(night, exposures, end - 1) is some(frame) and settles(night.steps, wait, frame) {
-    prove portion(night, exposures, wait) == night.steps[wait]
-    portions_have(night, exposures, wait, end - 1)
-    only_times_of_day_go(portions(night, exposures, 0, end - 1), night.steps[wait])
+  settled_so_far(night, kinds, exposures, wait, end - 1)
+  if portion(night, kinds, exposures, end - 1) is some(frame)
+      and settles(night.steps, wait, frame) {
+    prove portion(night, kinds, exposures, wait) == night.steps[wait]
+    portions_have(night, kinds, exposures, wait, end - 1)
+    only_times_of_day_go(portions(night, kinds, exposures, 0, end - 1), night.steps[wait])
   }
 }
 
-proof fn portions_have(night: Night, exposures: Span, index: Int, end: Int) {
+proof fn portions_have(night: Night, kinds: [Kind], exposures: Span, index: Int, end: Int) {
   require 0 <= index < end
   decreases end
-  claim if portion(night, exposures, index) is some(step) {
-    portions(night, exposures, 0, end).has(step)
+  claim if portion(night, kinds, exposures, index) is some(step) {
+    portions(night, kinds, exposures, 0, end).has(step)
   }
 
-  if index < end - 1 { portions_have(night, exposures, index, end - 1) }
+  if index < end - 1 { portions_have(night, kinds, exposures, index, end - 1) }
 }
 
 proof fn only_times_of_day_go(steps: [Step], step: Step) {

@@ -51,7 +51,7 @@ pub fn convert(script: Str, limit: Duration, overheads: Overheads) -> Conversion
   // Each block has just the calibrations and waits that go with its exposures.
   claim if succeeds and syntax.read_script(script) returns lines {
     result.night.follows(lines)
-      and every block in result.blocks { block.is_self_contained(result.night) }
+      and every block in result.blocks { block.is_self_contained(result.night, []) }
   }
 
   // The files are the blocks that are within the limit, in order.

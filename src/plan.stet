@@ -2,23 +2,33 @@
 import ./block { Block }
 import ./calibrations { Calibrations }
 import ./night { Night, Span }
+import ./script { Kind }
 import ./settling { Settling }
+import ./sharing { Sharing }
 import ./timing { Costs, Overheads, is_within }
 
 pub type Planner {
   pub readonly night: Night,
   pub readonly calibrations: Calibrations,
   pub readonly settling: Settling,
+  pub readonly sharing: Sharing,
   pub readonly overheads: Overheads,
   pub readonly limit: Duration,
 }
   claim @calibrations.are_for(@night)
   claim @settling.is_for(@night.steps)
+  claim @sharing.is_for(@night)
 
-pub fn Planner.new(take night: Night, overheads: Overheads, limit: Duration) -> Planner {
+pub fn Planner.new(
+  take night: Night,
+  overheads: Overheads,
+  limit: Duration,
+  shared_kinds: [Kind] = [],
+) -> Planner {
   Planner {
     calibrations: Calibrations(night),
     settling: Settling(night.steps),
+    sharing: Sharing(night, shared_kinds),
     night,
     overheads,
     limit,
@@ -53,7 +63,7 @@ spec fn Planner.is_uncuttable(self, block: Block) -> Bool {
 pub fn Planner.cut(self) -> List<Block> {
   claim tile(result, @night.exposure_count)
   claim every block in result { block.is_faithful(@night) }
-  claim every block in result { block.is_self_contained(@night) }
+  claim every block in result { block.is_self_contained(@night, @sharing.kinds) }
   claim every block in result { @night.permits_cut(block.exposures.to) }
   claim every block in result {
     is_within(block.lines, @limit, @overheads) or @is_uncuttable(block)
@@ -79,7 +89,7 @@ fn Planner.longest_block(self, from: Int) -> Block {
   require 0 <= from < @night.exposure_count
   claim result.exposures.from == from and result.is_faithful(@night)
   claim @night.permits_cut(result.exposures.to)
-  claim if @night.permits_cut(from) { result.is_self_contained(@night) }
+  claim if @night.permits_cut(from) { result.is_self_contained(@night, @sharing.kinds) }
   claim is_within(result.lines, @limit, @overheads) or @is_uncuttable(result)
 
   var best = @block_reaching(from, from + 1), stride = 1
@@ -99,5 +109,5 @@ fn Planner.longest_block(self, from: Int) -> Block {
 }
 
 fn Planner.block_reaching(self, from: Int, position: Int) -> Block {
-  Block(@night, @calibrations, @settling, Span { from, to: @night.next_cut(position) })
+  Block(@night, @calibrations, @settling, @sharing, Span { from, to: @night.next_cut(position) })
 }

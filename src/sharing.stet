@@ -2,9 +2,39 @@
 import ./night { Night, Step }
 import ./script { Kind }
 
+// It's a line of one of these kinds, or it's in a sequence that has such lines and no other frame.
+pub spec fn is_shared(steps: [Step], kinds: [Kind], step: Step) -> Bool {
+  opaque
+  if step.sequence is none { return is_of_kinds(step, kinds) }
+  (any other in steps {
+    other.sequence == step.sequence and is_of_kinds(other, kinds)
+  })
+    and every other in steps {
+      if other.sequence == step.sequence and other.action is :expose(_) | :calibrate(_, _) {
+        is_of_kinds(other, kinds)
+      }
+    }
+}
+
+spec fn is_of_kinds(step: Step, kinds: [Kind]) -> Bool {
+  step.action is :calibrate(kind, _) and kinds.has(kind)
+}
+
 pub type Sharing { pub readonly kinds: List<Kind>, of_sequence: List<Kind?> }
 
+pub spec fn Sharing.is_for(self, night: Night) -> Bool {
+  opaque
+  every step in night.steps {
+    if step.sequence is some(index) {
+      index < @of_sequence.size
+        and (@of_sequence[index] is not none) == is_shared(night.steps, @kinds, step)
+    }
+  }
+}
+
 pub fn Sharing.new(night: Night, kinds: [Kind]) -> Sharing {
+  claim result.kinds == kinds and result.is_for(night)
+
   of_sequence = night.sequences.map(
     sequence => kind_of_sequence(night.steps[sequence.steps.from..sequence.steps.to], kinds)
   )

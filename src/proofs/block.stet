@@ -1,17 +1,27 @@
 // Lemmas about the portions that a block gets of a night's steps.
 part of block
 
-spec fn are_needed(night: Night, exposures: Span, indexes: Set<Size>) -> Bool {
-  every index in 0..night.steps.size { indexes.has(index) == is_needed(night, exposures, index) }
+spec fn are_needed(night: Night, kinds: [Kind], exposures: Span, indexes: Set<Size>) -> Bool {
+  every index in 0..night.steps.size {
+    indexes.has(index) == is_needed(night, kinds, exposures, index)
+  }
 }
 
-proof fn portions_join(night: Night, exposures: Span, from: Int, middle: Int, to: Int) {
+proof fn portions_join(
+  night: Night,
+  kinds: [Kind],
+  exposures: Span,
+  from: Int,
+  middle: Int,
+  to: Int,
+) {
   require from <= middle <= to
   decreases to - middle
-  claim portions(night, exposures, from, to)
-    == portions(night, exposures, from, middle) + portions(night, exposures, middle, to)
+  claim portions(night, kinds, exposures, from, to)
+    == portions(night, kinds, exposures, from, middle)
+      + portions(night, kinds, exposures, middle, to)
 
-  if middle < to { portions_join(night, exposures, from, middle, to - 1) }
+  if middle < to { portions_join(night, kinds, exposures, from, middle, to - 1) }
 }
 
 // The steps from `from` up to `to` whose indexes are in the set.
@@ -28,18 +38,25 @@ proof fn none_picked(steps: [Step], indexes: Set<Size>, from: Int, middle: Int, 
 }
 
 // Away from its own exposures, a block that splits no sequence gets only what it needs.
-proof fn portions_from_afar(night: Night, exposures: Span, needed: Set<Size>, from: Int, to: Int) {
+proof fn portions_from_afar(
+  night: Night,
+  kinds: [Kind],
+  exposures: Span,
+  needed: Set<Size>,
+  from: Int,
+  to: Int,
+) {
   require 0 <= from <= to <= night.steps.size and night.permits_block(exposures)
-  require are_needed(night, exposures, needed)
+  require are_needed(night, kinds, exposures, needed)
   require every index in from..to {
     night.steps[index].exposures_after() < exposures.from
       or night.steps[index].exposures_before > exposures.to
   }
 
-  claim portions(night, exposures, from, to) == picked(night.steps, needed, from, to)
+  claim portions(night, kinds, exposures, from, to) == picked(night.steps, needed, from, to)
 
   if from == to { return }
-  portions_from_afar(night, exposures, needed, from, to - 1)
+  portions_from_afar(night, kinds, exposures, needed, from, to - 1)
   last = night.steps[to - 1]
   if last.action is :expose(_) { science_is_not_inherited(night, exposures, to - 1) }
 }

@@ -1,12 +1,16 @@
 // Chooses where to cut a night, and which blocks to withhold.
-import ./block { Block }
+import ./block { Block, inherited_steps }
+import ./calibration_block { CalibrationBlock }
+import ./calibration_plan
 import ./calibrations { Calibrations }
+import ./needs { Holders, Runs }
 import ./night { Night, Span }
 import ./script { Kind }
 import ./settling { Settling }
 import ./sharing { Sharing }
 import ./timing { Costs, Overheads, is_within }
 
+// The calibration blocks are cut first, since one that's withheld moves the science's cuts.
 pub type Planner {
   pub readonly night: Night,
   pub readonly calibrations: Calibrations,
@@ -14,6 +18,9 @@ pub type Planner {
   pub readonly sharing: Sharing,
   pub readonly overheads: Overheads,
   pub readonly limit: Duration,
+  pub readonly calibration_blocks: List<CalibrationBlock>,
+  holders: Holders,
+  withheld_holders: Holders,
 }
   claim @calibrations.are_for(@night)
   claim @settling.is_for(@night.steps)
@@ -25,13 +32,20 @@ pub fn Planner.new(
   limit: Duration,
   shared_kinds: [Kind] = [],
 ) -> Planner {
+  calibrations = Calibrations(night)
+  settling = Settling(night.steps)
+  sharing = Sharing(night, shared_kinds)
+  blocks = calibration_plan.cut(night, calibrations, settling, sharing, limit, overheads)
   Planner {
-    calibrations: Calibrations(night),
-    settling: Settling(night.steps),
-    sharing: Sharing(night, shared_kinds),
     night,
+    calibrations,
+    settling,
+    sharing,
     overheads,
     limit,
+    holders: Holders(blocks, _ => true),
+    withheld_holders: Holders(blocks, block => not timing.fits(block.lines, limit, overheads)),
+    calibration_blocks: blocks,
   }
 }
 
@@ -41,6 +55,20 @@ pub fn Planner.fits(self, block: Block) -> Bool {
   claim result == is_within(block.lines, @limit, @overheads)
 
   timing.fits(block.lines, @limit, @overheads)
+}
+
+pub fn Planner.is_ready(self, block: Block) -> Bool {
+  @fits(block) and @withheld_needs(block).is_empty()
+}
+
+// Returns the calibration blocks that hold any frame that the block's exposures inherit.
+pub fn Planner.needs(self, block: Block) -> Runs { @needs_among(@holders, block) }
+
+pub fn Planner.withheld_needs(self, block: Block) -> Runs { @needs_among(@withheld_holders, block) }
+
+fn Planner.needs_among(self, holders: Holders, block: Block) -> Runs {
+  if holders.is_empty() { return Runs([]) }
+  holders.of_any(inherited_steps(@night, @calibrations, block.exposures).keys())
 }
 
 // Each block begins where the one before it ends, so they hold each exposure up to `end` once.
@@ -59,7 +87,7 @@ spec fn Planner.is_uncuttable(self, block: Block) -> Bool {
   }
 }
 
-// Returns all of the night's blocks in order, including those that don't fit.
+// Returns all of the night's science blocks in order, including those that are withheld.
 pub fn Planner.cut(self) -> List<Block> {
   claim tile(result, @night.exposure_count)
   claim every block in result { block.is_faithful(@night) }
@@ -83,7 +111,7 @@ pub fn Planner.cut(self) -> List<Block> {
   blocks
 }
 
-// Grows a block until the next permitted cut would be over the limit. Each candidate is built and
+// Grows a block until the next permitted cut would get it withheld. Each candidate is built and
 // timed whole, so the stride doubles and halves to keep their number small.
 fn Planner.longest_block(self, from: Int) -> Block {
   require 0 <= from < @night.exposure_count
@@ -93,11 +121,11 @@ fn Planner.longest_block(self, from: Int) -> Block {
   claim is_within(result.lines, @limit, @overheads) or @is_uncuttable(result)
 
   var best = @block_reaching(from, from + 1), stride = 1
-  if not @fits(best) { return best }
+  if not @is_ready(best) { return best }
 
   while stride > 0 and best.exposures.to < @night.exposure_count {
     longer = @block_reaching(from, min(best.exposures.to + stride, @night.exposure_count))
-    if @fits(longer) {
+    if @is_ready(longer) {
       best = longer
       stride *= 2
     } else {

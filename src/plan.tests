@@ -1,13 +1,14 @@
 import ./samples { night_of, preamble }
+import ./wording { needs_text }
 
 // Lists each block's number of exposures, in brackets if it's withheld. After the preamble, a
 // block's setup takes 79 s and each exposure 130 s.
-fn sizes(commands: Str, limit: Duration) -> Text {
-  planner = Planner(night_of("{preamble}; {commands}"), Overheads {}, limit)
+fn sizes(commands: Str, limit: Duration, shared_kinds: [Kind] = []) -> Text {
+  planner = Planner(night_of("{preamble}; {commands}"), Overheads {}, limit, shared_kinds)
   planner.cut()
     .map(block => {
       size = block.exposures.size()
-      if planner.fits(block) { "{size}" } else { "[{size}]" }
+      if planner.is_ready(block) { "{size}" } else { "[{size}]" }
     })
     .join(" ")
 }
@@ -37,4 +38,20 @@ test "a wait counts toward the limit, unless the cut falls on it" {
   expect sizes("expose; wait 130; expose 2", 469s) == "2 1"
   expect sizes("expose; wait 9000; expose 2", 469s) == "1 2"
   expect sizes("inseparable; expose; wait 9000; expose; end", 469s) == "[2]"
+}
+
+test "shared calibrations don't count toward the limit" {
+  expect sizes("flat 9; expose 4", 469s, [:flat]) == "3 1"
+}
+
+test "what needs a withheld calibration block is withheld alone" {
+  flats = "inseparable; flat 4; end; filter R"
+  science = "expose 2; filter V; expose 2; inseparable; expose 2; end; filter R; expose 2"
+  expect sizes("{flats}; {science}", 469s, [:flat]) == "2 [1] [1] [2] 2"
+}
+
+test "a block needs all that hold a line that it inherits, or the darks of its flats" {
+  night = night_of("{preamble}; dark 4; flat; exptime 90; expose; filter R; wait 999; expose")
+  planner = Planner(night, Overheads {}, 469s, [:dark])
+  expect planner.cut().map(block => needs_text(planner.needs(block))) == ["C1-C2", "none"]
 }

@@ -1,4 +1,5 @@
 // Phrases that the report and the blocks' comments share.
+import ./needs { Runs }
 import ./night { Span }
 
 // Writes H:MM:SS, with a fraction only if there is one.
@@ -24,3 +25,20 @@ pub fn exposures_text(exposures: Span) -> Text {
 
 expect exposures_text(Span { from: 0, to: 1 }) == "exposure 1"
 expect exposures_text(Span { from: 3, to: 6 }) == "exposures 4-6"
+
+pub fn calibration_name(index: Int) -> Text { "C{index + 1}" }
+
+pub fn needs_text(needs: Runs) -> Text {
+  if needs.is_empty() { "none" } else { needs.spans.map(run_text).join(", ") }
+}
+
+fn run_text(blocks: Span) -> Text {
+  first = calibration_name(blocks.from)
+  if blocks.size() == 1 { first } else { "{first}-{calibration_name(blocks.to - 1)}" }
+}
+
+test "needs are listed in order, with their runs joined" {
+  spans = [(5, 6), (1, 2), (0, 3), (3, 4)].map(((from, to)) => Span { from, to })
+  expect needs_text(Runs(spans)) == "C1-C4, C6"
+  expect needs_text(Runs([])) == "none"
+}

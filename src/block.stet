@@ -291,67 +291,3 @@ pub fn with_setup(steps: [Step]) -> List<Line> {
 
   lines
 }
-
-// The block has the calibration or the wait that's on this line of the script.
-pub spec fn Block.holds(self, number: Int) -> Bool { holds(@lines, number) }
-
-spec fn holds(lines: [Line], number: Int) -> Bool {
-  any line in lines {
-    line.number == number and line.command is :act(:calibrate(_, _) | :wait(_))
-  }
-}
-
-// Which blocks have each of the script's calibrations and waits.
-pub type Usage { by_line: Map<Int, Set<Size>> }
-  claim every _, blocks in @by_line { blocks.size > 0 }
-
-pub spec fn Usage.lists(self, number: Int, block: Size) -> Bool { lists(@by_line, number, block) }
-
-spec fn lists(by_line: Map<Int, Set<Size>>, number: Int, block: Size) -> Bool {
-  by_line.get(number) is some(blocks) and blocks.has(block)
-}
-
-pub fn Usage.new(blocks: [Block]) -> Usage {
-  claim every number: Int {
-    every index: Size {
-      result.lists(number, index) == (index < blocks.size and blocks[index].holds(number))
-    }
-  }
-
-  var by_line = Map<Int, Set<Size>>()
-  for index, block in blocks {
-    for at, line in block.lines {
-      invariant every number: Int {
-        every other: Size {
-          lists(by_line, number, other)
-            == if other == index {
-              holds(block.lines[..at], number)
-            } else {
-              other < index and blocks[other].holds(number)
-            }
-        }
-      }
-
-      if line.command is :act(:calibrate(_, _) | :wait(_)) {
-        by_line.get_or_insert(line.number, Set()).add(index)
-      }
-    }
-  }
-
-  Usage { by_line }
-}
-
-pub fn Usage.has(self, step: Step) -> Bool {
-  claim result == any block: Size { @lists(step.line, block) }
-
-  @by_line.has(step.line)
-}
-
-// Some block has `step` but not `other`.
-pub fn Usage.has_without(self, step: Step, other: Step) -> Bool {
-  claim result == any block: Size { @lists(step.line, block) and not @lists(other.line, block) }
-
-  with_step = @by_line.get(step.line) else return false
-  with_other = @by_line.get(other.line) else return true
-  not with_other.has_all(with_step)
-}

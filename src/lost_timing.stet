@@ -1,10 +1,12 @@
 // Finds the timing that the script guaranteed and its blocks don't.
-import ./block { Block, Usage }
+import ./block { Block }
+import ./calibration_block { CalibrationBlock }
 import ./night { Night, Step }
 import ./plan { Planner }
 import ./script { Line }
 import ./syntax
 import ./timing { Gap, Overheads }
+import ./usage { Usage, holds, lines_of_each }
 import ./wording { duration_text }
 
 // Blocks and steps are named by their indexes.
@@ -24,6 +26,7 @@ pub fn describe(original: [Line], planner: Planner, blocks: [Block]) -> List<Tex
 }
 
 fn find_losses(planner: Planner, blocks: [Block], original_gaps: Map<Int, Gap>) -> List<Loss> {
+  spec all = lines_of_each(blocks, planner.calibration_blocks)
   claim every block: Size {
     result.count_of(:cut(block)) == if 0 < block < blocks.size { 1 } else { 0 }
   }
@@ -38,13 +41,13 @@ fn find_losses(planner: Planner, blocks: [Block], original_gaps: Map<Int, Gap>) 
 
   claim every wait: Size {
     result.count_of(:dropped_wait(wait))
-      == if is_dropped(planner.night.steps, blocks, wait) { 1 } else { 0 }
+      == if is_dropped(planner.night.steps, all, wait) { 1 } else { 0 }
   }
 
   claim every wait: Size {
     every calibration: Size {
       result.has(:parted_wait(wait, calibration))
-        == is_parted(planner.night.steps, blocks, wait, calibration)
+        == is_parted(planner.night.steps, all, wait, calibration)
     }
   }
 
@@ -61,25 +64,25 @@ fn find_losses(planner: Planner, blocks: [Block], original_gaps: Map<Int, Gap>) 
 
   losses
     + changed_gaps(original_gaps, planner.overheads, blocks)
-    + lost_waits(planner.night.steps, blocks)
+    + lost_waits(planner.night.steps, blocks, planner.calibration_blocks)
 }
 
 // Every `at` is dropped, and so is a wait that no block has.
-spec fn is_dropped(steps: [Step], blocks: [Block], wait: Int) -> Bool {
+spec fn is_dropped(steps: [Step], blocks: [List<Line>], wait: Int) -> Bool {
   step = steps.get(wait) else return false
   step.action is :wait_until(_)
-    or (step.action is :wait(_) and not any block in blocks { block.holds(step.line) })
+    or (step.action is :wait(_) and not any block in blocks { holds(block, step.line) })
 }
 
 // The calibration is the next frame after the wait, and some block takes it without waiting.
-spec fn is_parted(steps: [Step], blocks: [Block], wait: Int, calibration: Int) -> Bool {
+spec fn is_parted(steps: [Step], blocks: [List<Line>], wait: Int, calibration: Int) -> Bool {
   0 <= wait < calibration < steps.size
     and steps[wait].action is :wait(_)
     and steps[calibration].action is :calibrate(_, _)
     and not is_dropped(steps, blocks, wait)
     and has_no_frame(steps, wait + 1, calibration)
     and any block in blocks {
-      block.holds(steps[calibration].line) and not block.holds(steps[wait].line)
+      holds(block, steps[calibration].line) and not holds(block, steps[wait].line)
     }
 }
 
@@ -113,19 +116,24 @@ fn changed_gaps(original_gaps: Map<Int, Gap>, overheads: Overheads, blocks: [Blo
   losses
 }
 
-fn lost_waits(steps: [Step], blocks: [Block]) -> List<Loss> {
+fn lost_waits(
+  steps: [Step],
+  blocks: [Block],
+  calibration_blocks: [CalibrationBlock],
+) -> List<Loss> {
+  spec all = lines_of_each(blocks, calibration_blocks)
   claim every loss in result { loss is :dropped_wait(_) | :parted_wait(_, _) }
   claim every wait: Size {
-    result.count_of(:dropped_wait(wait)) == if is_dropped(steps, blocks, wait) { 1 } else { 0 }
+    result.count_of(:dropped_wait(wait)) == if is_dropped(steps, all, wait) { 1 } else { 0 }
   }
 
   claim every wait: Size {
     every calibration: Size {
-      result.has(:parted_wait(wait, calibration)) == is_parted(steps, blocks, wait, calibration)
+      result.has(:parted_wait(wait, calibration)) == is_parted(steps, all, wait, calibration)
     }
   }
 
-  usage = Usage(blocks)
+  usage = Usage(blocks, calibration_blocks)
   var losses = List<Loss>(), next_frame: Size? = none
   for index, step in reverse steps {
     invariant has_no_frame(steps, index, next_frame else steps.size)
@@ -135,13 +143,13 @@ fn lost_waits(steps: [Step], blocks: [Block]) -> List<Loss> {
 
     invariant every wait: Size {
       losses.count_of(:dropped_wait(wait))
-        == if wait >= index and is_dropped(steps, blocks, wait) { 1 } else { 0 }
+        == if wait >= index and is_dropped(steps, all, wait) { 1 } else { 0 }
     }
 
     invariant every wait: Size {
       every calibration: Size {
         losses.has(:parted_wait(wait, calibration))
-          == (wait >= index and is_parted(steps, blocks, wait, calibration))
+          == (wait >= index and is_parted(steps, all, wait, calibration))
       }
     }
 

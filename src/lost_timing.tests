@@ -1,10 +1,11 @@
 import ./night { Night }
 import ./samples { lines_of, preamble }
+import ./script { Kind }
 
 // Three of the preamble's exposures fit in a block.
-fn losses_of(commands: Str) -> List<Text> {
+fn losses_of(commands: Str, shared_kinds: [Kind] = []) -> List<Text> {
   lines = lines_of("{preamble}; {commands}")
-  planner = Planner(Night(lines), timing.Overheads {}, 500s)
+  planner = Planner(Night(lines), timing.Overheads {}, 500s, shared_kinds)
   describe(lines, planner, planner.cut())
 }
 
@@ -56,4 +57,15 @@ test "a wait is lost if the sequence after it lends its calibration, or is copie
     .has("Line 8: 'wait 5' isn't copied along with line 10.")
   expect losses_of("bias; expose; wait 5; inseparable; bias; end; expose 4")
     .has("Line 8: 'wait 5' isn't copied along with line 9.")
+}
+
+test "a calibration block keeps a wait from being lost, and its cuts lose nothing" {
+  expect losses_of("inseparable; wait 300; bias; end; flat 9; expose", [:bias, :flat]) == []
+}
+
+test "a wait is lost if a calibration block takes the next frame without it" {
+  expect losses_of("expose; wait 5; bias; expose", [:bias]) == [
+    "Line 7: 'wait 5' isn't copied along with line 8.",
+    "Line 9: the gap since the last science exposure was 0:00:35, and is 0:00:05 in block 1.",
+  ]
 }

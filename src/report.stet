@@ -1,6 +1,6 @@
 // Tells the observer what became of the script.
 import unicode
-import ./block { Block, Usage }
+import ./block { Block }
 import ./lost_timing
 import ./night { Night, Span }
 import ./plan { Planner }
@@ -8,6 +8,7 @@ import ./script { Kind, Line }
 import ./settings { Binning }
 import ./syntax
 import ./timing { Costs, FrameLine }
+import ./usage { Usage }
 import ./wording { duration_text, exposures_text, numbers_text }
 
 pub fn write(original: [Line], planner: Planner, blocks: [Block]) -> Text {
@@ -18,7 +19,7 @@ pub fn write(original: [Line], planner: Planner, blocks: [Block]) -> Text {
     section("Overhead", overhead(original, planner, blocks)),
     section("Overheads that match no frame", unmatched_overheads(planner).map(overhead_entry)),
     section("Calibrations that the script lacks", missing_calibrations(planner)),
-    section("Calibrations that no block needs", unused_calibrations(planner.night, blocks)),
+    section("Calibrations that no block needs", unused_calibrations(planner, blocks)),
     section("Lost timing", lost_timing.describe(original, planner, blocks)),
   ]
 
@@ -156,9 +157,9 @@ fn unmatched(planner: Planner, kind: Kind) -> List<Span> {
   runs
 }
 
-fn unused_calibrations(night: Night, blocks: [Block]) -> List<Text> {
-  usage = Usage(blocks)
-  night.steps
+fn unused_calibrations(planner: Planner, blocks: [Block]) -> List<Text> {
+  usage = Usage(blocks, planner.calibration_blocks)
+  planner.night.steps
     .filter(step => step.action is :calibrate(_, _) and not usage.has(step))
     .map(step => "Line {step.line}: {syntax.command_text(:act(step.action))}")
 }

@@ -18,7 +18,7 @@ pub fn cut(
   limit: Duration,
   overheads: Overheads,
 ) -> List<CalibrationBlock> {
-  if sharing.kinds.is_empty() or night.exposure_count == 0 { return [] }
+  if not sharing.is_on() or night.exposure_count == 0 { return [] }
   inherited = inherited_steps(night, calibrations, Span { from: 0, to: night.exposure_count })
   var blocks = List<CalibrationBlock>()
   for kind in Kind.all {

@@ -87,14 +87,14 @@ spec fn spell_each(files: [BlockFile], blocks: [Block]) -> Bool {
 
 // A withheld block keeps its number and gets no file, so that the queue can't run it.
 fn block_files(planner: Planner, blocks: [Block]) -> List<BlockFile> {
-  claim result.size == blocks.count(block => planner.fits(block))
+  claim result.size == blocks.count(block => planner.is_ready(block))
   claim every index, block in blocks {
-    if planner.fits(block) { result.has(block_file(planner, blocks, index)) }
+    if planner.is_ready(block) { result.has(block_file(planner, blocks, index)) }
   }
 
   claim every file in result {
     any index, block in blocks {
-      planner.fits(block) and file == block_file(planner, blocks, index)
+      planner.is_ready(block) and file == block_file(planner, blocks, index)
     }
   }
 
@@ -105,7 +105,7 @@ fn block_files(planner: Planner, blocks: [Block]) -> List<BlockFile> {
 
   var files = List<BlockFile>()
   for index, block in blocks {
-    if planner.fits(block) { files.push(block_file(planner, blocks, index)) }
+    if planner.is_ready(block) { files.push(block_file(planner, blocks, index)) }
   }
 
   files
@@ -116,7 +116,7 @@ fn block_file(planner: Planner, blocks: [Block], index: Size) -> BlockFile {
 
   number = index + 1
   digits = max(3, "{blocks.size}".size)
-  duration = duration_text(planner.costs(blocks[index]).total())
+  duration = duration_text(planner.costs(blocks[index].lines).total())
   heading = "# Block {number} of {blocks.size}, which takes {duration}.\n"
   text = heading + block_text(blocks[index])
   check_text(text, blocks[index])

@@ -5,7 +5,7 @@ import ./calibration_plan
 import ./calibrations { Calibrations }
 import ./needs { Holders, Runs }
 import ./night { Night, Span }
-import ./script { Kind }
+import ./script { Kind, Line }
 import ./settling { Settling }
 import ./sharing { Sharing }
 import ./timing { Costs, Overheads, is_within }
@@ -49,16 +49,16 @@ pub fn Planner.new(
   }
 }
 
-pub fn Planner.costs(self, block: Block) -> Costs { timing.costs(block.lines, @overheads) }
+pub fn Planner.costs(self, lines: [Line]) -> Costs { timing.costs(lines, @overheads) }
 
-pub fn Planner.fits(self, block: Block) -> Bool {
-  claim result == is_within(block.lines, @limit, @overheads)
+pub fn Planner.fits(self, lines: [Line]) -> Bool {
+  claim result == is_within(lines, @limit, @overheads)
 
-  timing.fits(block.lines, @limit, @overheads)
+  timing.fits(lines, @limit, @overheads)
 }
 
 pub fn Planner.is_ready(self, block: Block) -> Bool {
-  @fits(block) and @withheld_needs(block).is_empty()
+  @fits(block.lines) and @withheld_needs(block).is_empty()
 }
 
 // Returns the calibration blocks that hold any frame that the block's exposures inherit.

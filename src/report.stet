@@ -2,20 +2,21 @@
 import unicode
 import ./block { Block }
 import ./lost_timing
-import ./night { Night, Span }
+import ./night { Night, Span, Step }
 import ./plan { Planner }
 import ./script { Kind, Line }
 import ./settings { Binning }
 import ./syntax
 import ./timing { Costs, FrameLine }
 import ./usage { Usage }
-import ./wording { duration_text, exposures_text, numbers_text }
+import ./wording { calibration_name, duration_text, exposures_text, needs_text, numbers_text }
 
 pub fn write(original: [Line], planner: Planner, blocks: [Block]) -> Text {
   sections = [
-    summary(planner, blocks),
+    summary(planner, blocks) + shared_summary(planner),
     section("Blocks", block_table(planner, blocks)),
-    section("Withheld", withheld_blocks(planner, blocks)),
+    section("Calibration blocks", calibration_table(planner)),
+    section("Withheld", withheld_calibrations(planner) + withheld_blocks(planner, blocks)),
     section("Overhead", overhead(original, planner, blocks)),
     section("Overheads that match no frame", unmatched_overheads(planner).map(overhead_entry)),
     section("Calibrations that the script lacks", missing_calibrations(planner)),
@@ -34,9 +35,21 @@ fn section(title: Str, entries: [Text]) -> Text {
 
 fn summary(planner: Planner, blocks: [Block]) -> Text {
   exposures = planner.night.exposure_count.with_noun("science exposure")
-  ready = blocks.count(block => planner.fits(block))
-  "{exposures} in {blocks.size.with_noun("block")}: {ready.with_commas()} ready, "
-    + "{(blocks.size - ready).with_commas()} withheld. The limit is {duration_text(planner.limit)}.\n"
+  statuses = statuses_text(blocks.count(block => planner.is_ready(block)), blocks.size)
+  limit = duration_text(planner.limit)
+  "{exposures} in {blocks.size.with_noun("block")}: {statuses}. The limit is {limit}.\n"
+}
+
+fn shared_summary(planner: Planner) -> Text {
+  if not planner.sharing.is_on() { return "" }
+  blocks = planner.calibration_blocks
+  frames = blocks.sum(block => block.frame_count()).with_noun("shared frame")
+  statuses = statuses_text(blocks.count(block => planner.fits(block.lines)), blocks.size)
+  "{frames} in {blocks.size.with_noun("calibration block")}: {statuses}.\n"
+}
+
+fn statuses_text(ready: Int, total: Int) -> Text {
+  "{ready.with_commas()} ready, {(total - ready).with_commas()} withheld"
 }
 
 const cost_headings: List<Text> = ["Total", "Science", "Calibration", "Setup", "Waits"]
@@ -49,39 +62,80 @@ fn table_lines(rows: [List<Text>]) -> List<Text> {
   unicode.format_table(rows, []).lines().map(line => copy line)
 }
 
+fn status_cell(is_ready: Bool) -> Text {
+  if is_ready { "ready" } else { "WITHHELD" }
+}
+
 fn block_table(planner: Planner, blocks: [Block]) -> List<Text> {
   if blocks.is_empty() { return [] }
   var rows: List<List<Text>> = [["Block", "Status", "Exposures"] + cost_headings]
+  if planner.sharing.is_on() { rows[0].push("Needs") }
   for index, block in blocks {
-    status = if planner.fits(block) { "ready" } else { "WITHHELD" }
-    rows.push(
-      ["{index + 1}", status, numbers_text(block.exposures)] + cost_cells(planner.costs(block))
-    )
+    status = status_cell(planner.is_ready(block))
+    var row = ["{index + 1}", status, numbers_text(block.exposures)]
+      + cost_cells(planner.costs(block.lines))
+    if planner.sharing.is_on() { row.push(needs_text(planner.needs(block))) }
+    rows.push(row)
   }
 
   table_lines(rows)
 }
 
-fn withheld_blocks(planner: Planner, blocks: [Block]) -> List<Text> {
+fn calibration_table(planner: Planner) -> List<Text> {
+  if planner.calibration_blocks.is_empty() { return [] }
+  var rows: List<List<Text>> = [
+    ["Block", "Status", "Kind", "Frames", "Total", "Calibration", "Setup", "Waits"],
+  ]
+
+  for index, block in planner.calibration_blocks {
+    status = status_cell(planner.fits(block.lines))
+    costs = planner.costs(block.lines)
+    times = [costs.total(), costs.calibration, costs.setup, costs.waits].map(duration_text)
+    rows.push([calibration_name(index), status, block.kind.name, "{block.frame_count()}"] + times)
+  }
+
+  table_lines(rows)
+}
+
+fn withheld_calibrations(planner: Planner) -> List<Text> {
   var entries = List<Text>()
-  for index, block in blocks {
-    if planner.fits(block) { continue }
-    excess = planner.costs(block).total() - planner.limit
-    entries.push(
-      "Block {index + 1} is {duration_text(excess)} over the limit: {origin(planner.night, block)}."
-    )
+  for index, block in planner.calibration_blocks {
+    if planner.fits(block.lines) { continue }
+    step = planner.night.steps[block.frames.keys()[0]]
+    contents = "{block.frame_count().with_noun("frame")}, {origin(planner.night, step)}"
+    entries.push("Block {calibration_name(index)} {excess_text(planner, block.lines)}: {contents}.")
   }
 
   entries
 }
 
-// A withheld block is one exposure or one sequence.
-fn origin(night: Night, block: Block) -> Text {
-  exposures = exposures_text(block.exposures)
-  step = night.step_of_exposure(block.exposures.from)
-  sequence = step.sequence else return "{exposures}, from line {step.line}"
+fn withheld_blocks(planner: Planner, blocks: [Block]) -> List<Text> {
+  var entries = List<Text>()
+  for index, block in blocks {
+    var reasons = List<Text>()
+    if not planner.fits(block.lines) { reasons.push(excess_text(planner, block.lines)) }
+    needs = planner.withheld_needs(block)
+    if not needs.is_empty() { reasons.push("needs withheld {needs_text(needs)}") }
+
+    for reason in reasons {
+      step = planner.night.step_of_exposure(block.exposures.from)
+      contents = "{exposures_text(block.exposures)}, {origin(planner.night, step)}"
+      entries.push("Block {index + 1} {reason}: {contents}.")
+    }
+  }
+
+  entries
+}
+
+fn excess_text(planner: Planner, lines: [Line]) -> Text {
+  "is {duration_text(planner.costs(lines).total() - planner.limit)} over the limit"
+}
+
+// A withheld block is one frame or one sequence, so its first step says where it's from.
+fn origin(night: Night, step: Step) -> Text {
+  sequence = step.sequence else return "from line {step.line}"
   steps = night.sequences[sequence].steps
-  "{exposures}, inseparable on lines {night.steps[steps.from].line}-{night.steps[steps.to - 1].line}"
+  "inseparable on lines {night.steps[steps.from].line}-{night.steps[steps.to - 1].line}"
 }
 
 // The withheld blocks are counted too, so that both sides have the same science.
@@ -89,8 +143,13 @@ fn overhead(original: [Line], planner: Planner, blocks: [Block]) -> List<Text> {
   before = timing.costs(original, planner.overheads)
   var ready = Costs {}, withheld = Costs {}
   for block in blocks {
-    edit sum = if planner.fits(block) { ready } else { withheld }
-    sum = sum.plus(planner.costs(block))
+    edit sum = if planner.is_ready(block) { ready } else { withheld }
+    sum = sum.plus(planner.costs(block.lines))
+  }
+
+  for block in planner.calibration_blocks {
+    edit sum = if planner.fits(block.lines) { ready } else { withheld }
+    sum = sum.plus(planner.costs(block.lines))
   }
 
   var rows: List<List<Text>> = [

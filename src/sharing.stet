@@ -55,6 +55,8 @@ fn kind_of_sequence(steps: [Step], kinds: [Kind]) -> Kind? {
   last
 }
 
+pub fn Sharing.is_on(self) -> Bool { not @kinds.is_empty() }
+
 // Returns the kind of block that takes the step, or none if it isn't shared.
 pub fn Sharing.kind_of(self, step: Step) -> Kind? {
   if step.sequence is some(index) { return @of_sequence[index] }

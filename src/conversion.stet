@@ -1,25 +1,33 @@
 // The whole job, from a script's text to the texts of its blocks and its report.
 import ./block { Block }
+import ./calibration_block { CalibrationBlock }
 import ./night { Night, Span }
 import ./plan { Planner, tile }
 import ./report
-import ./script { exposures_taken, is_valid, splits_a_sequence }
+import ./script { Kind, Line, exposures_taken, is_valid, splits_a_sequence }
 import ./settings { Settings }
 import ./syntax
 import ./timing { Overheads, has_line_over_a_day, is_within }
-import ./wording { duration_text, exposures_text }
+import ./wording { calibration_name, duration_text, exposures_text, needs_text }
 
 pub data BlockFile { name: Text, text: Text }
 
 pub data Conversion {
   files: List<BlockFile>,
+  calibration_files: List<BlockFile>,
   report: Text,
   has_withheld: Bool,
   night: ProofOnly<Night>,
   blocks: ProofOnly<List<Block>>,  // both the ready ones and the withheld
+  calibration_blocks: ProofOnly<List<CalibrationBlock>>,
 }
 
-pub fn convert(script: Str, limit: Duration, overheads: Overheads) -> Conversion {
+pub fn convert(
+  script: Str,
+  limit: Duration,
+  overheads: Overheads,
+  shared_kinds: [Kind] = [],
+) -> Conversion {
   // A script is refused only if it can't be read, is invalid, or has a line that's too long.
   claim succeeds
     == (syntax.read_script(script) returns lines
@@ -51,7 +59,7 @@ pub fn convert(script: Str, limit: Duration, overheads: Overheads) -> Conversion
   // Each block has just the calibrations and waits that go with its exposures.
   claim if succeeds and syntax.read_script(script) returns lines {
     result.night.follows(lines)
-      and every block in result.blocks { block.is_self_contained(result.night, []) }
+      and every block in result.blocks { block.is_self_contained(result.night, shared_kinds) }
   }
 
   // The files are the blocks that are within the limit, in order.
@@ -68,21 +76,27 @@ pub fn convert(script: Str, limit: Duration, overheads: Overheads) -> Conversion
   }
 
   lines = syntax.read_script(script)
-  planner = Planner(Night(lines), overheads, limit)
+  night = Night(lines)
   timing.check_lengths(lines, overheads)
+  planner = Planner(night, overheads, limit, shared_kinds)
   blocks = planner.cut()
   files = block_files(planner, blocks)
+  calibration_files = calibration_block_files(planner)
   Conversion {
-    has_withheld: files.size < blocks.size,
+    has_withheld: files.size < blocks.size
+      or calibration_files.size < planner.calibration_blocks.size,
     files,
+    calibration_files,
     report: report.write(lines, planner, blocks),
     night: proof_only(planner.night),
     blocks: proof_only(blocks),
+    calibration_blocks: proof_only(planner.calibration_blocks),
   }
 }
 
 spec fn spell_each(files: [BlockFile], blocks: [Block]) -> Bool {
-  files.size == blocks.size and every index, file in files { spells(file.text, blocks[index]) }
+  files.size == blocks.size
+    and every index, file in files { spells(file.text, blocks[index].lines) }
 }
 
 // A withheld block keeps its number and gets no file, so that the queue can't run it.
@@ -112,43 +126,69 @@ fn block_files(planner: Planner, blocks: [Block]) -> List<BlockFile> {
 }
 
 fn block_file(planner: Planner, blocks: [Block], index: Size) -> BlockFile {
-  claim spells(result.text, blocks[index])
+  claim spells(result.text, blocks[index].lines)
 
-  number = index + 1
-  digits = max(3, "{blocks.size}".size)
-  duration = duration_text(planner.costs(blocks[index].lines).total())
-  heading = "# Block {number} of {blocks.size}, which takes {duration}.\n"
-  text = heading + block_text(blocks[index])
-  check_text(text, blocks[index])
-  BlockFile { name: "block-{number.zero_pad(digits)}.obs", text }
+  block = blocks[index]
+  var text = heading(planner, "{index + 1}", blocks.size, block.lines)
+  needs = planner.needs(block)
+  if not needs.is_empty() { text.add("# Needs {needs_text(needs)}.\n") }
+  text.add(block_text(block.lines, block.exposures.from))
+  check_text(text, block.lines)
+  BlockFile { name: file_name("block", index, blocks.size), text }
+}
+
+fn calibration_block_files(planner: Planner) -> List<BlockFile> {
+  var files = List<BlockFile>()
+  for index, block in planner.calibration_blocks {
+    if planner.fits(block.lines) { files.push(calibration_block_file(planner, index)) }
+  }
+
+  files
+}
+
+fn calibration_block_file(planner: Planner, index: Size) -> BlockFile {
+  claim spells(result.text, planner.calibration_blocks[index].lines)
+
+  lines = planner.calibration_blocks[index].lines
+  count = planner.calibration_blocks.size
+  text = heading(planner, calibration_name(index), count, lines) + block_text(lines)
+  check_text(text, lines)
+  BlockFile { name: file_name("calibration", index, count), text }
+}
+
+fn heading(planner: Planner, name: Str, count: Int, lines: [Line]) -> Text {
+  "# Block {name} of {count}, which takes {duration_text(planner.costs(lines).total())}.\n"
+}
+
+fn file_name(prefix: Str, index: Size, count: Int) -> Text {
+  digits = max(3, "{count}".size)
+  "{prefix}-{(index + 1).zero_pad(digits)}.obs"
 }
 
 // The text is a script with just the block's commands.
-spec fn spells(text: Str, block: Block) -> Bool {
+spec fn spells(text: Str, block: [Line]) -> Bool {
   opaque
   syntax.read_script(text) returns lines
-    and lines.size == block.lines.size
-    and every index, line in lines { line.command == block.lines[index].command }
+    and lines.size == block.size
+    and every index, line in lines { line.command == block[index].command }
 }
 
 // The telescope gets only the text, so a slip in writing it would undo all that's proved of a
 // block.
-fn check_text(text: Str, block: Block) {
+fn check_text(text: Str, block: [Line]) {
   claim spells(text, block)
 
   lines = syntax.read_script(text) catch _ { panic("a block's text is a script") }
-  if lines.size != block.lines.size { panic("a block's text has a line for each command") }
+  if lines.size != block.size { panic("a block's text has a line for each command") }
   for index, line in lines {
-    if line.command != block.lines[index].command {
-      panic("a command reads back as it was written")
-    }
+    if line.command != block[index].command { panic("a command reads back as it was written") }
   }
 }
 
 // Each action gets a comment that says where it was in the original script.
-fn block_text(block: Block) -> Text {
-  var text = "", position = block.exposures.from
-  for line in block.lines {
+fn block_text(lines: [Line], exposures_before: Int = 0) -> Text {
+  var text = "", position = exposures_before
+  for line in lines {
     text.add(syntax.command_text(line.command))
     if line.command is :act(_) { text.add("  # line {line.number}") }
     if line.command is :act(:expose(count)) {

@@ -207,6 +207,25 @@ test "blocks sort by name in the script's order, even if there are a thousand" {
   expect names[0] == "block-0001.obs" and names[999] == "block-1000.obs"
 }
 
+test "each sort of block is numbered, padded and counted apart" {
+  script = script_text("{preamble}; dark 500; dark 500; expose")
+  converted = convert(script, 209s, Overheads {}, [:dark])
+  expect converted.files.map(file => file.name) == ["block-001.obs"]
+  expect converted.files[0].text.starts_with(
+    "# Block 1 of 1, which takes 0:03:29.\n# Needs C1-C1000.\npoint"
+  )
+  expect converted.calibration_files.size == 1000
+  expect converted.calibration_files[500].name == "calibration-0501.obs"
+  expect converted.calibration_files[500].text == """
+    # Block C501 of 1000, which takes 0:02:14.
+    binning 1x1
+    readout slow
+    exptime 100
+    dark 1  # line 7
+
+    """
+}
+
 test "a damaged script is cut or refused, and never crashes the program" (
   seed: u32,
   new_byte: u8?,

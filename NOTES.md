@@ -41,6 +41,7 @@
 - The time between a calibration and its exposure isn't a timing relationship under rule 6, so a change in it isn't reported.
 - A block pays for a slew and a full setup, since nothing is known about the block before it. Changes that no exposure or wait uses are left out, as are the script's comments.
 - Names are case-sensitive, since `r` and `R` are different filters.
+- If `--share` is given twice, only the last one counts, as with the other options.
 - A line that would take more than a day is refused as a mistake, since a script covers one night. The script as a whole has no limit.
 - A script without science gives a report and no blocks, and isn't an error.
 - If the output folder's group or mode can't be kept, the run warns, and its exit code is unchanged. A crash just after the folder appears can also lose them. The files don't inherit the folder's default access list.

@@ -1,4 +1,4 @@
-// blocks SCRIPT [--limit TIME] [--overheads FILE] [--out FOLDER]
+// blocks SCRIPT [--limit TIME] [--overheads FILE] [--share KINDS] [--out FOLDER]
 import cli
 import file_details
 import file_trees
@@ -7,25 +7,44 @@ import system
 import ./conversion { Conversion }
 import ./overheads_file
 import ./permissions
-import ./script { Mistake }
+import ./script { Kind, Mistake }
 import ./timing { Overheads }
 
 // Files are written only by `save`, and it's given just what `convert` returned.
 claim never uses files except [io.read_text, save]
 
 claim before save(_, saved) {
-  any conversion.convert(_, _, _) returned converted {
-    saved.files == converted.files and saved.report == converted.report
+  any conversion.convert(_, _, _, _) returned converted {
+    saved.files == converted.files
+      and saved.calibration_files == converted.calibration_files
+      and saved.report == converted.report
   }
 }
 
 type Limit = Duration where it > 0s, "must be more than 0"
+
+data SharedKinds { kinds: List<Kind> }
+
+SharedKinds is Shown {
+  fn text(self) -> Text { @kinds.map(kind => kind.name).join(",") }
+}
+
+SharedKinds is FromText {
+  misfit = "must be one or more of bias, dark, flat, arc and standard, as in bias,dark"
+
+  fn read(text: Str) -> SharedKinds? {
+    var kinds = List<Kind>()
+    for name in text.split(',') { kinds.push_unique(try Kind.from_name(name)) }
+    SharedKinds { kinds }
+  }
+}
 
 // Cuts a night's telescope script into self-contained observing blocks, and prints a report.
 data Options {
   script: cli.File,
   limit: Limit = 1h,     // the longest that a block may take, as in 45m
   overheads: cli.File?,  // how long the telescope takes to slew, read out and so on
+  share: SharedKinds?,   // the calibrations to take once, in blocks of their own, as in bias,dark
   out: cli.File?,        // a new or empty folder for the blocks; without it, nothing is written
 }
 
@@ -33,6 +52,7 @@ Options is cli.Cli {
   script as "SCRIPT",
   limit as "-l --limit TIME",
   overheads as "--overheads FILE",
+  share as "--share KINDS",
   out as "-o --out FOLDER"
 }
 
@@ -69,6 +89,10 @@ fn save(folder: cli.File, converted: Conversion) {
   replaced = existing_folder(path) catch e { fail not_created(folder, "{e}") }
   file_trees.save_tree_with(path, options, tree => {
     for file in converted.files { tree.add_file(file.name, fill: add => add(file.text)) }
+    for file in converted.calibration_files {
+      tree.add_file(file.name, fill: add => add(file.text))
+    }
+
     tree.add_file("report.txt", fill: add => add(converted.report))
   }) catch e {
     reason = if e.code == "exists" {
@@ -99,8 +123,9 @@ fn not_created(folder: cli.File, reason: Str) -> Failure {
 }
 
 fn run(options: Options) -> u8 {
-  claim before conversion.convert(given_text, given_limit, given_overheads) {
+  claim before conversion.convert(given_text, given_limit, given_overheads, given_kinds) {
     given_limit == options.limit
+      and given_kinds == (options.share?.kinds else [])
       and (any read(file) returned script {
         file.text() == options.script.text() and given_text == script
       })
@@ -112,14 +137,15 @@ fn run(options: Options) -> u8 {
   claim if options.out is none { save never called }
   claim if succeeds and options.out is not none { save returned _ }
   claim if succeeds {
-    any conversion.convert(_, _, _) returned converted {
+    any conversion.convert(_, _, _, _) returned converted {
       result == if converted.has_withheld { 1 } else { 0 }
     }
   }
 
   text = read(options.script)
   overheads = read_overheads(options.overheads)
-  converted = conversion.convert(text, options.limit, overheads) catch mistake {
+  shared_kinds = options.share?.kinds else []
+  converted = conversion.convert(text, options.limit, overheads, shared_kinds) catch mistake {
     fail mistake_in(options.script, mistake)
   }
 

@@ -568,3 +568,30 @@ test "an overhead for a mistyped mode is reported" with scenarios {
       """
   })
 }
+
+test "an empty or unknown kind to share is refused, and nothing is written" with scenarios {
+  with_tool(() => {
+    kinds = each("bias,expose", "", ",", "bias,", ",bias", "bias,,dark", "Bias")
+    ran = run_command("night --share={kinds} --out queue")
+    expect ran.exit_code == 2 and ran.stdout == "" and ran.stderr.starts_with("blocks: --share ")
+    expect read_file("queue/report.txt") is none
+  })
+}
+
+test "whatever fails, calibration blocks appear at once with the rest" with scenarios {
+  with_tool(() => {
+    write_file("night", script_text("{preamble}; bias; flat; expose"))
+    check_all_or_nothing("night --share bias,flat --out queue")
+  })
+}
+
+test "a withheld calibration block gets no file, and nor does a block that needs it"
+    with scenarios {
+  with_tool(() => {
+    write_file("night", script_text("{preamble}; inseparable; bias 200; end; flat; expose"))
+    expect run_command("night --share bias,flat --out queue").exit_code == 1
+    expect read_file("queue/calibration-001.obs") is none
+    expect read_file("queue/calibration-002.obs") is not none
+    expect read_file("queue/block-001.obs") is none
+  })
+}

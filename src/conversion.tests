@@ -3,9 +3,10 @@ import random
 import ./overheads_file
 import ./plain_blocks { Calibration, agrees, depends_on, inherited }
 import ./plain_report { BlockRun, clock_text, times_text }
+import ./plain_sharing { CalibrationRun, names_of, withheld_needs }
 import ./random_scripts {
-  calibrated_commands, dark_commands, random_name, random_overheads, random_script,
-  slewing_commands, timed_commands, varied_commands, with_comments,
+  calibrated_commands, dark_commands, long_calibration_commands, random_name, random_overheads,
+  random_script, slewing_commands, timed_commands, varied_commands, with_comments,
 }
 import ./samples { preamble, script_text }
 import ./telescope { Event, Run, Telescope, number_in }
@@ -33,7 +34,7 @@ fn lines_in_sequence(run: Run, sequence: Int) -> List<Int> {
 }
 
 // A row of the report's table of blocks. Its exposures are counted from 0.
-data Row { number: Int, is_ready: Bool, from: Int, to: Int, times: Text }
+data Row { number: Int, is_ready: Bool, from: Int, to: Int, times: Text, needs: Text }
 
 fn read_row(line: Str) -> Row? {
   words = line.words().list()
@@ -45,7 +46,8 @@ fn read_row(line: Str) -> Row? {
     is_ready: status == "ready",
     from: number_in(first) - 1,
     to: number_in(last else first),
-    times: words[3..].join(" "),
+    times: words[3..8].join(" "),
+    needs: words[8..].join(" "),
   }
 }
 
@@ -59,9 +61,26 @@ fn section(report: Str, title: Str) -> List<Text> {
   []
 }
 
-fn check_report(report: Str, night: Run, overheads: Str, blocks: [BlockRun], limit: Int) {
-  expect report.lines()[0] == plain_report.summary(night, blocks, limit)
-  expect section(report, "Withheld") == plain_report.withheld(night, blocks, limit)
+fn check_report(
+  report: Str,
+  night: Run,
+  overheads: Str,
+  science_blocks: [BlockRun],
+  calibration_blocks: [CalibrationRun],
+  limit: Int,
+) {
+  expect report.lines()[0] == plain_report.summary(night, science_blocks, limit)
+  expect section(report, "Calibration blocks") == plain_report.calibration_table(calibration_blocks)
+  expect section(report, "Withheld")
+    == plain_report.withheld(night, science_blocks, calibration_blocks, limit)
+
+  blocks = science_blocks + calibration_blocks.map(block => BlockRun {
+    from: 0,
+    to: 0,
+    is_ready: block.is_ready,
+    run: block.run,
+  })
+
   expect section(report, "Overhead") == plain_report.overhead(night, blocks)
   expect section(report, "Overheads that match no frame")
     == plain_report.unmatched_overheads(night, overheads)
@@ -73,9 +92,8 @@ fn check_report(report: Str, night: Run, overheads: Str, blocks: [BlockRun], lim
 }
 
 // The telescope is as the previous block left it.
-fn check_ready_block(night: Run, row: Row, text: Str, limit: Int, edit telescope: Telescope) {
+fn run_checked(night: Run, text: Str, limit: Int, edit telescope: Telescope) -> Run {
   estimate = telescope.run_afresh(text).times
-  expect row.times == times_text(estimate)
   expect text.lines()[0].ends_with("which takes {clock_text(estimate.total())}.")
 
   block = telescope.run(text)
@@ -91,22 +109,79 @@ fn check_ready_block(night: Run, row: Row, text: Str, limit: Int, edit telescope
     }
   }
 
+  block
+}
+
+fn text_named(files: [BlockFile], prefix: Str, number: Int) -> Text {
+  files.first_where(file => file.name == "{prefix}-{number.zero_pad(3)}.obs")?.text
+    else panic("a block that's ready or needed has no file")
+}
+
+// Returns the numbers of the calibration blocks that a block's text names.
+fn needs_in(text: Str) -> List<Int> {
+  names = text.lines()[1].strip_prefix("# Needs ") else return []
+  var numbers = List<Int>()
+  for run in names.trim_suffix(".").split_text(", ") {
+    (first, last) = run.trim_prefix("C").cut_text("-C")
+    for number in number_in(first)..=number_in(last else first) { numbers.push(number) }
+  }
+
+  numbers
+}
+
+fn check_ready_block(
+  night: Run,
+  row: Row,
+  converted: Conversion,
+  limit: Int,
+  edit telescope: Telescope,
+) {
+  text = text_named(converted.files, "block", row.number)
+  expect row.times == times_text(telescope.run_afresh(text).times)
+  block = run_checked(night, text, limit, edit telescope)
+  var with_needs = copy block
+  for number in needs_in(text) {
+    needed = text_named(converted.calibration_files, "calibration", number)
+    with_needs.events += run_checked(night, needed, limit, edit telescope).events
+  }
+
   science = night.named("expose")
   expect block.named("expose").map(frame => (frame.line, frame.settings, frame.sequence))
     == science[row.from..row.to].map(frame => (frame.line, frame.settings, frame.sequence))
   for exposure in science[row.from..row.to] {
-    check_calibrations(night, block, exposure)
+    check_calibrations(night, with_needs, exposure)
     sequence = exposure.sequence else continue
     expect lines_in_sequence(block, sequence) == lines_in_sequence(night, sequence)
   }
 }
 
-fn check_rules(script: Str, overheads: Str, limit: Duration, edit rng: random.Rng) {
+fn check_calibration_files(files: [BlockFile], blocks: [CalibrationRun]) {
+  expect files == blocks.filter(block => block.is_ready).map(block => BlockFile {
+    name: "calibration-{block.number.zero_pad(3)}.obs",
+    text: "# Block C{block.number} of {blocks.size}, "
+      + "which takes {clock_text(block.run.times.total())}.\n{block.text}",
+  })
+}
+
+fn check_rules(
+  script: Str,
+  overheads: Str,
+  limit: Duration,
+  kinds: [Calibration],
+  edit rng: random.Rng,
+) {
   var telescope = Telescope(overheads)
   night = telescope.run(script)
   science = night.named("expose")
-  converted = convert(script, limit, overheads_file.read(overheads))
-  var rows = converted.report.lines().filter_map(read_row)
+  shared_kinds = kinds.filter_map(kind => Kind.from_name(kind.name))
+  converted = convert(script, limit, overheads_file.read(overheads), shared_kinds)
+
+  calibration_blocks = plain_sharing.calibration_blocks(night, kinds, telescope, limit.ms())
+  check_calibration_files(converted.calibration_files, calibration_blocks)
+  expect converted.report.lines()[1]
+    == if kinds.is_empty() { "" } else { plain_report.shared_summary(calibration_blocks) }
+
+  var rows = section(converted.report, "Blocks").filter_map(line => read_row(line))
   expect converted.files.size == rows.count(row => row.is_ready)
   expect converted.has_withheld == rows.any(row => not row.is_ready)
 
@@ -117,34 +192,40 @@ fn check_rules(script: Str, overheads: Str, limit: Duration, edit rng: random.Rn
     from: row.from,
     to: row.to,
     is_ready: row.is_ready,
-    run: telescope.run_afresh(plain_blocks.text_for(night, row.from, row.to)),
+    run: telescope.run_afresh(plain_blocks.text_for(night, kinds, row.from, row.to)),
   })
 
-  check_report(converted.report, night, overheads, blocks, limit.ms())
+  check_report(converted.report, night, overheads, blocks, calibration_blocks, limit.ms())
 
   var times_seen = List.filled(science.size, 0)
   rng.shuffle(edit rows)
   for row in rows {
     for index in row.from..row.to { times_seen[index] += 1 }
-    plain = plain_blocks.text_for(night, row.from, row.to)
+    plain = plain_blocks.text_for(night, kinds, row.from, row.to)
     times = blocks[row.number - 1].run.times
     expect row.times == times_text(times)
-    expect row.is_ready == (times.total() <= limit.ms())
+
+    needs = plain_sharing.needs(night, calibration_blocks, row.from, row.to)
+    missing = withheld_needs(night, calibration_blocks, row.from, row.to)
+    expect row.needs == if kinds.is_empty() { "" } else { names_of(needs) }
+    expect row.is_ready == (times.total() <= limit.ms() and missing.is_empty())
     if not row.is_ready {
       expect row.to == plain_blocks.next_cut(night, row.from)
       continue
     }
 
-    file = converted.files.first_where(file => file.name == "block-{row.number.zero_pad(3)}.obs")
-      else panic("a ready block has no file")
-    expect file.text
-      == "# Block {row.number} of {rows.size}, which takes {clock_text(times.total())}.\n{plain}"
-    check_ready_block(night, row, file.text, limit.ms(), edit telescope)
+    needs_line = if needs.is_empty() { "" } else { "# Needs {names_of(needs)}.\n" }
+    expect text_named(converted.files, "block", row.number)
+      == "# Block {row.number} of {rows.size}, which takes {clock_text(times.total())}.\n"
+        + "{needs_line}{plain}"
+    check_ready_block(night, row, converted, limit.ms(), edit telescope)
 
-    // The block is full.
+    // The block is full, or what comes next needs a withheld calibration block.
     if row.to == science.size { continue }
-    longer = plain_blocks.text_for(night, row.from, plain_blocks.next_cut(night, row.to))
+    next = plain_blocks.next_cut(night, row.to)
+    longer = plain_blocks.text_for(night, kinds, row.from, next)
     expect telescope.run_afresh(longer).times.total() > limit.ms()
+      or withheld_needs(night, calibration_blocks, row.to, next).size > 0
   }
 
   expect times_seen.all(times => times == 1)
@@ -152,12 +233,18 @@ fn check_rules(script: Str, overheads: Str, limit: Duration, edit rng: random.Rn
 
 type LimitSeconds = Int where 200 <= it <= 3000
 
-fn check_random_script(commands: Str, max_size: Int, seed: u32, limit: LimitSeconds) {
+fn check_random_script(
+  commands: Str,
+  max_size: Int,
+  seed: u32,
+  limit: LimitSeconds,
+  kinds: [Calibration] = [],
+) {
   var rng = random.new(seed)
   size = rng.below(max_size)
   script = random_script(commands, size, edit rng)
   overheads = random_overheads(edit rng)
-  check_rules(script, overheads, limit * 1s, edit rng)
+  check_rules(script, overheads, limit * 1s, kinds, edit rng)
 }
 
 test "blocks that run in any order keep the rules" (seed: u32, limit: LimitSeconds) {
@@ -181,6 +268,25 @@ test "scripts that are full of darks keep the rules" (seed: u32, limit: LimitSec
 
 test "scripts that are full of slews and waits keep the rules" (seed: u32, limit: LimitSeconds) {
   check_random_script(slewing_commands, 60, seed, limit)
+}
+
+test "blocks that share some kinds of calibration keep the rules" (
+  seed: u32,
+  limit: LimitSeconds,
+  unshared: Set<Calibration>,
+) {
+  kinds = Calibration.all.filter(kind => not unshared.has(kind))
+  commands = [varied_commands, timed_commands, calibrated_commands, dark_commands, slewing_commands]
+  check_random_script(commands[seed % 5], 50, seed, limit, kinds)
+}
+
+test "long calibrations that are shared keep the rules" (
+  seed: u32,
+  limit: LimitSeconds,
+  unshared: Calibration?,
+) {
+  kinds = Calibration.all.filter(kind => kind != unshared)
+  check_random_script(long_calibration_commands, 50, seed, limit, kinds)
 }
 
 test "a block spells every name in full, and an overhead finds its mode by it" (seed: u32) {

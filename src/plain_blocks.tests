@@ -72,11 +72,26 @@ pub fn settling_waits(night: Run, frame: Event) -> List<Int> {
   lines
 }
 
-// Returns the events of the block that has the exposures from `from` up to `to`.
-pub fn events_for(night: Run, from: Int, to: Int) -> List<Event> {
-  science = night.named("expose").filter(frame => from <= frame.exposures_before < to)
+// Returns the kind of calibration block that the event belongs in, if these kinds are shared.
+pub fn shared_as(night: Run, kinds: [Calibration], event: Event) -> Calibration? {
+  var names = List<Text>()
+  for other in night.events {
+    is_together =
+      other.line == event.line or (event.sequence is not none and other.sequence == event.sequence)
+    if is_together and other.is_frame() { names.push_unique(other.name) }
+  }
+
+  if not names.all(name => kinds.any(kind => kind.name == name)) { return none }
+  Calibration.all.last_where(kind => names.has(kind.name))
+}
+
+fn science_between(night: Run, from: Int, to: Int) -> List<Event> {
+  night.named("expose").filter(frame => from <= frame.exposures_before < to)
+}
+
+pub fn inherited_lines(night: Run, from: Int, to: Int) -> Set<Int> {
   var needed = Set<Int>()
-  for exposure in science {
+  for exposure in science_between(night, from, to) {
     for kind in Calibration.all {
       frame = inherited(night, exposure, kind) else continue
       needed.extend(lines_with(night, frame, kind))
@@ -84,6 +99,13 @@ pub fn events_for(night: Run, from: Int, to: Int) -> List<Event> {
     }
   }
 
+  needed
+}
+
+// Returns the events of the block that has the exposures from `from` up to `to`.
+pub fn events_for(night: Run, kinds: [Calibration], from: Int, to: Int) -> List<Event> {
+  science = science_between(night, from, to)
+  needed = inherited_lines(night, from, to)
   taken = night.events.filter(event => match event.name {
     "expose" => from <= event.exposures_before < to
     "at" => false
@@ -92,14 +114,21 @@ pub fn events_for(night: Run, from: Int, to: Int) -> List<Event> {
       or (event.name == "wait" and from < event.exposures_before < to)
   })
 
+  with_settling_waits(night, taken.filter(event => shared_as(night, kinds, event) is none))
+}
+
+pub fn with_settling_waits(night: Run, taken: [Event]) -> List<Event> {
   waits = taken.flat_map(frame => settling_waits(night, frame))
   added = night.events.filter(event => waits.has(event.line) and not taken.has(event))
   (taken + added).sorted_by(event => event.line)
 }
 
 // Returns the text of that block, without its heading.
-pub fn text_for(night: Run, from: Int, to: Int) -> Text {
-  events = events_for(night, from, to)
+pub fn text_for(night: Run, kinds: [Calibration], from: Int, to: Int) -> Text {
+  text_of(events_for(night, kinds, from, to))
+}
+
+pub fn text_of(events: [Event]) -> Text {
   var text = "", telescope = Telescope("")
   for same_line in events.chunks_by(event => event.line) {
     event = same_line[0]
@@ -122,7 +151,8 @@ fn action_text(event: Event, count: Int) -> Text {
   match event.name {
     "inseparable" | "end" => "{event.name}{origin}"
     "expose" => "expose {count}{origin}, {exposures_text(first, first + count)}"
-    else => "{event.name} {event.value}{origin}"
+    "wait" => "wait {event.value}{origin}"
+    else => "{event.name} {count}{origin}"
   }
 }
 

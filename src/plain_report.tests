@@ -1,6 +1,7 @@
 // A plain version of the report, from what the model telescope did in the night and in each block.
 // It doesn't line up its tables, and shares no code with the program.
 import ./plain_blocks { Calibration, exposures_text, inherited }
+import ./plain_sharing { CalibrationRun, names_of, withheld_needs }
 import ./telescope { Event, Run, Times }
 
 // A block has the exposures from `from` up to `to`.
@@ -29,21 +30,58 @@ pub fn summary(night: Run, blocks: [BlockRun], limit: Int) -> Text {
     + "{ready} ready, {blocks.size - ready} withheld. The limit is {clock_text(limit)}."
 }
 
-pub fn withheld(night: Run, blocks: [BlockRun], limit: Int) -> List<Text> {
+pub fn shared_summary(blocks: [CalibrationRun]) -> Text {
+  frames = blocks.sum(block => block.frames().size)
+  ready = blocks.count(block => block.is_ready)
+  "{frames.with_noun("shared frame")} in {blocks.size.with_noun("calibration block")}: "
+    + "{ready} ready, {blocks.size - ready} withheld."
+}
+
+pub fn calibration_table(blocks: [CalibrationRun]) -> List<Text> {
+  if blocks.is_empty() { return [] }
+  ["Block Status Kind Frames Total Calibration Setup Waits"] + blocks.map(block => {
+    status = if block.is_ready { "ready" } else { "WITHHELD" }
+    times = block.run.times
+    "C{block.number} {status} {block.kind.name} {block.frames().size} "
+      + [times.total(), times.calibration, times.setup, times.waits].map(clock_text).join(" ")
+  })
+}
+
+fn origin(night: Run, frame: Event) -> Text {
+  if night.named("end").first_where(end => end.sequence == frame.sequence) is some(end) {
+    "inseparable on lines {end.sequence else 0}-{end.line}"
+  } else {
+    "from line {frame.line}"
+  }
+}
+
+pub fn withheld(
+  night: Run,
+  blocks: [BlockRun],
+  calibration_blocks: [CalibrationRun],
+  limit: Int,
+) -> List<Text> {
   var entries = List<Text>()
+  for block in calibration_blocks {
+    if block.is_ready { continue }
+    excess = clock_text(block.run.times.total() - limit)
+    what = "{block.frames().size.with_noun("frame")}, {origin(night, block.frames()[0])}"
+    entries.push("Block C{block.number} is {excess} over the limit: {what}.")
+  }
+
   for index, block in blocks {
     if block.is_ready { continue }
     first = night.named("expose")[block.from]
-    origin = if night.named("end").first_where(end => end.sequence == first.sequence) is some(end) {
-      "inseparable on lines {end.sequence else 0}-{end.line}"
-    } else {
-      "from line {first.line}"
+    what = "{exposures_text(block.from, block.to)}, {origin(night, first)}"
+    excess = block.run.times.total() - limit
+    if excess > 0 {
+      entries.push("Block {index + 1} is {clock_text(excess)} over the limit: {what}.")
     }
 
-    excess = clock_text(block.run.times.total() - limit)
-    entries.push(
-      "Block {index + 1} is {excess} over the limit: {exposures_text(block.from, block.to)}, {origin}."
-    )
+    missing = withheld_needs(night, calibration_blocks, block.from, block.to)
+    if missing.size > 0 {
+      entries.push("Block {index + 1} needs withheld {names_of(missing)}: {what}.")
+    }
   }
 
   entries

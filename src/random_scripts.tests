@@ -37,6 +37,13 @@ pub const slewing_commands = """
   offset 5 0; filter V; filter R; exptime 10
   """
 
+// These calibrations fill several blocks, and many are in sequences without science.
+pub const long_calibration_commands = """
+  expose 1; expose 2; mark; mark; mark; bias 9; dark 1; dark 6; flat 2; flat 7; arc 4; standard 3
+  point A 01:00:00 -30:00:00; point B 02:00:00 -00:30:00; wait 20; wait 20; wait 300; at 03:00:00
+  offset 5 0; filter V; filter R; exptime 10; exptime 100; exptime 400
+  """
+
 // These are all allowed before the first `point`.
 const afternoon_commands = """
   bias 2; dark 1; flat 1; arc 1; mark; wait 5; at 21:00:00

@@ -101,6 +101,10 @@ fn needed_steps(
   nearby = night.steps_around(exposures)
   var needed = inherited_steps(night, calibrations, exposures)
   needed.retain(index => not sharing.has(night.steps[index]))
+  prove every index in 0..night.steps.size {
+    needed.has(index) == is_copied(night, sharing.kinds, exposures, index)
+  }
+
   var taken = needed.keys()
   for index in nearby.from..nearby.to {
     invariant every at: Size {

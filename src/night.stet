@@ -44,6 +44,7 @@ pub type Night {
   claim every exposure in exposures_of(@steps) { exposure.is_complete() }
   claim every step in @steps { step.is_within(@sequences) }
   claim are_counted_in_order(@steps, @exposure_count)
+  claim span_their_steps(@sequences, @steps)
 
 // The settings of each science exposure of the steps, in order.
 pub spec fn exposures_of(steps: [Step]) -> [Settings] {
@@ -81,6 +82,25 @@ pub spec fn Step.is_within(self, sequences: [Sequence]) -> Bool {
   index < sequences.size
     and sequences[index].exposures.from <= @exposures_before
     and @exposures_after() <= sequences[index].exposures.to
+}
+
+pub spec fn Step.is_in_sequence_of(self, other: Step) -> Bool {
+  @sequence is not none and @sequence == other.sequence
+}
+
+pub spec fn span_their_steps(sequences: [Sequence], steps: [Step]) -> Bool {
+  opaque
+  every number, sequence in sequences {
+    0 <= sequence.steps.from < sequence.steps.to <= steps.size
+      and (sequence.exposures.from == sequence.exposures.to or has_science(steps, number))
+      and every index, step in steps {
+        (step.sequence == number) == (sequence.steps.from <= index < sequence.steps.to)
+      }
+  }
+}
+
+spec fn has_science(steps: [Step], sequence: Int) -> Bool {
+  any step in steps { step.sequence == sequence and step.action is :expose(_) }
 }
 
 // The steps are the script's actions, each with the original settings that it depends on.
@@ -170,6 +190,15 @@ pub fn Night.new(lines: [Line]) -> Night {
           and step.sequence == sequences.size
           and exposures_before_sequence(lines[..index]) <= step.exposures_before
           and step.exposures_after() <= exposure_count)
+    }
+
+    invariant span_their_steps(sequences, steps)
+    invariant if open is some(first) {
+      steps[first].exposures_before == exposure_count or has_science(steps, sequences.size)
+    }
+
+    invariant every at, step in steps {
+      (step.sequence == sequences.size) == (open is some(first) and first <= at)
     }
 
     match line.command {

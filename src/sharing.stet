@@ -43,8 +43,15 @@ pub fn Sharing.new(night: Night, kinds: [Kind]) -> Sharing {
 
 // A sequence that's shared counts as the last of its kinds.
 fn kind_of_sequence(steps: [Step], kinds: [Kind]) -> Kind? {
+  claim (result is not none)
+    == ((any step in steps { is_of_kinds(step, kinds) }) and every step in steps {
+      if step.action is :expose(_) | :calibrate(_, _) { is_of_kinds(step, kinds) }
+    })
+
   var last: Kind? = none
-  for step in steps {
+  for index, step in steps {
+    invariant (last is not none) == any earlier in steps[..index] { is_of_kinds(earlier, kinds) }
+
     if step.action is :expose(_) { return none }
     :calibrate(kind, _) = step.action else continue
     if not kinds.has(kind) { return none }
@@ -56,6 +63,14 @@ fn kind_of_sequence(steps: [Step], kinds: [Kind]) -> Kind? {
 }
 
 pub fn Sharing.is_on(self) -> Bool { not @kinds.is_empty() }
+
+pub spec fn Sharing.assigns(self, step: Step, kind: Kind) -> Bool {
+  if step.sequence is some(index) {
+    return @of_sequence.get(index) is some(some(its)) and its == kind
+  }
+
+  step.action is :calibrate(its, _) and its == kind and @kinds.has(kind)
+}
 
 // Returns the kind of block that takes the step, or none if it isn't shared.
 pub fn Sharing.kind_of(self, step: Step) -> Kind? {

@@ -22,22 +22,51 @@ pub spec fn Usage.lists(self, number: Int, block: Size) -> Bool {
   @by_line.get(number) is some(blocks) and blocks.has(block)
 }
 
-pub fn Usage.new(blocks: [Block], calibration_blocks: [CalibrationBlock]) -> Usage {
-  spec all = lines_of_each(blocks, calibration_blocks)
-  claim every number: Int {
+// It lists just what's held by the blocks before `end`.
+pub spec fn Usage.is_for(self, blocks: [List<Line>], end: Int) -> Bool {
+  end <= blocks.size and every number: Int {
     every index: Size {
-      result.lists(number, index) == (index < all.size and holds(all[index], number))
+      @lists(number, index) == (index < end and holds(blocks[index], number))
     }
   }
+}
+
+pub fn Usage.new(blocks: [Block], calibration_blocks: [CalibrationBlock]) -> Usage {
+  spec all = lines_of_each(blocks, calibration_blocks)
+  claim result.is_for(all, all.size)
 
   var usage = Usage { by_line: Map() }
-  for index, block in blocks { usage.add(index, block.lines) }
-  for index, block in calibration_blocks { usage.add(blocks.size + index, block.lines) }
+  for index, block in blocks {
+    invariant usage.is_for(all, index)
+
+    usage.add(index, block.lines)
+  }
+
+  for index, block in calibration_blocks {
+    invariant usage.is_for(all, blocks.size + index)
+
+    usage.add(blocks.size + index, block.lines)
+  }
+
   usage
 }
 
 fn Usage.add(edit self, block: Size, lines: [Line]) {
-  for line in lines {
+  claim every number: Int {
+    every other: Size {
+      @lists(number, other)
+        == ((old self).lists(number, other) or (other == block and holds(lines, number)))
+    }
+  }
+
+  for at, line in lines {
+    invariant every number: Int {
+      every other: Size {
+        @lists(number, other)
+          == ((old self).lists(number, other) or (other == block and holds(lines[..at], number)))
+      }
+    }
+
     if line.command is :act(:calibrate(_, _) | :wait(_)) {
       @by_line.get_or_insert(line.number, Set()).add(block)
     }

@@ -130,9 +130,7 @@ fn is_in_own_sequence(night: Night, step: Step, exposures: Span) -> Bool {
 pub fn inherited_steps(night: Night, calibrations: Calibrations, exposures: Span) -> Set<Size> {
   require 0 <= exposures.from < exposures.to <= night.exposure_count
   proved require calibrations.are_for(night)
-  claim every index in 0..night.steps.size {
-    result.has(index) == is_inherited(night, exposures, index)
-  }
+  claim every index: Size { result.has(index) == is_inherited(night, exposures, index) }
 
   nearby = night.steps_around(exposures)
   var science = List<Size>()
@@ -145,7 +143,7 @@ pub fn inherited_steps(night: Night, calibrations: Calibrations, exposures: Span
   }
 
   prove every step in science {
-    every index in 0..night.steps.size {
+    every index: Size {
       calibrations.give(step, index) == inherits(night, step, index)
     }
   } by {

@@ -1,8 +1,9 @@
 // The whole job, from a script's text to the texts of its blocks and its report.
 import ./block { Block }
 import ./calibration_block { CalibrationBlock }
+import ./calibration_plan { is_sound, take_each_once }
 import ./night { Night, Span }
-import ./plan { Planner, tile }
+import ./plan { Planner, can_run, tile }
 import ./report
 import ./script { Kind, Line, exposures_taken, is_valid, splits_a_sequence }
 import ./settings { Settings }
@@ -45,11 +46,11 @@ pub fn convert(
     }
   }
 
-  // No sequence is cut, and a block is too long only if it can't be cut.
+  // No sequence is cut, and a block is withheld only if it can't be cut.
   claim if succeeds and syntax.read_script(script) returns lines {
     every block in result.blocks {
       not splits_a_sequence(lines, block.exposures.to)
-        and (is_within(block.lines, limit, overheads)
+        and (can_run(block, result.night, result.calibration_blocks, limit, overheads)
           or every position in block.exposures.from + 1..block.exposures.to {
             splits_a_sequence(lines, position)
           })
@@ -62,17 +63,38 @@ pub fn convert(
       and every block in result.blocks { block.is_self_contained(result.night, shared_kinds) }
   }
 
-  // The files are the blocks that are within the limit, in order.
+  // Each shared frame that's needed is in one calibration block, which keeps the same rules.
+  claim if succeeds {
+    take_each_once(result.calibration_blocks, result.night, shared_kinds)
+      and every block in result.calibration_blocks {
+        is_sound(block, result.night, limit, overheads)
+      }
+  }
+
+  claim if succeeds and shared_kinds.is_empty() { result.calibration_blocks.size == 0 }
+
+  // The files are the blocks that are within the limit, with all that they need, in order.
   claim if succeeds {
     spell_each(
       result.files,
-      result.blocks.filter(block => is_within(block.lines, limit, overheads)),
+      result.blocks.filter(
+        block => can_run(block, result.night, result.calibration_blocks, limit, overheads)
+      ),
+    )
+  }
+
+  claim if succeeds {
+    spell_each_calibration(
+      result.calibration_files,
+      result.calibration_blocks.filter(block => is_within(block.lines, limit, overheads)),
     )
   }
 
   claim if succeeds {
     result.has_withheld
-      == any block in result.blocks { not is_within(block.lines, limit, overheads) }
+      == ((any block in result.blocks {
+        not can_run(block, result.night, result.calibration_blocks, limit, overheads)
+      }) or any block in result.calibration_blocks { not is_within(block.lines, limit, overheads) })
   }
 
   lines = syntax.read_script(script)
@@ -112,10 +134,7 @@ fn block_files(planner: Planner, blocks: [Block]) -> List<BlockFile> {
     }
   }
 
-  claim spell_each(
-    result,
-    blocks.filter(block => is_within(block.lines, planner.limit, planner.overheads)),
-  )
+  claim spell_each(result, blocks.filter(block => planner.can_run(block)))
 
   var files = List<BlockFile>()
   for index, block in blocks {
@@ -137,7 +156,19 @@ fn block_file(planner: Planner, blocks: [Block], index: Size) -> BlockFile {
   BlockFile { name: file_name("block", index, blocks.size), text }
 }
 
+spec fn spell_each_calibration(files: [BlockFile], blocks: [CalibrationBlock]) -> Bool {
+  files.size == blocks.size
+    and every index, file in files { spells(file.text, blocks[index].lines) }
+}
+
 fn calibration_block_files(planner: Planner) -> List<BlockFile> {
+  claim spell_each_calibration(
+    result,
+    planner.calibration_blocks.filter(
+      block => is_within(block.lines, planner.limit, planner.overheads)
+    ),
+  )
+
   var files = List<BlockFile>()
   for index, block in planner.calibration_blocks {
     if planner.fits(block.lines) { files.push(calibration_block_file(planner, index)) }

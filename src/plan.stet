@@ -1,9 +1,10 @@
 // Chooses where to cut a night, and which blocks to withhold.
 import ./block { Block, inherited_steps }
 import ./calibration_block { CalibrationBlock }
-import ./calibration_plan
+import ./calibration_plan { is_sound, take_each_once }
 import ./calibrations { Calibrations }
-import ./needs { Holders, Runs }
+import ./contents { is_inherited }
+import ./needs { Holders, Runs, is_needed_by }
 import ./night { Night, Span }
 import ./script { Kind, Line }
 import ./settling { Settling }
@@ -25,6 +26,23 @@ pub type Planner {
   claim @calibrations.are_for(@night)
   claim @settling.is_for(@night.steps)
   claim @sharing.is_for(@night)
+  claim take_each_once(@calibration_blocks, @night, @sharing.kinds)
+  claim every block in @calibration_blocks { is_sound(block, @night, @limit, @overheads) }
+  claim every step: Size {
+    every index: Int {
+      @holders.list(step, index)
+        == (@calibration_blocks.get(index) is some(block) and block.takes(step) > 0)
+    }
+  }
+
+  claim every step: Size {
+    every index: Int {
+      @withheld_holders.list(step, index)
+        == (@calibration_blocks.get(index) is some(block)
+          and block.takes(step) > 0
+          and not is_within(block.lines, @limit, @overheads))
+    }
+  }
 
 pub fn Planner.new(
   take night: Night,
@@ -36,6 +54,7 @@ pub fn Planner.new(
   settling = Settling(night.steps)
   sharing = Sharing(night, shared_kinds)
   blocks = calibration_plan.cut(night, calibrations, settling, sharing, limit, overheads)
+  is_withheld = blocks.map(block => not timing.fits(block.lines, limit, overheads))
   Planner {
     night,
     calibrations,
@@ -43,8 +62,8 @@ pub fn Planner.new(
     sharing,
     overheads,
     limit,
-    holders: Holders(blocks, _ => true),
-    withheld_holders: Holders(blocks, block => not timing.fits(block.lines, limit, overheads)),
+    holders: Holders(blocks, List.filled(blocks.size, true)),
+    withheld_holders: Holders(blocks, is_withheld),
     calibration_blocks: blocks,
   }
 }
@@ -57,16 +76,59 @@ pub fn Planner.fits(self, lines: [Line]) -> Bool {
   timing.fits(lines, @limit, @overheads)
 }
 
+// The block is within the limit, and so is every calibration block that it needs.
+pub spec fn can_run(
+  block: Block,
+  night: Night,
+  calibration_blocks: [CalibrationBlock],
+  limit: Duration,
+  overheads: Overheads,
+) -> Bool {
+  opaque
+  is_within(block.lines, limit, overheads) and every other in calibration_blocks {
+    if is_needed_by(other, night, block.exposures) { is_within(other.lines, limit, overheads) }
+  }
+}
+
+pub spec fn Planner.can_run(self, block: Block) -> Bool {
+  can_run(block, @night, @calibration_blocks, @limit, @overheads)
+}
+
 pub fn Planner.is_ready(self, block: Block) -> Bool {
+  claim result == @can_run(block)
+
   @fits(block.lines) and @withheld_needs(block).is_empty()
 }
 
 // Returns the calibration blocks that hold any frame that the block's exposures inherit.
-pub fn Planner.needs(self, block: Block) -> Runs { @needs_among(@holders, block) }
+pub fn Planner.needs(self, block: Block) -> Runs {
+  claim every index: Int {
+    result.have(index)
+      == (@calibration_blocks.get(index) is some(other)
+        and is_needed_by(other, @night, block.exposures))
+  }
 
-pub fn Planner.withheld_needs(self, block: Block) -> Runs { @needs_among(@withheld_holders, block) }
+  @needs_among(@holders, block)
+}
+
+pub fn Planner.withheld_needs(self, block: Block) -> Runs {
+  claim every index: Int {
+    result.have(index)
+      == (@calibration_blocks.get(index) is some(other)
+        and is_needed_by(other, @night, block.exposures)
+        and not is_within(other.lines, @limit, @overheads))
+  }
+
+  @needs_among(@withheld_holders, block)
+}
 
 fn Planner.needs_among(self, holders: Holders, block: Block) -> Runs {
+  claim every index: Int {
+    result.have(index) == any step in 0..@night.steps.size {
+      holders.list(step, index) and is_inherited(@night, block.exposures, step)
+    }
+  }
+
   if holders.is_empty() { return Runs([]) }
   holders.of_any(inherited_steps(@night, @calibrations, block.exposures).keys())
 }
@@ -93,9 +155,7 @@ pub fn Planner.cut(self) -> List<Block> {
   claim every block in result { block.is_faithful(@night) }
   claim every block in result { block.is_self_contained(@night, @sharing.kinds) }
   claim every block in result { @night.permits_cut(block.exposures.to) }
-  claim every block in result {
-    is_within(block.lines, @limit, @overheads) or @is_uncuttable(block)
-  }
+  claim every block in result { @can_run(block) or @is_uncuttable(block) }
 
   var blocks = List<Block>(), position = 0
   while position < @night.exposure_count {
@@ -118,7 +178,7 @@ fn Planner.longest_block(self, from: Int) -> Block {
   claim result.exposures.from == from and result.is_faithful(@night)
   claim @night.permits_cut(result.exposures.to)
   claim if @night.permits_cut(from) { result.is_self_contained(@night, @sharing.kinds) }
-  claim is_within(result.lines, @limit, @overheads) or @is_uncuttable(result)
+  claim @can_run(result) or @is_uncuttable(result)
 
   var best = @block_reaching(from, from + 1), stride = 1
   if not @is_ready(best) { return best }

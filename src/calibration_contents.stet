@@ -1,6 +1,6 @@
 // What a calibration block has to hold, as README.md states it. The claims use these definitions,
 // and the code doesn't.
-import ./contents { is_inherited }
+import ./contents { is_inherited, only_times_of_day_go, without_times_of_day }
 import ./inheritance { brings, goes_with, inherits }
 import ./night { Night, Span, Step }
 import ./script { Kind }
@@ -91,4 +91,31 @@ pub proof fn sequences_are_due_whole(night: Night, kinds: [Kind], index: Int, ot
   prove every science: Int {
     inherits(night, science, index) == inherits(night, science, other)
   }
+}
+
+// Wherever a calibration block begins, each of its frames comes after its settling waits.
+pub proof fn no_shared_frame_is_unsettled(night: Night, frames: Frames, wait: Size, end: Int) {
+  require 0 <= end <= night.steps.size
+  decreases end
+
+  spec so_far = without_times_of_day(portions(night, frames, end))
+  claim every at, frame in so_far {
+    if settles(night.steps, wait, frame) { so_far[..at].has(night.steps[wait]) }
+  }
+
+  if end == 0 { return }
+  no_shared_frame_is_unsettled(night, frames, wait, end - 1)
+  if portion(night, frames, end - 1) is some(frame) and settles(night.steps, wait, frame) {
+    prove portion(night, frames, wait) == night.steps[wait]
+    portions_have(night, frames, wait, end - 1)
+    only_times_of_day_go(portions(night, frames, end - 1), night.steps[wait])
+  }
+}
+
+proof fn portions_have(night: Night, frames: Frames, index: Int, end: Int) {
+  require 0 <= index < end
+  decreases end
+  claim if portion(night, frames, index) is some(step) { portions(night, frames, end).has(step) }
+
+  if index < end - 1 { portions_have(night, frames, index, end - 1) }
 }

@@ -206,7 +206,7 @@ proof fn portions_have(night: Night, kinds: [Kind], exposures: Span, index: Int,
   if index < end - 1 { portions_have(night, kinds, exposures, index, end - 1) }
 }
 
-proof fn only_times_of_day_go(steps: [Step], step: Step) {
+pub proof fn only_times_of_day_go(steps: [Step], step: Step) {
   require steps.has(step) and step.action is not :wait_until(_)
   claim without_times_of_day(steps).has(step)
 }

@@ -1,14 +1,15 @@
 // Chooses where to cut a night, and which blocks to withhold.
 import ./block { Block, inherited_steps }
 import ./calibration_block { CalibrationBlock }
-import ./calibration_plan { is_sound, take_each_once }
+import ./calibration_contents { is_due }
+import ./calibration_plan { frames_taken, is_sound, take_each_once }
 import ./calibrations { Calibrations }
 import ./contents { is_inherited }
 import ./needs { Holders, Runs, is_needed_by }
 import ./night { Night, Span }
 import ./script { Kind, Line }
 import ./settling { Settling }
-import ./sharing { Sharing }
+import ./sharing { Sharing, is_shared }
 import ./timing { Costs, Overheads, is_within }
 
 // The calibration blocks are cut first, since one that's withheld moves the science's cuts.
@@ -198,4 +199,20 @@ fn Planner.longest_block(self, from: Int) -> Block {
 
 fn Planner.block_reaching(self, from: Int, position: Int) -> Block {
   Block(@night, @calibrations, @settling, @sharing, Span { from, to: @night.next_cut(position) })
+}
+
+// However the calibrations are cut, a written block is never short of a shared frame: the written
+// blocks that it needs take every frame of each shared line that it inherits.
+pub proof fn no_written_block_lacks_a_frame(planner: Planner, block: Block, index: Size) {
+  require index < planner.night.steps.size and planner.can_run(block)
+  require is_shared(planner.night.steps, planner.sharing.kinds, planner.night.steps[index])
+  require is_inherited(planner.night, block.exposures, index)
+
+  spec written = planner.calibration_blocks.filter(
+    other => is_needed_by(other, planner.night, block.exposures)
+      and is_within(other.lines, planner.limit, planner.overheads)
+  )
+  claim frames_taken(written, index) == planner.night.steps[index].action.calibration_count()
+
+  prove is_due(planner.night, planner.sharing.kinds, index)
 }

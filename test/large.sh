@@ -45,3 +45,19 @@ awk 'BEGIN { for (i = 0; i < 20000; i++) printf "frame fast#%d 1\n", i }' > over
 test "$(exposures_in survey)" = 40000
 test "$(grep -c 'of the overheads: frame fast#' report)" = 20000
 test "$(grep -c 'no block' report)" = 0
+
+frames_in() {
+  cat "$1"/calibration-*.obs | awk '$1 ~ /^(bias|dark|flat)$/ { sum += $2 } END { printf "%d", sum }'
+}
+
+# The same survey, with its flats and darks shared.
+"$PROGRAM" survey.obs --share dark,flat --out shared > report
+test "$(exposures_in shared)" = 40000
+test "$(frames_in shared)" = 40000
+
+# The longest lines that can be shared. Each of 4,115 blocks needs all 901 calibration blocks.
+printf '%s\nexptime 0.001\nbias 86400000\ndark 86400000\nexpose 86400000\n' "$setup" > darks.obs
+echo 'frame 0' > overheads
+"$PROGRAM" darks.obs --overheads overheads --limit 100s --share bias,dark --out darks > report
+test "$(frames_in darks)" = 172800000
+test "$(grep -c ' C1-C901$' report)" = 4115

@@ -73,15 +73,9 @@ fn steps_for(night: Night, settling: Settling, frames: Frames) -> List<Step> {
     indexes.has(index) == (portion(night, frames, index) is not none)
   }
 
-  prove every later in 0..indexes.size {
-    every earlier in 0..later { indexes[earlier] < indexes[later] }
-  }
-
   var steps = List<Step>()
   spec var next = 0
-  for at, index in indexes {
-    invariant exposures_of(steps).size == 0
-    invariant next == if at == 0 { 0 } else { indexes[at - 1] + 1 }
+  for index in indexes {
     invariant steps == portions(night, frames, next)
 
     proof none_between(night, frames, next, index)

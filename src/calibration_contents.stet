@@ -73,24 +73,18 @@ pub spec fn portion(night: Night, frames: Frames, index: Int) -> Step? {
   if frames.has(index) or is_settling { step } else { none }
 }
 
+// A shared sequence has no science, so whatever brings one of its steps brings them all.
 pub proof fn sequences_are_due_whole(night: Night, kinds: [Kind], index: Int, other: Int) {
   require 0 <= index < night.steps.size and 0 <= other < night.steps.size
   require night.steps[index].is_in_sequence_of(night.steps[other])
   claim is_due(night, kinds, index) == is_due(night, kinds, other)
 
   steps = night.steps
-  prove is_shared(steps, kinds, steps[index]) == is_shared(steps, kinds, steps[other])
   if not is_shared(steps, kinds, steps[index]) { return }
   number = steps[index].sequence else return
   prove night.sequences[number].exposures.from == night.sequences[number].exposures.to
-  prove every step in steps {
-    goes_with(night, step, steps[index]) == goes_with(night, step, steps[other])
-  }
 
   prove every frame: Int { brings(night, frame, index) == brings(night, frame, other) }
-  prove every science: Int {
-    inherits(night, science, index) == inherits(night, science, other)
-  }
 }
 
 // Wherever a calibration block begins, each of its frames comes after its settling waits.
@@ -106,7 +100,6 @@ pub proof fn no_shared_frame_is_unsettled(night: Night, frames: Frames, wait: Si
   if end == 0 { return }
   no_shared_frame_is_unsettled(night, frames, wait, end - 1)
   if portion(night, frames, end - 1) is some(frame) and settles(night.steps, wait, frame) {
-    prove portion(night, frames, wait) == night.steps[wait]
     portions_have(night, frames, wait, end - 1)
     only_times_of_day_go(portions(night, frames, end - 1), night.steps[wait])
   }

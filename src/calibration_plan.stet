@@ -57,7 +57,6 @@ pub fn cut(
   inherited = inherited_steps(night, calibrations, Span { from: 0, to: night.exposure_count })
   var blocks = List<CalibrationBlock>()
   for done, kind in Kind.all {
-    invariant every block in blocks { is_sound(block, night, limit, overheads) }
     invariant every index, step in night.steps {
       if is_due(night, sharing.kinds, index)
           and any earlier in Kind.all[..done] { sharing.assigns(step, earlier) } {

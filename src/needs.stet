@@ -73,12 +73,6 @@ pub fn Holders.new(blocks: [CalibrationBlock], is_chosen: [Bool]) -> Holders {
 
   var holders = Holders { by_step: Map() }
   for index, block in blocks {
-    invariant every step: Size {
-      every at: Int {
-        holders.list(step, at) == (0 <= at < index and blocks[at].takes(step) > 0 and is_chosen[at])
-      }
-    }
-
     if is_chosen[index] { holders.add(index, block) }
   }
 

@@ -88,6 +88,7 @@ pub spec fn Step.is_in_sequence_of(self, other: Step) -> Bool {
   @sequence is not none and @sequence == other.sequence
 }
 
+// Each sequence spans just its own steps, and has exposures only if one of those takes them.
 pub spec fn span_their_steps(sequences: [Sequence], steps: [Step]) -> Bool {
   opaque
   every number, sequence in sequences {
@@ -192,6 +193,7 @@ pub fn Night.new(lines: [Line]) -> Night {
           and step.exposures_after() <= exposure_count)
     }
 
+    // Each sequence that has ended spans its steps, and the open one has all since its first.
     invariant span_their_steps(sequences, steps)
     invariant if open is some(first) {
       steps[first].exposures_before == exposure_count or has_science(steps, sequences.size)

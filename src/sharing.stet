@@ -49,9 +49,7 @@ fn kind_of_sequence(steps: [Step], kinds: [Kind]) -> Kind? {
     })
 
   var last: Kind? = none
-  for index, step in steps {
-    invariant (last is not none) == any earlier in steps[..index] { is_of_kinds(earlier, kinds) }
-
+  for step in steps {
     if step.action is :expose(_) { return none }
     :calibrate(kind, _) = step.action else continue
     if not kinds.has(kind) { return none }

@@ -1,6 +1,6 @@
 # blocks
 
-Cuts a night-long telescope script into self-contained observing blocks that a queue can run in any order. Each block gets the settings and calibrations that its exposures used to inherit. A report gives the added overhead, the lost timing, and any block that was withheld because it can't fit the time limit.
+Cuts a night-long telescope script into self-contained observing blocks that a queue can run in any order. Each block gets the settings and calibrations that its exposures used to inherit, or can share those calibrations with other blocks. A report gives the added overhead, the lost timing, and any block that was withheld because it can't fit the time limit.
 
 ## Running it
 
@@ -44,6 +44,20 @@ Each flat, arc or standard line in a set that an exposure inherits brings its ow
 
 A `wait` of at most 120 seconds is a settling wait if it follows a `point` line with no frame and no other `point` between them. Longer waits aren't taken for settling. A block has all of a `point` line's settling waits, once each, if it takes a science exposure, flat, arc or standard from between that line and the next `point`. A `point` line that repeats the last one has only its own settling waits, and not that one's. A settling wait that lies in a sequence that the block doesn't take is copied alone. They count toward the limit.
 
+## Sharing calibrations
+
+    tmp/main examples/night.obs --share bias,dark,flat --out tmp/shared
+
+`--share` takes some kinds of calibration once, in blocks of their own. Name any of the five kinds, in any order. An empty or unknown kind is bad input. Each exposure inherits the same calibrations as without the option.
+
+A calibration line outside any sequence is shared if its kind is named. A sequence is shared, whole, if it has calibrations, all of named kinds, and no science. Everything else is still copied to the blocks that inherit it, even the unshared darks of a shared flat.
+
+**Calibration blocks** take each shared frame that some exposure would otherwise bring into its block. Each kind has its own blocks, numbered C1, C2… through bias, dark, flat, arc and standard, and a sequence counts as the last of its kinds in that list. They're filled in the script's order. A cut may fall between any two frames outside a sequence, and isn't lost timing. Each block has its own setup, its frames' settling waits, its sequences whole but for any `at`, and no other wait. A frame or sequence that's too long alone is withheld as a block of its own. The others are ready, even if only withheld blocks need them.
+
+**Science blocks** are filled and timed without the shared lines, and take no wait from a shared sequence but their own frames' settling waits. Each *needs* every calibration block that holds a frame that it would otherwise have. Blocks still run in any order. An exposure or sequence that needs a withheld calibration block is withheld as a block of its own.
+
+The report lists the calibration blocks and each block's needs. Its overhead and its lost waits count both sorts of block. `--out` also writes `calibration-001.obs` and so on, and a science block that needs any has a second line such as `# Needs C1-C2, C4.`
+
 ## Overheads
 
 Durations are estimates, so give your telescope's own figures, as [examples/overheads.txt](examples/overheads.txt) does. The defaults, in seconds, are `point 60`, `offset 5`, `filter 15`, `binning 2` and `readout 2` to change a setting, and `frame 30` to read out a frame. `frame` may also name a readout mode, and after it a binning. If the script takes no frame of any kind in that mode, or that mode and binning, the report lists the line under "Overheads that match no frame". That changes no time and no exit code, so check the list for mistypings such as `frame Slow 90`.
@@ -54,28 +68,31 @@ Durations are estimates, so give your telescope's own figures, as [examples/over
 - Every science exposure is in exactly one block, ready or withheld.
 - It's taken there with exactly its original settings, whatever state the telescope starts in.
 - No cut falls between two science exposures of an inseparable sequence.
-- A block has all of each set of calibrations that its exposures inherit, the darks of those sets, the calibrations and waits of its own sequences, the waits between its exposures, and its frames' settling waits. It takes no other frame and has no other wait. They're in the script's order, each with the original settings that it depends on.
-- No exposure goes without a kind of calibration that the script has a match for. No flat, arc or standard that it inherits goes without darks, if the script has a match.
-- Each science exposure, flat, arc and standard in a block comes after all the settling waits of its `point` line.
-- No block has a command that waits for a time of day.
+- A block has all of each set of calibrations that its exposures inherit, the darks of those sets, the calibrations and waits of its own sequences, the waits between its exposures, and its frames' settling waits. It takes no other frame and has no other wait. They're in the script's order, each with the original settings that it depends on. With `--share`, it leaves out just what's shared, and the settling waits that only that would bring.
+- No exposure goes without a kind of calibration that the script has a match for. No flat, arc or standard that it inherits goes without darks, if the script has a match. They're in its block unless they're shared.
+- Each science exposure, flat, arc and standard in a block of either sort comes after all the settling waits of its `point` line.
+- No block of either sort has a command that waits for a time of day.
 - A block's estimated time is the sum of its frames, waits and changes of settings, at the given overheads.
-- A block gets a file just when that time is within the limit, and one that's over has no permitted cut inside it.
+- A block of either sort gets a file just when that time is within the limit, for it and for every calibration block that it needs. One that's withheld has no permitted cut inside it.
+- Between them, the calibration blocks take every frame of each shared line that's needed just once, and no other frame. Whatever state the telescope starts in, each takes its frames with their original settings, in the script's order, with their whole sequences and settling waits and no other wait. Without `--share` there are none.
+- The needs that are found for a block are just the calibration blocks that hold a frame that it inherits. If it gets a file, so do they, and they have every shared frame that it inherits. Spelling the needs in its file and in the report is only tested.
 - A script whose lines can all be read is refused only for marks that don't pair up, a frame that depends on a setting that was never set, or a line that would take more than a day.
 
 **Also proved:**
 - The losses of timing that are found for the report include each cut, each `at` and each dropped wait just once, and each wait that some block's copy of the next calibration goes without. They include each gap inside a block that's measured as changed. Measuring the gaps and putting the losses into the report are only tested.
-- Only the one step that saves the folder writes files, only with `--out`, and it's given the blocks and the report that were made. They're made with the limit that was given, from the script and the overheads that were read. A run that finishes exits with 1 just when a block was withheld.
+- Only the one step that saves the folder writes files, only with `--out`, and it's given the blocks and the report that were made. They're made with the limit and the shared kinds that were given, from the script and the overheads that were read. A run that finishes exits with 1 just when a block was withheld.
 
-The claims on `convert`, in src/conversion.stet, state most of this. src/script.stet, src/inheritance.stet, src/settling.stet, src/contents.stet and src/timing.stet define their terms. They're about a run that finishes, and it isn't proved that every run does. A million blocks take about 1.4 GB of memory, and more with each calibration or wait that they repeat.
+The claims on `convert`, in src/conversion.stet, state most of this. src/script.stet, src/inheritance.stet, src/settling.stet, src/sharing.stet, src/contents.stet, src/calibration_contents.stet, src/calibration_plan.stet, src/plan.stet and src/timing.stet define their terms. They're about a run that finishes, and it isn't proved that every run does. A million blocks take about 1.4 GB of memory, and more with each calibration or wait that they repeat. A million calibration blocks add about 1 GB.
 
 **Checked on every run:** each block's text is read back before anything is written, and the program stops unless it gives just the block's commands.
 
 **Only tested:**
 - Reading a script and numbering its lines, reading an overheads file, and what each command does to the settings and to the count of exposures. The proofs take these as given, so it's only tested that each name is read in full.
 - That a block is filled until no more fits, and has no needless change of settings.
+- Reading the kinds after `--share`, that each kind has its own calibration blocks, and the order of those blocks.
 - The files' names, headings and comments.
 - All of the report's text, including its times, the added overhead, the overheads that match no frame, the missing and unneeded calibrations, and that it names each `at` once, as being in no block.
 - That the folder gets all of a run's files or none, despite a crash or another run.
 - That the folder keeps its group and mode, and the exit codes 2 and 3.
 
-Besides examples, the tests draw scripts and overheads, and run the blocks in shuffled order on a separate model of a telescope. They compare every block and every entry of the report with a plain version that shares no code with the program.
+Besides examples, the tests draw scripts, overheads and kinds to share, and run the blocks in shuffled order on a separate model of a telescope. They compare every block and every entry of the report with a plain version that shares no code with the program.

@@ -87,7 +87,7 @@ The claims on `convert`, in src/conversion.stet, state most of this. src/script.
 **Checked on every run:** each block's text is read back before anything is written, and the program stops unless it gives just the block's commands.
 
 **Only tested:**
-- Reading a script and numbering its lines, reading an overheads file, and what each command does to the settings and to the count of exposures. The proofs take these as given, so it's only tested that each name is read in full.
+- Reading a script and numbering its lines, reading an overheads file, and what each command does to the settings and to the counts of exposures and calibration frames. The proofs take these as given, so it's only tested that each name is read in full.
 - That a block is filled until no more fits, and has no needless change of settings.
 - Reading the kinds after `--share`, that each kind has its own calibration blocks, and the order of those blocks.
 - The files' names, headings and comments.

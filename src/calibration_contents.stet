@@ -1,7 +1,7 @@
 // What a calibration block has to hold, as README.md states it. The claims use these definitions,
 // and the code doesn't.
 import ./contents { is_inherited, only_times_of_day_go, without_times_of_day }
-import ./inheritance { brings, goes_with, inherits }
+import ./inheritance { brings }
 import ./night { Night, Span, Step }
 import ./script { Kind }
 import ./settling { settles }

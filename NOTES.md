@@ -1,7 +1,7 @@
 # Notes
 
 ## Open questions
-- Should a science block keep a wait that only served a shared frame? In `expose`, `point S …`, `wait 20`, `standard`, `point A …`, `expose` with `--share standard`, the wait lies between two exposures and in no shared sequence. For now it's kept, so their block slews to S, waits and slews back without taking anything there.
+- What should `--one-target` do with an inseparable sequence that changes target? Rule 3 outranks the switch, so the sequence stays whole, and its block has several targets, with no warning. Exposures before it at its first target, and after it at its last, still join that block if they fit. Should such a sequence be a block of its own, or be named in the report?
 
 ## Rules that must always hold
 1. Every science exposure is in exactly one block, which is either written or reported as withheld.
@@ -19,6 +19,8 @@
 13. All that a written block's exposures inherit, darks of calibrations included, is in that block or in written calibration blocks that it names as needed.
 14. Every shared frame that's needed is in exactly one calibration block, written or withheld, with its original settings whatever ran before.
 15. Calibration blocks keep the rules on the limit, sequences, settling waits and times of day (3, 5, 8, 9 and 11).
+16. With `--one-target`, the filling of a block stops at a change of target, unless that would cut a sequence (3).
+17. Short of that, a block is filled until no more fits.
 
 ## Other rules
 - A command that README.md doesn't list is refused, since it might be state that a block would lose.
@@ -34,8 +36,9 @@
 - A flat, an arc or a standard is retaken at its original pointing. A flat or an arc from before the first `point` is retaken at any hour, wherever the telescope is, with no warning.
 - A short wait is still a settling wait if a longer wait, an `at`, a mark or a change of settings comes between it and its `point` line.
 - A frame that's in a block only because of its sequence still brings its settling waits.
-- Unless it's a settling wait or comes with its sequence, a wait is kept only between two science exposures of one block. A wait always runs with its original settings.
-- A wait between two of a block's exposures is kept even if it's in a sequence of calibrations that the block doesn't need, unless that sequence is shared. A sequence is shared whether or not any exposure needs it.
+- Unless it serves one of a block's frames or comes with its sequence, a wait is kept only between two science exposures of that block. A wait always runs with its original settings.
+- A settling wait that serves only frames that a block doesn't take isn't kept for lying between its exposures, but still comes with its sequence. Any other wait between them is kept, even if the block has to slew just for it.
+- Such a wait is kept even if it's in a sequence of calibrations that the block doesn't need, unless that sequence is shared. A sequence is shared whether or not any exposure needs it.
 - An `at` is dropped even inside a sequence, and counts as no time in the original script's total.
 - The lost timing that's reported is each cut between science exposures, each gap between science exposures that changes inside a block, each `at`, and each `wait` that's dropped or isn't copied with the calibration after it. The calibration after a wait is the script's next frame, whatever waits, `at` lines or marks come between them. So in `wait 5`, `at …`, `bias`, the wait is reported if a copy of the bias goes without it, in a block of either sort.
 - The time between a calibration and its exposure isn't a timing relationship under rule 6, so a change in it isn't reported.

@@ -48,13 +48,19 @@ pub fn Block.new(
   claim if night.permits_block(exposures) { result.is_self_contained(night, sharing.kinds) }
 
   needed = needed_steps(night, calibrations, settling, sharing, exposures)
-  Block { exposures, lines: with_setup(steps_for(night, sharing, exposures, needed)) }
+  Block { exposures, lines: with_setup(steps_for(night, settling, sharing, exposures, needed)) }
 }
 
 // The steps keep the script's order, so a calibration stays on the same side of its exposures.
-fn steps_for(night: Night, sharing: Sharing, exposures: Span, needed: Set<Size>) -> List<Step> {
+fn steps_for(
+  night: Night,
+  settling: Settling,
+  sharing: Sharing,
+  exposures: Span,
+  needed: Set<Size>,
+) -> List<Step> {
   require 0 <= exposures.from < exposures.to <= night.exposure_count
-  proved require sharing.is_for(night)
+  proved require settling.is_for(night.steps) and sharing.is_for(night)
   claim exposures_of(result) == exposures_of(night.steps)[exposures.from..exposures.to]
   claim if night.permits_block(exposures) and are_needed(night, sharing.kinds, exposures, needed) {
     result == portions(night, sharing.kinds, exposures, 0, night.steps.size)
@@ -62,7 +68,7 @@ fn steps_for(night: Night, sharing: Sharing, exposures: Span, needed: Set<Size>)
 
   nearby = night.steps_around(exposures)
   earlier = copies(night, needed, Span { from: 0, to: nearby.from })
-  own = own_steps(night, sharing, exposures, nearby, needed)
+  own = own_steps(night, settling, sharing, exposures, nearby, needed)
   later = copies(night, needed, Span { from: nearby.to, to: night.steps.size })
 
   // The copies have no science, so joining them on adds none.
@@ -188,13 +194,15 @@ fn copies(night: Night, needed: Set<Size>, within: Span) -> List<Step> {
 
 fn own_steps(
   night: Night,
+  settling: Settling,
   sharing: Sharing,
   exposures: Span,
   nearby: Span,
   needed: Set<Size>,
 ) -> List<Step> {
   require 0 <= exposures.from < exposures.to <= night.exposure_count
-  proved require sharing.is_for(night) and 0 <= nearby.from <= nearby.to <= night.steps.size
+  proved require settling.is_for(night.steps) and sharing.is_for(night)
+  proved require 0 <= nearby.from <= nearby.to <= night.steps.size
   proved require exposures_of(night.steps[..nearby.from]).size <= exposures.from
   proved require exposures_of(night.steps[..nearby.to]).size >= exposures.to
   claim exposures_of(result) == exposures_of(night.steps)[exposures.from..exposures.to]
@@ -218,7 +226,7 @@ fn own_steps(
     }
 
     proof step_has_its_exposures(night.steps, index)
-    kept = portion_of(night, sharing, night.steps[index], exposures, needed.has(index))
+    kept = portion_of(night, settling, sharing, index, exposures, needed.has(index))
     prove if are_needed(night, sharing.kinds, exposures, needed) {
       kept == portion(night, sharing.kinds, exposures, index)
     }
@@ -232,11 +240,13 @@ fn own_steps(
 // Returns the part of a step that falls to the block with these exposures.
 fn portion_of(
   night: Night,
+  settling: Settling,
   sharing: Sharing,
-  step: Step,
+  index: Size,
   exposures: Span,
   is_wanted: Bool,
 ) -> Step? {
+  step = night.steps[index]
   is_kept = is_wanted or is_in_own_sequence(night, step, exposures)
   match step.action {
     :expose(_) => Step {
@@ -246,7 +256,9 @@ fn portion_of(
     :calibrate(_, _) | :begin_sequence | :end_sequence => if is_kept { step } else { none }
     :wait(_) | :wait_until(_) => {
       is_between = exposures.is_split_by(step.exposures_before) and not sharing.has(step)
-      if is_kept or is_between { step } else { none }
+
+      // A wait that serves some frames is only worth its slew to a block that takes one of them.
+      if is_kept or (is_between and not settling.is_serving(index)) { step } else { none }
     }
   }
 }

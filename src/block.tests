@@ -115,3 +115,34 @@ test "a sequence with science still lends a calibration of a shared kind" {
   expect block_of("{preamble}; inseparable; expose; arc; end; expose", 1, 2, [:arc])
     == "{preamble}; arc 1; expose 1"
 }
+
+test "a block doesn't slew just to settle for a frame that it doesn't take" {
+  kind = each("flat", "arc", "standard")
+  visit = each("wait 1; wait 2; {kind}", "inseparable; wait 1; {kind}; end")
+  expect block_of("{preamble}; expose; filter R; {point_b}; {visit}; {preamble}; expose", 0, 2)
+    == "{preamble}; expose 1; expose 1"
+}
+
+test "a block's bias doesn't keep the settling wait of a shared standard" {
+  commands = "{preamble}; expose; {point_b}; wait 1; bias; standard; {preamble}; expose"
+  expect block_of(commands, 0, 2, [:standard]) == "{preamble}; expose 1; bias 1; expose 1"
+}
+
+test "a wait between exposures is kept if it serves no frame, or isn't for settling" {
+  (visit, kept) = each(
+    ("wait 1", "wait 1"),
+    ("wait 1; bias; dark", "wait 1"),
+    ("wait 121; standard", "wait 121"),
+    ("wait 1; standard; wait 2", "wait 2"),
+  )
+
+  commands = "{preamble}; expose; {point_b}; {visit}; {preamble}; expose"
+  expect block_of(commands, 0, 2, Kind.all)
+    == "{preamble}; expose 1; {point_b}; {kept}; point A 01:00:00 -30:00:00; expose 1"
+}
+
+test "a sequence keeps a settling wait that serves only a frame outside the block" {
+  sequence = "inseparable; {preamble}; expose 1; {point_b}; wait 1; end"
+  expect block_of("{sequence}; standard; {preamble}; expose", 0, 2, [:standard])
+    == "{sequence}; point A 01:00:00 -30:00:00; expose 1"
+}

@@ -5,7 +5,7 @@ import ./inheritance {
 }
 import ./night { Night, Span, Step }
 import ./script { Kind, Performed }
-import ./settling { settles }
+import ./settling { serves_any, settles }
 import ./sharing { is_shared }
 
 // The block's steps, in the script's order.
@@ -36,9 +36,11 @@ pub spec fn portion(night: Night, kinds: [Kind], exposures: Span, index: Int) ->
     return if count > 0 { Step { ..step, action: :expose(count) } } else { none }
   }
 
+  // A settling wait that serves any frame goes with those frames, wherever it lies.
   is_wait_between = step.action is :wait(_) | :wait_until(_)
     and exposures.from < step.exposures_before < exposures.to
     and not is_shared(night.steps, kinds, step)
+    and not serves_any(night.steps, index)
   if is_needed(night, kinds, exposures, index)
       or is_own(night, exposures, step)
       or is_wait_between {

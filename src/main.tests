@@ -828,3 +828,68 @@ test "sharing a kind that the script never takes changes no block" with scenario
       """
   })
 }
+
+test "a shared standard's settling wait goes only to its calibration block" with scenarios {
+  commands = "filter V; binning 1x1; readout slow; exptime 10; point A 01:00:00 -30:00:00; "
+    + "expose; point S 09:00:00 +10:00:00; wait 20; standard; point A 01:00:00 -30:00:00; "
+    + "wait 15; expose"
+  with_tool(() => {
+    write_file("night.obs", script_text(commands))
+    expect report_from("night.obs --share standard") == """
+      2 science exposures in 1 block: 1 ready, 0 withheld. The limit is 1:00:00.
+      1 shared frame in 1 calibration block: 1 ready, 0 withheld.
+
+      Blocks
+        Block  Status  Exposures  Total    Science  Calibration  Setup    Waits    Needs
+        1      ready   1-2        0:02:54  0:01:20  0:00:00      0:01:19  0:00:15  C1
+
+      Calibration blocks
+        Block  Status  Kind      Frames  Total    Calibration  Setup    Waits
+        C1     ready   standard  1       0:02:19  0:00:40      0:01:19  0:00:20
+
+      Overhead
+                         Total    Science  Calibration  Setup    Waits
+        Original script  0:05:54  0:01:20  0:00:40      0:03:19  0:00:35
+        Ready blocks     0:05:13  0:01:20  0:00:40      0:02:38  0:00:35
+        Added setup and calibration: -0:00:41.
+
+      Lost timing
+        Line 12: the gap since the last science exposure was 0:03:15, and is 0:00:15 in block 1.
+
+      """
+  })
+}
+
+test "a settling wait goes with its unneeded standard, and one that serves nothing stays"
+    with scenarios {
+  commands = "filter V; binning 1x1; readout slow; exptime 10; point A 01:00:00 -30:00:00; "
+    + "expose; point S 09:00:00 +10:00:00; wait 20; filter R; standard; filter V; "
+    + "point B 02:00:00 -30:00:00; wait 25; point B 02:00:00 -30:00:00; expose"
+  with_tool(() => {
+    write_file("night.obs", script_text(commands))
+    expect report_from("night.obs") == """
+      2 science exposures in 1 block: 1 ready, 0 withheld. The limit is 1:00:00.
+
+      Blocks
+        Block  Status  Exposures  Total    Science  Calibration  Setup    Waits
+        1      ready   1-2        0:04:04  0:01:20  0:00:00      0:02:19  0:00:25
+
+      Overhead
+                         Total    Science  Calibration  Setup    Waits
+        Original script  0:06:34  0:01:20  0:00:40      0:03:49  0:00:45
+        Ready blocks     0:04:04  0:01:20  0:00:00      0:02:19  0:00:25
+        Added setup and calibration: -0:02:10.
+
+      Calibrations that the script lacks
+        No standard matches exposures 1-2.
+
+      Calibrations that no block needs
+        Line 10: standard 1
+
+      Lost timing
+        Line 8: 'wait 20' is in no block.
+        Line 15: the gap since the last science exposure was 0:03:55, and is 0:01:25 in block 1.
+
+      """
+  })
+}

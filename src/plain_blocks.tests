@@ -72,6 +72,14 @@ pub fn settling_waits(night: Run, frame: Event) -> List<Int> {
   lines
 }
 
+// The wait is a settling wait of some frames, and none of those is taken.
+fn serves_only_others(night: Run, wait: Event, taken: [Event]) -> Bool {
+  served = night.events.filter(
+    frame => frame.point == wait.point and settling_waits(night, frame).has(wait.line)
+  )
+  served.size > 0 and not served.any(frame => taken.has(frame))
+}
+
 // Returns the kind of calibration block that the event belongs in, if these kinds are shared.
 pub fn shared_as(night: Run, kinds: [Calibration], event: Event) -> Calibration? {
   var names = List<Text>()
@@ -106,15 +114,21 @@ pub fn inherited_lines(night: Run, from: Int, to: Int) -> Set<Int> {
 pub fn events_for(night: Run, kinds: [Calibration], from: Int, to: Int) -> List<Event> {
   science = science_between(night, from, to)
   needed = inherited_lines(night, from, to)
-  taken = night.events.filter(event => match event.name {
+  wanted = night.events.filter(event => match event.name {
     "expose" => from <= event.exposures_before < to
     "at" => false
     else => needed.has(event.line)
       or (event.sequence is not none and science.any(frame => frame.sequence == event.sequence))
-      or (event.name == "wait" and from < event.exposures_before < to)
   })
 
-  with_settling_waits(night, taken.filter(event => shared_as(night, kinds, event) is none))
+  taken = wanted.filter(event => shared_as(night, kinds, event) is none)
+  between = night.named("wait").filter(
+    wait => from < wait.exposures_before < to
+      and not taken.has(wait)
+      and shared_as(night, kinds, wait) is none
+      and not serves_only_others(night, wait, taken)
+  )
+  with_settling_waits(night, taken + between)
 }
 
 pub fn with_settling_waits(night: Run, taken: [Event]) -> List<Event> {

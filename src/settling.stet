@@ -24,16 +24,24 @@ pub spec fn settles(steps: [Step], wait: Int, frame: Step) -> Bool {
     and steps[wait].points_before == frame.points_before
 }
 
+// The step is a settling wait, and its `point` line has a frame that needs it.
+pub spec fn serves_any(steps: [Step], wait: Int) -> Bool {
+  any frame in steps { settles(steps, wait, frame) }
+}
+
 spec fn sees_light(frame: Step) -> Bool {
   frame.action is :expose(_) | :calibrate(:flat | :arc | :standard, _)
 }
 
-// The settling waits of each `point` line that has any, by their `points_before`.
-pub type Settling { waits: Map<Int, List<Size>> }
+pub type Settling {
+  waits: Map<Int, List<Size>>,  // those of each `point` line that has any, by their `points_before`
+  serving: Set<Size>,           // those that serve any frame
+}
 
 pub spec fn Settling.is_for(self, steps: [Step]) -> Bool {
   opaque
   are_waits_of(steps, steps.size, @waits)
+    and every wait: Size { @serving.has(wait) == serves_any(steps, wait) }
 }
 
 spec fn are_waits_of(steps: [Step], end: Int, waits: Map<Int, List<Size>>) -> Bool {
@@ -66,12 +74,25 @@ pub fn Settling.new(steps: [Step]) -> Settling {
     }
   }
 
-  Settling { waits }
+  Settling { serving: waits_for(steps, waits, List.filled_by(steps.size, index => index)), waits }
 }
+
+pub fn Settling.is_serving(self, step: Size) -> Bool { @serving.has(step) }
 
 // Returns the waits that a block needs if it takes these steps.
 pub fn Settling.needed_by(self, steps: [Step], taken: [Size]) -> Set<Size> {
   proved require @is_for(steps)
+  claim every wait: Size {
+    result.has(wait) == any index in taken {
+      steps.get(index) is some(frame) and settles(steps, wait, frame)
+    }
+  }
+
+  waits_for(steps, @waits, taken)
+}
+
+fn waits_for(steps: [Step], waits: Map<Int, List<Size>>, taken: [Size]) -> Set<Size> {
+  proved require are_waits_of(steps, steps.size, waits)
   claim every wait: Size {
     result.has(wait) == any index in taken {
       steps.get(index) is some(frame) and settles(steps, wait, frame)
@@ -100,7 +121,7 @@ pub fn Settling.needed_by(self, steps: [Step], taken: [Size]) -> Set<Size> {
           and not _rest.has(steps[wait].points_before))
     }
 
-    if @waits.get(point) is some(waits) { needed.extend(waits) }
+    if waits.get(point) is some(listed) { needed.extend(listed) }
   }
 
   needed

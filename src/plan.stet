@@ -10,6 +10,7 @@ import ./night { Night, Span }
 import ./script { Kind, Line }
 import ./settling { Settling }
 import ./sharing { Sharing, is_shared }
+import ./targets
 import ./timing { Costs, Overheads, is_within }
 
 // The calibration blocks are cut first, since one that's withheld moves the science's cuts.
@@ -151,20 +152,29 @@ spec fn Planner.is_uncuttable(self, block: Block) -> Bool {
 }
 
 // Returns all of the night's science blocks in order, including those that are withheld.
-pub fn Planner.cut(self) -> List<Block> {
+pub fn Planner.cut(self, is_one_target: Bool = false) -> List<Block> {
   claim tile(result, @night.exposure_count)
   claim every block in result { block.is_faithful(@night) }
   claim every block in result { block.is_self_contained(@night, @sharing.kinds) }
   claim every block in result { @night.permits_cut(block.exposures.to) }
   claim every block in result { @can_run(block) or @is_uncuttable(block) }
 
-  var blocks = List<Block>(), position = 0
+  // No block runs past `end`. One target can fill many blocks, so it's found once for them all.
+  var blocks = List<Block>(), position = 0, end = 0
   while position < @night.exposure_count {
     // The blocks so far hold just the exposures before `position`.
     invariant 0 <= position <= @night.exposure_count and tile(blocks, position)
     invariant @night.permits_cut(position)
 
-    block = @longest_block(position)
+    if position == end {
+      end = if is_one_target {
+        targets.next_change(@night, position)
+      } else {
+        @night.exposure_count
+      }
+    }
+
+    block = @longest_block(position, end)
     position = block.exposures.to
     blocks.push(block)
   }
@@ -172,10 +182,10 @@ pub fn Planner.cut(self) -> List<Block> {
   blocks
 }
 
-// Grows a block until the next permitted cut would get it withheld. Each candidate is built and
-// timed whole, so the stride doubles and halves to keep their number small.
-fn Planner.longest_block(self, from: Int) -> Block {
-  require 0 <= from < @night.exposure_count
+// Grows a block until it reaches `end`, or the next permitted cut would get it withheld. Each
+// candidate is built and timed whole, so the stride doubles and halves to keep their number small.
+fn Planner.longest_block(self, from: Int, end: Int) -> Block {
+  require 0 <= from < end <= @night.exposure_count
   claim result.exposures.from == from and result.is_faithful(@night)
   claim @night.permits_cut(result.exposures.to)
   claim if @night.permits_cut(from) { result.is_self_contained(@night, @sharing.kinds) }
@@ -184,8 +194,8 @@ fn Planner.longest_block(self, from: Int) -> Block {
   var best = @block_reaching(from, from + 1), stride = 1
   if not @is_ready(best) { return best }
 
-  while stride > 0 and best.exposures.to < @night.exposure_count {
-    longer = @block_reaching(from, min(best.exposures.to + stride, @night.exposure_count))
+  while stride > 0 and best.exposures.to < end {
+    longer = @block_reaching(from, min(best.exposures.to + stride, end))
     if @is_ready(longer) {
       best = longer
       stride *= 2

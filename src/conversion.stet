@@ -28,6 +28,7 @@ pub fn convert(
   limit: Duration,
   overheads: Overheads,
   shared_kinds: [Kind] = [],
+  is_one_target: Bool = false,
 ) -> Conversion {
   // A script is refused only if it can't be read, is invalid, or has a line that's too long.
   claim succeeds
@@ -101,7 +102,7 @@ pub fn convert(
   night = Night(lines)
   timing.check_lengths(lines, overheads)
   planner = Planner(night, overheads, limit, shared_kinds)
-  blocks = planner.cut()
+  blocks = planner.cut(is_one_target)
   files = block_files(planner, blocks)
   calibration_files = calibration_block_files(planner)
   Conversion {

@@ -1,4 +1,4 @@
-// blocks SCRIPT [--limit TIME] [--overheads FILE] [--share KINDS] [--out FOLDER]
+// blocks SCRIPT [--limit TIME] [--overheads FILE] [--share KINDS] [--one-target] [--out FOLDER]
 import cli
 import file_details
 import file_trees
@@ -14,7 +14,7 @@ import ./timing { Overheads }
 claim never uses files except [io.read_text, save]
 
 claim before save(_, saved) {
-  any conversion.convert(_, _, _, _) returned converted {
+  any conversion.convert(_, _, _, _, _) returned converted {
     saved.files == converted.files
       and saved.calibration_files == converted.calibration_files
       and saved.report == converted.report
@@ -45,6 +45,7 @@ data Options {
   limit: Limit = 1h,     // the longest that a block may take, as in 45m
   overheads: cli.File?,  // how long the telescope takes to slew, read out and so on
   share: SharedKinds?,   // the calibrations to take once, in blocks of their own, as in bias,dark
+  one_target: Bool,      // start a new block at each new target, except in an inseparable sequence
   out: cli.File?,        // a new or empty folder for the blocks; without it, nothing is written
 }
 
@@ -123,9 +124,12 @@ fn not_created(folder: cli.File, reason: Str) -> Failure {
 }
 
 fn run(options: Options) -> u8 {
-  claim before conversion.convert(given_text, given_limit, given_overheads, given_kinds) {
+  claim before conversion.convert(
+    given_text, given_limit, given_overheads, given_kinds, is_one_target,
+  ) {
     given_limit == options.limit
       and given_kinds == (options.share?.kinds else [])
+      and is_one_target == options.one_target
       and (any read(file) returned script {
         file.text() == options.script.text() and given_text == script
       })
@@ -137,7 +141,7 @@ fn run(options: Options) -> u8 {
   claim if options.out is none { save never called }
   claim if succeeds and options.out is not none { save returned _ }
   claim if succeeds {
-    any conversion.convert(_, _, _, _) returned converted {
+    any conversion.convert(_, _, _, _, _) returned converted {
       result == if converted.has_withheld { 1 } else { 0 }
     }
   }
@@ -145,7 +149,9 @@ fn run(options: Options) -> u8 {
   text = read(options.script)
   overheads = read_overheads(options.overheads)
   shared_kinds = options.share?.kinds else []
-  converted = conversion.convert(text, options.limit, overheads, shared_kinds) catch mistake {
+  converted = conversion.convert(
+    text, options.limit, overheads, shared_kinds, options.one_target,
+  ) catch mistake {
     fail mistake_in(options.script, mistake)
   }
 

@@ -25,6 +25,10 @@ for block in queue/*.obs; do
   grep -q 'in 1 block: 1 ready' report
 done
 
+# The switch takes no value, so the script may follow it.
+"$PROGRAM" --one-target night.obs > report
+diff report queue/report.txt
+
 # A report that can't be printed is a failure, though the folder is saved by then.
 code=0
 "$PROGRAM" night.obs --out unprinted >&- 2> errors || code=$?
@@ -34,3 +38,4 @@ diff queue unprinted
 
 "$PROGRAM" --help > help
 grep -q usage help
+grep -q -e --one-target help

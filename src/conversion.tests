@@ -1,12 +1,12 @@
 // Runs generated scripts, and the text of their blocks, on the model telescope.
 import random
 import ./overheads_file
-import ./plain_blocks { Calibration, agrees, depends_on, inherited }
+import ./plain_blocks { Calibration, agrees, depends_on, inherited, is_at_new_target }
 import ./plain_report { BlockRun, clock_text, times_text }
 import ./plain_sharing { CalibrationRun, names_of, withheld_needs }
 import ./random_scripts {
   calibrated_commands, dark_commands, long_calibration_commands, random_name, random_overheads,
-  random_script, slewing_commands, timed_commands, varied_commands, with_comments,
+  random_script, slewing_commands, timed_commands, touring_commands, varied_commands, with_comments,
 }
 import ./samples { preamble, script_text }
 import ./telescope { Event, Run, Telescope, number_in }
@@ -168,13 +168,14 @@ fn check_rules(
   overheads: Str,
   limit: Duration,
   kinds: [Calibration],
+  is_one_target: Bool,
   edit rng: random.Rng,
 ) {
   var telescope = Telescope(overheads)
   night = telescope.run(script)
   science = night.named("expose")
   shared_kinds = kinds.filter_map(kind => Kind.from_name(kind.name))
-  converted = convert(script, limit, overheads_file.read(overheads), shared_kinds)
+  converted = convert(script, limit, overheads_file.read(overheads), shared_kinds, is_one_target)
 
   calibration_blocks = plain_sharing.calibration_blocks(night, kinds, telescope, limit.ms())
   check_calibration_files(converted.calibration_files, calibration_blocks)
@@ -220,8 +221,12 @@ fn check_rules(
         + "{needs_line}{plain}"
     check_ready_block(night, row, converted, limit.ms(), edit telescope)
 
-    // The block is full, or what comes next needs a withheld calibration block.
-    if row.to == science.size { continue }
+    if is_one_target {
+      for position in row.from + 1..row.to { expect not is_at_new_target(night, position) }
+    }
+
+    // Short of a new target, the block is full, or what's next needs a withheld calibration block.
+    if row.to == science.size or (is_one_target and is_at_new_target(night, row.to)) { continue }
     next = plain_blocks.next_cut(night, row.to)
     longer = plain_blocks.text_for(night, kinds, row.from, next)
     expect telescope.run_afresh(longer).times.total() > limit.ms()
@@ -239,12 +244,13 @@ fn check_random_script(
   seed: u32,
   limit: LimitSeconds,
   kinds: [Calibration] = [],
+  is_one_target: Bool = false,
 ) {
   var rng = random.new(seed)
   size = rng.below(max_size)
   script = random_script(commands, size, edit rng)
   overheads = random_overheads(edit rng)
-  check_rules(script, overheads, limit * 1s, kinds, edit rng)
+  check_rules(script, overheads, limit * 1s, kinds, is_one_target, edit rng)
 }
 
 test "blocks that run in any order keep the rules" (seed: u32, limit: LimitSeconds) {
@@ -287,6 +293,24 @@ test "long calibrations that are shared keep the rules" (
 ) {
   kinds = Calibration.all.filter(kind => kind != unshared)
   check_random_script(long_calibration_commands, 50, seed, limit, kinds)
+}
+
+test "scripts that tour many targets keep the rules, with or without --one-target" (
+  seed: u32,
+  limit: LimitSeconds,
+  shared_kinds: Set<Calibration>,
+  is_one_target: Bool,
+) {
+  check_random_script(touring_commands, 60, seed, limit, shared_kinds.keys(), is_one_target)
+}
+
+test "other scripts keep the rules with --one-target" (
+  seed: u32,
+  limit: LimitSeconds,
+  shared_kinds: Set<Calibration>,
+) {
+  commands = [varied_commands, calibrated_commands, slewing_commands, long_calibration_commands]
+  check_random_script(commands[seed % 4], 50, seed, limit, shared_kinds.keys(), is_one_target: true)
 }
 
 test "a block spells every name in full, and an overhead finds its mode by it" (seed: u32) {

@@ -180,3 +180,10 @@ pub fn next_cut(night: Run, position: Int) -> Int {
   sequence = science[position].sequence else return position + 1
   position + science[position..].count(frame => frame.sequence == sequence)
 }
+
+// A block may end at this position, and the exposures on either side are at different coordinates.
+pub fn is_at_new_target(night: Run, position: Int) -> Bool {
+  science = night.named("expose")
+  next_cut(night, position - 1) == position
+    and coordinates(science[position - 1]) != coordinates(science[position])
+}

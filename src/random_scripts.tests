@@ -44,6 +44,13 @@ pub const long_calibration_commands = """
   offset 5 0; filter V; filter R; exptime 10; exptime 100; exptime 400
   """
 
+// The target changes often, even inside sequences, and many slews are only for a calibration.
+pub const touring_commands = """
+  expose 1; expose 1; expose 2; expose 5; mark; mark; wait 20; wait 20; wait 200; offset 5 0
+  point A 01:00:00 -30:00:00; point C 01:00:00 -30:00:00; point A 01:00:00 +30:00:00
+  point B 02:00:00 -30:00:00; bias 1; flat 1; arc 1; standard 1; filter V; filter R; exptime 10
+  """
+
 // These are all allowed before the first `point`.
 const afternoon_commands = """
   bias 2; dark 1; flat 1; arc 1; mark; wait 5; at 21:00:00

@@ -8,6 +8,7 @@ import ./report
 import ./script { Kind, Line, exposures_taken, is_valid, splits_a_sequence }
 import ./settings { Settings }
 import ./syntax
+import ./targets { changes_target }
 import ./timing { Overheads, has_line_over_a_day, is_within }
 import ./wording { calibration_name, duration_text, exposures_text, needs_text }
 
@@ -55,6 +56,17 @@ pub fn convert(
           or every position in block.exposures.from + 1..block.exposures.to {
             splits_a_sequence(lines, position)
           })
+    }
+  }
+
+  // If it's asked for, a block's target changes only inside a sequence.
+  claim if succeeds and is_one_target and syntax.read_script(script) returns lines {
+    every block in result.blocks {
+      every position in block.exposures.from + 1..block.exposures.to {
+        if changes_target(exposures_taken(Settings {}, lines), position) {
+          splits_a_sequence(lines, position)
+        }
+      }
     }
   }
 

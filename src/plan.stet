@@ -10,7 +10,7 @@ import ./night { Night, Span }
 import ./script { Kind, Line }
 import ./settling { Settling }
 import ./sharing { Sharing, is_shared }
-import ./targets
+import ./targets { is_permitted_change }
 import ./timing { Costs, Overheads, is_within }
 
 // The calibration blocks are cut first, since one that's withheld moves the science's cuts.
@@ -158,6 +158,13 @@ pub fn Planner.cut(self, is_one_target: Bool = false) -> List<Block> {
   claim every block in result { block.is_self_contained(@night, @sharing.kinds) }
   claim every block in result { @night.permits_cut(block.exposures.to) }
   claim every block in result { @can_run(block) or @is_uncuttable(block) }
+  claim if is_one_target {
+    every block in result {
+      every position in block.exposures.from + 1..block.exposures.to {
+        not is_permitted_change(@night, position)
+      }
+    }
+  }
 
   // No block runs past `end`. One target can fill many blocks, so it's found once for them all.
   var blocks = List<Block>(), position = 0, end = 0
@@ -165,6 +172,12 @@ pub fn Planner.cut(self, is_one_target: Bool = false) -> List<Block> {
     // The blocks so far hold just the exposures before `position`.
     invariant 0 <= position <= @night.exposure_count and tile(blocks, position)
     invariant @night.permits_cut(position)
+
+    // `end` is the first place from there on where a block has to end.
+    invariant position <= end <= @night.exposure_count and @night.permits_cut(end)
+    invariant if is_one_target {
+      every skipped in position + 1..end { not is_permitted_change(@night, skipped) }
+    }
 
     if position == end {
       end = if is_one_target {
@@ -186,7 +199,8 @@ pub fn Planner.cut(self, is_one_target: Bool = false) -> List<Block> {
 // candidate is built and timed whole, so the stride doubles and halves to keep their number small.
 fn Planner.longest_block(self, from: Int, end: Int) -> Block {
   require 0 <= from < end <= @night.exposure_count
-  claim result.exposures.from == from and result.is_faithful(@night)
+  proved require @night.permits_cut(end)
+  claim result.exposures.from == from and result.exposures.to <= end and result.is_faithful(@night)
   claim @night.permits_cut(result.exposures.to)
   claim if @night.permits_cut(from) { result.is_self_contained(@night, @sharing.kinds) }
   claim @can_run(result) or @is_uncuttable(result)

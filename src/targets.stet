@@ -1,5 +1,5 @@
 // Finds where a night's science moves on to another target.
-import ./night { Night }
+import ./night { Night, exposures_of, step_has_its_exposures }
 import ./settings { Settings }
 
 // The science exposures on either side of this position have different coordinates.
@@ -8,14 +8,31 @@ pub spec fn changes_target(exposures: [Settings], position: Int) -> Bool {
     and exposures[position - 1].pointing?.position != exposures[position].pointing?.position
 }
 
+pub spec fn is_permitted_change(night: Night, position: Int) -> Bool {
+  changes_target(exposures_of(night.steps), position) and night.permits_cut(position)
+}
+
 // Returns the first permitted cut after `from` at which the target changes, or the night's end.
 // A change inside a sequence is passed over, since a sequence is never cut.
 pub fn next_change(night: Night, from: Int) -> Int {
   require 0 <= from < night.exposure_count
+  claim from < result <= night.exposure_count and night.permits_cut(result)
+  claim result == night.exposure_count or is_permitted_change(night, result)
+  claim every skipped in from + 1..result { not is_permitted_change(night, skipped) }
 
   first = night.steps.partition_point(step => step.exposures().to <= from)
+  proof step_has_its_exposures(night.steps, first)
   var last_target = night.steps[first].settings.pointing?.position
   for index in first + 1..night.steps.size {
+    // `last_target` is that of the last exposure before this step.
+    invariant from < exposures_of(night.steps[..index]).size <= night.exposure_count
+    invariant last_target
+      == exposures_of(night.steps)[exposures_of(night.steps[..index]).size - 1].pointing?.position
+    invariant every skipped in from + 1..exposures_of(night.steps[..index]).size {
+      not is_permitted_change(night, skipped)
+    }
+
+    proof step_has_its_exposures(night.steps, index)
     step = night.steps[index]
     if step.action is not :expose(_) { continue }
 

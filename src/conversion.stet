@@ -70,6 +70,19 @@ pub fn convert(
     }
   }
 
+  // Short of that, a ready block is filled until no more fits or the science runs out.
+  claim if succeeds
+      and syntax.read_script(script) returns lines
+      and Planner(result.night, overheads, limit, shared_kinds) returns planner {
+    every block in result.blocks {
+      not can_run(block, result.night, result.calibration_blocks, limit, overheads)
+        or planner.is_full(block)
+        or block.exposures.to == exposures_taken(Settings {}, lines).size
+        or (is_one_target
+          and changes_target(exposures_taken(Settings {}, lines), block.exposures.to))
+    }
+  }
+
   // Each block has just the calibrations and waits that go with its exposures.
   claim if succeeds and syntax.read_script(script) returns lines {
     result.night.follows(lines)

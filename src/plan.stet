@@ -151,6 +151,14 @@ spec fn Planner.is_uncuttable(self, block: Block) -> Bool {
   }
 }
 
+// The block would be withheld if it went on to the next permitted cut.
+pub spec fn Planner.is_full(self, block: Block) -> Bool {
+  0 <= block.exposures.from < block.exposures.to < @night.exposure_count
+    and if @block_reaching(block.exposures.from, block.exposures.to + 1) returns longer {
+      not @can_run(longer)
+    }
+}
+
 // Returns all of the night's science blocks in order, including those that are withheld.
 pub fn Planner.cut(self, is_one_target: Bool = false) -> List<Block> {
   claim tile(result, @night.exposure_count)
@@ -166,6 +174,13 @@ pub fn Planner.cut(self, is_one_target: Bool = false) -> List<Block> {
     }
   }
 
+  claim every block in result {
+    not @can_run(block)
+      or @is_full(block)
+      or block.exposures.to == @night.exposure_count
+      or (is_one_target and is_permitted_change(@night, block.exposures.to))
+  }
+
   // No block runs past `end`. One target can fill many blocks, so it's found once for them all.
   var blocks = List<Block>(), position = 0, end = 0
   while position < @night.exposure_count {
@@ -178,6 +193,10 @@ pub fn Planner.cut(self, is_one_target: Bool = false) -> List<Block> {
     invariant if is_one_target {
       every skipped in position + 1..end { not is_permitted_change(@night, skipped) }
     }
+
+    invariant end == position
+      or end == @night.exposure_count
+      or (is_one_target and is_permitted_change(@night, end))
 
     if position == end {
       end = if is_one_target {
@@ -204,11 +223,14 @@ fn Planner.longest_block(self, from: Int, end: Int) -> Block {
   claim @night.permits_cut(result.exposures.to)
   claim if @night.permits_cut(from) { result.is_self_contained(@night, @sharing.kinds) }
   claim @can_run(result) or @is_uncuttable(result)
+  claim not @can_run(result) or @is_full(result) or result.exposures.to == end
 
   var best = @block_reaching(from, from + 1), stride = 1
   if not @is_ready(best) { return best }
 
   while stride > 0 and best.exposures.to < end {
+    invariant stride > 0 or @is_full(best)
+
     longer = @block_reaching(from, min(best.exposures.to + stride, end))
     if @is_ready(longer) {
       best = longer
@@ -222,6 +244,9 @@ fn Planner.longest_block(self, from: Int, end: Int) -> Block {
 }
 
 fn Planner.block_reaching(self, from: Int, position: Int) -> Block {
+  claim result.exposures.from == from and result.exposures.to >= position
+  claim every skipped in position..result.exposures.to { not @night.permits_cut(skipped) }
+
   Block(@night, @calibrations, @settling, @sharing, Span { from, to: @night.next_cut(position) })
 }
 

@@ -198,6 +198,29 @@ proof fn settled_so_far(night: Night, kinds: [Kind], exposures: Span, wait: Size
   }
 }
 
+// Outside a sequence, a block never waits to settle for frames that it then doesn't take.
+pub proof fn no_block_settles_in_vain(night: Night, kinds: [Kind], exposures: Span, wait: Size) {
+  require night.permits_block(exposures)
+  require portion(night, kinds, exposures, wait) is some(step) and step.sequence is none
+  require any frame in night.steps { settles(night.steps, wait, frame) }
+  claim any at in 0..night.steps.size {
+    portion(night, kinds, exposures, at) is some(frame) and settles(night.steps, wait, frame)
+  }
+
+  prove every frame: Int { not brings(night, frame, wait) }
+  prove not is_inherited(night, exposures, wait)
+  prove every at, frame in night.steps {
+    if frame.action is :expose(_) { not is_inherited(night, exposures, at) }
+  }
+
+  prove every at, frame in night.steps {
+    if (is_own(night, exposures, frame) or is_copied(night, kinds, exposures, at))
+        and settles(night.steps, wait, frame) {
+      portion(night, kinds, exposures, at) is some(taken) and settles(night.steps, wait, taken)
+    }
+  }
+}
+
 proof fn portions_have(night: Night, kinds: [Kind], exposures: Span, index: Int, end: Int) {
   require 0 <= index < end
   decreases end

@@ -7,7 +7,8 @@ import ./calibrations { Calibrations }
 import ./contents { is_inherited }
 import ./needs { Holders, Runs, is_needed_by }
 import ./night { Night, Span }
-import ./script { Kind, Line }
+import ./script { Kind, Line, exposures_taken }
+import ./settings { Settings }
 import ./settling { Settling }
 import ./sharing { Sharing, is_shared }
 import ./targets { is_permitted_change }
@@ -264,4 +265,18 @@ pub proof fn no_written_block_lacks_a_frame(planner: Planner, block: Block, inde
   claim frames_taken(written, index) == planner.night.steps[index].action.calibration_count()
 
   prove is_due(planner.night, planner.sharing.kinds, index)
+}
+
+// No hour suits a block with two targets. One that's cut at each change has only one, unless a
+// sequence holds some of its exposures together.
+pub proof fn no_block_strays(night: Night, block: Block, start: Settings) {
+  require block.is_faithful(night)
+  require every position in block.exposures.from + 1..block.exposures.to {
+    night.permits_cut(position) and not is_permitted_change(night, position)
+  }
+
+  spec taken = exposures_taken(start, block.lines)
+  claim every exposure in taken { exposure.pointing?.position == taken[0].pointing?.position }
+
+  targets.stays_put(taken)
 }

@@ -61,3 +61,23 @@ echo 'frame 0' > overheads
 "$PROGRAM" darks.obs --overheads overheads --limit 100s --share bias,dark --out darks > report
 test "$(frames_in darks)" = 172800000
 test "$(grep -c ' C1-C901$' report)" = 4115
+
+# 20,000 visits to three targets in turn, each followed by a slew to a standard that no block needs.
+{
+  printf '%s\nexptime 1\n' "$setup"
+  awk 'BEGIN {
+    for (i = 0; i < 20000; i++) {
+      printf "point T 0%d:00:00 -30:00:00\nwait 20\nfilter V\nexpose\n", i % 3
+      printf "point S 09:00:00 +10:00:00\nwait 30\nfilter R\nstandard\n"
+      printf "point T 0%d:00:00.0 -30:00:00\nfilter V\nexpose\n", i % 3
+    }
+  }'
+} > tour.obs
+"$PROGRAM" tour.obs --one-target > report
+grep -q '^40,000 science exposures in 20,000 blocks' report
+test "$(grep -c "'wait 30' is in no block" report)" = 20000
+
+# The long script stays on one target, so the switch changes none of its many blocks.
+"$PROGRAM" long.obs --limit 10m > plain
+"$PROGRAM" long.obs --limit 10m --one-target > report
+cmp plain report

@@ -207,7 +207,6 @@ pub proof fn no_block_settles_in_vain(night: Night, kinds: [Kind], exposures: Sp
     portion(night, kinds, exposures, at) is some(frame) and settles(night.steps, wait, frame)
   }
 
-  prove every frame: Int { not brings(night, frame, wait) }
   prove not is_inherited(night, exposures, wait)
   prove every at, frame in night.steps {
     if frame.action is :expose(_) { not is_inherited(night, exposures, at) }

@@ -230,6 +230,7 @@ fn Planner.longest_block(self, from: Int, end: Int) -> Block {
   if not @is_ready(best) { return best }
 
   while stride > 0 and best.exposures.to < end {
+    // The stride runs out only when a stride of 1 has failed, which tries the very next cut.
     invariant stride > 0 or @is_full(best)
 
     longer = @block_reaching(from, min(best.exposures.to + stride, end))
@@ -277,6 +278,4 @@ pub proof fn no_block_strays(night: Night, block: Block, start: Settings) {
 
   spec taken = exposures_taken(start, block.lines)
   claim every exposure in taken { exposure.pointing?.position == taken[0].pointing?.position }
-
-  targets.stays_put(taken)
 }

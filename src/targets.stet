@@ -48,12 +48,3 @@ pub fn next_change(night: Night, from: Int) -> Int {
 
   night.exposure_count
 }
-
-pub proof fn stays_put(exposures: [Settings]) {
-  require every position in 1..exposures.size { not changes_target(exposures, position) }
-  claim every exposure in exposures {
-    exposure.pointing?.position == exposures[0].pointing?.position
-  }
-
-  if exposures.size > 1 { stays_put(exposures[..exposures.size - 1]) }
-}

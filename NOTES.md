@@ -37,8 +37,7 @@
 - A short wait is still a settling wait if a longer wait, an `at`, a mark or a change of settings comes between it and its `point` line.
 - A frame that's in a block only because of its sequence still brings its settling waits.
 - Unless it serves one of a block's frames or comes with its sequence, a wait is kept only between two science exposures of that block. A wait always runs with its original settings.
-- A settling wait that serves only frames that a block doesn't take isn't kept for lying between its exposures, but still comes with its sequence. Any other wait between them is kept, even if the block has to slew just for it.
-- Such a wait is kept even if it's in a sequence of calibrations that the block doesn't need, unless that sequence is shared. A sequence is shared whether or not any exposure needs it.
+- A wait that serves no frame is kept between two of a block's exposures even if the block has to slew just for it. It's also kept if it's in a sequence of calibrations that the block doesn't need, unless that sequence is shared. A sequence is shared whether or not any exposure needs it.
 - An `at` is dropped even inside a sequence, and counts as no time in the original script's total.
 - The lost timing that's reported is each cut between science exposures, each gap between science exposures that changes inside a block, each `at`, and each `wait` that's dropped or isn't copied with the calibration after it. The calibration after a wait is the script's next frame, whatever waits, `at` lines or marks come between them. So in `wait 5`, `at …`, `bias`, the wait is reported if a copy of the bias goes without it, in a block of either sort.
 - The time between a calibration and its exposure isn't a timing relationship under rule 6, so a change in it isn't reported.

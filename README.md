@@ -44,6 +44,19 @@ Each flat, arc or standard line in a set that an exposure inherits brings its ow
 
 A `wait` of at most 120 seconds is a settling wait if it follows a `point` line with no frame and no other `point` between them. Longer waits aren't taken for settling. A block has all of a `point` line's settling waits, once each, if it takes a science exposure, flat, arc or standard from between that line and the next `point`. A `point` line that repeats the last one has only its own settling waits, and not that one's. A settling wait that lies in a sequence that the block doesn't take is copied alone. They count toward the limit.
 
+A settling wait *serves* the science exposures, flats, arcs and standards between its `point` line and the next. If it serves some and a block takes none of them, the block leaves it out even if it lies between the block's exposures, unless it comes with its sequence. One that serves none is kept between a block's exposures like any other wait.
+
+## One target in a block
+
+    tmp/main examples/night.obs --one-target --out tmp/targets
+
+The scheduler runs a block when its target is well placed. With `--one-target`, a block also ends where the next science exposure is at a different target from the last one. Short of that, it's filled as usual, and gets its own setup, calibrations, settling waits and needs. Each new cut is reported as lost timing.
+
+- Two exposures are at the same target if their coordinates are equal, however they're spelled. Names and offsets don't matter.
+- Only science exposures count. Flats, arcs and standards are still retaken at their own pointings, and calibration blocks are cut as without the switch.
+- The script's order is kept, so targets A, B, A give three blocks.
+- An inseparable sequence is never cut, even where its target changes. So a block that has such a sequence has all of that sequence's targets.
+
 ## Sharing calibrations
 
     tmp/main examples/night.obs --share bias,dark,flat --out tmp/shared
@@ -68,9 +81,12 @@ Durations are estimates, so give your telescope's own figures, as [examples/over
 - Every science exposure is in exactly one block, ready or withheld.
 - It's taken there with exactly its original settings, whatever state the telescope starts in.
 - No cut falls between two science exposures of an inseparable sequence.
-- A block has all of each set of calibrations that its exposures inherit, the darks of those sets, the calibrations and waits of its own sequences, the waits between its exposures, and its frames' settling waits. It takes no other frame and has no other wait. They're in the script's order, each with the original settings that it depends on. With `--share`, it leaves out just what's shared, and the settling waits that only that would bring.
+- With `--one-target`, a block's science exposures change coordinates only inside an inseparable sequence.
+- A ready science block ends only where the science does, at a change of coordinates with `--one-target`, or where the block that would be built up to the next permitted cut would be withheld.
+- A block has all of each set of calibrations that its exposures inherit, the darks of those sets, the calibrations and waits of its own sequences, its frames' settling waits, and the waits between its exposures that serve no frame. It takes no other frame and has no other wait. They're in the script's order, each with the original settings that it depends on. With `--share`, it leaves out just what's shared, and the settling waits that only that would bring.
 - No exposure goes without a kind of calibration that the script has a match for. No flat, arc or standard that it inherits goes without darks, if the script has a match. They're in its block unless they're shared.
 - Each science exposure, flat, arc and standard in a block of either sort comes after all the settling waits of its `point` line.
+- If a science block has a settling wait from outside any sequence, and that serves some frames, the block takes one of them.
 - No block of either sort has a command that waits for a time of day.
 - A block's estimated time is the sum of its frames, waits and changes of settings, at the given overheads.
 - A block of either sort gets a file just when that time is within the limit, for it and for every calibration block that it needs. One that's withheld has no permitted cut inside it.
@@ -80,19 +96,19 @@ Durations are estimates, so give your telescope's own figures, as [examples/over
 
 **Also proved:**
 - The losses of timing that are found for the report include each cut, each `at` and each dropped wait just once, and each wait that some block's copy of the next calibration goes without. They include each gap inside a block that's measured as changed. Measuring the gaps and putting the losses into the report are only tested.
-- Only the one step that saves the folder writes files, only with `--out`, and it's given the blocks and the report that were made. They're made with the limit and the shared kinds that were given, from the script and the overheads that were read. A run that finishes exits with 1 just when a block was withheld.
+- Only the one step that saves the folder writes files, only with `--out`, and it's given the blocks and the report that were made. They're made with the limit, the shared kinds and the `--one-target` that were given, from the script and the overheads that were read. A run that finishes exits with 1 just when a block was withheld.
 
-The claims on `convert`, in src/conversion.stet, state most of this. src/script.stet, src/inheritance.stet, src/settling.stet, src/sharing.stet, src/contents.stet, src/calibration_contents.stet, src/calibration_plan.stet, src/plan.stet and src/timing.stet define their terms. They're about a run that finishes, and it isn't proved that every run does. A million blocks take about 1.4 GB of memory, and more with each calibration or wait that they repeat. A million calibration blocks add about 1 GB.
+The claims on `convert`, in src/conversion.stet, state most of this. src/script.stet, src/inheritance.stet, src/settling.stet, src/sharing.stet, src/targets.stet, src/contents.stet, src/calibration_contents.stet, src/calibration_plan.stet, src/plan.stet and src/timing.stet define their terms. They're about a run that finishes, and it isn't proved that every run does. A million blocks take about 1.4 GB of memory, and more with each calibration or wait that they repeat. A million calibration blocks add about 1 GB.
 
 **Checked on every run:** each block's text is read back before anything is written, and the program stops unless it gives just the block's commands.
 
 **Only tested:**
-- Reading a script and numbering its lines, reading an overheads file, and what each command does to the settings and to the counts of exposures and calibration frames. The proofs take these as given, so it's only tested that each name is read in full.
-- That a block is filled until no more fits, and has no needless change of settings.
+- Reading a script and numbering its lines, reading an overheads file, and what each command does to the settings and to the counts of exposures and calibration frames. The proofs take these as given, so it's only tested that each name is read in full, and that equal coordinates are read as equal however they're spelled.
+- That a calibration block is filled until no more fits, and that no block has a needless change of settings.
 - Reading the kinds after `--share`, that each kind has its own calibration blocks, and the order of those blocks.
 - The files' names, headings and comments.
 - All of the report's text, including its times, the added overhead, the overheads that match no frame, the missing and unneeded calibrations, and that it names each `at` once, as being in no block.
 - That the folder gets all of a run's files or none, despite a crash or another run.
 - That the folder keeps its group and mode, and the exit codes 2 and 3.
 
-Besides examples, the tests draw scripts, overheads and kinds to share, and run the blocks in shuffled order on a separate model of a telescope. They compare every block and every entry of the report with a plain version that shares no code with the program.
+Besides examples, the tests draw scripts, overheads and kinds to share, with and without `--one-target`, and run the blocks in shuffled order on a separate model of a telescope. They compare every block and every entry of the report with a plain version that shares no code with the program.

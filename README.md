@@ -77,37 +77,54 @@ Durations are estimates, so give your telescope's own figures, as [examples/over
 
 ## What's checked
 
-**Proved,** from the commands that are read from any script to the commands of its blocks:
+The proofs cover the work from a script's commands, once they're read, to the commands of its blocks. They hold for any script, but only for a run that finishes, and a run can fail for lack of memory. A million blocks take about 1.4 GB, and a million calibration blocks add about 1 GB. Each calibration or wait that they repeat takes more, even in a withheld block: 100,000 blocks with 60 lines of flats each take 1.3 GB.
+
+**Proved of exposures and cuts:**
 - Every science exposure is in exactly one block, ready or withheld.
 - It's taken there with exactly its original settings, whatever state the telescope starts in.
 - No cut falls between two science exposures of an inseparable sequence.
-- With `--one-target`, a block's science exposures change coordinates only inside an inseparable sequence.
-- A ready science block ends only where the science does, at a change of coordinates with `--one-target`, or where the block that would be built up to the next permitted cut would be withheld.
-- A block has all of each set of calibrations that its exposures inherit, the darks of those sets, the calibrations and waits of its own sequences, its frames' settling waits, and the waits between its exposures that serve no frame. It takes no other frame and has no other wait. They're in the script's order, each with the original settings that it depends on. With `--share`, it leaves out just what's shared, and the settling waits that only that would bring.
-- No exposure goes without a kind of calibration that the script has a match for. No flat, arc or standard that it inherits goes without darks, if the script has a match. They're in its block unless they're shared.
-- Each science exposure, flat, arc and standard in a block of either sort comes after all the settling waits of its `point` line.
-- If a science block has a settling wait from outside any sequence, and that serves some frames, the block takes one of them.
-- No block of either sort has a command that waits for a time of day.
+- With `--one-target`, a block's science exposures change coordinates only inside an inseparable sequence. The block may still slew elsewhere for a calibration or a wait.
+- A ready science block is full: one more exposure or sequence would get it withheld. The exceptions are the last block and, with `--one-target`, one that ends at a change of coordinates.
+
+**Proved of calibrations and waits:**
+- Besides its exposures, a science block has just these frames and waits, less whatever is shared:
+  - each set of calibrations that its exposures inherit, and the darks of the flats, arcs and standards in those sets
+  - the rest of each sequence that has one of its exposures, or that has no science and holds one of those calibrations
+  - the settling waits of the frames that it takes, even from a shared sequence
+  - the other waits between its exposures, except settling waits that serve only frames that it doesn't take.
+- No exposure goes without a kind of calibration that the script has a match for. No flat, arc or standard in its sets goes without darks, if the script has a match. They're in its block unless they're shared.
+- Every block keeps the script's order, and gives each calibration and wait the original settings that it depends on. A flat or an arc from before the script's first `point` has no pointing, so it's taken wherever the telescope is.
+- In every block, each science exposure, flat, arc and standard comes after all the settling waits of its own `point` line. If that line has none, the block may slew and expose at once, even if the script had settled on that target earlier.
+- No block waits for a time of day.
+
+**Proved of sharing:**
+- Between them, the calibration blocks take each shared frame that's needed just once, and no other frame. Without `--share` there are none.
+- A calibration block has its sequences whole, its frames' settling waits, and no other wait.
+- A science block needs just the calibration blocks that hold a frame that it inherits. If it gets a file, so do they, and they have every shared frame that it inherits.
+
+**Proved of time:**
 - A block's estimated time is the sum of its frames, waits and changes of settings, at the given overheads.
-- A block of either sort gets a file just when that time is within the limit, for it and for every calibration block that it needs. One that's withheld has no permitted cut inside it.
-- Between them, the calibration blocks take every frame of each shared line that's needed just once, and no other frame. Whatever state the telescope starts in, each takes its frames with their original settings, in the script's order, with their whole sequences and settling waits and no other wait. Without `--share` there are none.
-- The needs that are found for a block are just the calibration blocks that hold a frame that it inherits. If it gets a file, so do they, and they have every shared frame that it inherits. Spelling the needs in its file and in the report is only tested.
+- A block gets a file if it's within the limit by that estimate, and so is every calibration block that it needs. Otherwise it's withheld.
+- A withheld block has no permitted cut inside it.
+- These losses of timing are all found: each cut between science blocks, each `at`, each wait that's in no block, each wait that isn't copied with the calibration after it, and each gap between a block's science exposures that's measured as changed.
+
+**Proved of the command:**
 - A script whose lines can all be read is refused only for marks that don't pair up, a frame that depends on a setting that was never set, or a line that would take more than a day.
+- The blocks are made from the script, the overheads and the options that were read.
+- Nothing is written without `--out`. With it, only the step that saves the folder writes files, and it's given the blocks and the report that were made.
+- Unless its input is bad or its output fails, a run exits with 1 if a block was withheld, and otherwise with 0.
 
-**Also proved:**
-- The losses of timing that are found for the report include each cut, each `at` and each dropped wait just once, and each wait that some block's copy of the next calibration goes without. They include each gap inside a block that's measured as changed. Measuring the gaps and putting the losses into the report are only tested.
-- Only the one step that saves the folder writes files, only with `--out`, and it's given the blocks and the report that were made. They're made with the limit, the shared kinds and the `--one-target` that were given, from the script and the overheads that were read. A run that finishes exits with 1 just when a block was withheld.
-
-The claims on `convert`, in src/conversion.stet, state most of this. src/script.stet, src/inheritance.stet, src/settling.stet, src/sharing.stet, src/targets.stet, src/contents.stet, src/calibration_contents.stet, src/calibration_plan.stet, src/plan.stet and src/timing.stet define their terms. They're about a run that finishes, and it isn't proved that every run does. A million blocks take about 1.4 GB of memory, and more with each calibration or wait that they repeat. A million calibration blocks add about 1 GB.
+The claims on `convert`, in src/conversion.stet, state most of this. src/script.stet, src/inheritance.stet, src/settling.stet, src/sharing.stet, src/targets.stet, src/contents.stet, src/calibration_contents.stet, src/calibration_plan.stet, src/plan.stet and src/timing.stet define their terms.
 
 **Checked on every run:** each block's text is read back before anything is written, and the program stops unless it gives just the block's commands.
 
 **Only tested:**
 - Reading a script and numbering its lines, reading an overheads file, and what each command does to the settings and to the counts of exposures and calibration frames. The proofs take these as given, so it's only tested that each name is read in full, and that equal coordinates are read as equal however they're spelled.
-- That a calibration block is filled until no more fits, and that no block has a needless change of settings.
-- Reading the kinds after `--share`, that each kind has its own calibration blocks, and the order of those blocks.
-- The files' names, headings and comments.
-- All of the report's text, including its times, the added overhead, the overheads that match no frame, the missing and unneeded calibrations, and that it names each `at` once, as being in no block.
+- That a calibration block is filled until no more fits, and that no block has a needless change of settings, such as a slew after it has settled.
+- Reading the options, such as the kinds after `--share`, that each kind has its own calibration blocks, and the order of those blocks.
+- The files' names, headings and comments, including the line that names a block's needs.
+- Measuring the gaps between exposures.
+- All of the report's text, including its times, needs and lost timing, the added overhead, the overheads that match no frame, the missing and unneeded calibrations, and that it names each `at` once, as being in no block.
 - That the folder gets all of a run's files or none, despite a crash or another run.
 - That the folder keeps its group and mode, and the exit codes 2 and 3.
 

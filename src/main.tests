@@ -1051,3 +1051,80 @@ test "a withheld exposure parts a target's blocks, and a slew without science do
       """
   })
 }
+
+// With this in front, a test's own lines start at line 6.
+const on_target = "filter V; binning 1x1; readout slow; exptime 60; point A 01:00:00 -30:00:00"
+
+// Returns the commands of a file on one line, without their comments.
+fn commands_in(path: Str) -> Text {
+  text = read_file(path) else panic("the run wrote no such file")
+  text.lines()[1..].map(line => line.cut_text("  # line ").0).join("; ")
+}
+
+test "every block that offsets the telescope waits for it to settle" with scenarios {
+  with_tool(() => {
+    write_file("night.obs", script_text("{on_target}; expose; offset 600 0; wait 10; expose 4"))
+    expect report_from("night.obs --limit 6m --out queue") == """
+      5 science exposures in 3 blocks: 3 ready, 0 withheld. The limit is 0:06:00.
+
+      Blocks
+        Block  Status  Exposures  Total    Science  Calibration  Setup    Waits
+        1      ready   1-2        0:04:34  0:03:00  0:00:00      0:01:24  0:00:10
+        2      ready   3-4        0:04:34  0:03:00  0:00:00      0:01:24  0:00:10
+        3      ready   5          0:03:04  0:01:30  0:00:00      0:01:24  0:00:10
+
+      Overhead
+                         Total    Science  Calibration  Setup    Waits
+        Original script  0:09:04  0:07:30  0:00:00      0:01:24  0:00:10
+        Ready blocks     0:12:12  0:07:30  0:00:00      0:04:12  0:00:30
+        Added setup and calibration: 0:02:48.
+
+      Calibrations that the script lacks
+        The script takes none at all, so its blocks have none.
+
+      Lost timing
+        Line 9: exposure 3 followed 2 at once, but is now the first in block 2.
+        Line 9: exposure 5 followed 4 at once, but is now the first in block 3.
+
+      """
+
+    expect commands_in("queue/block-002.obs")
+      == "point A 01:00:00 -30:00:00; offset 600 0; filter V; binning 1x1; readout slow; "
+        + "exptime 60; wait 10; expose 2"
+  })
+}
+
+test "an offset's wait serves a shared flat, and ends at the next offset unless it's a point's"
+    with scenarios {
+  commands = "{on_target}; offset 5 0; wait 20; expose; offset 10 0; wait 120; wait 121; flat; "
+    + "expose; offset 15 0; expose"
+  with_tool(() => {
+    write_file("night.obs", script_text(commands))
+    expect report_from("night.obs --limit 6m --share flat") == """
+      3 science exposures in 3 blocks: 3 ready, 0 withheld. The limit is 0:06:00.
+      1 shared frame in 1 calibration block: 1 ready, 0 withheld.
+
+      Blocks
+        Block  Status  Exposures  Total    Science  Calibration  Setup    Waits    Needs
+        1      ready   1          0:03:14  0:01:30  0:00:00      0:01:24  0:00:20  C1
+        2      ready   2          0:05:19  0:01:30  0:00:00      0:01:29  0:02:20  C1
+        3      ready   3          0:03:19  0:01:30  0:00:00      0:01:29  0:00:20  C1
+
+      Calibration blocks
+        Block  Status  Kind  Frames  Total    Calibration  Setup    Waits
+        C1     ready   flat  1       0:05:19  0:01:30      0:01:29  0:02:20
+
+      Overhead
+                         Total    Science  Calibration  Setup    Waits
+        Original script  0:11:55  0:04:30  0:01:30      0:01:34  0:04:21
+        Ready blocks     0:17:11  0:04:30  0:01:30      0:05:51  0:05:20
+        Added setup and calibration: 0:04:17.
+
+      Lost timing
+        Line 11: 'wait 121' is in no block.
+        Line 13: exposure 2 followed 1 after 0:05:36, but is now the first in block 2.
+        Line 15: exposure 3 followed 2 after 0:00:05, but is now the first in block 3.
+
+      """
+  })
+}

@@ -5,8 +5,9 @@ import ./plain_blocks { Calibration, agrees, depends_on, inherited, is_at_new_ta
 import ./plain_report { BlockRun, clock_text, times_text }
 import ./plain_sharing { CalibrationRun, names_of, withheld_needs }
 import ./random_scripts {
-  calibrated_commands, dark_commands, long_calibration_commands, random_name, random_overheads,
-  random_script, slewing_commands, timed_commands, touring_commands, varied_commands, with_comments,
+  calibrated_commands, dark_commands, dithering_commands, long_calibration_commands, random_name,
+  random_overheads, random_script, slewing_commands, timed_commands, touring_commands,
+  varied_commands, with_comments,
 }
 import ./samples { preamble, script_text }
 import ./telescope { Event, Run, Telescope, number_in }
@@ -274,6 +275,14 @@ test "scripts that are full of darks keep the rules" (seed: u32, limit: LimitSec
 
 test "scripts that are full of slews and waits keep the rules" (seed: u32, limit: LimitSeconds) {
   check_random_script(slewing_commands, 60, seed, limit)
+}
+
+test "scripts that are full of offsets and waits keep the rules" (
+  seed: u32,
+  limit: LimitSeconds,
+  shared_kinds: Set<Calibration>,
+) {
+  check_random_script(dithering_commands, 60, seed, limit, shared_kinds.keys())
 }
 
 test "blocks that share some kinds of calibration keep the rules" (

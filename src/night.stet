@@ -1,8 +1,8 @@
 // Follows a script from top to bottom, and gives each action the settings that it inherits.
 import ./script {
   Action, Extent, Line, Mistake, Performed, actions_performed, exposures_before_sequence,
-  exposures_taken, has_open_sequence, is_valid, may_follow, points_in, repeated, sequence_extents,
-  settings_after, splits_a_sequence,
+  exposures_taken, has_open_sequence, is_valid, may_follow, moves_in, points_in, repeated,
+  sequence_extents, settings_after, splits_a_sequence,
 }
 import ./settings { Name, Settings }
 
@@ -24,6 +24,7 @@ pub data Step {
   settings: Settings,
   exposures_before: Int,
   points_before: Int,  // the same for all the steps from one `point` line to the next
+  moves_before: Int,   // and from one `point` or `offset` line to the next of either
   sequence: Size?,     // the inseparable sequence that it begins, ends or is in
 }
 
@@ -117,6 +118,7 @@ spec fn record_actions(steps: [Step], actions: [Performed]) -> Bool {
       and step.action == actions[index].action
       and step.settings == step.action.depends_on(actions[index].settings)
       and step.points_before == actions[index].points_before
+      and step.moves_before == actions[index].moves_before
       and step.sequence == actions[index].sequence
   }
 }
@@ -164,11 +166,11 @@ pub fn Night.new(lines: [Line]) -> Night {
     }
   }
 
-  var steps = List<Step>(), current = Settings {}, exposure_count = 0, point_count = 0
-  var sequences = List<Sequence>(), open: Size? = none
+  var steps = List<Step>(), current = Settings {}, exposure_count = 0
+  var point_count = 0, move_count = 0, sequences = List<Sequence>(), open: Size? = none
   for index, line in lines {
     invariant current == settings_after(Settings {}, lines[..index])
-    invariant point_count == points_in(lines[..index])
+    invariant point_count == points_in(lines[..index]) and move_count == moves_in(lines[..index])
     invariant exposures_of(steps) == exposures_taken(Settings {}, lines[..index])
     invariant exposure_count == exposures_of(steps).size and is_numbered(steps)
     invariant are_in_order(sequences, exposure_count)
@@ -207,6 +209,7 @@ pub fn Night.new(lines: [Line]) -> Night {
       :set(change) => {
         current = current.after(change)
         if change is :point(_) { point_count += 1 }
+        if change is :point(_) | :offset(_) { move_count += 1 }
       }
       :act(action) => {
         if action is :begin_sequence {
@@ -223,6 +226,7 @@ pub fn Night.new(lines: [Line]) -> Night {
           settings: inherited(line.number, action, current),
           exposures_before: exposure_count,
           points_before: point_count,
+          moves_before: move_count,
           sequence: if open is none { none } else { sequences.size },
         })
 

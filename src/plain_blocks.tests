@@ -59,17 +59,32 @@ pub fn darks_for(night: Run, frame: Event, kind: Calibration) -> List<Event> {
   set_of(night, frame, kind).filter_map(member => inherited(night, member, :dark))
 }
 
-// Returns the lines of the settling waits that have to come before this event.
-pub fn settling_waits(night: Run, frame: Event) -> List<Int> {
-  if frame.point is none or frame.name is not ("expose" | "flat" | "arc" | "standard") { return [] }
+// Returns the lines of the waits of at most 120 s that come before the first frame.
+fn first_short_waits(events: [Event]) -> List<Int> {
   var lines = List<Int>()
-  for event in night.events {
-    if event.point != frame.point { continue }
+  for event in events {
     if event.is_frame() { break }
     if event.name == "wait" and event.ended - event.began <= 120_000 { lines.push(event.line) }
   }
 
   lines
+}
+
+// Returns the lines of the settling waits of the event's `point` and `offset` lines.
+fn waits_of_moves(night: Run, event: Event) -> List<Int> {
+  of_point = night.events.filter(other => other.point is not none and other.point == event.point)
+  of_offset =
+    night.events.filter(other => other.offset is not none and other.offset == event.offset)
+  first_short_waits(of_point) + first_short_waits(of_offset)
+}
+
+// Returns the lines of the settling waits that have to come before this event.
+pub fn settling_waits(night: Run, frame: Event) -> List<Int> {
+  if frame.name is "expose" | "flat" | "arc" | "standard" {
+    waits_of_moves(night, frame)
+  } else {
+    []
+  }
 }
 
 // The wait is a settling wait of some frames, and none of those is taken.

@@ -37,6 +37,13 @@ pub const slewing_commands = """
   offset 5 0; filter V; filter R; exptime 10
   """
 
+// Offsets and their waits come often, some of them straight after a slew or with no frame to serve.
+pub const dithering_commands = """
+  expose 1; expose 1; expose 4; mark; mark; bias 1; dark 1; flat 1; arc 1; standard 1; at 03:00:00
+  offset 5 0; offset 5 0; offset 0 0; offset 600 0; offset 0 -9; point B 02:00:00 -00:30:00
+  wait 0; wait 10; wait 10; wait 10; wait 120; wait 120.001; filter V; filter R; exptime 10
+  """
+
 // These calibrations fill several blocks, and many are in sequences without science.
 pub const long_calibration_commands = """
   expose 1; expose 2; mark; mark; mark; bias 9; dark 1; dark 6; flat 2; flat 7; arc 4; standard 3

@@ -54,6 +54,7 @@ pub spec data Performed {
   action: Action,
   settings: Settings,
   points_before: Int,
+  moves_before: Int,
   sequence: Int?,  // the inseparable sequence that it begins, ends or is in, counted from 0
 }
 
@@ -69,6 +70,7 @@ pub spec fn actions_performed(start: Settings, lines: [Line]) -> [Performed] {
       action,
       settings: settings_after(start, earlier),
       points_before: points_in(earlier),
+      moves_before: moves_in(earlier),
       sequence: if is_in_sequence { sequence_extents(earlier).size } else { none },
     },
   ]
@@ -76,6 +78,11 @@ pub spec fn actions_performed(start: Settings, lines: [Line]) -> [Performed] {
 
 // How many `point` lines there are, even if some of them name the same target.
 pub spec fn points_in(lines: [Line]) -> Int { lines.count(line => line.command is :set(:point(_))) }
+
+// How many `point` and `offset` lines there are, even if some of them move nothing.
+pub spec fn moves_in(lines: [Line]) -> Int {
+  lines.count(line => line.command is :set(:point(_) | :offset(_)))
+}
 
 // The settings that make a difference to an action.
 pub spec fn Action.depends_on(self, all: Settings) -> Settings {

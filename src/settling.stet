@@ -4,27 +4,49 @@ import ./night { Step }
 // A longer wait is there for something else, such as a target that has yet to rise.
 const longest_settling_wait = 120s
 
-// The step is a short wait after a `point` line, with no frame and no other `point` between them.
-pub spec fn is_settling(steps: [Step], index: Int) -> Bool {
+// A `point` line, by its steps' `points_before`, or an `offset` line, by their `moves_before`.
+type Move = point(Int) | offset(Int)
+
+// The step comes after this line, and before the next one that undoes it.
+spec fn follows(step: Step, move: Move) -> Bool {
+  match move {
+    :point(number) => number > 0 and step.points_before == number
+    :offset(number) => number > 0 and step.moves_before == number
+  }
+}
+
+// The step is a short wait that follows the line, with no frame between them.
+spec fn is_pause_after(steps: [Step], index: Int, move: Move) -> Bool {
   step = steps.get(index) else return false
   step.action is :wait(duration)
     and duration <= 120s
-    and step.points_before > 0
+    and follows(step, move)
     and every earlier in 0..index {
-      if steps[earlier].points_before == step.points_before {
+      if follows(steps[earlier], move) {
         steps[earlier].action is not (:expose(_) | :calibrate(_, _))
       }
     }
 }
 
-// The wait is a settling wait of the frame's `point` line, and the frame is one that needs it.
-pub spec fn settles(steps: [Step], wait: Int, frame: Step) -> Bool {
-  sees_light(frame)
-    and is_settling(steps, wait)
-    and steps[wait].points_before == frame.points_before
+// The line that the step is a settling wait of. If it could be either, it's the `point` line.
+spec fn settled_move(steps: [Step], index: Int) -> Move? {
+  step = try steps.get(index)
+  point = Move.point(step.points_before)
+  offset = Move.offset(step.moves_before)
+  if is_pause_after(steps, index, point) { return point }
+  if is_pause_after(steps, index, offset) { offset } else { none }
 }
 
-// The step is a settling wait, and its `point` line has a frame that needs it.
+pub spec fn is_settling(steps: [Step], index: Int) -> Bool {
+  settled_move(steps, index) is not none
+}
+
+// The wait is a settling wait of the frame's `point` or `offset` line, and the frame needs it.
+pub spec fn settles(steps: [Step], wait: Int, frame: Step) -> Bool {
+  sees_light(frame) and settled_move(steps, wait) is some(move) and follows(frame, move)
+}
+
+// The step is a settling wait, and its line has a frame that needs it.
 pub spec fn serves_any(steps: [Step], wait: Int) -> Bool {
   any frame in steps { settles(steps, wait, frame) }
 }

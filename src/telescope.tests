@@ -8,6 +8,7 @@ pub data Event {
   line: Int,    // the one that its comment names, if it has one
   settings: Map<Text, Text>,
   point: Int?,     // the last `point` line before it
+  offset: Int?,    // the last `offset` line since then
   sequence: Int?,  // the line that began it
   exposures_before: Int,
   began: Int,
@@ -50,14 +51,19 @@ fn milliseconds_in(seconds: Str) -> Int {
 }
 
 pub fn Telescope.run(edit self, text: Str) -> Run {
-  var run = Run {}, point: Int? = none, sequence: Int? = none, exposures = 0
+  var run = Run {}, point: Int? = none, offset: Int? = none, sequence: Int? = none, exposures = 0
   for index, whole in text.lines() {
     (code, comment) = whole.cut_text("  # line ")
     (name, rest) = code.cut(' ')
     value = rest else ""
     line = if comment is some(origin) { number_in(origin.cut(',').0) } else { index + 1 }
     if name == "#" { continue }
-    if name == "point" { point = line }
+    if name == "point" {
+      point = line
+      offset = none
+    }
+
+    if name == "offset" { offset = line }
     if setting_names.words().has(name) {
       if @change(name, value) { run.times.setup += @overheads[name] }
       continue
@@ -74,6 +80,7 @@ pub fn Telescope.run(edit self, text: Str) -> Run {
         line,
         settings: @settings,
         point,
+        offset,
         sequence,
         exposures_before: exposures,
         began,

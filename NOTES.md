@@ -14,7 +14,7 @@
 8. No written block ever waits for a time of day.
 9. Every `at` of the script is reported once, as being in no block.
 10. A block spells every target, filter and readout mode in full, as the script did.
-11. No block takes a science exposure, flat, arc or standard without first having the settling waits of its `point` line.
+11. No block takes a science exposure, flat, arc or standard without first having the settling waits of its `point` and `offset` lines.
 12. Every flat, arc and standard that an exposure inherits has its darks in the same block, if the script has a match. With `--share`, rule 13 replaces this.
 13. All that a written block's exposures inherit, darks of calibrations included, is in that block or in written calibration blocks that it names as needed.
 14. Every shared frame that's needed is in exactly one calibration block, written or withheld, with its original settings whatever ran before.
@@ -34,7 +34,7 @@
 - Unless it's shared, an inseparable sequence without science is copied whole, but for any `at`, to each block that needs any of its frames. Copying a settling wait alone from a sequence isn't a cut under rule 3.
 - A calibration that no block needs is left out and reported. So the added overhead can be negative.
 - A flat, an arc or a standard is retaken at its original pointing. A flat or an arc from before the first `point` is retaken at any hour, wherever the telescope is, with no warning.
-- A short wait is still a settling wait if a longer wait, an `at`, a mark or a change of settings comes between it and its `point` line.
+- A short wait is still a settling wait if a longer wait, an `at`, a mark or a change of settings comes between it and its `point` or `offset` line. An `offset` line before the first `point` has settling waits too.
 - A frame that's in a block only because of its sequence still brings its settling waits.
 - Unless it serves one of a block's frames or comes with its sequence, a wait is kept only between two science exposures of that block. A wait always runs with its original settings.
 - A wait that serves no frame is kept between two of a block's exposures even if the block has to slew just for it. It's also kept if it's in a sequence of calibrations that the block doesn't need, unless that sequence is shared. A sequence is shared whether or not any exposure needs it.

@@ -42,9 +42,11 @@ Blocks are filled in the script's order, and a cut may fall between any two scie
 
 Each flat, arc or standard line in a set that an exposure inherits brings its own set of darks, chosen as for a science exposure at that line. If none matches, nothing is added or reported. A frame that only comes along with its sequence brings no darks.
 
-A `wait` of at most 120 seconds is a settling wait if it follows a `point` line with no frame and no other `point` between them. Longer waits aren't taken for settling. A block has all of a `point` line's settling waits, once each, if it takes a science exposure, flat, arc or standard from between that line and the next `point`. A `point` line that repeats the last one has only its own settling waits, and not that one's. A settling wait that lies in a sequence that the block doesn't take is copied alone. They count toward the limit.
+A `wait` of at most 120 seconds is a settling wait of a `point` line if it follows that line with no frame and no other `point` between them. Otherwise it's a settling wait of an `offset` line if it follows that line with no frame, `point` or other `offset` between them. Longer waits aren't taken for settling.
 
-A settling wait *serves* the science exposures, flats, arcs and standards between its `point` line and the next. If it serves some and a block takes none of them, the block leaves it out even if it lies between the block's exposures, unless it comes with its sequence. One that serves none is kept between a block's exposures like any other wait.
+A `point` line's settling waits *serve* the science exposures, flats, arcs and standards between that line and the next `point`. An `offset` line's serve those between it and the next `offset` or `point`. A block has each settling wait that serves one of its frames, once, and it counts toward the limit. One that lies in a sequence that the block doesn't take is copied alone. A line that repeats the last `point` or `offset` has only its own settling waits, and not that one's.
+
+If a settling wait serves some frames and a block takes none of them, the block leaves it out even if it lies between the block's exposures, unless it comes with its sequence. One that serves none is kept between a block's exposures like any other wait.
 
 ## One target in a block
 
@@ -94,7 +96,7 @@ The proofs cover the work from a script's commands, once they're read, to the co
   - the other waits between its exposures, except settling waits that serve only frames that it doesn't take.
 - No exposure goes without a kind of calibration that the script has a match for. No flat, arc or standard in its sets goes without darks, if the script has a match. They're in its block unless they're shared.
 - Every block keeps the script's order, and gives each calibration and wait the original settings that it depends on. A flat or an arc from before the script's first `point` has no pointing, so it's taken wherever the telescope is.
-- In every block, each science exposure, flat, arc and standard comes after all the settling waits of its own `point` line. If that line has none, the block may slew and expose at once, even if the script had settled on that target earlier.
+- In every block, each science exposure, flat, arc and standard comes after all the settling waits of its own `point` and `offset` lines. If a line has none, the block may move and expose at once, even if the script had settled there earlier.
 - No block waits for a time of day.
 
 **Proved of sharing:**

@@ -78,6 +78,27 @@ test "a wait isn't for settling before the first slew, after a frame, or past an
   expect block_of("{commands}; expose", 0, 1) == "{preamble}; expose 1"
 }
 
+test "an offset's wait serves the frames up to the next offset or slew, even a repeated one" {
+  commands = "{preamble}; expose; offset 5 0; filter R; wait 1; wait 120.001; expose 2"
+  expect block_of(commands, 2, 3)
+    == "point A 01:00:00 -30:00:00; offset 5 0; filter R; binning 1x1; readout slow; "
+      + "exptime 100; wait 1; expose 1"
+
+  move = each("offset 5 0", "offset 9 0", point_b)
+  expect not block_of("{commands}; {move}; expose", 3, 4).contains("wait")
+}
+
+test "an offset before the first slew has its settling wait too" {
+  setup = "offset 5 0; filter V; binning 1x1; readout slow; exptime 100"
+  expect block_of("{setup}; wait 1; flat; {point_b}; expose", 0, 1)
+    == "{setup}; wait 1; flat 1; {point_b}; expose 1"
+}
+
+test "a block doesn't offset just to settle for a frame that it doesn't take" {
+  commands = "{preamble}; expose; offset 5 0; wait 1; standard; offset 0 0; expose"
+  expect block_of(commands, 0, 2, [:standard]) == "{preamble}; expose 1; expose 1"
+}
+
 test "a flat, an arc or a standard brings its settling wait, and a bias or a dark doesn't" {
   kind = each("flat", "arc", "standard", "bias", "dark")
   block = block_of("{preamble}; wait 1; {kind}; {point_b}; expose", 0, 1)

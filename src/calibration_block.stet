@@ -70,6 +70,10 @@ fn steps_for(night: Night, settling: Settling, frames: Frames) -> List<Step> {
   needed.extend(frames.keys())
   indexes = needed.keys().sorted()
   prove every index: Size {
+    needed.has(index) == (portion(night, frames, index) is not none)
+  }
+
+  prove every index: Size {
     indexes.has(index) == (portion(night, frames, index) is not none)
   }
 

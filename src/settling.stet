@@ -1,4 +1,5 @@
-// The waits that let the telescope settle after a slew. Steps are named by their indexes.
+// The waits that let the telescope settle after a slew or an offset.
+// Steps are named by their indexes.
 import ./night { Step }
 
 // A longer wait is there for something else, such as a target that has yet to rise.
@@ -56,8 +57,8 @@ spec fn sees_light(frame: Step) -> Bool {
 }
 
 pub type Settling {
-  waits: Map<Int, List<Size>>,  // those of each `point` line that has any, by their `points_before`
-  serving: Set<Size>,           // those that serve any frame
+  waits: Map<Move, List<Size>>,  // those of each line that has any
+  serving: Set<Size>,            // those that serve any frame
 }
 
 pub spec fn Settling.is_for(self, steps: [Step]) -> Bool {
@@ -66,11 +67,11 @@ pub spec fn Settling.is_for(self, steps: [Step]) -> Bool {
     and every wait: Size { @serving.has(wait) == serves_any(steps, wait) }
 }
 
-spec fn are_waits_of(steps: [Step], end: Int, waits: Map<Int, List<Size>>) -> Bool {
-  every point: Int {
+spec fn are_waits_of(steps: [Step], end: Int, waits: Map<Move, List<Size>>) -> Bool {
+  every move: Move {
     every index: Size {
-      (waits.get(point) is some(listed) and listed.has(index))
-        == (index < end and is_settling(steps, index) and steps[index].points_before == point)
+      (waits.get(move) is some(listed) and listed.has(index))
+        == (index < end and settled_move(steps, index) == move)
     }
   }
 }
@@ -78,25 +79,34 @@ spec fn are_waits_of(steps: [Step], end: Int, waits: Map<Int, List<Size>>) -> Bo
 pub fn Settling.new(steps: [Step]) -> Settling {
   claim result.is_for(steps)
 
-  var waits = Map<Int, List<Size>>(), points_with_frames = Set<Int>()
+  var waits = Map<Move, List<Size>>(), with_frames = Set<Move>()
   for index, step in steps {
     invariant are_waits_of(steps, index, waits)
-    invariant every point: Int {
-      points_with_frames.has(point) == any earlier in 0..index {
-        steps[earlier].points_before == point
-          and steps[earlier].action is :expose(_) | :calibrate(_, _)
+    invariant every move: Move {
+      with_frames.has(move) == any earlier in 0..index {
+        follows(steps[earlier], move) and steps[earlier].action is :expose(_) | :calibrate(_, _)
       }
     }
 
-    point = step.points_before
-    if step.action is :expose(_) | :calibrate(_, _) { points_with_frames.add(point) }
+    if step.action is :expose(_) | :calibrate(_, _) { with_frames.extend(moves_of(step)) }
     :wait(duration) = step.action else continue
-    if duration <= longest_settling_wait and point > 0 and not points_with_frames.has(point) {
-      waits.get_or_insert(point, []).push(index)
+    if duration > longest_settling_wait { continue }
+    if moves_of(step).first_where(move => not with_frames.has(move)) is some(move) {
+      waits.get_or_insert(move, []).push(index)
     }
   }
 
   Settling { serving: waits_for(steps, waits, List.filled_by(steps.size, index => index)), waits }
+}
+
+// Returns the lines that put the telescope where it is for this step, the `point` line first.
+fn moves_of(step: Step) -> List<Move> {
+  claim every move: Move { result.has(move) == follows(step, move) }
+
+  var moves = List<Move>()
+  if step.points_before > 0 { moves.push(:point(step.points_before)) }
+  if step.moves_before > 0 { moves.push(:offset(step.moves_before)) }
+  moves
 }
 
 pub fn Settling.is_serving(self, step: Size) -> Bool { @serving.has(step) }
@@ -113,7 +123,7 @@ pub fn Settling.needed_by(self, steps: [Step], taken: [Size]) -> Set<Size> {
   waits_for(steps, @waits, taken)
 }
 
-fn waits_for(steps: [Step], waits: Map<Int, List<Size>>, taken: [Size]) -> Set<Size> {
+fn waits_for(steps: [Step], waits: Map<Move, List<Size>>, taken: [Size]) -> Set<Size> {
   proved require are_waits_of(steps, steps.size, waits)
   claim every wait: Size {
     result.has(wait) == any index in taken {
@@ -122,28 +132,26 @@ fn waits_for(steps: [Step], waits: Map<Int, List<Size>>, taken: [Size]) -> Set<S
   }
 
   // The shutter stays closed for a bias or a dark, so the telescope needn't be still.
-  var points = Set<Int>(), needed = Set<Size>()
+  var moves = Set<Move>(), needed = Set<Size>()
   for done, index in taken {
-    invariant every point: Int {
-      points.has(point) == any earlier in taken[..done] {
-        steps.get(earlier) is some(frame) and sees_light(frame) and frame.points_before == point
+    invariant every move: Move {
+      moves.has(move) == any earlier in taken[..done] {
+        steps.get(earlier) is some(frame) and sees_light(frame) and follows(frame, move)
       }
     }
 
     if steps[index].action is :expose(_) | :calibrate(:flat | :arc | :standard, _) {
-      points.add(steps[index].points_before)
+      moves.extend(moves_of(steps[index]))
     }
   }
 
-  for point in points {
+  for move in moves {
     invariant every wait: Size {
       needed.has(wait)
-        == (is_settling(steps, wait)
-          and points.has(steps[wait].points_before)
-          and not _rest.has(steps[wait].points_before))
+        == (settled_move(steps, wait) is some(its) and moves.has(its) and not _rest.has(its))
     }
 
-    if waits.get(point) is some(listed) { needed.extend(listed) }
+    if waits.get(move) is some(listed) { needed.extend(listed) }
   }
 
   needed

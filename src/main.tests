@@ -703,6 +703,7 @@ test "a shared sequence keeps its waits, and counts as the last of its kinds" wi
 
       Lost timing
         Line 11: 'at 02:00:00' is in no block.
+        Line 14: 'wait 10' isn't copied along with line 8.
         Line 14: 'wait 10' isn't copied along with line 15.
         Line 16: the gap since the last science exposure was at least 0:12:40, and is 0:00:10 in block 1.
         Line 19: the gap since the last science exposure was 0:04:35, and is 0:00:15 in block 1.
@@ -1124,6 +1125,60 @@ test "an offset's wait serves a shared flat, and ends at the next offset unless 
         Line 11: 'wait 121' is in no block.
         Line 13: exposure 2 followed 1 after 0:05:36, but is now the first in block 2.
         Line 15: exposure 3 followed 2 after 0:00:05, but is now the first in block 3.
+
+      """
+  })
+}
+
+test "a pause after a calibration is reported if a copy goes without it" with scenarios {
+  with_tool(() => {
+    write_file("night.obs", script_text("{on_target}; expose; arc; wait 300; expose 6"))
+    expect report_from("night.obs --limit 15m") == """
+      7 science exposures in 2 blocks: 2 ready, 0 withheld. The limit is 0:15:00.
+
+      Blocks
+        Block  Status  Exposures  Total    Science  Calibration  Setup    Waits
+        1      ready   1-4        0:13:49  0:06:00  0:01:30      0:01:19  0:05:00
+        2      ready   5-7        0:07:19  0:04:30  0:01:30      0:01:19  0:00:00
+
+      Overhead
+                         Total    Science  Calibration  Setup    Waits
+        Original script  0:18:19  0:10:30  0:01:30      0:01:19  0:05:00
+        Ready blocks     0:21:08  0:10:30  0:03:00      0:02:38  0:05:00
+        Added setup and calibration: 0:02:49.
+
+      Lost timing
+        Line 8: 'wait 300' isn't copied along with line 7.
+        Line 9: exposure 5 followed 4 at once, but is now the first in block 2.
+
+      """
+  })
+}
+
+test "a wait that's parted on both sides gets both entries, and a settling wait is exempt"
+    with scenarios {
+  commands = "{on_target}; expose; arc; wait 200; flat; point B 09:00:00 -60:00:00; wait 30; "
+    + "expose; point C 15:00:00 -10:00:00; expose"
+  with_tool(() => {
+    write_file("night.obs", script_text(commands))
+    expect report_from("night.obs --limit 14m") == """
+      3 science exposures in 2 blocks: 2 ready, 0 withheld. The limit is 0:14:00.
+
+      Blocks
+        Block  Status  Exposures  Total    Science  Calibration  Setup    Waits
+        1      ready   1-2        0:12:09  0:03:00  0:03:00      0:02:19  0:03:50
+        2      ready   3          0:06:49  0:01:30  0:03:00      0:02:19  0:00:00
+
+      Overhead
+                         Total    Science  Calibration  Setup    Waits
+        Original script  0:14:39  0:04:30  0:03:00      0:03:19  0:03:50
+        Ready blocks     0:18:58  0:04:30  0:06:00      0:04:38  0:03:50
+        Added setup and calibration: 0:04:19.
+
+      Lost timing
+        Line 8: 'wait 200' isn't copied along with line 7.
+        Line 8: 'wait 200' isn't copied along with line 9.
+        Line 14: exposure 3 followed 2 after 0:01:00, but is now the first in block 2.
 
       """
   })

@@ -4,6 +4,7 @@ import ./calibration_block { CalibrationBlock }
 import ./night { Night, Step }
 import ./plan { Planner }
 import ./script { Line }
+import ./settling { is_settling }
 import ./syntax
 import ./timing { Gap, Overheads }
 import ./usage { Usage, holds, lines_of_each }
@@ -74,16 +75,23 @@ spec fn is_dropped(steps: [Step], blocks: [List<Line>], wait: Int) -> Bool {
     or (step.action is :wait(_) and not any block in blocks { holds(block, step.line) })
 }
 
-// The calibration is the next frame after the wait, and some block takes it without waiting.
+// The wait goes with the calibration, and some block takes that without waiting.
 spec fn is_parted(steps: [Step], blocks: [List<Line>], wait: Int, calibration: Int) -> Bool {
-  0 <= wait < calibration < steps.size
+  0 <= wait < steps.size
+    and 0 <= calibration < steps.size
     and steps[wait].action is :wait(_)
     and steps[calibration].action is :calibrate(_, _)
     and not is_dropped(steps, blocks, wait)
-    and has_no_frame(steps, wait + 1, calibration)
+    and goes_with(steps, wait, calibration)
     and any block in blocks {
       holds(block, steps[calibration].line) and not holds(block, steps[wait].line)
     }
+}
+
+// A wait goes with the next frame, and with the last one too unless it's there for settling.
+spec fn goes_with(steps: [Step], wait: Int, frame: Int) -> Bool {
+  if wait < frame { return has_no_frame(steps, wait + 1, frame) }
+  has_no_frame(steps, frame + 1, wait) and not is_settling(steps, wait)
 }
 
 spec fn has_no_frame(steps: [Step], from: Int, to: Int) -> Bool {

@@ -71,7 +71,7 @@ fn first_short_waits(events: [Event]) -> List<Int> {
 }
 
 // Returns the lines of the settling waits of the event's `point` and `offset` lines.
-fn waits_of_moves(night: Run, event: Event) -> List<Int> {
+pub fn waits_of_moves(night: Run, event: Event) -> List<Int> {
   of_point = night.events.filter(other => other.point is not none and other.point == event.point)
   of_offset =
     night.events.filter(other => other.offset is not none and other.offset == event.offset)

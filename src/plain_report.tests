@@ -1,6 +1,6 @@
 // A plain version of the report, from what the model telescope did in the night and in each block.
 // It doesn't line up its tables, and shares no code with the program.
-import ./plain_blocks { Calibration, exposures_text, inherited }
+import ./plain_blocks { Calibration, exposures_text, inherited, waits_of_moves }
 import ./plain_sharing { CalibrationRun, names_of, withheld_needs }
 import ./telescope { Event, Run, Times }
 
@@ -164,14 +164,14 @@ pub fn unused_calibrations(night: Run, blocks: [BlockRun]) -> List<Text> {
 
 pub fn lost_timing(night: Run, blocks: [BlockRun]) -> List<Text> {
   var entries = List<(Int, Text)>()
-  for index, event in night.events {
-    loss = match event.name {
-      "expose" => lost_gap(night, blocks, event.exposures_before)
-      "at" | "wait" => lost_wait(event, night.events[index + 1..], blocks)
-      else => none
+  for event in night.events {
+    if event.name == "expose" and lost_gap(night, blocks, event.exposures_before) is some(text) {
+      entries.push((event.line, text))
     }
 
-    if loss is some(text) { entries.push((event.line, text)) }
+    if event.name is "at" | "wait" {
+      for text in lost_wait(night, event, blocks) { entries.push((event.line, text)) }
+    }
   }
 
   // A line's cuts are listed before its changed gap.
@@ -203,23 +203,28 @@ fn lost_gap(night: Run, blocks: [BlockRun], position: Int) -> Text? {
   "the gap since the last science exposure was {before}, and is {after} in block {index + 1}"
 }
 
-fn lost_wait(wait: Event, later: [Event], blocks: [BlockRun]) -> Text? {
+fn lost_wait(night: Run, wait: Event, blocks: [BlockRun]) -> List<Text> {
   command = "{wait.name} {wait.value}"
-  if not blocks.any(block => block.has_line(wait.line)) { return "'{command}' is in no block" }
+  if not blocks.any(block => block.has_line(wait.line)) { return ["'{command}' is in no block"] }
 
-  frame = try later.first_where(event => event.is_frame())
-  if frame.name == "expose" { return none }
-  if not blocks.any(block => block.has_line(frame.line) and not block.has_line(wait.line)) {
-    return none
+  frames = night.events.filter(event => event.is_frame())
+  var neighbors = List<Event>()
+  if frames.last_where(frame => frame.line < wait.line) is some(last)
+      and not waits_of_moves(night, wait).has(wait.line) {
+    neighbors.push(last)
   }
 
-  // A sequence that's copied whole is named by its first line.
-  has_science = later.any(event => event.name == "expose" and event.sequence == frame.sequence)
-  line = if frame.sequence is some(first) and first > wait.line and not has_science {
-    first
-  } else {
-    frame.line
-  }
+  if frames.first_where(frame => frame.line > wait.line) is some(next) { neighbors.push(next) }
+  neighbors
+    .filter(frame => frame.name != "expose")
+    .filter(
+      frame => blocks.any(block => block.has_line(frame.line) and not block.has_line(wait.line))
+    )
+    .map(frame => "'{command}' isn't copied along with line {copied_line(night, frame)}")
+}
 
-  "'{command}' isn't copied along with line {line}"
+// A sequence that's copied whole is named by its first line.
+fn copied_line(night: Run, frame: Event) -> Int {
+  first = frame.sequence else return frame.line
+  if night.named("expose").any(event => event.sequence == first) { frame.line } else { first }
 }

@@ -39,7 +39,8 @@
 - Unless it serves one of a block's frames or comes with its sequence, a wait is kept only between two science exposures of that block. A wait always runs with its original settings.
 - A wait that serves no frame is kept between two of a block's exposures even if the block has to slew just for it. It's also kept if it's in a sequence of calibrations that the block doesn't need, unless that sequence is shared. A sequence is shared whether or not any exposure needs it.
 - An `at` is dropped even inside a sequence, and counts as no time in the original script's total.
-- The lost timing that's reported is each cut between science exposures, each gap between science exposures that changes inside a block, each `at`, and each `wait` that's dropped or isn't copied with the calibration after it. The calibration after a wait is the script's next frame, whatever waits, `at` lines or marks come between them. So in `wait 5`, `at …`, `bias`, the wait is reported if a copy of the bias goes without it, in a block of either sort.
+- The lost timing that's reported is each cut between science exposures, each gap between science exposures that changes inside a block, each `at`, each `wait` that's in no block, and each other `wait` that isn't copied with the calibration before or after it.
+- The calibrations before and after a wait are the script's last and next frames, whatever waits, `at` lines, marks or settings come between. So in `wait 5`, `at …`, `bias`, the wait is reported if a copy of the bias goes without it, in a block of either sort. A settling wait isn't reported for the calibration before it. A wait that's parted on both sides gets both entries, the earlier line first. A calibration in a sequence without science is named by that sequence's first line.
 - The time between a calibration and its exposure isn't a timing relationship under rule 6, so a change in it isn't reported.
 - A block pays for a slew and a full setup, since nothing is known about the block before it. Changes that no exposure or wait uses are left out, as are the script's comments.
 - Names are case-sensitive, since `r` and `R` are different filters.

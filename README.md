@@ -108,7 +108,7 @@ The proofs cover the work from a script's commands, once they're read, to the co
 - A block's estimated time is the sum of its frames, waits and changes of settings, at the given overheads.
 - A block gets a file if it's within the limit by that estimate, and so is every calibration block that it needs. Otherwise it's withheld.
 - A withheld block has no permitted cut inside it.
-- These losses of timing are all found: each cut between science blocks, each `at`, each wait that's in no block, each wait that isn't copied with the calibration after it, and each gap between a block's science exposures that's measured as changed.
+- These losses of timing are all found: each cut between science blocks, each `at`, each wait that's in no block, each other wait that isn't copied with the calibration after it or, unless it's a settling wait, with the calibration before it, and each gap between a block's science exposures that's measured as changed.
 
 **Proved of the command:**
 - A script whose lines can all be read is refused only for marks that don't pair up, a frame that depends on a setting that was never set, or a line that would take more than a day.

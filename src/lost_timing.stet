@@ -4,7 +4,7 @@ import ./calibration_block { CalibrationBlock }
 import ./night { Night, Step }
 import ./plan { Planner }
 import ./script { Line }
-import ./settling { is_settling }
+import ./settling { Settling, is_settling }
 import ./syntax
 import ./timing { Gap, Overheads }
 import ./usage { Usage, holds, lines_of_each }
@@ -65,7 +65,7 @@ fn find_losses(planner: Planner, blocks: [Block], original_gaps: Map<Int, Gap>) 
 
   losses
     + changed_gaps(original_gaps, planner.overheads, blocks)
-    + lost_waits(planner.night.steps, blocks, planner.calibration_blocks)
+    + lost_waits(planner.night.steps, planner.settling, blocks, planner.calibration_blocks)
 }
 
 // Every `at` is dropped, and so is a wait that no block has.
@@ -96,9 +96,11 @@ spec fn goes_with(steps: [Step], wait: Int, frame: Int) -> Bool {
 
 spec fn has_no_frame(steps: [Step], from: Int, to: Int) -> Bool {
   every index, step in steps {
-    if from <= index < to { step.action is not (:expose(_) | :calibrate(_, _)) }
+    if from <= index < to { not is_frame(step) }
   }
 }
+
+spec fn is_frame(step: Step) -> Bool { step.action is :expose(_) | :calibrate(_, _) }
 
 // A gap inside a block shrinks if something in it was left out, such as an unneeded calibration.
 fn changed_gaps(original_gaps: Map<Int, Gap>, overheads: Overheads, blocks: [Block]) -> List<Loss> {
@@ -126,9 +128,11 @@ fn changed_gaps(original_gaps: Map<Int, Gap>, overheads: Overheads, blocks: [Blo
 
 fn lost_waits(
   steps: [Step],
+  settling: Settling,
   blocks: [Block],
   calibration_blocks: [CalibrationBlock],
 ) -> List<Loss> {
+  proved require settling.is_for(steps)
   spec all = lines_of_each(blocks, calibration_blocks)
   claim every loss in result { loss is :dropped_wait(_) | :parted_wait(_, _) }
   claim every wait: Size {
@@ -142,39 +146,74 @@ fn lost_waits(
   }
 
   usage = Usage(blocks, calibration_blocks)
-  var losses = List<Loss>(), next_frame: Size? = none
-  for index, step in reverse steps {
-    invariant has_no_frame(steps, index, next_frame else steps.size)
-    invariant if next_frame is some(next) {
-      index <= next < steps.size and steps[next].action is :expose(_) | :calibrate(_, _)
-    }
-
+  frames = frames_among(steps)
+  var losses = List<Loss>()
+  for index, step in steps {
     invariant every wait: Size {
       losses.count_of(:dropped_wait(wait))
-        == if wait >= index and is_dropped(steps, all, wait) { 1 } else { 0 }
+        == if wait < index and is_dropped(steps, all, wait) { 1 } else { 0 }
     }
 
     invariant every wait: Size {
       every calibration: Size {
         losses.has(:parted_wait(wait, calibration))
-          == (wait >= index and is_parted(steps, all, wait, calibration))
+          == (wait < index and is_parted(steps, all, wait, calibration))
       }
     }
 
     match step.action {
-      :expose(_) | :calibrate(_, _) => next_frame = index
       :wait_until(_) => losses.push(:dropped_wait(index))
       :wait(_) if not usage.has(step) => losses.push(:dropped_wait(index))
-      :wait(_) => if next_frame is some(next)
-          and steps[next].action is :calibrate(_, _)
-          and usage.has_without(steps[next], step) {
-        losses.push(:parted_wait(index, next))
+      :wait(_) => {
+        parted = frames_with(steps, settling, frames, index).filter(
+          frame => steps[frame].action is :calibrate(_, _) and usage.has_without(steps[frame], step)
+        )
+        prove every frame: Size { parted.has(frame) == is_parted(steps, all, index, frame) }
+        losses.append(parted.map(frame => Loss.parted_wait(index, frame)))
       }
-      :begin_sequence | :end_sequence => {}
+      :expose(_) | :calibrate(_, _) | :begin_sequence | :end_sequence => {}
     }
   }
 
   losses
+}
+
+// The frames are the indexes of the steps that take any, in order.
+spec fn are_frames_of(steps: [Step], frames: [Size]) -> Bool {
+  (every later in 0..frames.size {
+    every earlier in 0..later { frames[earlier] < frames[later] }
+  })
+    and every index: Size {
+      frames.has(index) == (steps.get(index) is some(step) and is_frame(step))
+    }
+}
+
+fn frames_among(steps: [Step]) -> List<Size> {
+  claim are_frames_of(steps, result)
+
+  var frames = List<Size>()
+  for index, step in steps {
+    invariant are_frames_of(steps[..index], frames)
+
+    if step.action is :expose(_) | :calibrate(_, _) { frames.push(index) }
+  }
+
+  frames
+}
+
+// Returns the frames that a wait goes with, the earlier first.
+fn frames_with(steps: [Step], settling: Settling, frames: [Size], wait: Size) -> List<Size> {
+  proved require settling.is_for(steps) and are_frames_of(steps, frames)
+  proved require wait < steps.size and not is_frame(steps[wait])
+  claim every frame: Size {
+    result.has(frame) == (frames.has(frame) and goes_with(steps, wait, frame))
+  }
+
+  next = frames.partition_point(frame => frame < wait)
+  var neighbors = List<Size>()
+  if next > 0 and not settling.has(wait) { neighbors.push(frames[next - 1]) }
+  if next < frames.size { neighbors.push(frames[next]) }
+  neighbors
 }
 
 data Entry { line: Int, text: Text }

@@ -69,3 +69,27 @@ test "a wait is lost if a calibration block takes the next frame without it" {
     "Line 9: the gap since the last science exposure was 0:00:35, and is 0:00:05 in block 1.",
   ]
 }
+
+test "a pause after a calibration is lost, whatever comes between them but a frame" {
+  between = each("wait 6", "at 03:00:00", "inseparable; end", "offset 5 0")
+  line = 8 + between.count("; ") + 1
+  expect losses_of("expose; bias; {between}; wait 121; expose 4")
+    .has("Line {line}: 'wait 121' isn't copied along with line 7.")
+}
+
+test "a pause is lost if the sequence before it lends its calibration, or is copied whole" {
+  expect losses_of("inseparable; expose; bias; end; wait 5; expose 4")
+    .has("Line 10: 'wait 5' isn't copied along with line 8.")
+  expect losses_of("expose; inseparable; bias; end; wait 5; expose 4")
+    .has("Line 10: 'wait 5' isn't copied along with line 7.")
+}
+
+test "a settling wait is no pause after a calibration, even if it serves no frame" {
+  move = each("offset 5 0", "point B 02:00:00 -30:00:00")
+  expect not losses_of("expose; bias; {move}; wait 5; offset 0 0; expose; {preamble}; expose 3")
+    .any(loss => loss.contains("wait"))
+}
+
+test "a pause that's in no block is reported only as that" {
+  expect losses_of("bias; wait 5; expose") == ["Line 7: 'wait 5' is in no block."]
+}

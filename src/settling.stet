@@ -58,12 +58,14 @@ spec fn sees_light(frame: Step) -> Bool {
 
 pub type Settling {
   waits: Map<Move, List<Size>>,  // those of each line that has any
+  all: Set<Size>,                // those of every line
   serving: Set<Size>,            // those that serve any frame
 }
 
 pub spec fn Settling.is_for(self, steps: [Step]) -> Bool {
   opaque
   are_waits_of(steps, steps.size, @waits)
+    and (every wait: Size { @all.has(wait) == is_settling(steps, wait) })
     and every wait: Size { @serving.has(wait) == serves_any(steps, wait) }
 }
 
@@ -79,9 +81,10 @@ spec fn are_waits_of(steps: [Step], end: Int, waits: Map<Move, List<Size>>) -> B
 pub fn Settling.new(steps: [Step]) -> Settling {
   claim result.is_for(steps)
 
-  var waits = Map<Move, List<Size>>(), with_frames = Set<Move>()
+  var waits = Map<Move, List<Size>>(), all = Set<Size>(), with_frames = Set<Move>()
   for index, step in steps {
     invariant are_waits_of(steps, index, waits)
+    invariant every wait: Size { all.has(wait) == (wait < index and is_settling(steps, wait)) }
     invariant every move: Move {
       with_frames.has(move) == any earlier in 0..index {
         follows(steps[earlier], move) and steps[earlier].action is :expose(_) | :calibrate(_, _)
@@ -93,10 +96,15 @@ pub fn Settling.new(steps: [Step]) -> Settling {
     if duration > longest_settling_wait { continue }
     if moves_of(step).first_where(move => not with_frames.has(move)) is some(move) {
       waits.get_or_insert(move, []).push(index)
+      all.add(index)
     }
   }
 
-  Settling { serving: waits_for(steps, waits, List.filled_by(steps.size, index => index)), waits }
+  Settling {
+    serving: waits_for(steps, waits, List.filled_by(steps.size, index => index)),
+    waits,
+    all,
+  }
 }
 
 // Returns the lines that put the telescope where it is for this step, the `point` line first.
@@ -108,6 +116,8 @@ fn moves_of(step: Step) -> List<Move> {
   if step.moves_before > 0 { moves.push(:offset(step.moves_before)) }
   moves
 }
+
+pub fn Settling.has(self, step: Size) -> Bool { @all.has(step) }
 
 pub fn Settling.is_serving(self, step: Size) -> Bool { @serving.has(step) }
 

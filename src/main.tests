@@ -1183,3 +1183,37 @@ test "a wait that's parted on both sides gets both entries, and a settling wait 
       """
   })
 }
+
+test "a block doesn't put off a slew or a filter past a dark in its sequence" with scenarios {
+  commands = "{on_target}; inseparable; dark; expose; end; point B 09:00:00 -60:00:00; "
+    + "inseparable; expose; offset 5 0; filter R; exptime 30; dark; offset 9 0; expose; end"
+  with_tool(() => {
+    write_file("night.obs", script_text(commands))
+    expect report_from("night.obs --one-target --out queue") == """
+      3 science exposures in 2 blocks: 2 ready, 0 withheld. The limit is 1:00:00.
+
+      Blocks
+        Block  Status  Exposures  Total    Science  Calibration  Setup    Waits
+        1      ready   1          0:04:19  0:01:30  0:01:30      0:01:19  0:00:00
+        2      ready   2-3        0:06:39  0:02:30  0:02:30      0:01:39  0:00:00
+
+      Overhead
+                         Total    Science  Calibration  Setup    Waits
+        Original script  0:09:14  0:04:00  0:02:30      0:02:44  0:00:00
+        Ready blocks     0:10:58  0:04:00  0:04:00      0:02:58  0:00:00
+        Added setup and calibration: 0:01:44.
+
+      Lost timing
+        Line 12: exposure 2 followed 1 after 0:01:00, but is now the first in block 2.
+        Line 18: the gap since the last science exposure was 0:01:25, and is 0:01:20 in block 2.
+
+      """
+
+    expect commands_in("queue/block-001.obs")
+      == "inseparable; point A 01:00:00 -30:00:00; filter V; binning 1x1; readout slow; "
+        + "exptime 60; dark 1; expose 1; end"
+    expect commands_in("queue/block-002.obs")
+      == "binning 1x1; readout slow; exptime 60; dark 1; inseparable; point B 09:00:00 -60:00:00; "
+        + "filter V; expose 1; filter R; exptime 30; dark 1; offset 9 0; expose 1; end"
+  })
+}

@@ -6,11 +6,11 @@ import ./plain_report { BlockRun, clock_text, times_text }
 import ./plain_sharing { CalibrationRun, names_of, withheld_needs }
 import ./random_scripts {
   calibrated_commands, dark_commands, dithering_commands, long_calibration_commands, random_name,
-  random_overheads, random_script, slewing_commands, timed_commands, touring_commands,
-  varied_commands, with_comments,
+  random_overheads, random_script, shuttered_commands, slewing_commands, timed_commands,
+  touring_commands, varied_commands, with_comments,
 }
 import ./samples { preamble, script_text }
-import ./telescope { Event, Run, Telescope, number_in }
+import ./telescope { Event, Run, Telescope, number_in, setting_names }
 
 fn check_calibrations(night: Run, block: Run, exposure: Event) {
   for kind in Calibration.all {
@@ -92,6 +92,24 @@ fn check_report(
   expect section(report, "Lost timing") == plain_report.lost_timing(night, blocks)
 }
 
+fn original_of(night: Run, event: Event) -> Event {
+  night.events.first_where(other => other.line == event.line)
+    else panic("a block names a line that the script doesn't have")
+}
+
+// Once a sequence is under way, the block changes a setting only where the script did.
+fn check_nothing_is_put_off(night: Run, block: Run) {
+  for index in 1..block.events.size {
+    (earlier, later) = (block.events[index - 1], block.events[index])
+    if earlier.sequence is none or earlier.name is "inseparable" | "end" { continue }
+    (before, after) = (original_of(night, earlier), original_of(night, later))
+    for name in setting_names.words() {
+      if before.changed_on.get(name) != after.changed_on.get(name) { continue }
+      expect earlier.settings.get(name) == later.settings.get(name)
+    }
+  }
+}
+
 // The telescope is as the previous block left it.
 fn run_checked(night: Run, text: Str, limit: Int, edit telescope: Telescope) -> Run {
   estimate = telescope.run_afresh(text).times
@@ -100,10 +118,10 @@ fn run_checked(night: Run, text: Str, limit: Int, edit telescope: Telescope) -> 
   block = telescope.run(text)
   expect block.times.total() <= estimate.total() <= limit
   expect block.named("at") == []
+  check_nothing_is_put_off(night, block)
 
   for index, event in block.events {
-    original = night.events.first_where(other => other.line == event.line)
-      else panic("a block names a line that the script doesn't have")
+    original = original_of(night, event)
     expect event.name == original.name and agrees(event, original, depends_on(original))
     for wait in plain_blocks.settling_waits(night, original) {
       expect block.events[..index].count(earlier => earlier.line == wait) == 1
@@ -207,6 +225,11 @@ fn check_rules(
     times = blocks[row.number - 1].run.times
     expect row.times == times_text(times)
 
+    // The marks only bring settings forward, so the block would take as long without them.
+    unmarked = plain_blocks.events_for(night, kinds, row.from, row.to)
+      .filter(event => event.name is not ("inseparable" | "end"))
+    expect telescope.run_afresh(plain_blocks.text_of(unmarked)).times == times
+
     needs = plain_sharing.needs(night, calibration_blocks, row.from, row.to)
     missing = withheld_needs(night, calibration_blocks, row.from, row.to)
     expect row.needs == if kinds.is_empty() { "" } else { names_of(needs) }
@@ -283,6 +306,14 @@ test "scripts that are full of offsets and waits keep the rules" (
   shared_kinds: Set<Calibration>,
 ) {
   check_random_script(dithering_commands, 60, seed, limit, shared_kinds.keys())
+}
+
+test "scripts with biases and darks in their sequences keep the rules" (
+  seed: u32,
+  limit: LimitSeconds,
+  shared_kinds: Set<Calibration>,
+) {
+  check_random_script(shuttered_commands, 50, seed, limit, shared_kinds.keys())
 }
 
 test "blocks that share some kinds of calibration keep the rules" (

@@ -158,10 +158,13 @@ pub fn text_for(night: Run, kinds: [Calibration], from: Int, to: Int) -> Text {
 }
 
 pub fn text_of(events: [Event]) -> Text {
-  var text = "", telescope = Telescope("")
+  var text = "", telescope = Telescope(""), is_open = false
   for same_line in events.chunks_by(event => event.line) {
     event = same_line[0]
-    for name in depends_on(event).words() {
+    if event.name is "inseparable" | "end" { is_open = event.name == "inseparable" }
+    for name in setting_names.words() {
+      is_early = is_open and event.name is "bias" | "dark" and is_used_later(events, event, name)
+      if not is_early and not depends_on(event).words().has(name) { continue }
       value = event.settings.get(name) else continue
       if telescope.settings.get(name) == value { continue }
       _ = telescope.change(name, value)
@@ -172,6 +175,16 @@ pub fn text_of(events: [Event]) -> Text {
   }
 
   text
+}
+
+// A later frame or wait of the frame's sequence uses the setting before it's changed.
+fn is_used_later(events: [Event], frame: Event, name: Str) -> Bool {
+  events.any(
+    later => later.sequence == frame.sequence
+      and later.line > frame.line
+      and depends_on(later).words().has(name)
+      and later.changed_on.get(name) == frame.changed_on.get(name)
+  )
 }
 
 fn action_text(event: Event, count: Int) -> Text {

@@ -44,6 +44,13 @@ pub const dithering_commands = """
   wait 0; wait 10; wait 10; wait 10; wait 120; wait 120.001; filter V; filter R; exptime 10
   """
 
+// Settings are changed and repeated between biases and darks, in sequences and outside them.
+pub const shuttered_commands = """
+  expose 1; expose 1; mark; mark; bias 1; bias 2; dark 1; dark 1; dark 1; flat 1; wait 5; at 03:00:00
+  point A 01:00:00 -30:00:00; point B 02:00:00 -00:30:00; offset 5 0; offset 0 0
+  filter V; filter R; exptime 10; exptime 100; binning 1x1; binning 2x2
+  """
+
 // These calibrations fill several blocks, and many are in sequences without science.
 pub const long_calibration_commands = """
   expose 1; expose 2; mark; mark; mark; bias 9; dark 1; dark 6; flat 2; flat 7; arc 4; standard 3

@@ -7,9 +7,10 @@ pub data Event {
   value: Text,  // what followed the name
   line: Int,    // the one that its comment names, if it has one
   settings: Map<Text, Text>,
-  point: Int?,     // the last `point` line before it
-  offset: Int?,    // the last `offset` line since then
-  sequence: Int?,  // the line that began it
+  changed_on: Map<Text, Int>,  // the line that last changed each setting
+  point: Int?,                 // the last `point` line before it
+  offset: Int?,                // the last `offset` line since then
+  sequence: Int?,              // the line that began it
   exposures_before: Int,
   began: Int,
   ended: Int,
@@ -52,6 +53,7 @@ fn milliseconds_in(seconds: Str) -> Int {
 
 pub fn Telescope.run(edit self, text: Str) -> Run {
   var run = Run {}, point: Int? = none, offset: Int? = none, sequence: Int? = none, exposures = 0
+  var changed_on = Map<Text, Int>()
   for index, whole in text.lines() {
     (code, comment) = whole.cut_text("  # line ")
     (name, rest) = code.cut(' ')
@@ -65,7 +67,12 @@ pub fn Telescope.run(edit self, text: Str) -> Run {
 
     if name == "offset" { offset = line }
     if setting_names.words().has(name) {
-      if @change(name, value) { run.times.setup += @overheads[name] }
+      if @change(name, value) {
+        run.times.setup += @overheads[name]
+        changed_on[name] = line
+        if name == "point" { changed_on["offset"] = line }
+      }
+
       continue
     }
 
@@ -79,6 +86,7 @@ pub fn Telescope.run(edit self, text: Str) -> Run {
         value,
         line,
         settings: @settings,
+        changed_on,
         point,
         offset,
         sequence,

@@ -21,6 +21,7 @@
 15. Calibration blocks keep the rules on the limit, sequences, settling waits and times of day (3, 5, 8, 9 and 11).
 16. With `--one-target`, the filling of a block stops at a change of target, unless that would cut a sequence (3).
 17. Short of that, a block is filled until no more fits.
+18. A block never puts off a setting past a frame of a sequence that it takes whole.
 
 ## Other rules
 - A command that README.md doesn't list is refused, since it might be state that a block would lose.
@@ -43,6 +44,7 @@
 - The calibrations before and after a wait are the script's last and next frames, whatever waits, `at` lines, marks or settings come between. So in `wait 5`, `at …`, `bias`, the wait is reported if a copy of the bias goes without it, in a block of either sort. A settling wait isn't reported for the calibration before it. A wait that's parted on both sides gets both entries, the earlier line first. A calibration in a sequence without science is named by that sequence's first line.
 - The time between a calibration and its exposure isn't a timing relationship under rule 6, so a change in it isn't reported.
 - A block pays for a slew and a full setup, since nothing is known about the block before it. Changes that no exposure or wait uses are left out, as are the script's comments.
+- For rule 18, a line that changes nothing, such as `filter V` when it's already V, doesn't count as setting it again. It took no time in the script, so the block makes that setting before the bias or dark.
 - Names are case-sensitive, since `r` and `R` are different filters.
 - If `--share` is given twice, only the last one counts, as with the other options.
 - A line that would take more than a day is refused as a mistake, since a script covers one night. The script as a whole has no limit.

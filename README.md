@@ -42,6 +42,8 @@ Blocks are filled in the script's order, and a cut may fall between any two scie
 
 Each flat, arc or standard line in a set that an exposure inherits brings its own set of darks, chosen as for a science exposure at that line. If none matches, nothing is added or reported. A frame that only comes along with its sequence brings no darks.
 
+A block makes each setting just before the first frame or wait that uses it. But in a sequence that it takes whole, no setting is put off past a bias or a dark. If the script made it before that frame, and a later frame or wait of the sequence uses it before it's changed, the block has it by that frame. That changes no time. A sequence of only biases and darks brings no slew or filter, and nor does a bias or a dark that's copied alone.
+
 A `wait` of at most 120 seconds is a settling wait of a `point` line if it follows that line with no frame and no other `point` between them. Otherwise it's a settling wait of an `offset` line if it follows that line with no frame, `point` or other `offset` between them. Longer waits aren't taken for settling.
 
 A `point` line's settling waits *serve* the science exposures, flats, arcs and standards between that line and the next `point`. An `offset` line's serve those between it and the next `offset` or `point`. A block has each settling wait that serves one of its frames, once, and it counts toward the limit. One that lies in a sequence that the block doesn't take is copied alone. A line that repeats the last `point` or `offset` has only its own settling waits, and not that one's.

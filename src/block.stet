@@ -9,7 +9,7 @@ import ./contents {
 import ./inheritance { inherits }
 import ./night { Night, Span, Step, exposures_of, exposures_of_join, step_has_its_exposures }
 import ./script { Count, Kind, Line, actions_performed, exposures_taken, settings_after }
-import ./settings { Settings }
+import ./settings { Change, Settings }
 import ./settling { Settling }
 import ./sharing { Sharing }
 
@@ -273,7 +273,7 @@ pub fn with_setup(steps: [Step]) -> List<Line> {
     carry_out(actions_performed(start, result), without_times_of_day(steps))
   }
 
-  var lines = List<Line>(), known = Settings {}
+  var lines = List<Line>(), known = Settings {}, is_in_sequence = false
   for index, step in steps {
     invariant every start: Settings { settings_after(start, lines).meets(known) }
     invariant every start: Settings {
@@ -286,7 +286,7 @@ pub fn with_setup(steps: [Step]) -> List<Line> {
 
     if step.action is :wait_until(_) { continue }
 
-    while known.next_change(step.settings) is some(change) {
+    while next_change_for(step, is_in_sequence, known) is some(change) {
       invariant every start: Settings { settings_after(start, lines).meets(known) }
       invariant every start: Settings {
         exposures_taken(start, lines) == exposures_of(steps[..index])
@@ -301,7 +301,21 @@ pub fn with_setup(steps: [Step]) -> List<Line> {
     }
 
     lines.push(Line { number: step.line, command: :act(step.action) })
+    if step.action is :begin_sequence { is_in_sequence = true }
+    if step.action is :end_sequence { is_in_sequence = false }
   }
 
   lines
+}
+
+// A block has a sequence's marks only if it takes it whole. Between them, a change that was put
+// off until its first use would part frames that the script kept together.
+fn next_change_for(step: Step, is_in_sequence: Bool, known: Settings) -> Change? {
+  if is_in_sequence
+      and step.settings_ahead is some(ahead)
+      and known.next_change(ahead.value) is some(change) {
+    return change
+  }
+
+  known.next_change(step.settings)
 }

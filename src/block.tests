@@ -167,3 +167,32 @@ test "a sequence keeps a settling wait that serves only a frame outside the bloc
   expect block_of("{sequence}; standard; {preamble}; expose", 0, 2, [:standard])
     == "{sequence}; point A 01:00:00 -30:00:00; expose 1"
 }
+
+test "a sequence's settings come before its bias or dark, if the script had them by then" {
+  closed = each("bias 1", "dark 1", "bias 1; dark 1")
+  user = each("expose 1", "flat 1; expose 1", "wait 200; expose 1")
+  expect block_of("{preamble}; inseparable; {closed}; at 03:00:00; {user}; end", 0, 1)
+    == "inseparable; {preamble}; {closed}; {user}; end"
+}
+
+test "a setting that's changed before it's used isn't brought forward, unless it's just repeated" {
+  detector = "binning 1x1; readout slow; exptime 100"
+  expect block_of(
+    "{preamble}; offset 5 0; inseparable; dark; {point_b}; offset 5 0; expose; end",
+    0,
+    1,
+  ) == "inseparable; filter V; {detector}; dark 1; {point_b}; offset 5 0; expose 1; end"
+  expect block_of("{preamble}; inseparable; dark; {preamble}; offset 0 0; expose; end", 0, 1)
+    == "inseparable; {preamble}; dark 1; expose 1; end"
+}
+
+test "a sequence of only biases and darks brings no slew or filter" {
+  expect block_of("{preamble}; inseparable; bias; dark; end; expose", 0, 1)
+    == "inseparable; binning 1x1; readout slow; exptime 100; bias 1; dark 1; end; "
+      + "point A 01:00:00 -30:00:00; filter V; expose 1"
+}
+
+test "a dark that's copied alone from a sequence brings no slew or filter" {
+  expect block_of("{preamble}; inseparable; dark; expose; end; {point_b}; filter R; expose", 1, 2)
+    == "binning 1x1; readout slow; exptime 100; dark 1; {point_b}; filter R; expose 1"
+}

@@ -50,3 +50,8 @@ test "a sequence keeps its marks and waits, but no time of day" {
   expect texts_of("inseparable; wait 20; flat; at 03:00:00; wait 300; flat; end; expose", 1h)
     == ["inseparable; {preamble}; wait 20; flat 1; wait 300; flat 1; end"]
 }
+
+test "a shared sequence has its slew and filter before its dark" {
+  expect texts_of("inseparable; dark; flat; end; expose", 1h)
+    == ["inseparable; {preamble}; dark 1; flat 1; end"]
+}

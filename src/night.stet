@@ -1,4 +1,5 @@
 // Follows a script from top to bottom, and gives each action the settings that it inherits.
+import ./lookahead
 import ./script {
   Action, Extent, Line, Mistake, Performed, actions_performed, exposures_before_sequence,
   exposures_taken, has_open_sequence, is_valid, may_follow, moves_in, points_in, repeated,
@@ -22,6 +23,9 @@ pub data Step {
   line: Int,
   action: Action,
   settings: Settings,
+
+  // A bias or a dark in a sequence also has these, in a block that takes the sequence whole.
+  settings_ahead: Frozen<Settings>?,
   exposures_before: Int,
   points_before: Int,  // the same for all the steps from one `point` line to the next
   moves_before: Int,   // and from one `point` or `offset` line to the next of either
@@ -166,6 +170,7 @@ pub fn Night.new(lines: [Line]) -> Night {
     }
   }
 
+  used_ahead = lookahead.names_used_ahead(lines)
   var steps = List<Step>(), current = Settings {}, exposure_count = 0
   var point_count = 0, move_count = 0, sequences = List<Sequence>(), open: Size? = none
   for index, line in lines {
@@ -220,10 +225,12 @@ pub fn Night.new(lines: [Line]) -> Night {
           open = steps.size
         }
 
+        names_ahead = if open is none { none } else { used_ahead.get(index) }
         steps.push(Step {
           line: line.number,
           action,
           settings: inherited(line.number, action, current),
+          settings_ahead: names_ahead.map(names => Frozen.of(current.only(names))),
           exposures_before: exposure_count,
           points_before: point_count,
           moves_before: move_count,

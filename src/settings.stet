@@ -81,6 +81,28 @@ pub fn Settings.has(self, name: Name) -> Bool {
   }
 }
 
+pub fn Settings.only(self, names: [Name]) -> Settings {
+  Settings {
+    pointing: if names.has(:point) { @pointing } else { none },
+    offset: if names.has(:offset) { @offset } else { none },
+    filter: if names.has(:filter) { @filter } else { none },
+    binning: if names.has(:binning) { @binning } else { none },
+    readout: if names.has(:readout) { @readout } else { none },
+    exposure_time: if names.has(:exptime) { @exposure_time } else { none },
+  }
+}
+
+pub fn Change.sets(self, name: Name) -> Bool {
+  match self {
+    :point(_) => name is :point | :offset
+    :offset(_) => name is :offset
+    :filter(_) => name is :filter
+    :binning(_) => name is :binning
+    :readout(_) => name is :readout
+    :exposure_time(_) => name is :exptime
+  }
+}
+
 pub spec fn Settings.is_complete(self) -> Bool {
   @pointing is not none
     and @offset is not none

@@ -98,6 +98,7 @@ The proofs cover the work from a script's commands, once they're read, to the co
   - the other waits between its exposures, except settling waits that serve only frames that it doesn't take.
 - No exposure goes without a kind of calibration that the script has a match for. No flat, arc or standard in its sets goes without darks, if the script has a match. They're in its block unless they're shared.
 - Every block keeps the script's order, and gives each calibration and wait the original settings that it depends on. A flat or an arc from before the script's first `point` has no pointing, so it's taken wherever the telescope is.
+- Between a sequence's marks in a block of either sort, a bias or a dark already has each setting that the script made before it, and that the rest of the sequence uses before it's changed.
 - In every block, each science exposure, flat, arc and standard comes after all the settling waits of its own `point` and `offset` lines. If a line has none, the block may move and expose at once, even if the script had settled there earlier.
 - No block waits for a time of day.
 
@@ -118,13 +119,13 @@ The proofs cover the work from a script's commands, once they're read, to the co
 - Nothing is written without `--out`. With it, only the step that saves the folder writes files, and it's given the blocks and the report that were made.
 - Unless its input is bad or its output fails, a run exits with 1 if a block was withheld, and otherwise with 0.
 
-The claims on `convert`, in src/conversion.stet, state most of this. src/script.stet, src/inheritance.stet, src/settling.stet, src/sharing.stet, src/targets.stet, src/contents.stet, src/calibration_contents.stet, src/calibration_plan.stet, src/plan.stet and src/timing.stet define their terms.
+The claims on `convert`, in src/conversion.stet, state most of this. src/script.stet, src/inheritance.stet, src/settling.stet, src/lookahead.stet, src/sharing.stet, src/targets.stet, src/contents.stet, src/calibration_contents.stet, src/calibration_plan.stet, src/plan.stet and src/timing.stet define their terms.
 
 **Checked on every run:** each block's text is read back before anything is written, and the program stops unless it gives just the block's commands.
 
 **Only tested:**
 - Reading a script and numbering its lines, reading an overheads file, and what each command does to the settings and to the counts of exposures and calibration frames. The proofs take these as given, so it's only tested that each name is read in full, and that equal coordinates are read as equal however they're spelled.
-- That a calibration block is filled until no more fits, and that no block has a needless change of settings, such as a slew after it has settled.
+- That a calibration block is filled until no more fits, and that no block has a needless change of settings, such as a slew after it has settled or for a lone dark. So it's only tested that making a sequence's settings early changes no time.
 - Reading the options, such as the kinds after `--share`, that each kind has its own calibration blocks, and the order of those blocks.
 - The files' names, headings and comments, including the line that names a block's needs.
 - Measuring the gaps between exposures.

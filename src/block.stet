@@ -8,7 +8,9 @@ import ./contents {
 }
 import ./inheritance { inherits }
 import ./night { Night, Span, Step, exposures_of, exposures_of_join, step_has_its_exposures }
-import ./script { Count, Kind, Line, actions_performed, exposures_taken, settings_after }
+import ./script {
+  Count, Kind, Line, actions_performed, exposures_taken, has_open_sequence, settings_after,
+}
 import ./settings { Change, Settings }
 import ./settling { Settling }
 import ./sharing { Sharing }
@@ -275,6 +277,7 @@ pub fn with_setup(steps: [Step]) -> List<Line> {
 
   var lines = List<Line>(), known = Settings {}, is_in_sequence = false
   for index, step in steps {
+    invariant is_in_sequence == has_open_sequence(lines)
     invariant every start: Settings { settings_after(start, lines).meets(known) }
     invariant every start: Settings {
       exposures_taken(start, lines) == exposures_of(steps[..index])
@@ -287,6 +290,7 @@ pub fn with_setup(steps: [Step]) -> List<Line> {
     if step.action is :wait_until(_) { continue }
 
     while next_change_for(step, is_in_sequence, known) is some(change) {
+      invariant is_in_sequence == has_open_sequence(lines)
       invariant every start: Settings { settings_after(start, lines).meets(known) }
       invariant every start: Settings {
         exposures_taken(start, lines) == exposures_of(steps[..index])

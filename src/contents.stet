@@ -88,12 +88,18 @@ spec fn common(from: Int, to: Int, exposures: Span) -> Int {
   min(to, exposures.to) - max(from, exposures.from)
 }
 
-// The actions are those of the steps, and each has all of its step's settings.
+// The actions are those of the steps, and each has all of its step's settings. Between a
+// sequence's marks, a bias or a dark also has those that the rest of the sequence uses.
 pub spec fn carry_out(actions: [Performed], steps: [Step]) -> Bool {
   actions.size == steps.size and every index, step in steps {
     actions[index].line == step.line
       and actions[index].action == step.action
       and actions[index].settings.meets(step.settings)
+      and if actions[index].sequence is not none
+          and step.action is :calibrate(:bias | :dark, _)
+          and step.settings_ahead is some(ahead) {
+            actions[index].settings.meets(ahead.value)
+          }
   }
 }
 

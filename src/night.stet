@@ -1,5 +1,5 @@
 // Follows a script from top to bottom, and gives each action the settings that it inherits.
-import ./lookahead
+import ./lookahead { settings_ahead }
 import ./script {
   Action, Extent, Line, Mistake, Performed, actions_performed, exposures_before_sequence,
   exposures_taken, has_open_sequence, is_valid, may_follow, moves_in, points_in, repeated,
@@ -114,6 +114,20 @@ pub spec fn Night.follows(self, lines: [Line]) -> Bool {
   opaque
   record_actions(@steps, actions_performed(Settings {}, lines))
     and record_extents(@sequences, sequence_extents(lines))
+    and look_ahead(@steps, lines, lines.size)
+}
+
+// Each bias or dark of a sequence, before line `end`, has what the rest of the sequence uses.
+spec fn look_ahead(steps: [Step], lines: [Line], end: Int) -> Bool {
+  every index, line in lines {
+    if index < end
+        and line.command is :act(:calibrate(:bias | :dark, _))
+        and has_open_sequence(lines[..index]) {
+      steps.get(actions_performed(Settings {}, lines[..index]).size) is some(step)
+        and step.settings_ahead is some(ahead)
+        and ahead.value == settings_ahead(lines, index)
+    }
+  }
 }
 
 spec fn record_actions(steps: [Step], actions: [Performed]) -> Bool {
@@ -192,6 +206,7 @@ pub fn Night.new(lines: [Line]) -> Night {
     // Each action so far has its step, and each sequence that has ended has its extent.
     invariant record_actions(steps, actions_performed(Settings {}, lines[..index]))
     invariant record_extents(sequences, sequence_extents(lines[..index]))
+    invariant look_ahead(steps, lines, index)
     invariant every step in steps {
       step.is_within(sequences)
         or (open is not none

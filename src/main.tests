@@ -1217,3 +1217,41 @@ test "a block doesn't put off a slew or a filter past a dark in its sequence" wi
         + "filter V; expose 1; filter R; exptime 30; dark 1; offset 9 0; expose 1; end"
   })
 }
+
+test "with --one-target, a sequence with several targets doesn't join the visits around it"
+    with scenarios {
+  point_b = "point B 09:00:00 -60:00:00"
+  commands = "{on_target}; expose 9; inseparable; expose; {point_b}; expose; end; expose 9; "
+    + "inseparable; expose; point C 15:00:00 -10:00:00; expose; {point_b}; expose; end; expose; "
+    + "inseparable; expose; offset 5 0; expose; end"
+  with_tool(() => {
+    write_file("night.obs", script_text(commands))
+    expect report_from("night.obs --one-target") == """
+      26 science exposures in 5 blocks: 5 ready, 0 withheld. The limit is 1:00:00.
+
+      Blocks
+        Block  Status  Exposures  Total    Science  Calibration  Setup    Waits
+        1      ready   1-9        0:14:49  0:13:30  0:00:00      0:01:19  0:00:00
+        2      ready   10-11      0:05:19  0:03:00  0:00:00      0:02:19  0:00:00
+        3      ready   12-20      0:14:49  0:13:30  0:00:00      0:01:19  0:00:00
+        4      ready   21-23      0:07:49  0:04:30  0:00:00      0:03:19  0:00:00
+        5      ready   24-26      0:05:54  0:04:30  0:00:00      0:01:24  0:00:00
+
+      Overhead
+                         Total    Science  Calibration  Setup    Waits
+        Original script  0:43:24  0:39:00  0:00:00      0:04:24  0:00:00
+        Ready blocks     0:48:40  0:39:00  0:00:00      0:09:40  0:00:00
+        Added setup and calibration: 0:05:16.
+
+      Calibrations that the script lacks
+        The script takes none at all, so its blocks have none.
+
+      Lost timing
+        Line 8: exposure 10 followed 9 at once, but is now the first in block 2.
+        Line 12: exposure 12 followed 11 at once, but is now the first in block 3.
+        Line 14: exposure 21 followed 20 at once, but is now the first in block 4.
+        Line 20: exposure 24 followed 23 at once, but is now the first in block 5.
+
+      """
+  })
+}

@@ -101,10 +101,18 @@ test "a sequence that changes target stays whole" {
   expect sizes_by_target(sequence, 300s) == "[2]"
 }
 
-test "a sequence is parted from a neighbor just where the target changes between them" {
+test "a sequence that changes target is parted from both its neighbors" {
   sequence = "inseparable; {point_a}; expose; {point_b}; expose; end"
-  expect sizes_by_target("expose; {sequence}; expose") == "4"
-  expect sizes_by_target("expose; {sequence}; {point_a}; expose") == "3 1"
-  expect sizes_by_target("{point_b}; expose; {sequence}; expose") == "1 3"
+  expect sizes_by_target("expose; {sequence}; expose") == "1 2 1"
+  expect sizes_by_target("expose; {sequence}; {point_a}; expose") == "1 2 1"
+  expect sizes_by_target("{point_b}; expose; {sequence}; expose") == "1 2 1"
   expect sizes_by_target("{sequence}; {sequence}") == "2 2"
+  expect sizes("expose; {sequence}; expose", 1h) == "4"
+}
+
+test "another sequence is parted from a neighbor just where the target changes between them" {
+  sequence = "inseparable; {point_a}; expose; {point_b}; standard; {point_a}; expose; end"
+  expect sizes_by_target("expose; {sequence}; expose") == "4"
+  expect sizes_by_target("expose; {sequence}; {point_b}; expose") == "3 1"
+  expect sizes_by_target("{point_b}; expose; {sequence}; expose") == "1 3"
 }

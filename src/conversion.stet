@@ -8,7 +8,7 @@ import ./report
 import ./script { Kind, Line, exposures_taken, is_valid, splits_a_sequence }
 import ./settings { Settings }
 import ./syntax
-import ./targets { changes_target }
+import ./targets { changes_target, has_several_targets }
 import ./timing { Overheads, has_line_over_a_day, is_within }
 import ./wording { calibration_name, duration_text, exposures_text, needs_text }
 
@@ -64,6 +64,21 @@ pub fn convert(
     every block in result.blocks {
       every position in block.exposures.from + 1..block.exposures.to {
         if changes_target(exposures_taken(Settings {}, lines), position) {
+          splits_a_sequence(lines, position)
+        }
+      }
+    }
+  }
+
+  // And a block whose target does change has just one sequence's science.
+  claim if succeeds and is_one_target and syntax.read_script(script) returns lines {
+    every block in result.blocks {
+      if has_several_targets(
+        exposures_taken(Settings {}, lines),
+        block.exposures.from,
+        block.exposures.to,
+      ) {
+        every position in block.exposures.from + 1..block.exposures.to {
           splits_a_sequence(lines, position)
         }
       }

@@ -247,6 +247,9 @@ fn check_rules(
 
     if is_one_target {
       for position in row.from + 1..row.to { expect not is_at_new_target(night, position) }
+      if plain_blocks.has_several_targets(science[row.from..row.to]) {
+        expect row.to == plain_blocks.next_cut(night, row.from)
+      }
     }
 
     // Short of a new target, the block is full, or what's next needs a withheld calibration block.

@@ -209,9 +209,20 @@ pub fn next_cut(night: Run, position: Int) -> Int {
   position + science[position..].count(frame => frame.sequence == sequence)
 }
 
-// A block may end at this position, and the exposures on either side are at different coordinates.
+pub fn has_several_targets(science: [Event]) -> Bool {
+  science.any(frame => coordinates(frame) != coordinates(science[0]))
+}
+
+// A block may end at this position, and the exposures or whole sequences on either side aren't all
+// at the same coordinates.
 pub fn is_at_new_target(night: Run, position: Int) -> Bool {
   science = night.named("expose")
+  sides = science[position - 1..position + 1]
   next_cut(night, position - 1) == position
-    and coordinates(science[position - 1]) != coordinates(science[position])
+    and has_several_targets(science.filter(frame => sides.any(side => is_with(frame, side))))
+}
+
+fn is_with(frame: Event, other: Event) -> Bool {
+  frame.exposures_before == other.exposures_before
+    or (frame.sequence is not none and frame.sequence == other.sequence)
 }

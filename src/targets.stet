@@ -8,6 +8,11 @@ pub spec fn changes_target(exposures: [Settings], position: Int) -> Bool {
     and exposures[position - 1].pointing?.position != exposures[position].pointing?.position
 }
 
+// The science exposures from `from` up to `to` aren't all at the same coordinates.
+pub spec fn has_several_targets(exposures: [Settings], from: Int, to: Int) -> Bool {
+  any position in from + 1..to { changes_target(exposures, position) }
+}
+
 pub spec fn is_permitted_change(night: Night, position: Int) -> Bool {
   changes_target(exposures_of(night.steps), position) and night.permits_cut(position)
 }

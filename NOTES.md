@@ -1,7 +1,7 @@
 # Notes
 
 ## Open questions
-- What should `--one-target` do with an inseparable sequence that changes target? Rule 3 outranks the switch, so the sequence stays whole, and its block has several targets, with no warning. Exposures before it at its first target, and after it at its last, still join that block if they fit. Should such a sequence be a block of its own, or be named in the report?
+None.
 
 ## Rules that must always hold
 1. Every science exposure is in exactly one block, which is either written or reported as withheld.
@@ -19,7 +19,7 @@
 13. All that a written block's exposures inherit, darks of calibrations included, is in that block or in written calibration blocks that it names as needed.
 14. Every shared frame that's needed is in exactly one calibration block, written or withheld, with its original settings whatever ran before.
 15. Calibration blocks keep the rules on the limit, sequences, settling waits and times of day (3, 5, 8, 9 and 11).
-16. With `--one-target`, the filling of a block stops at a change of target, unless that would cut a sequence (3).
+16. With `--one-target`, the filling of a block stops at a change of target, unless that would cut a sequence (3). A block whose science has several targets has just one sequence's science.
 17. Short of that, a block is filled until no more fits.
 18. A block never puts off a setting past a frame of a sequence that it takes whole.
 

@@ -59,7 +59,7 @@ The scheduler runs a block when its target is well placed. With `--one-target`, 
 - Two exposures are at the same target if their coordinates are equal, however they're spelled. Names and offsets don't matter.
 - Only science exposures count. Flats, arcs and standards are still retaken at their own pointings, and calibration blocks are cut as without the switch.
 - The script's order is kept, so targets A, B, A give three blocks.
-- An inseparable sequence is never cut, even where its target changes. So a block that has such a sequence has all of that sequence's targets.
+- An inseparable sequence is never cut, even where its target changes. A sequence whose science exposures aren't all at one target shares its block with no other science, even if it ends on the target where it began.
 
 ## Sharing calibrations
 
@@ -87,8 +87,8 @@ The proofs cover the work from a script's commands, once they're read, to the co
 - Every science exposure is in exactly one block, ready or withheld.
 - It's taken there with exactly its original settings, whatever state the telescope starts in.
 - No cut falls between two science exposures of an inseparable sequence.
-- With `--one-target`, a block's science exposures change coordinates only inside an inseparable sequence. The block may still slew elsewhere for a calibration or a wait.
-- A ready science block is full: one more exposure or sequence would get it withheld. The exceptions are the last block and, with `--one-target`, one that ends at a change of coordinates.
+- With `--one-target`, a block's science exposures change coordinates only inside an inseparable sequence, and then it has no science but that sequence's. The block may still slew elsewhere for a calibration or a wait.
+- A ready science block is full: one more exposure or sequence would get it withheld. The exceptions are the last block and, with `--one-target`, one that ends at a change of coordinates, or at either end of a sequence whose science has several targets.
 
 **Proved of calibrations and waits:**
 - Besides its exposures, a science block has just these frames and waits, less whatever is shared:

@@ -8,7 +8,7 @@ import ./report
 import ./script { Kind, Line, exposures_taken, is_valid, splits_a_sequence }
 import ./settings { Settings }
 import ./syntax
-import ./targets { changes_target, has_several_targets }
+import ./targets { changes_target, has_several_targets, requires_cut }
 import ./timing { Overheads, has_line_over_a_day, is_within }
 import ./wording { calibration_name, duration_text, exposures_text, needs_text }
 
@@ -85,7 +85,8 @@ pub fn convert(
     }
   }
 
-  // Short of that, a ready block is filled until no more fits or the science runs out.
+  // Short of a cut that those rules require, a ready block is filled until no more fits or the
+  // science runs out.
   claim if succeeds
       and syntax.read_script(script) returns lines
       and Planner(result.night, overheads, limit, shared_kinds) returns planner {
@@ -93,8 +94,7 @@ pub fn convert(
       not can_run(block, result.night, result.calibration_blocks, limit, overheads)
         or planner.is_full(block)
         or block.exposures.to == exposures_taken(Settings {}, lines).size
-        or (is_one_target
-          and changes_target(exposures_taken(Settings {}, lines), block.exposures.to))
+        or (is_one_target and requires_cut(result.night, block.exposures.to))
     }
   }
 

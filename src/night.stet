@@ -296,9 +296,19 @@ pub fn Night.next_cut(self, position: Int) -> Int {
   claim position <= result <= @exposure_count and @permits_cut(result)
   claim every skipped in position..result { not @permits_cut(skipped) }
 
+  @sequence_split_by(position)?.to else position
+}
+
+// Returns the exposures of the sequence that a cut at this position would part.
+pub fn Night.sequence_split_by(self, position: Int) -> Span? {
+  claim (result is none) == @permits_cut(position)
+  claim if result is some(span) {
+    span.from < position < span.to and any sequence in @sequences { sequence.exposures == span }
+  }
+
   index = @sequences.partition_point(sequence => sequence.exposures.to <= position)
-  sequence = @sequences.get(index) else return position
-  if sequence.exposures.from < position { sequence.exposures.to } else { position }
+  sequence = try @sequences.get(index)
+  if sequence.exposures.from < position { sequence.exposures } else { none }
 }
 
 // Returns the settings that an action depends on. One that was never set is refused, since in the

@@ -6,12 +6,12 @@ import ./calibration_plan { frames_taken, is_sound, take_each_once }
 import ./calibrations { Calibrations }
 import ./contents { is_inherited }
 import ./needs { Holders, Runs, is_needed_by }
-import ./night { Night, Span }
+import ./night { Night, Span, exposures_of }
 import ./script { Kind, Line, exposures_taken }
 import ./settings { Settings }
 import ./settling { Settling }
 import ./sharing { Sharing, is_shared }
-import ./targets { is_permitted_change }
+import ./targets { has_several_targets, only_a_sequence_joins_targets, requires_cut }
 import ./timing { Costs, Overheads, is_within }
 
 // The calibration blocks are cut first, since one that's withheld moves the science's cuts.
@@ -170,7 +170,15 @@ pub fn Planner.cut(self, is_one_target: Bool = false) -> List<Block> {
   claim if is_one_target {
     every block in result {
       every position in block.exposures.from + 1..block.exposures.to {
-        not is_permitted_change(@night, position)
+        not requires_cut(@night, position)
+      }
+    }
+  }
+
+  claim if is_one_target {
+    every block in result {
+      if has_several_targets(exposures_of(@night.steps), block.exposures.from, block.exposures.to) {
+        @is_uncuttable(block)
       }
     }
   }
@@ -179,7 +187,7 @@ pub fn Planner.cut(self, is_one_target: Bool = false) -> List<Block> {
     not @can_run(block)
       or @is_full(block)
       or block.exposures.to == @night.exposure_count
-      or (is_one_target and is_permitted_change(@night, block.exposures.to))
+      or (is_one_target and requires_cut(@night, block.exposures.to))
   }
 
   // No block runs past `end`. One target can fill many blocks, so it's found once for them all.
@@ -192,22 +200,29 @@ pub fn Planner.cut(self, is_one_target: Bool = false) -> List<Block> {
     // `end` is the first place from there on where a block has to end.
     invariant position <= end <= @night.exposure_count and @night.permits_cut(end)
     invariant if is_one_target {
-      every skipped in position + 1..end { not is_permitted_change(@night, skipped) }
+      every skipped in position + 1..end { not requires_cut(@night, skipped) }
     }
 
     invariant end == position
       or end == @night.exposure_count
-      or (is_one_target and is_permitted_change(@night, end))
+      or (is_one_target and requires_cut(@night, end))
 
     if position == end {
       end = if is_one_target {
-        targets.next_change(@night, position)
+        targets.next_required_cut(@night, position)
       } else {
         @night.exposure_count
       }
     }
 
     block = @longest_block(position, end)
+    prove if is_one_target
+        and has_several_targets(exposures_of(@night.steps), position, block.exposures.to) {
+      @is_uncuttable(block)
+    } by {
+      only_a_sequence_joins_targets(@night, block.exposures)
+    }
+
     position = block.exposures.to
     blocks.push(block)
   }
@@ -273,7 +288,7 @@ pub proof fn no_written_block_lacks_a_frame(planner: Planner, block: Block, inde
 pub proof fn no_block_strays(night: Night, block: Block, start: Settings) {
   require block.is_faithful(night)
   require every position in block.exposures.from + 1..block.exposures.to {
-    night.permits_cut(position) and not is_permitted_change(night, position)
+    night.permits_cut(position) and not requires_cut(night, position)
   }
 
   spec taken = exposures_taken(start, block.lines)

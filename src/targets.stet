@@ -1,5 +1,5 @@
 // Finds where a night's science moves on to another target.
-import ./night { Night, exposures_of, step_has_its_exposures }
+import ./night { Night, Span, exposures_of, step_has_its_exposures }
 import ./settings { Settings }
 
 // The science exposures on either side of this position have different coordinates.
@@ -13,43 +13,82 @@ pub spec fn has_several_targets(exposures: [Settings], from: Int, to: Int) -> Bo
   any position in from + 1..to { changes_target(exposures, position) }
 }
 
-pub spec fn is_permitted_change(night: Night, position: Int) -> Bool {
-  changes_target(exposures_of(night.steps), position) and night.permits_cut(position)
+// A cut is permitted here, and either the target changes or a sequence with several begins or ends.
+pub spec fn requires_cut(night: Night, position: Int) -> Bool {
+  exposures = exposures_of(night.steps)
+  night.permits_cut(position)
+    and (changes_target(exposures, position) or any sequence in night.sequences {
+      (position == sequence.exposures.from or position == sequence.exposures.to)
+        and has_several_targets(exposures, sequence.exposures.from, sequence.exposures.to)
+    })
 }
 
-// Returns the first permitted cut after `from` at which the target changes, or the night's end.
-// A change inside a sequence is passed over, since a sequence is never cut.
-pub fn next_change(night: Night, from: Int) -> Int {
+// Returns the first required cut after `from`, or the night's end.
+pub fn next_required_cut(night: Night, from: Int) -> Int {
   require 0 <= from < night.exposure_count
+  proved require night.permits_cut(from)
   claim from < result <= night.exposure_count and night.permits_cut(result)
-  claim result == night.exposure_count or is_permitted_change(night, result)
-  claim every skipped in from + 1..result { not is_permitted_change(night, skipped) }
+  claim result == night.exposure_count or requires_cut(night, result)
+  claim every skipped in from + 1..result { not requires_cut(night, skipped) }
+
+  // A sequence is never cut, so one that changes target is parted from both its neighbors instead.
+  change = next_change(night, from)
+  sequence = night.sequence_split_by(change) else return change
+  if from < sequence.from { sequence.from } else { sequence.to }
+}
+
+// Returns the first position after `from` at which the target changes, or the night's end.
+fn next_change(night: Night, from: Int) -> Int {
+  require 0 <= from < night.exposure_count
+  spec exposures = exposures_of(night.steps)
+  claim from < result <= night.exposure_count
+  claim result == night.exposure_count or changes_target(exposures, result)
+  claim not has_several_targets(exposures, from, result)
 
   first = night.steps.partition_point(step => step.exposures().to <= from)
   proof step_has_its_exposures(night.steps, first)
-  var last_target = night.steps[first].settings.pointing?.position
+  target = night.steps[first].settings.pointing?.position
   for index in first + 1..night.steps.size {
-    // `last_target` is that of the last exposure before this step.
+    // All the exposures from `from` up to this step are at the target.
     invariant from < exposures_of(night.steps[..index]).size <= night.exposure_count
-    invariant last_target
-      == exposures_of(night.steps)[exposures_of(night.steps[..index]).size - 1].pointing?.position
-    invariant every skipped in from + 1..exposures_of(night.steps[..index]).size {
-      not is_permitted_change(night, skipped)
+    invariant every at in from..exposures_of(night.steps[..index]).size {
+      exposures[at].pointing?.position == target
     }
-
-    proof step_has_its_exposures(night.steps, index)
-    step = night.steps[index]
-    if step.action is not :expose(_) { continue }
 
     // Equal coordinates were given one spelling as they were read.
-    target = step.settings.pointing?.position
-    if target == last_target { continue }
-    if night.next_cut(step.exposures_before) == step.exposures_before {
+    proof step_has_its_exposures(night.steps, index)
+    step = night.steps[index]
+    if step.action is :expose(_) and step.settings.pointing?.position != target {
       return step.exposures_before
     }
-
-    last_target = target
   }
 
   night.exposure_count
+}
+
+// Wherever the target changes between two required cuts, they hold just one sequence's science.
+pub proof fn only_a_sequence_joins_targets(night: Night, exposures: Span) {
+  require every position in exposures.from + 1..exposures.to { not requires_cut(night, position) }
+  claim if has_several_targets(exposures_of(night.steps), exposures.from, exposures.to) {
+    every position in exposures.from + 1..exposures.to { not night.permits_cut(position) }
+  }
+
+  // The change is inside a sequence. Cuts are required at both its ends, so it spans them all.
+  prove every sequence in night.sequences {
+    if has_several_targets(
+      exposures_of(night.steps),
+      sequence.exposures.from,
+      sequence.exposures.to,
+    ) {
+      requires_cut(night, sequence.exposures.from) and requires_cut(night, sequence.exposures.to)
+    }
+  }
+
+  prove every change in exposures.from + 1..exposures.to {
+    if changes_target(exposures_of(night.steps), change) {
+      any sequence in night.sequences {
+        sequence.exposures.from <= exposures.from and exposures.to <= sequence.exposures.to
+      }
+    }
+  }
 }

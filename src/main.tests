@@ -1255,3 +1255,39 @@ test "with --one-target, a sequence with several targets doesn't join the visits
       """
   })
 }
+
+test "pasted spaces are ordinary spaces, in a script and in its overheads" with scenarios {
+  commands = "binning 1x1; readout slow; exptime 60; filter V; flat; "
+    + "point NGC\u{a0}253\u{2003}00:47:33.1 -25:17:18; filter V\u{a0}#green; "
+    + "\u{feff}expose\u{202f}2\u{200b}; filter V\u{2060}; \u{3000}expose"
+  with_tool(() => {
+    write_file("night.obs", script_text(commands))
+    write_file("overheads.txt", "frame slow\u{a0}10\u{a0}# measured\n")
+    expect report_from("night.obs --overheads overheads.txt --out queue") == """
+      3 science exposures in 1 block: 1 ready, 0 withheld. The limit is 1:00:00.
+
+      Blocks
+        Block  Status  Exposures  Total    Science  Calibration  Setup    Waits
+        1      ready   1-3        0:05:59  0:03:30  0:01:10      0:01:19  0:00:00
+
+      Overhead
+                         Total    Science  Calibration  Setup    Waits
+        Original script  0:05:59  0:03:30  0:01:10      0:01:19  0:00:00
+        Ready blocks     0:05:59  0:03:30  0:01:10      0:01:19  0:00:00
+        Added setup and calibration: 0:00:00.
+
+      """
+
+    expect commands_in("queue/block-001.obs")
+      == "filter V; binning 1x1; readout slow; exptime 60; flat 1; "
+        + "point NGC 253 00:47:33.1 -25:17:18; expose 2; expose 1"
+  })
+}
+
+test "a filter's name with a no-break space in it is refused" with scenarios {
+  with_tool(() => {
+    write_file("night.obs", script_text("{on_target}; filter H\u{a0}alpha; expose"))
+    expect run_command("night.obs")
+      == CommandResult { exit_code: 2, stderr: "blocks: night.obs:6: expected filter NAME\n" }
+  })
+}

@@ -7,7 +7,7 @@ import ./plain_sharing { CalibrationRun, names_of, withheld_needs }
 import ./random_scripts {
   calibrated_commands, dark_commands, dithering_commands, long_calibration_commands, random_name,
   random_overheads, random_script, shuttered_commands, slewing_commands, timed_commands,
-  touring_commands, varied_commands, with_comments,
+  touring_commands, varied_commands, with_comments, with_pasted_spaces,
 }
 import ./samples { preamble, script_text }
 import ./telescope { Event, Run, Telescope, number_in, setting_names }
@@ -371,6 +371,17 @@ test "a block spells every name in full, and an overhead finds its mode by it" (
   converted = convert(with_comments(setup + ["expose"], edit rng), 1h, overheads)
   expect converted.files[0].text.cut_text("  # line ").0
     == "# Block 1 of 1, which takes 0:03:00.\n{setup.join("\n")}\nexpose 1"
+}
+
+test "the kind of space in a script or its overheads changes no block and no report" (seed: u32) {
+  var rng = random.new(seed)
+  drawn = random_script(varied_commands, 30, edit rng).replace("point B", "point NGC 253")
+  script = with_comments(drawn.lines().map(line => copy line), edit rng)
+  overheads = random_overheads(edit rng)
+  plain = convert(script, 15m, overheads_file.read(overheads))
+  pasted_overheads = overheads_file.read(with_pasted_spaces(overheads, edit rng))
+  pasted = convert(with_pasted_spaces(script, edit rng), 15m, pasted_overheads)
+  expect pasted.files == plain.files and pasted.report == plain.report
 }
 
 test "blocks sort by name in the script's order, even if there are a thousand" {

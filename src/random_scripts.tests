@@ -1,6 +1,6 @@
 // Draws scripts and overheads files for the tests.
 import random
-import ./samples { preamble, script_text }
+import ./samples { preamble, script_text, spaces }
 
 // "mark" begins or ends a sequence. A and C have the same coordinates.
 pub const varied_commands = """
@@ -113,6 +113,23 @@ pub fn with_comments(lines: [Text], edit rng: random.Rng) -> Text {
   var text = ""
   for line in lines { text.add("{line}{comments[rng.below(comments.size)]}\n") }
   text
+}
+
+// Puts other spaces between the words, and at the ends of some lines.
+pub fn with_pasted_spaces(text: Str, edit rng: random.Rng) -> Text {
+  choices = spaces.char_list()
+  var pasted = ""
+  for line in text.lines() {
+    for index, word in line.words().list() + [""] {
+      least = if index == 0 or word == "" { 0 } else { 1 }
+      for _ in 0..least + rng.below(2) { pasted.push_char(choices[rng.below(choices.size)]) }
+      pasted.add(word)
+    }
+
+    pasted.add("\n")
+  }
+
+  pasted
 }
 
 // No script has a frame for those on the last line.

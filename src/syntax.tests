@@ -1,3 +1,4 @@
+import ./samples { spaces }
 import ./script
 
 fn rewritten(text: Str) -> Text {
@@ -40,6 +41,20 @@ test "equal values get one spelling" {
 test "comments and blank lines count toward line numbers" {
   lines = read_script("\u{feff}# night 1\r\n\r\n\texpose  2 # twice\r\n")
   expect lines == [Line { number: 3, command: :act(:expose(2)) }]
+}
+
+test "each character is a space, is refused as a control character, or stays in its name" {
+  for code in 0..0x10000 {
+    char = Char.of(u32(code)) else continue
+    line = "point a{char}b 01:00:00 -30:00:00"
+    if char == '\t' or spaces.char_list().has(char) {
+      expect rewritten(line) == "point a b 01:00:00 -30:00:00"
+    } else if char.is_unsafe_to_print() {
+      expect read_script(line) fails Mistake { line: 1, .. }
+    } else {
+      expect rewritten(line) == line
+    }
+  }
 }
 
 test "a line that isn't understood is refused" {

@@ -13,7 +13,7 @@ None.
 7. The output folder holds all of one run's blocks, and none from another run.
 8. No written block ever waits for a time of day.
 9. Every `at` of the script is reported once, as being in no block.
-10. A block spells every target, filter and readout mode in full, as the script did.
+10. A block spells every target, filter and readout mode in full, as the script did, but with one ordinary space between the words of a target's name.
 11. No block takes a science exposure, flat, arc or standard without first having the settling waits of its `point` and `offset` lines.
 12. Every flat, arc and standard that an exposure inherits has its darks in the same block, if the script has a match. With `--share`, rule 13 replaces this.
 13. All that a written block's exposures inherit, darks of calibrations included, is in that block or in written calibration blocks that it names as needed.

@@ -15,7 +15,7 @@ The limit is an hour by default. Without `--out` nothing is written. The exit co
 
 ## Scripts
 
-A script is UTF-8 text with one command on each line. A `#` at the start of a word begins a comment, here and in an overheads file. Elsewhere it's part of the word, as in `filter V#641`. Blocks are written in the same language, with comments that lead back to the original lines.
+A script is UTF-8 text with one command on each line. A `#` at the start of a word begins a comment, here and in an overheads file. Elsewhere it's part of the word, as in `filter V#641`. In both files, every Unicode space (category Zs), and U+200B, U+2060 and U+FEFF, count as an ordinary space. A control character other than a tab is refused. Blocks are written in the same language, with comments that lead back to the original lines.
 
 | Command | Meaning |
 |-|-|
@@ -124,7 +124,7 @@ The claims on `convert`, in src/conversion.stet, state most of this. src/script.
 **Checked on every run:** each block's text is read back before anything is written, and the program stops unless it gives just the block's commands.
 
 **Only tested:**
-- Reading a script and numbering its lines, reading an overheads file, and what each command does to the settings and to the counts of exposures and calibration frames. The proofs take these as given, so it's only tested that each name is read in full, and that equal coordinates are read as equal however they're spelled.
+- Reading a script and numbering its lines, reading an overheads file, and what each command does to the settings and to the counts of exposures and calibration frames. The proofs take these as given, so it's only tested that each name is read in full, that every kind of space parts words, and that equal coordinates are read as equal however they're spelled.
 - That a calibration block is filled until no more fits, and that no block has a needless change of settings, such as a slew after it has settled or for a lone dark. So it's only tested that making a sequence's settings early changes no time.
 - Reading the options, such as the kinds after `--share`, that each kind has its own calibration blocks, and the order of those blocks.
 - The files' names, headings and comments, including the line that names a block's needs.

@@ -1,4 +1,5 @@
 // Reads and writes the text of scripts.
+import unicode
 import ./script { Action, Command, Count, Line, Mistake, day }
 import ./settings { Arcseconds, Binning, Change, Offset, Pointing, Position }
 
@@ -49,10 +50,15 @@ pub fn each_line(text: Str, handle: fn(Int, Str, [Str]) fails Mistake) {
     }
 
     // Only a word's first character can begin a comment, since V#641 is a filter's name.
-    words = line.words().list()
+    words = unicode.split_where(line, is_space).filter(word => not word.is_empty())
     end = words.find_where(word => word.starts_with("#")) else words.size
     if end > 0 { handle(number, words[0], words[1..end]) }
   }
+}
+
+// Pasted text brings spaces that look like ordinary ones, or can't be seen at all.
+fn is_space(char: Char) -> Bool {
+  char is '\t' | '\u{200b}' | '\u{2060}' | '\u{feff}' or unicode.category(char) is :space_separator
 }
 
 fn read_command(keyword: Keyword, arguments: [Str]) -> Command? {

@@ -81,3 +81,40 @@ test "$(grep -c "'wait 30' is in no block" report)" = 20000
 "$PROGRAM" long.obs --limit 10m > plain
 "$PROGRAM" long.obs --limit 10m --one-target > report
 cmp plain report
+
+# 50,000 dithers, and each of their 100,000 blocks waits for its own offset to settle.
+{
+  printf '%s\nexptime 60\nexpose\n' "$setup"
+  awk 'BEGIN { for (i = 0; i < 50000; i++) printf "offset %d 0\nwait 10\nexpose 2\n", 1 + i % 9 }'
+} > dithers.obs
+"$PROGRAM" dithers.obs --limit 4m > report
+test "$(grep -c ' ready .* 0:00:10$' report)" = 100000
+
+# One sequence with 100,000 darks, which all come after its slew.
+{
+  printf '%s\nexptime 0.001\ninseparable\n' "$setup"
+  awk 'BEGIN { for (i = 0; i < 100000; i++) print "dark"; print "expose\nend" }'
+} > sequence.obs
+"$PROGRAM" sequence.obs --overheads overheads --out sequence > report
+test "$(sed -n 3p sequence/block-001.obs)" = 'point A 01:00:00 -30:00:00'
+
+# 50,000 pauses in a row, which the second block's arc goes without.
+{
+  printf '%s\nexptime 60\nexpose\narc\n' "$setup"
+  awk 'BEGIN { for (i = 0; i < 50000; i++) print "wait 0.01"; print "expose 50" }'
+} > pauses.obs
+"$PROGRAM" pauses.obs > report
+test "$(grep -c "isn't copied along with line 7" report)" = 50000
+
+# 20,000 sequences that each leave one target and come back, between single exposures at it.
+{
+  printf '%s\nexptime 1\n' "$setup"
+  awk 'BEGIN {
+    for (i = 0; i < 20000; i++) {
+      printf "expose\ninseparable\nexpose\npoint B 02:00:00 -30:00:00\nexpose\n"
+      printf "point A 01:00:00 -30:00:00\nexpose\nend\n"
+    }
+  }'
+} > nods.obs
+"$PROGRAM" nods.obs --one-target > report
+grep -q '^80,000 science exposures in 40,000 blocks' report

@@ -1,7 +1,7 @@
 # Notes
 
 ## Open questions
-None.
+- Does a line that changes nothing count as setting something again, under rule 18? In `filter V`, `inseparable`, `dark`, `filter V`, `expose`, `end`, the second `filter V` takes no time. So it's taken not to count, and the block selects V before the dark. Otherwise the block would part two frames that the script took back to back.
 
 ## Rules that must always hold
 1. Every science exposure is in exactly one block, which is either written or reported as withheld.
@@ -31,23 +31,22 @@ None.
 - A block's calibrations all come from its own script. None is invented.
 - A set of calibrations is all the matching lines of one kind that have no science between them, and are in the same sequence or in none. Arcs at different coordinates are in different sets.
 - A block keeps the script's order, so calibrations that followed its exposures still follow them.
-- An inseparable sequence with science keeps all of its calibrations and waits. Another block gets just the calibrations and settling waits that it needs from it, without the marks or the frames between them, and the report doesn't say so.
+- An inseparable sequence with science keeps all of its calibrations and waits.
 - Unless it's shared, an inseparable sequence without science is copied whole, but for any `at`, to each block that needs any of its frames. Copying a settling wait alone from a sequence isn't a cut under rule 3.
 - A calibration that no block needs is left out and reported. So the added overhead can be negative.
-- A flat, an arc or a standard is retaken at its original pointing. A flat or an arc from before the first `point` is retaken at any hour, wherever the telescope is, with no warning.
+- A flat, an arc or a standard is retaken at its original pointing.
 - A short wait is still a settling wait if a longer wait, an `at`, a mark or a change of settings comes between it and its `point` or `offset` line. An `offset` line before the first `point` has settling waits too.
 - A frame that's in a block only because of its sequence still brings its settling waits.
-- Unless it serves one of a block's frames or comes with its sequence, a wait is kept only between two science exposures of that block. A wait always runs with its original settings.
-- A wait that serves no frame is kept between two of a block's exposures even if the block has to slew just for it. It's also kept if it's in a sequence of calibrations that the block doesn't need, unless that sequence is shared. A sequence is shared whether or not any exposure needs it.
+- Unless it serves one of a block's frames or comes with its sequence, a wait is kept only between two science exposures of that block.
+- A wait that serves no frame is kept between two of a block's exposures even if it's in a sequence of calibrations that the block doesn't need, unless that sequence is shared. A sequence is shared whether or not any exposure needs it.
 - An `at` is dropped even inside a sequence, and counts as no time in the original script's total.
 - The lost timing that's reported is each cut between science exposures, each gap between science exposures that changes inside a block, each `at`, each `wait` that's in no block, and each other `wait` that isn't copied with the calibration before or after it.
 - The calibrations before and after a wait are the script's last and next frames, whatever waits, `at` lines, marks or settings come between. So in `wait 5`, `at …`, `bias`, the wait is reported if a copy of the bias goes without it, in a block of either sort. A settling wait isn't reported for the calibration before it. A wait that's parted on both sides gets both entries, the earlier line first. A calibration in a sequence without science is named by that sequence's first line.
 - The time between a calibration and its exposure isn't a timing relationship under rule 6, so a change in it isn't reported.
 - A block pays for a slew and a full setup, since nothing is known about the block before it. Changes that no exposure or wait uses are left out, as are the script's comments.
-- For rule 18, a line that changes nothing, such as `filter V` when it's already V, doesn't count as setting it again. It took no time in the script, so the block makes that setting before the bias or dark.
 - Names are case-sensitive, since `r` and `R` are different filters.
 - If `--share` is given twice, only the last one counts, as with the other options.
 - A line that would take more than a day is refused as a mistake, since a script covers one night. The script as a whole has no limit.
 - A script without science gives a report and no blocks, and isn't an error.
-- If the output folder's group or mode can't be kept, the run warns, and its exit code is unchanged. A crash just after the folder appears can also lose them. The files don't inherit the folder's default access list.
+- If the output folder's group or mode can't be kept, the run warns, and its exit code is unchanged. A crash just after the folder appears can also lose them.
 - The folder is saved before the report is printed, so it stays if printing fails.

@@ -46,7 +46,7 @@ A block makes each setting just before the first frame or wait that uses it. But
 
 A `wait` of at most 120 seconds is a settling wait of a `point` line if it follows that line with no frame and no other `point` between them. Otherwise it's a settling wait of an `offset` line if it follows that line with no frame, `point` or other `offset` between them. Longer waits aren't taken for settling.
 
-A `point` line's settling waits *serve* the science exposures, flats, arcs and standards between that line and the next `point`. An `offset` line's serve those between it and the next `offset` or `point`. A block has each settling wait that serves one of its frames, once, and it counts toward the limit. One that lies in a sequence that the block doesn't take is copied alone. A line that repeats the last `point` or `offset` has only its own settling waits, and not that one's.
+A `point` line's settling waits *serve* the science exposures, flats, arcs and standards between that line and the next `point`. An `offset` line's serve those between it and the next `offset` or `point`. A block has each settling wait that serves one of its frames, once, and it counts toward the limit. One that lies in a sequence that the block doesn't take is copied alone.
 
 If a settling wait serves some frames and a block takes none of them, the block leaves it out even if it lies between the block's exposures, unless it comes with its sequence. One that serves none is kept between a block's exposures like any other wait.
 
@@ -78,6 +78,18 @@ The report lists the calibration blocks and each block's needs. Its overhead and
 ## Overheads
 
 Durations are estimates, so give your telescope's own figures, as [examples/overheads.txt](examples/overheads.txt) does. The defaults, in seconds, are `point 60`, `offset 5`, `filter 15`, `binning 2` and `readout 2` to change a setting, and `frame 30` to read out a frame. `frame` may also name a readout mode, and after it a binning. If the script takes no frame of any kind in that mode, or that mode and binning, the report lists the line under "Overheads that match no frame". That changes no time and no exit code, so check the list for mistypings such as `frame Slow 90`.
+
+## Limits that could surprise you
+
+- **A repeated `point` or `offset` line isn't settled.** In `point B …`, `wait 20`, `standard`, `point B …`, `expose`, the wait serves only the standard, since each line has only its own settling waits. A block without that standard slews and exposes at once, and if another block has the wait, the report doesn't name it. Repeat the wait with the line.
+- **A pause after a calibration isn't copied with it.** A block can take an arc and expose in the lamp's afterglow. The report names the wait under "Lost timing". To keep the two together, put them in a sequence without science.
+- **A flat or an arc from before the first `point` is retaken anywhere,** at any hour and with no warning, in a block of either sort. That would spoil dome or twilight flats.
+- **Part of a sequence can be copied without a word.** Another block gets just the calibrations and settling waits that it needs from a sequence with science, without the marks or the frames between them.
+- **A wait always runs with its original settings.** So a block can slew to another target just to wait there, even with `--one-target`. And if a settling wait comes before a change of filter, the block selects the old filter just for the wait, which can get it withheld. Put the `filter` line before the wait.
+- **"Added setup and calibration" leaves out repeated waits,** such as the settling wait in each of a target's blocks. Compare the Waits column of the table above that line.
+- **A short script can need more memory than a machine has.** Each withheld exposure is a block of its own, with all its calibrations. A million exposures whose 60 lines of flats are over the limit take more than 9 GB. A longer `--limit` or `--share flat` avoids that.
+- **An interrupted run can leave blocks in a hidden folder.** With `--out q` that's `.partial-tree-of-q`, beside `q`, and the next run to `q` removes it. Don't let the scheduler search the parent folder.
+- **An empty `--out` folder loses its default access list,** with no warning, and the blocks don't inherit it. So let the scheduler in by the folder's group and mode.
 
 ## What's checked
 

@@ -41,3 +41,7 @@ These follow the seven above, and their scripts begin in the same way. Each was 
 11. **A slew can move into an inseparable sequence.** `point A`, `inseparable`, `dark`, `expose`, `end` gives a block that slews and sets the filter between the dark and the exposure. That parts them by 75 s, and no lost timing is reported. Should the setup come before the sequence, as it did in the script?
 12. **Repeated settling waits aren't in the added overhead.** `point A`, `wait 120`, `expose 40` with `--limit 10m` grows by 0:29:51, but the report's last word on it is "Added setup and calibration: 0:11:51". The other 18 minutes show only in the tables. Should that line count them?
 13. **A no-break space joins a comment to a name.** With one between `filter V` and `#green`, as in pasted text, the block is ready and names a filter that's all of `V #green`. The only sign is that no flat matches, if the script takes flats. Should such spaces be refused?
+
+## What the owner decided
+
+Cases 2, 8, 11 and 13 were mended, and so was the offset in case 1. The others stay as they are, and README.md lists them under "Limits that could surprise you".

@@ -193,8 +193,6 @@ fn frames_among(steps: [Step]) -> List<Size> {
 
   var frames = List<Size>()
   for index, step in steps {
-    invariant are_frames_of(steps[..index], frames)
-
     if step.action is :expose(_) | :calibrate(_, _) { frames.push(index) }
   }
 

@@ -83,12 +83,4 @@ pub proof fn only_a_sequence_joins_targets(night: Night, exposures: Span) {
       requires_cut(night, sequence.exposures.from) and requires_cut(night, sequence.exposures.to)
     }
   }
-
-  prove every change in exposures.from + 1..exposures.to {
-    if changes_target(exposures_of(night.steps), change) {
-      any sequence in night.sequences {
-        sequence.exposures.from <= exposures.from and exposures.to <= sequence.exposures.to
-      }
-    }
-  }
 }

@@ -1,4 +1,4 @@
-// What the block for a span of exposures has to hold, as NOTES.md states it. The claims use these
+// What the block for a span of exposures has to hold, as README.md states it. The claims use these
 // definitions, and the code in block.stet doesn't. `kinds` are the kinds that are shared.
 import ./inheritance {
   brings, inherits, is_candidate, is_chosen, is_corrected_by, is_in_chosen_set, matches,

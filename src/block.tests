@@ -1,16 +1,15 @@
-import ./samples { night_of, preamble }
-import ./syntax
+import ./samples { commands_of, night_of, point_a, point_b, preamble }
 
 fn block_of(commands: Str, from: Int, to: Int, shared_kinds: [Kind] = []) -> Text {
   night = night_of(commands)
   sharing = Sharing(night, shared_kinds)
   block = Block(night, Calibrations(night), Settling(night.steps), sharing, Span { from, to })
-  block.lines.map(line => syntax.command_text(line.command)).join("; ")
+  commands_of(block.lines)
 }
 
 test "a block begins by setting everything, even in the middle of a line's exposures" {
   expect block_of("{preamble}; expose 2; offset 5 0; filter R; expose 9", 3, 7)
-    == "point A 01:00:00 -30:00:00; offset 5 0; filter R; binning 1x1; readout slow; exptime 100; expose 4"
+    == "{point_a}; offset 5 0; filter R; binning 1x1; readout slow; exptime 100; expose 4"
 }
 
 test "later exposures get just what changes" {
@@ -19,8 +18,7 @@ test "later exposures get just what changes" {
 }
 
 test "an offset is set again after a slew has cleared it" {
-  commands =
-    "{preamble}; expose 1; offset 5 0; expose 1; point B 02:00:00 -30:00:00; offset 5 0; expose 1"
+  commands = "{preamble}; expose 1; offset 5 0; expose 1; {point_b}; offset 5 0; expose 1"
   expect block_of(commands, 0, 3) == commands
 }
 
@@ -33,7 +31,7 @@ test "a block keeps the marks of its own sequences, and not its neighbors'" {
 test "a block gets the calibrations that it needs, in the script's order and with their settings" {
   commands = "binning 1x1; readout slow; bias 5; {preamble}; flat 3; expose 2; filter R; expose 2; exptime 2; flat 4"
   expect block_of(commands, 3, 4)
-    == "binning 1x1; readout slow; bias 5; point A 01:00:00 -30:00:00; "
+    == "binning 1x1; readout slow; bias 5; {point_a}; "
       + "filter R; exptime 100; expose 1; exptime 2; flat 4"
 }
 
@@ -59,8 +57,6 @@ test "a copied sequence keeps its marks and waits, but no time of day" {
     == "inseparable; {preamble}; flat 1; wait 1; flat 1; end; expose 1"
 }
 
-const point_b = "point B 02:00:00 -30:00:00"
-
 test "a later block has each settling wait, with its own settings" {
   commands =
     "{preamble}; wait 1; wait 120.001; at 03:00:00; offset 5 0; wait 120; filter R; expose 2"
@@ -81,7 +77,7 @@ test "a wait isn't for settling before the first slew, after a frame, or past an
 test "an offset's wait serves the frames up to the next offset or slew, even a repeated one" {
   commands = "{preamble}; expose; offset 5 0; filter R; wait 1; wait 120.001; expose 2"
   expect block_of(commands, 2, 3)
-    == "point A 01:00:00 -30:00:00; offset 5 0; filter R; binning 1x1; readout slow; "
+    == "{point_a}; offset 5 0; filter R; binning 1x1; readout slow; "
       + "exptime 100; wait 1; expose 1"
 
   move = each("offset 5 0", "offset 9 0", point_b)
@@ -123,7 +119,7 @@ test "a block leaves out a shared flat and its settling wait, but not its unshar
   commands = "{preamble}; {point_b}; wait 1; exptime 5; flat; dark; {preamble}; expose"
   expect block_of(commands, 0, 1, [:flat])
     == "binning 1x1; readout slow; exptime 5; dark 1; "
-      + "point A 01:00:00 -30:00:00; filter V; exptime 100; expose 1"
+      + "{point_a}; filter V; exptime 100; expose 1"
 }
 
 test "a block takes no wait from a shared sequence but its own frames' settling waits" {
@@ -159,13 +155,13 @@ test "a wait between exposures is kept if it serves no frame, or isn't for settl
 
   commands = "{preamble}; expose; {point_b}; {visit}; {preamble}; expose"
   expect block_of(commands, 0, 2, Kind.all)
-    == "{preamble}; expose 1; {point_b}; {kept}; point A 01:00:00 -30:00:00; expose 1"
+    == "{preamble}; expose 1; {point_b}; {kept}; {point_a}; expose 1"
 }
 
 test "a sequence keeps a settling wait that serves only a frame outside the block" {
   sequence = "inseparable; {preamble}; expose 1; {point_b}; wait 1; end"
   expect block_of("{sequence}; standard; {preamble}; expose", 0, 2, [:standard])
-    == "{sequence}; point A 01:00:00 -30:00:00; expose 1"
+    == "{sequence}; {point_a}; expose 1"
 }
 
 test "a sequence's settings come before its bias or dark, if the script had them by then" {
@@ -189,7 +185,7 @@ test "a setting that's changed before it's used isn't brought forward, unless it
 test "a sequence of only biases and darks brings no slew or filter" {
   expect block_of("{preamble}; inseparable; bias; dark; end; expose", 0, 1)
     == "inseparable; binning 1x1; readout slow; exptime 100; bias 1; dark 1; end; "
-      + "point A 01:00:00 -30:00:00; filter V; expose 1"
+      + "{point_a}; filter V; expose 1"
 }
 
 test "a dark that's copied alone from a sequence brings no slew or filter" {

@@ -1,5 +1,4 @@
-import ./samples { night_of, preamble }
-import ./syntax
+import ./samples { commands_of, night_of, preamble }
 
 fn blocks_of(commands: Str, limit: Duration) -> List<CalibrationBlock> {
   night = night_of("{preamble}; {commands}")
@@ -8,8 +7,7 @@ fn blocks_of(commands: Str, limit: Duration) -> List<CalibrationBlock> {
 }
 
 fn texts_of(commands: Str, limit: Duration) -> List<Text> {
-  blocks_of(commands, limit)
-    .map(block => block.lines.map(line => syntax.command_text(line.command)).join("; "))
+  blocks_of(commands, limit).map(block => commands_of(block.lines))
 }
 
 // Lists each block's kind and number of frames. A bias takes 30 s, and its setup 4 s.

@@ -1,4 +1,4 @@
-import ./samples { night_of, preamble }
+import ./samples { night_of, point_b, preamble }
 
 // Returns the numbers of the lines that calibrate the last science exposure.
 fn inherited(commands: Str) -> List<Int> {
@@ -14,7 +14,7 @@ test "the latest match before an exposure wins, or else the first after it" {
 
 test "each kind has its own settings to match" {
   all = "bias; dark; flat; arc; standard"
-  expect inherited("{all}; point B 02:00:00 -30:00:00; expose") == [6, 7, 8, 9, 10]
+  expect inherited("{all}; {point_b}; expose") == [6, 7, 8, 9, 10]
   expect inherited("{all}; exptime 5; expose") == [6, 7, 8, 9, 10]  // The flat brings the dark.
   expect inherited("bias; dark; exptime 5; expose") == [6]
   expect inherited("{all}; filter v; expose") == [6, 7]
@@ -27,7 +27,7 @@ test "matching lines with no science between them go together" {
 }
 
 test "an arc on the same target beats an earlier one elsewhere" {
-  expect inherited("arc; expose; point B 02:00:00 -30:00:00; expose; arc") == [10]
+  expect inherited("arc; expose; {point_b}; expose; arc") == [10]
 }
 
 test "a sequence without science goes whole" {

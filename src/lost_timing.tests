@@ -1,5 +1,5 @@
 import ./night { Night }
-import ./samples { lines_of, preamble }
+import ./samples { lines_of, point_b, preamble }
 import ./script { Kind }
 
 // Three of the preamble's exposures fit in a block.
@@ -85,7 +85,7 @@ test "a pause is lost if the sequence before it lends its calibration, or is cop
 }
 
 test "a settling wait is no pause after a calibration, even if it serves no frame" {
-  move = each("offset 5 0", "point B 02:00:00 -30:00:00")
+  move = each("offset 5 0", point_b)
   expect not losses_of("expose; bias; {move}; wait 5; offset 0 0; expose; {preamble}; expose 3")
     .any(loss => loss.contains("wait"))
 }

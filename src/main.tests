@@ -4,7 +4,7 @@ import server/scenarios {
   CommandResult, check_all_or_nothing, check_concurrent, main_host, read_file, run_command,
   write_file,
 }
-import ./samples { preamble, script_text }
+import ./samples { point_b, preamble, preamble_with, script_text }
 
 fn with_tool(scene: fn()) {
   script = script_text("{preamble}; expose 3; inseparable; expose 3; end; filter R; expose")
@@ -1053,9 +1053,6 @@ test "a withheld exposure parts a target's blocks, and a slew without science do
   })
 }
 
-// With this in front, a test's own lines start at line 6.
-const on_target = "filter V; binning 1x1; readout slow; exptime 60; point A 01:00:00 -30:00:00"
-
 // Returns the commands of a file on one line, without their comments.
 fn commands_in(path: Str) -> Text {
   text = read_file(path) else panic("the run wrote no such file")
@@ -1064,7 +1061,10 @@ fn commands_in(path: Str) -> Text {
 
 test "every block that offsets the telescope waits for it to settle" with scenarios {
   with_tool(() => {
-    write_file("night.obs", script_text("{on_target}; expose; offset 600 0; wait 10; expose 4"))
+    write_file(
+      "night.obs",
+      script_text("{preamble_with(exptime: 60)}; expose; offset 600 0; wait 10; expose 4"),
+    )
     expect report_from("night.obs --limit 6m --out queue") == """
       5 science exposures in 3 blocks: 3 ready, 0 withheld. The limit is 0:06:00.
 
@@ -1097,8 +1097,8 @@ test "every block that offsets the telescope waits for it to settle" with scenar
 
 test "an offset's wait serves a shared flat, and ends at the next offset unless it's a point's"
     with scenarios {
-  commands = "{on_target}; offset 5 0; wait 20; expose; offset 10 0; wait 120; wait 121; flat; "
-    + "expose; offset 15 0; expose"
+  commands = "{preamble_with(exptime: 60)}; offset 5 0; wait 20; expose; offset 10 0; "
+    + "wait 120; wait 121; flat; expose; offset 15 0; expose"
   with_tool(() => {
     write_file("night.obs", script_text(commands))
     expect report_from("night.obs --limit 6m --share flat") == """
@@ -1132,7 +1132,10 @@ test "an offset's wait serves a shared flat, and ends at the next offset unless 
 
 test "a pause after a calibration is reported if a copy goes without it" with scenarios {
   with_tool(() => {
-    write_file("night.obs", script_text("{on_target}; expose; arc; wait 300; expose 6"))
+    write_file(
+      "night.obs",
+      script_text("{preamble_with(exptime: 60)}; expose; arc; wait 300; expose 6"),
+    )
     expect report_from("night.obs --limit 15m") == """
       7 science exposures in 2 blocks: 2 ready, 0 withheld. The limit is 0:15:00.
 
@@ -1157,7 +1160,7 @@ test "a pause after a calibration is reported if a copy goes without it" with sc
 
 test "a wait that's parted on both sides gets both entries, and a settling wait is exempt"
     with scenarios {
-  commands = "{on_target}; expose; arc; wait 200; flat; point B 09:00:00 -60:00:00; wait 30; "
+  commands = "{preamble_with(exptime: 60)}; expose; arc; wait 200; flat; {point_b}; wait 30; "
     + "expose; point C 15:00:00 -10:00:00; expose"
   with_tool(() => {
     write_file("night.obs", script_text(commands))
@@ -1185,7 +1188,7 @@ test "a wait that's parted on both sides gets both entries, and a settling wait 
 }
 
 test "a block doesn't put off a slew or a filter past a dark in its sequence" with scenarios {
-  commands = "{on_target}; inseparable; dark; expose; end; point B 09:00:00 -60:00:00; "
+  commands = "{preamble_with(exptime: 60)}; inseparable; dark; expose; end; {point_b}; "
     + "inseparable; expose; offset 5 0; filter R; exptime 30; dark; offset 9 0; expose; end"
   with_tool(() => {
     write_file("night.obs", script_text(commands))
@@ -1213,17 +1216,16 @@ test "a block doesn't put off a slew or a filter past a dark in its sequence" wi
       == "inseparable; point A 01:00:00 -30:00:00; filter V; binning 1x1; readout slow; "
         + "exptime 60; dark 1; expose 1; end"
     expect commands_in("queue/block-002.obs")
-      == "binning 1x1; readout slow; exptime 60; dark 1; inseparable; point B 09:00:00 -60:00:00; "
+      == "binning 1x1; readout slow; exptime 60; dark 1; inseparable; {point_b}; "
         + "filter V; expose 1; filter R; exptime 30; dark 1; offset 9 0; expose 1; end"
   })
 }
 
 test "with --one-target, a sequence with several targets doesn't join the visits around it"
     with scenarios {
-  point_b = "point B 09:00:00 -60:00:00"
-  commands = "{on_target}; expose 9; inseparable; expose; {point_b}; expose; end; expose 9; "
-    + "inseparable; expose; point C 15:00:00 -10:00:00; expose; {point_b}; expose; end; expose; "
-    + "inseparable; expose; offset 5 0; expose; end"
+  commands = "{preamble_with(exptime: 60)}; expose 9; inseparable; expose; {point_b}; expose; end; "
+    + "expose 9; inseparable; expose; point C 15:00:00 -10:00:00; expose; {point_b}; expose; end; "
+    + "expose; inseparable; expose; offset 5 0; expose; end"
   with_tool(() => {
     write_file("night.obs", script_text(commands))
     expect report_from("night.obs --one-target") == """
@@ -1286,7 +1288,10 @@ test "pasted spaces are ordinary spaces, in a script and in its overheads" with 
 
 test "a filter's name with a no-break space in it is refused" with scenarios {
   with_tool(() => {
-    write_file("night.obs", script_text("{on_target}; filter H\u{a0}alpha; expose"))
+    write_file(
+      "night.obs",
+      script_text("{preamble_with(exptime: 60)}; filter H\u{a0}alpha; expose"),
+    )
     expect run_command("night.obs")
       == CommandResult { exit_code: 2, stderr: "blocks: night.obs:6: expected filter NAME\n" }
   })

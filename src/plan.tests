@@ -1,4 +1,4 @@
-import ./samples { night_of, preamble }
+import ./samples { night_of, point_a, point_b, preamble }
 import ./wording { needs_text }
 
 // Lists each block's number of exposures, in brackets if it's withheld. After the preamble, a
@@ -60,9 +60,6 @@ test "a block needs all that hold a line that it inherits, or the darks of its f
   planner = Planner(night, Overheads {}, 469s, [:dark])
   expect planner.cut().map(block => needs_text(planner.needs(block))) == ["C1-C2", "none"]
 }
-
-const point_a = "point A 01:00:00 -30:00:00"
-const point_b = "point B 02:00:00 -30:00:00"
 
 fn sizes_by_target(commands: Str, limit: Duration = 1h) -> Text {
   sizes(commands, limit, is_one_target: true)

@@ -6,14 +6,17 @@ import server/scenarios {
 }
 import ./samples { point_b, preamble, preamble_with, script_text }
 
-fn with_tool(scene: fn()) {
-  script = script_text("{preamble}; expose 3; inseparable; expose 3; end; filter R; expose")
-  scenarios.run(main, autostart: false, files: [("night", script)], scene)
+// Runs the scene on a machine that has these commands in night.obs.
+fn with_script(commands: Str, scene: fn()) {
+  scenarios.run(main, autostart: false, files: [("night.obs", script_text(commands))], scene)
 }
 
+// This fits in one block by default. A limit of 6m gives four, and the third is withheld.
+const short_night = "{preamble}; expose 3; inseparable; expose 3; end; filter R; expose"
+
 test "writes the blocks that fit, and reports the one that doesn't" with scenarios {
-  with_tool(() => {
-    ran = run_command("night --limit 6m --out queue")
+  with_script(short_night, () => {
+    ran = run_command("night.obs --limit 6m --out queue")
     expect ran.exit_code == 1 and ran.stderr == ""
     expect ran.stdout.starts_with("7 science exposures in 4 blocks: 3 ready, 1 withheld.")
     expect ran.stdout.contains(
@@ -35,34 +38,34 @@ test "writes the blocks that fit, and reports the one that doesn't" with scenari
 }
 
 test "every ready block is saved whole, under its own name" with scenarios {
-  with_tool(() => {
-    script = read_file("night") else panic("the test wrote it")
+  with_script(short_night, () => {
+    script = read_file("night.obs") else panic("the test wrote it")
     converted = conversion.convert(script, 6m, Overheads {})
     expect converted.files.map(file => file.name)
       == ["block-001.obs", "block-002.obs", "block-004.obs"]
-    expect run_command("night --limit 6m --out queue").stdout == converted.report
+    expect run_command("night.obs --limit 6m --out queue").stdout == converted.report
     for file in converted.files { expect read_file("queue/{file.name}") == file.text }
   })
 }
 
 test "the report is the same without --out" with scenarios {
-  with_tool(() => {
-    preview = run_command("night")
+  with_script(short_night, () => {
+    preview = run_command("night.obs")
     expect preview.exit_code == 0
-    expect run_command("night --out queue") == preview
+    expect run_command("night.obs --out queue") == preview
   })
 }
 
 test "the limit is an hour by default" with scenarios {
-  with_tool(() => {
-    expect report_from("night") == report_from("night --limit 60m")
+  with_script(short_night, () => {
+    expect report_from("night.obs") == report_from("night.obs --limit 60m")
   })
 }
 
 test "a folder that holds another run's blocks is left alone" with scenarios {
-  with_tool(() => {
-    first = run_command("night --limit 6m --out queue")
-    expect run_command("night --out queue") == CommandResult {
+  with_script(short_night, () => {
+    first = run_command("night.obs --limit 6m --out queue")
+    expect run_command("night.obs --out queue") == CommandResult {
       exit_code: 3,
       stderr: "blocks: couldn't create queue: --out needs a new or empty folder of your own\n",
     }
@@ -82,13 +85,13 @@ fn make_link(target: Path, at: Path) {
 }
 
 test "a link to an empty folder is followed, and one to a full folder is refused" with scenarios {
-  with_tool(() => {
+  with_script(short_night, () => {
     make_folder("queue")
     make_link("queue", "tonight")
     out = each("tonight", "tonight/")
-    report = report_from("night --out {out}")
+    report = report_from("night.obs --out {out}")
     expect read_file("queue/report.txt") == report
-    expect run_command("night --limit 6m --out {out}").exit_code == 3
+    expect run_command("night.obs --limit 6m --out {out}").exit_code == 3
     expect read_file("queue/report.txt") == report
   })
 }
@@ -120,19 +123,19 @@ fn access_to(path: Path) -> Access {
 }
 
 test "a scheduler that runs as another user can read the blocks" with scenarios {
-  with_tool(() => {
-    _ = report_from("night --out queue")
+  with_script(short_night, () => {
+    _ = report_from("night.obs --out queue")
     expect access_to("queue").mode == 0o755
     expect access_to("queue/block-001.obs").mode == 0o644
   })
 }
 
 test "a folder that's shared with the scheduler's group stays shared" with scenarios {
-  with_tool(() => {
+  with_script(short_night, () => {
     shared_folder = Access { group: 50, mode: 0o2770 }
     make_folder("queue")
     set_access("queue", shared_folder)
-    _ = report_from("night --out queue")
+    _ = report_from("night.obs --out queue")
     expect access_to("queue") == shared_folder
     expect access_to("queue/block-001.obs").group == 50
   })
@@ -146,11 +149,11 @@ test "a run doesn't change who may use its folder" (
   for_group: Digit,
   for_others: Digit,
 ) with scenarios {
-  with_tool(() => {
+  with_script(short_night, () => {
     access = Access { group, mode: special * 0o1000 + 0o700 + for_group * 0o10 + for_others }
     make_folder("queue")
     set_access("queue", access)
-    _ = report_from("night --out queue")
+    _ = report_from("night.obs --out queue")
     expect access_to("queue") == access
 
     passes_on_group = access.mode & 0o2000 != 0
@@ -161,12 +164,12 @@ test "a run doesn't change who may use its folder" (
 }
 
 test "a group that can't be kept is warned of, and the blocks stay" with scenarios {
-  with_tool(() => {
+  with_script(short_night, () => {
     make_folder("queue")
     set_access("queue", Access { group: 50, mode: 0o770 })
     set_owner("queue", 7)
     main_host().edit_disk(disk => { disk.user = 7 })
-    ran = run_command("night --out queue")
+    ran = run_command("night.obs --out queue")
     expect ran.exit_code == 0 and read_file("queue/report.txt") == ran.stdout
     expect ran.stderr.contains("permissions weren't kept")
     expect access_to("queue") == Access { group: 0, mode: 0o750 }
@@ -174,10 +177,10 @@ test "a group that can't be kept is warned of, and the blocks stay" with scenari
 }
 
 test "another user's empty folder is refused, with the reason" with scenarios {
-  with_tool(() => {
+  with_script(short_night, () => {
     make_folder("queue")
     set_owner("queue", 7)
-    expect run_command("night --out queue") == CommandResult {
+    expect run_command("night.obs --out queue") == CommandResult {
       exit_code: 3,
       stderr: "blocks: couldn't create queue: --out needs a new or empty folder of your own\n",
     }
@@ -185,7 +188,7 @@ test "another user's empty folder is refused, with the reason" with scenarios {
 }
 
 test "bad input is explained, and nothing is written" with scenarios {
-  with_tool(() => {
+  with_script(short_night, () => {
     write_file("bad", "point A 01:00:00 -30:00:00\nexpose\n")
     expect run_command("bad --out queue") == CommandResult {
       exit_code: 2,
@@ -194,34 +197,35 @@ test "bad input is explained, and nothing is written" with scenarios {
 
     expect run_command("x --out queue")
       == CommandResult { exit_code: 2, stderr: "blocks: \"x\": no such file or folder\n" }
-    expect run_command("night --limit 0s --out queue").exit_code == 2
+    expect run_command("night.obs --limit 0s --out queue").exit_code == 2
     expect read_file("queue/report.txt") is none
   })
 }
 
 test "the observatory's overheads decide what fits" with scenarios {
-  with_tool(() => {
+  with_script(short_night, () => {
     write_file("quick", "point 10\nframe slow 5\n")
-    expect run_command("night --limit 6m --overheads quick").exit_code == 0
-    expect run_command("night --overheads night").stderr.starts_with("blocks: night:1: expected")
+    expect run_command("night.obs --limit 6m --overheads quick").exit_code == 0
+    expect run_command("night.obs --overheads night.obs").stderr
+      .starts_with("blocks: night.obs:1: expected")
   })
 }
 
 test "whatever fails, the folder has every block or none" with scenarios {
-  with_tool(() => check_all_or_nothing("night --limit 12m --out queue"))
+  with_script(short_night, () => check_all_or_nothing("night.obs --limit 12m --out queue"))
 }
 
 test "whatever fails, a folder that was there has every block or none" with scenarios {
-  with_tool(() => {
+  with_script(short_night, () => {
     make_folder("queue")
-    check_all_or_nothing("night --limit 12m --out queue")
+    check_all_or_nothing("night.obs --limit 12m --out queue")
   })
 }
 
 test "two runs at once don't mix their blocks" with scenarios {
-  with_tool(() => check_concurrent("night --limit 12m --out queue", "night --out queue", busy: [
-    "busy",
-  ]))
+  with_script(short_night, () => {
+    check_concurrent("night.obs --limit 12m --out queue", "night.obs --out queue", busy: ["busy"])
+  })
 }
 
 fn report_from(arguments: Str) -> Text {
@@ -234,8 +238,7 @@ test "flats that start at a set time are copied to a later block without that ti
   commands =
     "binning 1x1; readout slow; filter V; exptime 5; inseparable; at 23:10:00; flat 3; end; "
       + "point NGC 253 00:47:33.1 -25:17:18; exptime 600; expose 4"
-  with_tool(() => {
-    write_file("night.obs", script_text(commands))
+  with_script(commands, () => {
     expect report_from("night.obs --limit 30m --out q") == """
       4 science exposures in 2 blocks: 2 ready, 0 withheld. The limit is 0:30:00.
 
@@ -279,8 +282,7 @@ test "a time of day among flats that only a later block needs is dropped and rep
   commands =
     "binning 1x1; readout slow; filter R; exptime 5; inseparable; flat 3; at 23:10:00; flat 2; "
       + "end; point NGC 253 00:47:33.1 -25:17:18; filter V; exptime 600; expose 2; filter R; expose 2"
-  with_tool(() => {
-    write_file("night.obs", script_text(commands))
+  with_script(commands, () => {
     expect report_from("night.obs --limit 30m --out q") == """
       4 science exposures in 2 blocks: 2 ready, 0 withheld. The limit is 0:30:00.
 
@@ -327,8 +329,7 @@ test "flats that are copied to an earlier block keep their wait, but no time of 
   commands =
     "binning 1x1; readout slow; filter V; point NGC 253 00:47:33.1 -25:17:18; exptime 600; "
       + "expose 4; exptime 5; inseparable; at 09:40:00; flat 2; wait 20; flat 1; at 09:50:00; end"
-  with_tool(() => {
-    write_file("night.obs", script_text(commands))
+  with_script(commands, () => {
     expect report_from("night.obs --limit 30m --out q") == """
       4 science exposures in 2 blocks: 2 ready, 0 withheld. The limit is 0:30:00.
 
@@ -371,8 +372,7 @@ test "flats that are copied to an earlier block keep their wait, but no time of 
 test "filters whose names differ after a # don't share their flats" with scenarios {
   commands = "binning 1x1; readout slow; exptime 5; filter V#641 #Bessel; flat 3\t# dome; "
     + "point Field#2 00:47:33.1 -25:17:18; exptime 600; expose; filter V#642; expose; #expose"
-  with_tool(() => {
-    write_file("night.obs", script_text(commands))
+  with_script(commands, () => {
     expect report_from("night.obs --limit 30m --out q") == """
       2 science exposures in 1 block: 1 ready, 0 withheld. The limit is 0:30:00.
 
@@ -414,8 +414,7 @@ test "filters whose names differ after a # don't share their flats" with scenari
 test "a count with a # in it is refused" with scenarios {
   commands = "binning 1x1; readout slow; filter V; exptime 60; point NGC 253 00:47:33.1 -25:17:18; "
     + "expose 3#deep"
-  with_tool(() => {
-    write_file("night.obs", script_text(commands))
+  with_script(commands, () => {
     expect run_command("night.obs") == CommandResult {
       exit_code: 2,
       stderr: "blocks: night.obs:6: expected expose [COUNT], from 1 to as many as fit in a day\n",
@@ -427,8 +426,7 @@ test "every block that slews to a target waits for it to settle" with scenarios 
   commands =
     "binning 1x1; readout slow; filter V; exptime 600; point NGC 253 00:47:33.1 -25:17:18; "
       + "expose; point NGC 1365 03:33:36.4 -36:08:25; wait 20; expose 5"
-  with_tool(() => {
-    write_file("night.obs", script_text(commands))
+  with_script(commands, () => {
     expect report_from("night.obs --limit 30m --out q") == """
       6 science exposures in 3 blocks: 3 ready, 0 withheld. The limit is 0:30:00.
 
@@ -478,8 +476,7 @@ test "a standard's copy settles for 120 seconds, but a longer wait isn't for set
   commands =
     "binning 1x1; readout slow; filter V; exptime 10; point SA 92-342 00:55:09.9 +00:43:13; "
       + "wait 120; standard; point NGC 253 00:47:33.1 -25:17:18; wait 121; exptime 750; expose 2"
-  with_tool(() => {
-    write_file("night.obs", script_text(commands))
+  with_script(commands, () => {
     expect report_from("night.obs --limit 30m") == """
       2 science exposures in 2 blocks: 2 ready, 0 withheld. The limit is 0:30:00.
 
@@ -506,8 +503,7 @@ test "flats bring their darks, from before them or else after" with scenarios {
   commands = "binning 1x1; readout slow; filter V; exptime 5; dark 3; flat 3; exptime 8; filter R; "
     + "flat 2; point NGC 253 00:47:33.1 -25:17:18; exptime 600; filter V; expose; filter R; "
     + "expose; dark; exptime 8; dark 2; exptime 5; dark 4"
-  with_tool(() => {
-    write_file("night.obs", script_text(commands))
+  with_script(commands, () => {
     expect report_from("night.obs --limit 30m") == """
       2 science exposures in 2 blocks: 2 ready, 0 withheld. The limit is 0:30:00.
 
@@ -538,8 +534,7 @@ test "an overhead for a mistyped mode is reported" with scenarios {
       + "expose 2; readout fast; binning 2x2; bias"
   overheads = "# Seconds; frame 40; frame Slow 90; frame fast 9; frame fast 2x2 4; "
     + "frame slow 2x2 12; frame 2x2 90"
-  with_tool(() => {
-    write_file("night.obs", script_text(commands))
+  with_script(commands, () => {
     write_file("overheads.txt", script_text(overheads))
     expect report_from("night.obs --limit 30m --overheads overheads.txt") == """
       2 science exposures in 1 block: 1 ready, 0 withheld. The limit is 0:30:00.
@@ -570,26 +565,24 @@ test "an overhead for a mistyped mode is reported" with scenarios {
 }
 
 test "an empty or unknown kind to share is refused, and nothing is written" with scenarios {
-  with_tool(() => {
+  with_script(short_night, () => {
     kinds = each("bias,expose", "", ",", "bias,", ",bias", "bias,,dark", "Bias")
-    ran = run_command("night --share={kinds} --out queue")
+    ran = run_command("night.obs --share={kinds} --out queue")
     expect ran.exit_code == 2 and ran.stdout == "" and ran.stderr.starts_with("blocks: --share ")
     expect read_file("queue/report.txt") is none
   })
 }
 
 test "whatever fails, calibration blocks appear at once with the rest" with scenarios {
-  with_tool(() => {
-    write_file("night", script_text("{preamble}; bias; flat; expose"))
-    check_all_or_nothing("night --share bias,flat --out queue")
+  with_script("{preamble}; bias; flat; expose", () => {
+    check_all_or_nothing("night.obs --share bias,flat --out queue")
   })
 }
 
 test "a withheld calibration block gets no file, and nor does a block that needs it"
     with scenarios {
-  with_tool(() => {
-    write_file("night", script_text("{preamble}; inseparable; bias 200; end; flat; expose"))
-    expect run_command("night --share bias,flat --out queue").exit_code == 1
+  with_script("{preamble}; inseparable; bias 200; end; flat; expose", () => {
+    expect run_command("night.obs --share bias,flat --out queue").exit_code == 1
     expect read_file("queue/calibration-001.obs") is none
     expect read_file("queue/calibration-002.obs") is not none
     expect read_file("queue/block-001.obs") is none
@@ -601,8 +594,7 @@ test "shared calibrations are taken once, in blocks that are scripts of their ow
     + "dark 2; exptime 600; dark 7; point SA92 00:55:09 +00:43:13; filter V; exptime 10; standard; "
     + "point A 01:00:00 -30:00:00; exptime 600; expose 5; point B 02:00:00 -30:00:00; exptime 900; "
     + "expose 3"
-  with_tool(() => {
-    write_file("night.obs", script_text(commands))
+  with_script(commands, () => {
     expect report_from("night.obs --share flat,bias,dark --out queue") == """
       8 science exposures in 2 blocks: 2 ready, 0 withheld. The limit is 1:00:00.
       17 shared frames in 4 calibration blocks: 4 ready, 0 withheld.
@@ -676,8 +668,7 @@ test "a shared sequence keeps its waits, and counts as the last of its kinds" wi
   commands = "binning 1x1; readout slow; filter V; exptime 100; point A 01:00:00 -30:00:00; "
     + "wait 20; expose; inseparable; wait 300; arc; at 02:00:00; flat 2; end; wait 10; bias 2; "
     + "expose; filter R; flat 2; expose"
-  with_tool(() => {
-    write_file("night.obs", script_text(commands))
+  with_script(commands, () => {
     expect report_from("night.obs --share bias,flat,arc") == """
       3 science exposures in 1 block: 1 ready, 0 withheld. The limit is 1:00:00.
       7 shared frames in 3 calibration blocks: 3 ready, 0 withheld.
@@ -716,8 +707,7 @@ test "a sequence with science or an unshared kind is copied as before" with scen
   commands = "binning 1x1; readout slow; filter V; exptime 5; dark 2; inseparable; bias 2; flat 2; "
     + "end; filter R; flat 3; point A 01:00:00 -30:00:00; filter V; exptime 300; inseparable; "
     + "expose; arc; end; expose; filter R; expose"
-  with_tool(() => {
-    write_file("night.obs", script_text(commands))
+  with_script(commands, () => {
     expect report_from("night.obs --share flat,arc,flat --limit 20m") == """
       3 science exposures in 3 blocks: 3 ready, 0 withheld. The limit is 0:20:00.
       3 shared frames in 1 calibration block: 1 ready, 0 withheld.
@@ -754,8 +744,7 @@ test "exposures that need a withheld calibration block are withheld" with scenar
   commands = "binning 1x1; readout slow; bias 2; exptime 300; inseparable; dark 4; end; "
     + "exptime 1500; dark 2; point A 01:00:00 -30:00:00; filter V; exptime 60; expose 2; "
     + "exptime 300; expose 2; exptime 60; expose; exptime 1500; expose"
-  with_tool(() => {
-    write_file("night.obs", script_text(commands))
+  with_script(commands, () => {
     ran = run_command("night.obs --share bias,dark --limit 20m")
     expect ran.exit_code == 1 and ran.stderr == ""
     expect ran.stdout == """
@@ -810,8 +799,7 @@ test "exposures that need a withheld calibration block are withheld" with scenar
 test "sharing a kind that the script never takes changes no block" with scenarios {
   commands = "binning 1x1; readout slow; bias 2; point A 01:00:00 -30:00:00; filter V; exptime 60; "
     + "expose; inseparable; wait 30; end; expose"
-  with_tool(() => {
-    write_file("night.obs", script_text(commands))
+  with_script(commands, () => {
     expect report_from("night.obs --share arc") == """
       2 science exposures in 1 block: 1 ready, 0 withheld. The limit is 1:00:00.
       0 shared frames in 0 calibration blocks: 0 ready, 0 withheld.
@@ -834,8 +822,7 @@ test "a shared standard's settling wait goes only to its calibration block" with
   commands = "filter V; binning 1x1; readout slow; exptime 10; point A 01:00:00 -30:00:00; "
     + "expose; point S 09:00:00 +10:00:00; wait 20; standard; point A 01:00:00 -30:00:00; "
     + "wait 15; expose"
-  with_tool(() => {
-    write_file("night.obs", script_text(commands))
+  with_script(commands, () => {
     expect report_from("night.obs --share standard") == """
       2 science exposures in 1 block: 1 ready, 0 withheld. The limit is 1:00:00.
       1 shared frame in 1 calibration block: 1 ready, 0 withheld.
@@ -866,8 +853,7 @@ test "a settling wait goes with its unneeded standard, and one that serves nothi
   commands = "filter V; binning 1x1; readout slow; exptime 10; point A 01:00:00 -30:00:00; "
     + "expose; point S 09:00:00 +10:00:00; wait 20; filter R; standard; filter V; "
     + "point B 02:00:00 -30:00:00; wait 25; point B 02:00:00 -30:00:00; expose"
-  with_tool(() => {
-    write_file("night.obs", script_text(commands))
+  with_script(commands, () => {
     expect report_from("night.obs") == """
       2 science exposures in 1 block: 1 ready, 0 withheld. The limit is 1:00:00.
 
@@ -900,8 +886,7 @@ test "with --one-target, each target's blocks have their own setup, calibrations
   commands = "binning 1x1; readout slow; bias 4; filter V; exptime 5; flat 2; "
     + "point A 01:00:00 -30:00:00; wait 20; exptime 300; expose 2; "
     + "point B 07:00:00 -30:00:00; wait 20; expose 5; point C 13:00:00 +10:00:00; expose"
-  with_tool(() => {
-    write_file("night.obs", script_text(commands))
+  with_script(commands, () => {
     expect report_from("night.obs --one-target --limit 30m --out queue") == """
       8 science exposures in 4 blocks: 4 ready, 0 withheld. The limit is 0:30:00.
 
@@ -947,8 +932,7 @@ test "a target is its coordinates, however they're named, spelled or offset" wit
     + "point NGC 253 00:47:33.10 +25:17:18; expose; offset 600 -600; expose; "
     + "point Sculptor 00:47:33.1 25:17:18.0; expose; point Sculptor 00:47:33.2 +25:17:18; "
     + "expose; wait 200; point NGC 253 00:47:33.1 +25:17:18; expose 2"
-  with_tool(() => {
-    write_file("night.obs", script_text(commands))
+  with_script(commands, () => {
     expect report_from("night.obs --one-target") == """
       6 science exposures in 3 blocks: 3 ready, 0 withheld. The limit is 1:00:00.
 
@@ -982,8 +966,7 @@ test "a standard elsewhere doesn't end a target's block, and arcs are shared as 
     + "point A 01:00:00 -30:00:00; arc; exptime 600; expose; point S 01:30:00 -10:00:00; "
     + "wait 30; exptime 20; standard; point A 01:00:00 -30:00:00; exptime 600; expose; "
     + "point B 09:00:00 -30:00:00; exptime 20; arc; exptime 600; expose"
-  with_tool(() => {
-    write_file("night.obs", script_text(commands))
+  with_script(commands, () => {
     expect report_from("night.obs --share bias,arc --one-target") == """
       3 science exposures in 2 blocks: 2 ready, 0 withheld. The limit is 1:00:00.
       5 shared frames in 2 calibration blocks: 2 ready, 0 withheld.
@@ -1016,8 +999,7 @@ test "a withheld exposure parts a target's blocks, and a slew without science do
   commands = "binning 1x1; readout slow; filter V; exptime 60; point A 01:00:00 -30:00:00; "
     + "expose; point B 05:00:00 -30:00:00; expose; exptime 900; expose; exptime 60; "
     + "expose; point C 09:00:00 -30:00:00; point B 05:00:00 -30:00:00; expose"
-  with_tool(() => {
-    write_file("night.obs", script_text(commands))
+  with_script(commands, () => {
     ran = run_command("night.obs --limit 10m --one-target")
     expect ran.exit_code == 1 and ran.stderr == ""
     expect ran.stdout == """
@@ -1060,11 +1042,8 @@ fn commands_in(path: Str) -> Text {
 }
 
 test "every block that offsets the telescope waits for it to settle" with scenarios {
-  with_tool(() => {
-    write_file(
-      "night.obs",
-      script_text("{preamble_with(exptime: 60)}; expose; offset 600 0; wait 10; expose 4"),
-    )
+  commands = "{preamble_with(exptime: 60)}; expose; offset 600 0; wait 10; expose 4"
+  with_script(commands, () => {
     expect report_from("night.obs --limit 6m --out queue") == """
       5 science exposures in 3 blocks: 3 ready, 0 withheld. The limit is 0:06:00.
 
@@ -1099,8 +1078,7 @@ test "an offset's wait serves a shared flat, and ends at the next offset unless 
     with scenarios {
   commands = "{preamble_with(exptime: 60)}; offset 5 0; wait 20; expose; offset 10 0; "
     + "wait 120; wait 121; flat; expose; offset 15 0; expose"
-  with_tool(() => {
-    write_file("night.obs", script_text(commands))
+  with_script(commands, () => {
     expect report_from("night.obs --limit 6m --share flat") == """
       3 science exposures in 3 blocks: 3 ready, 0 withheld. The limit is 0:06:00.
       1 shared frame in 1 calibration block: 1 ready, 0 withheld.
@@ -1131,11 +1109,8 @@ test "an offset's wait serves a shared flat, and ends at the next offset unless 
 }
 
 test "a pause after a calibration is reported if a copy goes without it" with scenarios {
-  with_tool(() => {
-    write_file(
-      "night.obs",
-      script_text("{preamble_with(exptime: 60)}; expose; arc; wait 300; expose 6"),
-    )
+  commands = "{preamble_with(exptime: 60)}; expose; arc; wait 300; expose 6"
+  with_script(commands, () => {
     expect report_from("night.obs --limit 15m") == """
       7 science exposures in 2 blocks: 2 ready, 0 withheld. The limit is 0:15:00.
 
@@ -1162,8 +1137,7 @@ test "a wait that's parted on both sides gets both entries, and a settling wait 
     with scenarios {
   commands = "{preamble_with(exptime: 60)}; expose; arc; wait 200; flat; {point_b}; wait 30; "
     + "expose; point C 15:00:00 -10:00:00; expose"
-  with_tool(() => {
-    write_file("night.obs", script_text(commands))
+  with_script(commands, () => {
     expect report_from("night.obs --limit 14m") == """
       3 science exposures in 2 blocks: 2 ready, 0 withheld. The limit is 0:14:00.
 
@@ -1190,8 +1164,7 @@ test "a wait that's parted on both sides gets both entries, and a settling wait 
 test "a block doesn't put off a slew or a filter past a dark in its sequence" with scenarios {
   commands = "{preamble_with(exptime: 60)}; inseparable; dark; expose; end; {point_b}; "
     + "inseparable; expose; offset 5 0; filter R; exptime 30; dark; offset 9 0; expose; end"
-  with_tool(() => {
-    write_file("night.obs", script_text(commands))
+  with_script(commands, () => {
     expect report_from("night.obs --one-target --out queue") == """
       3 science exposures in 2 blocks: 2 ready, 0 withheld. The limit is 1:00:00.
 
@@ -1226,8 +1199,7 @@ test "with --one-target, a sequence with several targets doesn't join the visits
   commands = "{preamble_with(exptime: 60)}; expose 9; inseparable; expose; {point_b}; expose; end; "
     + "expose 9; inseparable; expose; point C 15:00:00 -10:00:00; expose; {point_b}; expose; end; "
     + "expose; inseparable; expose; offset 5 0; expose; end"
-  with_tool(() => {
-    write_file("night.obs", script_text(commands))
+  with_script(commands, () => {
     expect report_from("night.obs --one-target") == """
       26 science exposures in 5 blocks: 5 ready, 0 withheld. The limit is 1:00:00.
 
@@ -1262,8 +1234,7 @@ test "pasted spaces are ordinary spaces, in a script and in its overheads" with 
   commands = "binning 1x1; readout slow; exptime 60; filter V; flat; "
     + "point NGC\u{a0}253\u{2003}00:47:33.1 -25:17:18; filter V\u{a0}#green; "
     + "\u{feff}expose\u{202f}2\u{200b}; filter V\u{2060}; \u{3000}expose"
-  with_tool(() => {
-    write_file("night.obs", script_text(commands))
+  with_script(commands, () => {
     write_file("overheads.txt", "frame slow\u{a0}10\u{a0}# measured\n")
     expect report_from("night.obs --overheads overheads.txt --out queue") == """
       3 science exposures in 1 block: 1 ready, 0 withheld. The limit is 1:00:00.
@@ -1287,11 +1258,8 @@ test "pasted spaces are ordinary spaces, in a script and in its overheads" with 
 }
 
 test "a filter's name with a no-break space in it is refused" with scenarios {
-  with_tool(() => {
-    write_file(
-      "night.obs",
-      script_text("{preamble_with(exptime: 60)}; filter H\u{a0}alpha; expose"),
-    )
+  commands = "{preamble_with(exptime: 60)}; filter H\u{a0}alpha; expose"
+  with_script(commands, () => {
     expect run_command("night.obs")
       == CommandResult { exit_code: 2, stderr: "blocks: night.obs:6: expected filter NAME\n" }
   })

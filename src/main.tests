@@ -1,7 +1,7 @@
 // These tests run the real main on a simulated machine. So do those in end_to_end/, which has a
 // file for each subject and uses the helpers here.
 import server/scenarios { read_file, run_command }
-import ./samples { preamble, script_text }
+import ./samples { preamble, preamble_with, script_text }
 
 // Runs the scene on a machine that has these commands in night.obs.
 pub fn with_script(commands: Str, scene: fn()) {
@@ -58,5 +58,32 @@ test "the report is the same without --out" with scenarios {
 test "the limit is an hour by default" with scenarios {
   with_script(short_night, () => {
     expect report_from("night.obs") == report_from("night.obs --limit 60m")
+  })
+}
+
+test "a block may take exactly the limit, and times keep their fractions" with scenarios {
+  commands = "{preamble_with(exptime: 60)}; exptime 20.25; expose 5"
+  with_script(commands, () => {
+    expect report_from("night.obs --limit 280s") == """
+      5 science exposures in 2 blocks: 2 ready, 0 withheld. The limit is 0:04:40.
+
+      Blocks
+        Block  Status  Exposures  Total       Science     Calibration  Setup    Waits
+        1      ready   1-4        0:04:40     0:03:21     0:00:00      0:01:19  0:00:00
+        2      ready   5          0:02:09.25  0:00:50.25  0:00:00      0:01:19  0:00:00
+
+      Overhead
+                         Total       Science     Calibration  Setup    Waits
+        Original script  0:05:30.25  0:04:11.25  0:00:00      0:01:19  0:00:00
+        Ready blocks     0:06:49.25  0:04:11.25  0:00:00      0:02:38  0:00:00
+        Added setup and calibration: 0:01:19.
+
+      Calibrations that the script lacks
+        The script takes none at all, so its blocks have none.
+
+      Lost timing
+        Line 7: exposure 5 followed 4 at once, but is now the first in block 2.
+
+      """
   })
 }

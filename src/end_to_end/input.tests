@@ -18,6 +18,24 @@ test "bad input is explained, and nothing is written" with scenarios {
   })
 }
 
+test "a sequence without an end is refused" with scenarios {
+  commands = "{preamble_with(exptime: 60)}; inseparable; expose 2"
+  with_script(commands, () => {
+    expect run_command("night.obs")
+      == CommandResult { exit_code: 2, stderr: "blocks: night.obs:6: this sequence has no 'end'\n" }
+  })
+}
+
+test "a line that would take more than a day is refused" with scenarios {
+  commands = "{preamble_with(exptime: 60)}; expose 961"
+  with_script(commands, () => {
+    expect run_command("night.obs") == CommandResult {
+      exit_code: 2,
+      stderr: "blocks: night.obs:6: this line would take more than a day\n",
+    }
+  })
+}
+
 test "filters whose names differ after a # don't share their flats" with scenarios {
   commands = "binning 1x1; readout slow; exptime 5; filter V#641 #Bessel; flat 3\t# dome; "
     + "point Field#2 00:47:33.1 -25:17:18; exptime 600; expose; filter V#642; expose; #expose"

@@ -192,3 +192,41 @@ test "with --one-target, a sequence with several targets doesn't join the visits
       """
   })
 }
+
+test "a sequence with several targets is withheld alone if it's too long" with scenarios {
+  commands = "{preamble_with(exptime: 60)}; expose; inseparable; expose 2; {point_b}; "
+    + "at 03:00:00; expose 2; end; expose"
+  with_script(commands, () => {
+    ran = run_command("night.obs --one-target --limit 8m")
+    expect ran.exit_code == 1 and ran.stderr == ""
+    expect ran.stdout == """
+      6 science exposures in 3 blocks: 2 ready, 1 withheld. The limit is 0:08:00.
+
+      Blocks
+        Block  Status    Exposures  Total    Science  Calibration  Setup    Waits
+        1      ready     1          0:02:49  0:01:30  0:00:00      0:01:19  0:00:00
+        2      WITHHELD  2-5        0:08:19  0:06:00  0:00:00      0:02:19  0:00:00
+        3      ready     6          0:02:49  0:01:30  0:00:00      0:01:19  0:00:00
+
+      Withheld
+        Block 2 is 0:00:19 over the limit: exposures 2-5, inseparable on lines 7-12.
+
+      Overhead
+                         Total    Science  Calibration  Setup    Waits
+        Original script  0:11:19  0:09:00  0:00:00      0:02:19  0:00:00
+        Ready blocks     0:05:38  0:03:00  0:00:00      0:02:38  0:00:00
+        Withheld blocks  0:08:19  0:06:00  0:00:00      0:02:19  0:00:00
+        Added setup and calibration: 0:02:38, counting the withheld blocks.
+
+      Calibrations that the script lacks
+        The script takes none at all, so its blocks have none.
+
+      Lost timing
+        Line 8: exposure 2 followed 1 at once, but is now the first in block 2.
+        Line 10: 'at 03:00:00' is in no block.
+        Line 11: the gap since the last science exposure was at least 0:01:00, and is 0:01:00 in block 2.
+        Line 13: exposure 6 followed 5 at once, but is now the first in block 3.
+
+      """
+  })
+}

@@ -22,12 +22,15 @@ test "every ready block is saved whole, under its own name" with scenarios {
 test "a folder that holds another run's blocks is left alone" with scenarios {
   with_script(short_night, () => {
     first = run_command("night.obs --limit 6m --out queue")
+    paths = [1, 2, 3, 4].map(number => "queue/block-00{number}.obs")
+    blocks = paths.map(path => read_file(path))
     expect run_command("night.obs --out queue") == CommandResult {
       exit_code: 3,
       stderr: "blocks: couldn't create queue: --out needs a new or empty folder of your own\n",
     }
 
     expect read_file("queue/report.txt") == first.stdout
+    expect paths.map(path => read_file(path)) == blocks
   })
 }
 

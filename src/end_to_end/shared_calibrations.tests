@@ -1,7 +1,7 @@
 // With --share, some calibrations are taken once, in blocks of their own.
 import server/scenarios { read_file, run_command }
 import ../main { report_from, short_night, with_script }
-import ../samples { preamble }
+import ../samples { point_a, preamble }
 
 test "shared calibrations are taken once, in blocks that are scripts of their own" with scenarios {
   commands = "binning 1x1; readout slow; bias 5; exptime 5; filter V; flat 3; filter B; flat 3; "
@@ -239,6 +239,31 @@ test "a withheld calibration block gets no file, and nor does a block that needs
     expect read_file("queue/calibration-001.obs") is none
     expect read_file("queue/calibration-002.obs") is not none
     expect read_file("queue/block-001.obs") is none
+  })
+}
+
+test "if --share is given twice, only the last one counts" with scenarios {
+  commands = "filter V; binning 1x1; readout slow; exptime 60; bias 2; flat 2; {point_a}; expose"
+  with_script(commands, () => {
+    expect report_from("night.obs --share bias --share flat") == """
+      1 science exposure in 1 block: 1 ready, 0 withheld. The limit is 1:00:00.
+      2 shared frames in 1 calibration block: 1 ready, 0 withheld.
+
+      Blocks
+        Block  Status  Exposures  Total    Science  Calibration  Setup    Waits    Needs
+        1      ready   1          0:03:49  0:01:30  0:01:00      0:01:19  0:00:00  C1
+
+      Calibration blocks
+        Block  Status  Kind  Frames  Total    Calibration  Setup    Waits
+        C1     ready   flat  2       0:03:19  0:03:00      0:00:19  0:00:00
+
+      Overhead
+                         Total    Science  Calibration  Setup    Waits
+        Original script  0:06:49  0:01:30  0:04:00      0:01:19  0:00:00
+        Ready blocks     0:07:08  0:01:30  0:04:00      0:01:38  0:00:00
+        Added setup and calibration: 0:00:19.
+
+      """
   })
 }
 

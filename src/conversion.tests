@@ -66,30 +66,24 @@ fn check_report(
   report: Str,
   night: Run,
   overheads: Str,
-  science_blocks: [BlockRun],
+  blocks: [BlockRun],
   calibration_blocks: [CalibrationRun],
   limit: Int,
 ) {
-  expect report.lines()[0] == plain_report.summary(night, science_blocks, limit)
+  expect report.lines()[0] == plain_report.summary(night, blocks, limit)
   expect section(report, "Calibration blocks") == plain_report.calibration_table(calibration_blocks)
   expect section(report, "Withheld")
-    == plain_report.withheld(night, science_blocks, calibration_blocks, limit)
+    == plain_report.withheld(night, blocks, calibration_blocks, limit)
 
-  blocks = science_blocks + calibration_blocks.map(block => BlockRun {
-    from: 0,
-    to: 0,
-    is_ready: block.is_ready,
-    run: block.run,
-  })
-
-  expect section(report, "Overhead") == plain_report.overhead(night, blocks)
+  expect section(report, "Overhead") == plain_report.overhead(night, blocks, calibration_blocks)
   expect section(report, "Overheads that match no frame")
     == plain_report.unmatched_overheads(night, overheads)
   expect section(report, "Calibrations that the script lacks")
     == plain_report.missing_calibrations(night)
   expect section(report, "Calibrations that no block needs")
-    == plain_report.unused_calibrations(night, blocks)
-  expect section(report, "Lost timing") == plain_report.lost_timing(night, blocks)
+    == plain_report.unused_calibrations(night, blocks, calibration_blocks)
+  expect section(report, "Lost timing")
+    == plain_report.lost_timing(night, blocks, calibration_blocks)
 }
 
 fn original_of(night: Run, event: Event) -> Event {

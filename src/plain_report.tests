@@ -4,7 +4,7 @@ import ./plain_blocks { Calibration, exposures_text, inherited, waits_of_moves }
 import ./plain_sharing { CalibrationRun, names_of, withheld_needs }
 import ./telescope { Event, Run, Times }
 
-// A block has the exposures from `from` up to `to`.
+// A science block has the exposures from `from` up to `to`.
 pub data BlockRun { from: Int, to: Int, is_ready: Bool, run: Run }
 
 pub fn clock_text(ms: Int) -> Text {
@@ -87,27 +87,43 @@ pub fn withheld(
   entries
 }
 
-fn sum_of(blocks: [BlockRun]) -> Times {
+fn runs_of(blocks: [BlockRun], calibration_blocks: [CalibrationRun]) -> List<Run> {
+  blocks.map(block => block.run) + calibration_blocks.map(block => block.run)
+}
+
+fn sum_of(runs: [Run]) -> Times {
   Times {
-    science: blocks.sum(block => block.run.times.science),
-    calibration: blocks.sum(block => block.run.times.calibration),
-    setup: blocks.sum(block => block.run.times.setup),
-    waits: blocks.sum(block => block.run.times.waits),
+    science: runs.sum(run => run.times.science),
+    calibration: runs.sum(run => run.times.calibration),
+    setup: runs.sum(run => run.times.setup),
+    waits: runs.sum(run => run.times.waits),
   }
 }
 
-pub fn overhead(night: Run, blocks: [BlockRun]) -> List<Text> {
-  all = sum_of(blocks)
+pub fn overhead(
+  night: Run,
+  blocks: [BlockRun],
+  calibration_blocks: [CalibrationRun],
+) -> List<Text> {
+  ready_runs = runs_of(
+    blocks.filter(block => block.is_ready),
+    calibration_blocks.filter(block => block.is_ready),
+  )
+  withheld_runs = runs_of(
+    blocks.filter(block => not block.is_ready),
+    calibration_blocks.filter(block => not block.is_ready),
+  )
+  all = sum_of(ready_runs + withheld_runs)
   added = clock_text(all.setup + all.calibration - night.times.setup - night.times.calibration)
   rows: List<Text> = [
     "Total Science Calibration Setup Waits",
     "Original script {times_text(night.times)}",
-    "Ready blocks {times_text(sum_of(blocks.filter(block => block.is_ready)))}",
+    "Ready blocks {times_text(sum_of(ready_runs))}",
   ]
 
-  if blocks.all(block => block.is_ready) { return rows + ["Added setup and calibration: {added}."] }
+  if withheld_runs.is_empty() { return rows + ["Added setup and calibration: {added}."] }
   rows + [
-    "Withheld blocks {times_text(sum_of(blocks.filter(block => not block.is_ready)))}",
+    "Withheld blocks {times_text(sum_of(withheld_runs))}",
     "Added setup and calibration: {added}, counting the withheld blocks.",
   ]
 }
@@ -149,20 +165,28 @@ pub fn missing_calibrations(night: Run) -> List<Text> {
   entries
 }
 
-fn BlockRun.has_line(self, line: Int) -> Bool { @run.events.any(event => event.line == line) }
-
-pub fn unused_calibrations(night: Run, blocks: [BlockRun]) -> List<Text> {
+pub fn unused_calibrations(
+  night: Run,
+  blocks: [BlockRun],
+  calibration_blocks: [CalibrationRun],
+) -> List<Text> {
+  runs = runs_of(blocks, calibration_blocks)
   var entries = List<Text>()
   for event in night.events {
     if Calibration.from_name(event.name) is none { continue }
-    if blocks.any(block => block.has_line(event.line)) { continue }
+    if runs.any(run => run.has_line(event.line)) { continue }
     entries.push_unique("Line {event.line}: {event.name} {event.value}")
   }
 
   entries
 }
 
-pub fn lost_timing(night: Run, blocks: [BlockRun]) -> List<Text> {
+pub fn lost_timing(
+  night: Run,
+  blocks: [BlockRun],
+  calibration_blocks: [CalibrationRun],
+) -> List<Text> {
+  runs = runs_of(blocks, calibration_blocks)
   var entries = List<(Int, Text)>()
   for event in night.events {
     if event.name == "expose" and lost_gap(night, blocks, event.exposures_before) is some(text) {
@@ -170,7 +194,7 @@ pub fn lost_timing(night: Run, blocks: [BlockRun]) -> List<Text> {
     }
 
     if event.name is "at" | "wait" {
-      for text in lost_wait(night, event, blocks) { entries.push((event.line, text)) }
+      for text in lost_wait(night, event, runs) { entries.push((event.line, text)) }
     }
   }
 
@@ -203,9 +227,9 @@ fn lost_gap(night: Run, blocks: [BlockRun], position: Int) -> Text? {
   "the gap since the last science exposure was {before}, and is {after} in block {index + 1}"
 }
 
-fn lost_wait(night: Run, wait: Event, blocks: [BlockRun]) -> List<Text> {
+fn lost_wait(night: Run, wait: Event, runs: [Run]) -> List<Text> {
   command = "{wait.name} {wait.value}"
-  if not blocks.any(block => block.has_line(wait.line)) { return ["'{command}' is in no block"] }
+  if not runs.any(run => run.has_line(wait.line)) { return ["'{command}' is in no block"] }
 
   frames = night.events.filter(event => event.is_frame())
   var neighbors = List<Event>()
@@ -217,9 +241,7 @@ fn lost_wait(night: Run, wait: Event, blocks: [BlockRun]) -> List<Text> {
   if frames.first_where(frame => frame.line > wait.line) is some(next) { neighbors.push(next) }
   neighbors
     .filter(frame => frame.name != "expose")
-    .filter(
-      frame => blocks.any(block => block.has_line(frame.line) and not block.has_line(wait.line))
-    )
+    .filter(frame => runs.any(run => run.has_line(frame.line) and not run.has_line(wait.line)))
     .map(frame => "'{command}' isn't copied along with line {copied_line(night, frame)}")
 }
 

@@ -26,6 +26,8 @@ pub data Run { events: List<Event> = [], times: Times = Times {} }
 
 pub fn Run.named(self, name: Str) -> List<Event> { @events.filter(event => event.name == name) }
 
+pub fn Run.has_line(self, line: Int) -> Bool { @events.any(event => event.line == line) }
+
 // An overhead's key is its line in an overheads file, without the seconds.
 pub data Telescope { overheads: Map<Text, Int>, settings: Map<Text, Text> = Map() }
 

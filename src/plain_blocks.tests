@@ -213,9 +213,9 @@ pub fn has_several_targets(science: [Event]) -> Bool {
   science.any(frame => coordinates(frame) != coordinates(science[0]))
 }
 
-// A block may end at this position, and the exposures or whole sequences on either side aren't all
-// at the same coordinates.
-pub fn is_at_new_target(night: Run, position: Int) -> Bool {
+// A block may end at this position, and would have several targets if it went on. The change of
+// target is either here, or inside a sequence that begins or ends here.
+pub fn would_join_targets(night: Run, position: Int) -> Bool {
   science = night.named("expose")
   sides = science[position - 1..position + 1]
   next_cut(night, position - 1) == position

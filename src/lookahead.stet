@@ -1,6 +1,6 @@
 // Finds the settings that a sequence goes on to use, so that a block can make them in time.
 // Lines are named by their indexes.
-import ./script { Action, Line, settings_after }
+import ./script { Line, settings_after }
 import ./settings { Name, Settings }
 
 // Those of the settings in force at this line that are used ahead.
@@ -26,7 +26,7 @@ pub spec fn is_used_ahead(lines: [Line], index: Int, name: Name) -> Bool {
   match line.command {
     :set(change) if change.sets(name) and is_change_at(lines, index) => false
     :act(:end_sequence) => false
-    :act(action) if uses(action, name) => true
+    :act(action) if action.uses(name) => true
     else => is_used_ahead(lines, index + 1, name)
   }
 }
@@ -52,7 +52,7 @@ pub fn names_used_ahead(lines: [Line]) -> Map<Size, List<Name>> {
     match line.command {
       :set(change) => if is_change[index] { used.retain(name => not change.sets(name)) }
       :act(:end_sequence) => used.clear()
-      :act(action) => used = Name.all.filter(name => used.has(name) or uses(action, name))
+      :act(action) => used = Name.all.filter(name => used.has(name) or action.uses(name))
     }
 
     if line.command is :act(:calibrate(:bias | :dark, _)) { by_line[index] = used }
@@ -89,17 +89,4 @@ fn changes_anything(lines: [Line]) -> List<Bool> {
   }
 
   is_change
-}
-
-fn uses(action: Action, name: Name) -> Bool {
-  claim every all: Settings {
-    action.depends_on(all).has(name) == (result and all.has(name))
-  }
-
-  match action {
-    :expose(_) | :calibrate(:flat | :arc | :standard, _) | :wait(_) => true
-    :calibrate(:dark, _) => name is :binning | :readout | :exptime
-    :calibrate(:bias, _) => name is :binning | :readout
-    :wait_until(_) | :begin_sequence | :end_sequence => false
-  }
 }

@@ -1,7 +1,7 @@
 // Finds the timing that the script guaranteed and its blocks don't.
 import ./block { Block }
 import ./calibration_block { CalibrationBlock }
-import ./night { Night, Step }
+import ./night { Night, Step, is_frame }
 import ./plan { Planner }
 import ./script { Line }
 import ./settling { Settling, is_settling }
@@ -100,8 +100,6 @@ spec fn has_no_frame(steps: [Step], from: Int, to: Int) -> Bool {
   }
 }
 
-spec fn is_frame(step: Step) -> Bool { step.action is :expose(_) | :calibrate(_, _) }
-
 // A gap inside a block shrinks if something in it was left out, such as an unneeded calibration.
 fn changed_gaps(original_gaps: Map<Int, Gap>, overheads: Overheads, blocks: [Block]) -> List<Loss> {
   claim every loss in result {
@@ -193,7 +191,7 @@ fn frames_among(steps: [Step]) -> List<Size> {
 
   var frames = List<Size>()
   for index, step in steps {
-    if step.action is :expose(_) | :calibrate(_, _) { frames.push(index) }
+    if step.action.takes_frames() { frames.push(index) }
   }
 
   frames

@@ -89,6 +89,9 @@ pub spec fn Step.is_within(self, sequences: [Sequence]) -> Bool {
     and @exposures_after() <= sequences[index].exposures.to
 }
 
+// The claims use this and not `takes_frames`, so that they don't share a slip with the code.
+pub spec fn is_frame(step: Step) -> Bool { step.action is :expose(_) | :calibrate(_, _) }
+
 pub spec fn Step.is_in_sequence_of(self, other: Step) -> Bool {
   @sequence is not none and @sequence == other.sequence
 }
@@ -244,8 +247,10 @@ pub fn Night.new(lines: [Line]) -> Night {
         steps.push(Step {
           line: line.number,
           action,
-          settings: inherited(line.number, action, current),
-          settings_ahead: names_ahead.map(names => Frozen.of(current.only(names))),
+          settings: settings_for(line.number, action, current),
+          settings_ahead: names_ahead.map(
+            names => Frozen.of(current.only(name => names.has(name)))
+          ),
           exposures_before: exposure_count,
           points_before: point_count,
           moves_before: move_count,
@@ -313,39 +318,14 @@ pub fn Night.sequence_split_by(self, position: Int) -> Span? {
 
 // Returns the settings that an action depends on. One that was never set is refused, since in the
 // queue it would be whatever the previous block left.
-fn inherited(line: Int, action: Action, current: Settings) -> Settings {
+fn settings_for(line: Int, action: Action, current: Settings) -> Settings {
   claim if succeeds and action is :expose(_) { result == current and result.is_complete() }
   claim succeeds == action.can_run_with(current)
   claim if succeeds { result == action.depends_on(current) }
 
-  if required(action).first_where(name => not current.has(name)) is some(unset) {
+  if Name.all.first_where(name => action.requires(name) and not current.has(name)) is some(unset) {
     fail Mistake { line, message: "no '{unset.name}' line comes before this exposure" }
   }
 
-  detector = Settings { binning: current.binning, readout: current.readout }
-  match action {
-    :calibrate(:bias, _) => detector
-    :calibrate(:dark, _) => Settings { ..detector, exposure_time: current.exposure_time }
-    :expose(_) | :calibrate(:flat | :arc | :standard, _) => current
-    :wait(_) => current  // It may be there to let a slew settle, so the slew has to come first.
-    :wait_until(_) | :begin_sequence | :end_sequence => Settings {}
-  }
-}
-
-// A lamp works anywhere, so a flat or an arc may come before the first pointing.
-fn required(action: Action) -> List<Name> {
-  match action {
-    :expose(_) | :calibrate(:standard, _) => [
-      :point,
-      :offset,
-      :filter,
-      :binning,
-      :readout,
-      :exptime,
-    ]
-    :calibrate(:flat | :arc, _) => [:filter, :binning, :readout, :exptime]
-    :calibrate(:dark, _) => [:binning, :readout, :exptime]
-    :calibrate(:bias, _) => [:binning, :readout]
-    :wait(_) | :wait_until(_) | :begin_sequence | :end_sequence => []
-  }
+  current.only(name => action.uses(name))
 }

@@ -171,7 +171,7 @@ fn overhead(original: [Line], planner: Planner, blocks: [Block]) -> List<Text> {
 fn unmatched_overheads(planner: Planner) -> List<FrameLine> {
   var matched = Set<(Text, Binning?)>()
   for step in planner.night.steps {
-    if step.action is not (:expose(_) | :calibrate(_, _)) { continue }
+    if not step.action.takes_frames() { continue }
     mode = step.settings.readout else panic("a night refuses a frame that has no readout mode")
     matched.add((mode, none))
     matched.add((mode, step.settings.binning))

@@ -1,5 +1,5 @@
 // The commands of a script. A block is a short script in the same language.
-import ./settings { Change, Settings }
+import ./settings { Change, Name, Settings }
 
 // A script covers one night, so none of its lines lasts longer than a day.
 pub const day = 24h
@@ -30,6 +30,28 @@ pub fn Action.exposure_count(self) -> Size {
 
 pub fn Action.calibration_count(self) -> Size {
   if self is :calibrate(_, count) { count } else { 0 }
+}
+
+pub fn Action.takes_frames(self) -> Bool { self is :expose(_) | :calibrate(_, _) }
+
+// The setting makes a difference to the action.
+pub fn Action.uses(self, name: Name) -> Bool {
+  claim every all: Settings { @depends_on(all).has(name) == (result and all.has(name)) }
+
+  match self {
+    :expose(_) | :calibrate(:flat | :arc | :standard, _) => true
+    :calibrate(:dark, _) => name is :binning | :readout | :exptime
+    :calibrate(:bias, _) => name is :binning | :readout
+    :wait(_) => true  // It may be there to let a slew settle, so the slew has to come first.
+    :wait_until(_) | :begin_sequence | :end_sequence => false
+  }
+}
+
+// A frame can't be taken until the settings that it uses are made. But a lamp works anywhere, so a
+// flat or an arc may come before the first pointing.
+pub fn Action.requires(self, name: Name) -> Bool {
+  if self is :calibrate(:flat | :arc, _) and name is :point | :offset { return false }
+  @takes_frames() and @uses(name)
 }
 
 // The state that a telescope is left in, if it starts in `start` and runs the lines.

@@ -81,14 +81,14 @@ pub fn Settings.has(self, name: Name) -> Bool {
   }
 }
 
-pub fn Settings.only(self, names: [Name]) -> Settings {
+pub fn Settings.only(self, is_kept: fn(Name) -> Bool) -> Settings {
   Settings {
-    pointing: if names.has(:point) { @pointing } else { none },
-    offset: if names.has(:offset) { @offset } else { none },
-    filter: if names.has(:filter) { @filter } else { none },
-    binning: if names.has(:binning) { @binning } else { none },
-    readout: if names.has(:readout) { @readout } else { none },
-    exposure_time: if names.has(:exptime) { @exposure_time } else { none },
+    pointing: if is_kept(:point) { @pointing } else { none },
+    offset: if is_kept(:offset) { @offset } else { none },
+    filter: if is_kept(:filter) { @filter } else { none },
+    binning: if is_kept(:binning) { @binning } else { none },
+    readout: if is_kept(:readout) { @readout } else { none },
+    exposure_time: if is_kept(:exptime) { @exposure_time } else { none },
   }
 }
 

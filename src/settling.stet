@@ -1,6 +1,6 @@
 // The waits that let the telescope settle after a slew or an offset.
 // Steps are named by their indexes.
-import ./night { Step }
+import ./night { Step, is_frame }
 
 // A longer wait is there for something else, such as a target that has yet to rise.
 const longest_settling_wait = 120s
@@ -23,9 +23,7 @@ spec fn is_pause_after(steps: [Step], index: Int, move: Move) -> Bool {
     and duration <= 120s
     and follows(step, move)
     and every earlier in 0..index {
-      if follows(steps[earlier], move) {
-        steps[earlier].action is not (:expose(_) | :calibrate(_, _))
-      }
+      if follows(steps[earlier], move) { not is_frame(steps[earlier]) }
     }
 }
 
@@ -86,12 +84,11 @@ pub fn Settling.new(steps: [Step]) -> Settling {
     invariant are_waits_of(steps, index, waits)
     invariant every wait: Size { all.has(wait) == (wait < index and is_settling(steps, wait)) }
     invariant every move: Move {
-      with_frames.has(move) == any earlier in 0..index {
-        follows(steps[earlier], move) and steps[earlier].action is :expose(_) | :calibrate(_, _)
-      }
+      with_frames.has(move)
+        == any earlier in 0..index { follows(steps[earlier], move) and is_frame(steps[earlier]) }
     }
 
-    if step.action is :expose(_) | :calibrate(_, _) { with_frames.extend(moves_of(step)) }
+    if step.action.takes_frames() { with_frames.extend(moves_of(step)) }
     :wait(duration) = step.action else continue
     if duration > longest_settling_wait { continue }
     if moves_of(step).first_where(move => not with_frames.has(move)) is some(move) {

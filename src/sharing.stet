@@ -1,5 +1,5 @@
 // Which of a night's steps go to calibration blocks, and not to the blocks that inherit them.
-import ./night { Night, Step }
+import ./night { Night, Step, is_frame }
 import ./script { Kind }
 
 // It's a line of one of these kinds, or it's in a sequence that has such lines and no other frame.
@@ -10,9 +10,7 @@ pub spec fn is_shared(steps: [Step], kinds: [Kind], step: Step) -> Bool {
     other.sequence == step.sequence and is_of_kinds(other, kinds)
   })
     and every other in steps {
-      if other.sequence == step.sequence and other.action is :expose(_) | :calibrate(_, _) {
-        is_of_kinds(other, kinds)
-      }
+      if other.sequence == step.sequence and is_frame(other) { is_of_kinds(other, kinds) }
     }
 }
 
@@ -45,7 +43,7 @@ pub fn Sharing.new(night: Night, kinds: [Kind]) -> Sharing {
 fn kind_of_sequence(steps: [Step], kinds: [Kind]) -> Kind? {
   claim (result is not none)
     == ((any step in steps { is_of_kinds(step, kinds) }) and every step in steps {
-      if step.action is :expose(_) | :calibrate(_, _) { is_of_kinds(step, kinds) }
+      if is_frame(step) { is_of_kinds(step, kinds) }
     })
 
   var last: Kind? = none

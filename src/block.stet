@@ -3,8 +3,8 @@ part proofs/block
 
 import ./calibrations { Calibrations, gives_what_is_inherited }
 import ./contents {
-  carry_out, contents, is_copied, is_inherited, is_needed, is_own, portion, portions, takes_any,
-  without_times_of_day,
+  carry_out, contents, is_inherited_unshared, is_inherited, must_copy, is_own, portion, portions,
+  takes_any, without_times_of_day,
 }
 import ./inheritance { inherits }
 import ./night { Night, Span, Step, exposures_of, exposures_of_join, step_has_its_exposures }
@@ -49,8 +49,8 @@ pub fn Block.new(
   claim result.exposures == exposures and result.is_faithful(night)
   claim if night.permits_block(exposures) { result.is_self_contained(night, sharing.kinds) }
 
-  needed = needed_steps(night, calibrations, settling, sharing, exposures)
-  Block { exposures, lines: with_setup(steps_for(night, settling, sharing, exposures, needed)) }
+  to_copy = steps_to_copy(night, calibrations, settling, sharing, exposures)
+  Block { exposures, lines: with_setup(steps_for(night, settling, sharing, exposures, to_copy)) }
 }
 
 // The steps keep the script's order, so a calibration stays on the same side of its exposures.
@@ -59,32 +59,34 @@ fn steps_for(
   settling: Settling,
   sharing: Sharing,
   exposures: Span,
-  needed: Set<Size>,
+  to_copy: Set<Size>,
 ) -> List<Step> {
   require 0 <= exposures.from < exposures.to <= night.exposure_count
   proved require settling.is_for(night.steps) and sharing.is_for(night)
   claim exposures_of(result) == exposures_of(night.steps)[exposures.from..exposures.to]
-  claim if night.permits_block(exposures) and are_needed(night, sharing.kinds, exposures, needed) {
+  claim if night.permits_block(exposures)
+      and are_steps_to_copy(night, sharing.kinds, exposures, to_copy) {
     result == portions(night, sharing.kinds, exposures, 0, night.steps.size)
   }
 
   nearby = night.steps_around(exposures)
-  earlier = copies(night, needed, Span { from: 0, to: nearby.from })
-  own = own_steps(night, settling, sharing, exposures, nearby, needed)
-  later = copies(night, needed, Span { from: nearby.to, to: night.steps.size })
+  earlier = copies(night, to_copy, Span { from: 0, to: nearby.from })
+  own = own_steps(night, settling, sharing, exposures, nearby, to_copy)
+  later = copies(night, to_copy, Span { from: nearby.to, to: night.steps.size })
 
   // The copies have no science, so joining them on adds none.
   proof exposures_of_join(earlier, own)
   proof exposures_of_join(earlier + own, later)
 
-  prove if night.permits_block(exposures) and are_needed(night, sharing.kinds, exposures, needed) {
+  prove if night.permits_block(exposures)
+      and are_steps_to_copy(night, sharing.kinds, exposures, to_copy) {
     earlier == portions(night, sharing.kinds, exposures, 0, nearby.from)
       and later == portions(night, sharing.kinds, exposures, nearby.to, night.steps.size)
   } by {
-    portions_from_afar(night, sharing.kinds, exposures, needed, 0, nearby.from)
+    portions_from_afar(night, sharing.kinds, exposures, to_copy, 0, nearby.from)
 
     // The same holds for the steps after the exposures.
-    portions_from_afar(night, sharing.kinds, exposures, needed, nearby.to, night.steps.size)
+    portions_from_afar(night, sharing.kinds, exposures, to_copy, nearby.to, night.steps.size)
   }
 
   proof portions_join(night, sharing.kinds, exposures, 0, nearby.from, nearby.to)
@@ -92,8 +94,9 @@ fn steps_for(
   earlier + own + later
 }
 
-// The settling waits are found last, since they're for every frame that the block takes.
-fn needed_steps(
+// Returns the calibrations and settling waits that the block takes, wherever they are in the night.
+// The waits are found last, since they're for every frame that it takes.
+fn steps_to_copy(
   night: Night,
   calibrations: Calibrations,
   settling: Settling,
@@ -104,20 +107,22 @@ fn needed_steps(
   proved require calibrations.are_for(night)
     and settling.is_for(night.steps)
     and sharing.is_for(night)
-  claim if night.permits_block(exposures) { are_needed(night, sharing.kinds, exposures, result) }
-
-  nearby = night.steps_around(exposures)
-  var needed = inherited_steps(night, calibrations, exposures)
-  needed.retain(index => not sharing.has(night.steps[index]))
-  prove every index in 0..night.steps.size {
-    needed.has(index) == is_copied(night, sharing.kinds, exposures, index)
+  claim if night.permits_block(exposures) {
+    are_steps_to_copy(night, sharing.kinds, exposures, result)
   }
 
-  var taken = needed.keys()
+  nearby = night.steps_around(exposures)
+  var to_copy = inherited_steps(night, calibrations, exposures)
+  to_copy.retain(index => not sharing.has(night.steps[index]))
+  prove every index in 0..night.steps.size {
+    to_copy.has(index) == is_inherited_unshared(night, sharing.kinds, exposures, index)
+  }
+
+  var taken = to_copy.keys()
   for index in nearby.from..nearby.to {
     invariant every at: Size {
       taken.has(at)
-        == (needed.has(at)
+        == (to_copy.has(at)
           or (nearby.from <= at < index and is_own(night, exposures, night.steps[at])))
     }
 
@@ -127,8 +132,8 @@ fn needed_steps(
     }
   }
 
-  needed.add_all(settling.needed_by(night.steps, taken))
-  needed
+  to_copy.add_all(settling.waits_serving(night.steps, taken))
+  to_copy
 }
 
 fn is_in_own_sequence(night: Night, step: Step, exposures: Span) -> Bool {
@@ -158,18 +163,18 @@ pub fn inherited_steps(night: Night, calibrations: Calibrations, exposures: Span
     gives_what_is_inherited(calibrations, night, step, index)
   }
 
-  calibrations.needed_by(science)
+  calibrations.inherited_by(science)
 }
 
-// Returns the needed steps that lie in a part of the night.
-fn copies(night: Night, needed: Set<Size>, within: Span) -> List<Step> {
+// Returns the steps to copy from a part of the night.
+fn copies(night: Night, to_copy: Set<Size>, within: Span) -> List<Step> {
   proved require 0 <= within.from <= within.to <= night.steps.size
   claim exposures_of(result).size == 0
-  claim result == picked(night.steps, needed, within.from, within.to)
+  claim result == picked(night.steps, to_copy, within.from, within.to)
 
-  indexes = needed.keys().filter(index => within.from <= index < within.to).sorted()
+  indexes = to_copy.keys().filter(index => within.from <= index < within.to).sorted()
   prove every index: Size {
-    indexes.has(index) == (needed.has(index) and within.from <= index < within.to)
+    indexes.has(index) == (to_copy.has(index) and within.from <= index < within.to)
   }
 
   prove every later in 0..indexes.size {
@@ -181,16 +186,16 @@ fn copies(night: Night, needed: Set<Size>, within: Span) -> List<Step> {
   for at, index in indexes {
     invariant exposures_of(steps).size == 0
     invariant next == if at == 0 { within.from } else { indexes[at - 1] + 1 }
-    invariant steps == picked(night.steps, needed, within.from, next)
+    invariant steps == picked(night.steps, to_copy, within.from, next)
 
     step = night.steps[index]
     if step.action is :expose(_) { panic("a group of calibrations has no science") }
-    proof none_picked(night.steps, needed, within.from, next, index)
+    proof none_picked(night.steps, to_copy, within.from, next, index)
     steps.push(step)
     spec next = index + 1
   }
 
-  proof none_picked(night.steps, needed, within.from, next, within.to)
+  proof none_picked(night.steps, to_copy, within.from, next, within.to)
   steps
 }
 
@@ -200,7 +205,7 @@ fn own_steps(
   sharing: Sharing,
   exposures: Span,
   nearby: Span,
-  needed: Set<Size>,
+  to_copy: Set<Size>,
 ) -> List<Step> {
   require 0 <= exposures.from < exposures.to <= night.exposure_count
   proved require settling.is_for(night.steps) and sharing.is_for(night)
@@ -208,7 +213,7 @@ fn own_steps(
   proved require exposures_of(night.steps[..nearby.from]).size <= exposures.from
   proved require exposures_of(night.steps[..nearby.to]).size >= exposures.to
   claim exposures_of(result) == exposures_of(night.steps)[exposures.from..exposures.to]
-  claim if are_needed(night, sharing.kinds, exposures, needed) {
+  claim if are_steps_to_copy(night, sharing.kinds, exposures, to_copy) {
     result == portions(night, sharing.kinds, exposures, nearby.from, nearby.to)
   }
 
@@ -223,13 +228,13 @@ fn own_steps(
     }
 
     // It has its portion of every other step so far, too.
-    invariant if are_needed(night, sharing.kinds, exposures, needed) {
+    invariant if are_steps_to_copy(night, sharing.kinds, exposures, to_copy) {
       steps == portions(night, sharing.kinds, exposures, nearby.from, index)
     }
 
     proof step_has_its_exposures(night.steps, index)
-    kept = portion_of(night, settling, sharing, index, exposures, needed.has(index))
-    prove if are_needed(night, sharing.kinds, exposures, needed) {
+    kept = portion_of(night, settling, sharing, index, exposures, to_copy.has(index))
+    prove if are_steps_to_copy(night, sharing.kinds, exposures, to_copy) {
       kept == portion(night, sharing.kinds, exposures, index)
     }
 
@@ -246,10 +251,10 @@ fn portion_of(
   sharing: Sharing,
   index: Size,
   exposures: Span,
-  is_wanted: Bool,
+  is_to_copy: Bool,
 ) -> Step? {
   step = night.steps[index]
-  is_kept = is_wanted or is_in_own_sequence(night, step, exposures)
+  is_kept = is_to_copy or is_in_own_sequence(night, step, exposures)
   match step.action {
     :expose(_) => Step {
       ..step,
@@ -265,7 +270,7 @@ fn portion_of(
   }
 }
 
-// Puts the changes that each step needs in front of it, assuming nothing about the telescope.
+// Puts the changes of settings for each step in front of it, assuming nothing about the telescope.
 // A wait for a time of day is left out, since the queue decides when a block runs.
 // Each line gets the number of the script's line that it serves.
 pub fn with_setup(steps: [Step]) -> List<Line> {

@@ -66,11 +66,11 @@ fn steps_for(night: Night, settling: Settling, frames: Frames) -> List<Step> {
   claim exposures_of(result).size == 0
   claim result == portions(night, frames, night.steps.size)
 
-  var needed = settling.needed_by(night.steps, frames.keys())
-  needed.extend(frames.keys())
-  indexes = needed.keys().sorted()
+  var to_copy = settling.waits_serving(night.steps, frames.keys())
+  to_copy.extend(frames.keys())
+  indexes = to_copy.keys().sorted()
   prove every index: Size {
-    needed.has(index) == (portion(night, frames, index) is not none)
+    to_copy.has(index) == (portion(night, frames, index) is not none)
   }
 
   prove every index: Size {

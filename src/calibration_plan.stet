@@ -10,7 +10,7 @@ import ./sharing { Sharing }
 import ./timing { Overheads, is_within }
 import ./units { Units }
 
-// Between them, the blocks take each shared frame that's needed just once, and no other step.
+// Between them, the blocks take each shared frame that's inherited just once, and no other step.
 pub spec fn take_each_once(blocks: [CalibrationBlock], night: Night, kinds: [Kind]) -> Bool {
   opaque
   every index, step in night.steps {

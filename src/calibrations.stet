@@ -9,15 +9,16 @@ import ./night { Night, Step, exposures_of, step_has_its_exposures }
 import ./script { Kind }
 import ./settings { Position, Settings }
 
-// Steps are named by their indexes in the night. Each step has a list of needs.
-pub type Calibrations { sets: Groups, copies: Groups, needs: List<List<Need>> }
+// Steps are named by their indexes in the night. Each step has a list of choices.
+pub type Calibrations { sets: Groups, copies: Groups, choices: List<List<Choice>> }
 
 // A copy is a set of calibrations, or the set's whole sequence if that has no science.
 type Grouping = sets | copies
 
 data Groups { members: List<List<Size>>, of_step: List<Size?> }
 
-data Need { kind: Kind, step: Size }
+// The calibration of one kind that's chosen to correct a frame.
+data Choice { kind: Kind, step: Size }
 
 // What a calibration is good for. An exposure can use one whose purpose is the same as its own.
 data Purpose { kind: Kind, settings: Settings, position: Position? = none }
@@ -31,8 +32,8 @@ pub spec fn Calibrations.are_for(self, night: Night) -> Bool {
   opaque
   @sets.are_for(night, :sets)
     and @copies.are_for(night, :copies)
-    and @needs.size == night.steps.size
-    and every index, needs in @needs { are_needs_of(night.steps, index, needs) }
+    and @choices.size == night.steps.size
+    and every index, choices in @choices { are_choices_for(night.steps, index, choices) }
 }
 
 pub fn Calibrations.new(night: Night) -> Calibrations {
@@ -46,15 +47,15 @@ pub fn Calibrations.new(night: Night) -> Calibrations {
   }
 
   offers = find_offers(night.steps)
-  needs = List.filled_by(night.steps.size, index => needs_of(night.steps, index, offers))
+  choices = List.filled_by(night.steps.size, index => choices_for(night.steps, index, offers))
 
-  // What `needs_of` claims holds for each step.
-  prove every index in 0..needs.size { are_needs_of(night.steps, index, needs[index]) }
-  Calibrations { sets: find_groups(night, :sets), copies: find_groups(night, :copies), needs }
+  // What `choices_for` claims holds for each step.
+  prove every index in 0..choices.size { are_choices_for(night.steps, index, choices[index]) }
+  Calibrations { sets: find_groups(night, :sets), copies: find_groups(night, :copies), choices }
 }
 
 // Returns the indexes of the steps that calibrate any of these steps.
-pub fn Calibrations.needed_by(self, steps: [Size]) -> Set<Size> {
+pub fn Calibrations.inherited_by(self, steps: [Size]) -> Set<Size> {
   claim every index: Size {
     result.has(index) == any step in steps { @give(step, index) }
   }
@@ -64,40 +65,40 @@ pub fn Calibrations.needed_by(self, steps: [Size]) -> Set<Size> {
   @chosen_for(steps + inherited.keys(), @copies)
 }
 
-// Returns all of each group that has a need of one of these steps.
+// Returns all of each group that has a calibration that's chosen for one of these steps.
 fn Calibrations.chosen_for(self, steps: [Size], groups: Groups) -> Set<Size> {
   claim every index: Size {
     result.has(index) == any step in steps { @reach(groups, step, index) }
   }
 
-  var used = Set<Size>(), needed = Set<Size>()
+  var used = Set<Size>(), members = Set<Size>()
   for done, step in steps {
     invariant every group: Size {
-      used.has(group) == any earlier in steps[..done] { @uses(groups, earlier, group) }
+      used.has(group) == any earlier in steps[..done] { @chooses_from(groups, earlier, group) }
     }
 
-    for at, need in @needs[step] {
+    for at, choice in @choices[step] {
       invariant every group: Size {
         used.has(group)
-          == ((any earlier in steps[..done] { @uses(groups, earlier, group) })
-            or any earlier in @needs[step][..at] {
+          == ((any earlier in steps[..done] { @chooses_from(groups, earlier, group) })
+            or any earlier in @choices[step][..at] {
               groups.of_step.get(earlier.step) is some(some(its)) and its == group
             })
       }
 
-      used.add(groups.of_step[need.step] else panic("every calibration is in a group"))
+      used.add(groups.of_step[choice.step] else panic("every calibration is in a group"))
     }
   }
 
   for group in used {
     invariant every index: Size {
-      needed.has(index) == any done in used { not _rest.has(done) and groups.has(done, index) }
+      members.has(index) == any done in used { not _rest.has(done) and groups.has(done, index) }
     }
 
-    needed.extend(groups.members[group])
+    members.extend(groups.members[group])
   }
 
-  needed
+  members
 }
 
 // The other step is copied for this step, or for a frame in one of its sets.
@@ -133,7 +134,7 @@ pub fn Calibrations.has_match(self, step: Size, kind: Kind) -> Bool {
     }
   }
 
-  @needs[step].any(need => need.kind == kind)
+  @choices[step].any(choice => choice.kind == kind)
 }
 
 fn find_groups(night: Night, grouping: Grouping) -> Groups {
@@ -235,7 +236,7 @@ fn find_offers(steps: [Step]) -> Offers {
     general = general_purpose(kind, step.settings)
     closest = closest_purpose(kind, step.settings)
     prove every purpose: Purpose {
-      serves(step, purpose) == (purpose == general or purpose == closest)
+      is_good_for(step, purpose) == (purpose == general or purpose == closest)
     }
 
     if closest != general { offers.get_or_insert(closest, []).push(index) }
@@ -245,10 +246,10 @@ fn find_offers(steps: [Step]) -> Offers {
   offers
 }
 
-fn needs_of(steps: [Step], index: Size, offers: Offers) -> List<Need> {
+fn choices_for(steps: [Step], index: Size, offers: Offers) -> List<Choice> {
   proved require index < steps.size and are_offers_of(steps, steps.size, offers)
   proved require steps[index].action is not :expose(_) or steps[index].settings.pointing is not none
-  claim are_needs_of(steps, index, result)
+  claim are_choices_for(steps, index, result)
 
   kinds: List<Kind> = match steps[index].action {
     :expose(_) => Kind.all
@@ -256,29 +257,29 @@ fn needs_of(steps: [Step], index: Size, offers: Offers) -> List<Need> {
     else => []
   }
 
-  kinds.filter_map(kind => find_need(steps, index, kind, offers))
+  kinds.filter_map(kind => choose(steps, index, kind, offers))
 }
 
 // Chooses the latest match before the step, or else the first one after it.
-fn find_need(steps: [Step], index: Size, kind: Kind, offers: Offers) -> Need? {
+fn choose(steps: [Step], index: Size, kind: Kind, offers: Offers) -> Choice? {
   proved require index < steps.size and are_offers_of(steps, steps.size, offers)
   proved require is_corrected_by(steps[index], kind)
   proved require kind is not :arc or steps[index].settings.pointing is not none
-  claim if result is some(need) {
-    need.kind == kind and is_chosen(steps, index, kind, need.step)
+  claim if result is some(choice) {
+    choice.kind == kind and is_chosen(steps, index, kind, choice.step)
   }
 
   claim every chosen in 0..steps.size {
-    if is_chosen(steps, index, kind, chosen) { result is some(need) and need.step == chosen }
+    if is_chosen(steps, index, kind, chosen) { result is some(choice) and choice.step == chosen }
   }
 
   settings = steps[index].settings
   prove every step in steps {
-    serves(step, closest_purpose(kind, settings)) == matches_closely(step, kind, steps[index])
+    is_good_for(step, closest_purpose(kind, settings)) == matches_closely(step, kind, steps[index])
   }
 
   prove every step in steps {
-    serves(step, general_purpose(kind, settings)) == matches(step, kind, steps[index])
+    is_good_for(step, general_purpose(kind, settings)) == matches(step, kind, steps[index])
   }
 
   closest = closest_purpose(kind, settings)
@@ -289,5 +290,5 @@ fn find_need(steps: [Step], index: Size, kind: Kind, offers: Offers) -> Need? {
   }
 
   earlier = candidates.partition_point(step => step < index)
-  Need { kind, step: if earlier > 0 { candidates[earlier - 1] } else { candidates[0] } }
+  Choice { kind, step: if earlier > 0 { candidates[earlier - 1] } else { candidates[0] } }
 }

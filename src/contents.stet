@@ -41,7 +41,7 @@ pub spec fn portion(night: Night, kinds: [Kind], exposures: Span, index: Int) ->
     and exposures.from < step.exposures_before < exposures.to
     and not is_shared(night.steps, kinds, step)
     and not serves_any(night.steps, index)
-  if is_needed(night, kinds, exposures, index)
+  if must_copy(night, kinds, exposures, index)
       or is_own(night, exposures, step)
       or is_wait_between {
     step
@@ -58,16 +58,21 @@ pub spec fn is_own(night: Night, exposures: Span, step: Step) -> Bool {
       and common(sequence.exposures.from, sequence.exposures.to, exposures) > 0)
 }
 
-// The block needs the step, however far that is from its exposures.
-pub spec fn is_needed(night: Night, kinds: [Kind], exposures: Span, index: Int) -> Bool {
-  is_copied(night, kinds, exposures, index) or any at, frame in night.steps {
-    (is_own(night, exposures, frame) or is_copied(night, kinds, exposures, at))
+// The block has to take the step, however far that is from its exposures.
+pub spec fn must_copy(night: Night, kinds: [Kind], exposures: Span, index: Int) -> Bool {
+  is_inherited_unshared(night, kinds, exposures, index) or any at, frame in night.steps {
+    (is_own(night, exposures, frame) or is_inherited_unshared(night, kinds, exposures, at))
       and settles(night.steps, index, frame)
   }
 }
 
 // The step is inherited, and isn't left to the calibration blocks.
-pub spec fn is_copied(night: Night, kinds: [Kind], exposures: Span, index: Int) -> Bool {
+pub spec fn is_inherited_unshared(
+  night: Night,
+  kinds: [Kind],
+  exposures: Span,
+  index: Int,
+) -> Bool {
   step = night.steps.get(index) else return false
   is_inherited(night, exposures, index) and not is_shared(night.steps, kinds, step)
 }
@@ -219,7 +224,7 @@ pub proof fn no_block_settles_in_vain(night: Night, kinds: [Kind], exposures: Sp
   }
 
   prove every at, frame in night.steps {
-    if (is_own(night, exposures, frame) or is_copied(night, kinds, exposures, at))
+    if (is_own(night, exposures, frame) or is_inherited_unshared(night, kinds, exposures, at))
         and settles(night.steps, wait, frame) {
       portion(night, kinds, exposures, at) is some(taken) and settles(night.steps, wait, taken)
     }

@@ -104,7 +104,7 @@ pub fn convert(
       and every block in result.blocks { block.is_self_contained(result.night, shared_kinds) }
   }
 
-  // Each shared frame that's needed is in one calibration block, which keeps the same rules.
+  // Each shared frame that's inherited is in one calibration block, which keeps the same rules.
   claim if succeeds {
     take_each_once(result.calibration_blocks, result.night, shared_kinds)
       and every block in result.calibration_blocks {

@@ -40,12 +40,12 @@ pub spec fn is_settling(steps: [Step], index: Int) -> Bool {
   settled_move(steps, index) is not none
 }
 
-// The wait is a settling wait of the frame's `point` or `offset` line, and the frame needs it.
+// The wait serves the frame: it's a settling wait of the frame's `point` or `offset` line.
 pub spec fn settles(steps: [Step], wait: Int, frame: Step) -> Bool {
   sees_light(frame) and settled_move(steps, wait) is some(move) and follows(frame, move)
 }
 
-// The step is a settling wait, and its line has a frame that needs it.
+// The step is a settling wait, and its line has a frame that it serves.
 pub spec fn serves_any(steps: [Step], wait: Int) -> Bool {
   any frame in steps { settles(steps, wait, frame) }
 }
@@ -118,8 +118,8 @@ pub fn Settling.has(self, step: Size) -> Bool { @all.has(step) }
 
 pub fn Settling.is_serving(self, step: Size) -> Bool { @serving.has(step) }
 
-// Returns the waits that a block needs if it takes these steps.
-pub fn Settling.needed_by(self, steps: [Step], taken: [Size]) -> Set<Size> {
+// Returns the settling waits that serve any of the taken steps.
+pub fn Settling.waits_serving(self, steps: [Step], taken: [Size]) -> Set<Size> {
   proved require @is_for(steps)
   claim every wait: Size {
     result.has(wait) == any index in taken {
@@ -139,7 +139,7 @@ fn waits_for(steps: [Step], waits: Map<Move, List<Size>>, taken: [Size]) -> Set<
   }
 
   // The shutter stays closed for a bias or a dark, so the telescope needn't be still.
-  var moves = Set<Move>(), needed = Set<Size>()
+  var moves = Set<Move>(), serving = Set<Size>()
   for done, index in taken {
     invariant every move: Move {
       moves.has(move) == any earlier in taken[..done] {
@@ -154,12 +154,12 @@ fn waits_for(steps: [Step], waits: Map<Move, List<Size>>, taken: [Size]) -> Set<
 
   for move in moves {
     invariant every wait: Size {
-      needed.has(wait)
+      serving.has(wait)
         == (settled_move(steps, wait) is some(its) and moves.has(its) and not _rest.has(its))
     }
 
-    if waits.get(move) is some(listed) { needed.extend(listed) }
+    if waits.get(move) is some(listed) { serving.extend(listed) }
   }
 
-  needed
+  serving
 }

@@ -1,9 +1,14 @@
 // Lemmas about the portions that a block gets of a night's steps.
 part of block
 
-spec fn are_needed(night: Night, kinds: [Kind], exposures: Span, indexes: Set<Size>) -> Bool {
+spec fn are_steps_to_copy(
+  night: Night,
+  kinds: [Kind],
+  exposures: Span,
+  indexes: Set<Size>,
+) -> Bool {
   every index in 0..night.steps.size {
-    indexes.has(index) == is_needed(night, kinds, exposures, index)
+    indexes.has(index) == must_copy(night, kinds, exposures, index)
   }
 }
 
@@ -37,26 +42,26 @@ proof fn none_picked(steps: [Step], indexes: Set<Size>, from: Int, middle: Int, 
   claim picked(steps, indexes, from, to) == picked(steps, indexes, from, middle)
 }
 
-// Away from its own exposures, a block that splits no sequence gets only what it needs.
+// Away from its own exposures, a block that splits no sequence gets only what it must copy.
 proof fn portions_from_afar(
   night: Night,
   kinds: [Kind],
   exposures: Span,
-  needed: Set<Size>,
+  to_copy: Set<Size>,
   from: Int,
   to: Int,
 ) {
   require 0 <= from <= to <= night.steps.size and night.permits_block(exposures)
-  require are_needed(night, kinds, exposures, needed)
+  require are_steps_to_copy(night, kinds, exposures, to_copy)
   require every index in from..to {
     night.steps[index].exposures_after() < exposures.from
       or night.steps[index].exposures_before > exposures.to
   }
 
-  claim portions(night, kinds, exposures, from, to) == picked(night.steps, needed, from, to)
+  claim portions(night, kinds, exposures, from, to) == picked(night.steps, to_copy, from, to)
 
   if from == to { return }
-  portions_from_afar(night, kinds, exposures, needed, from, to - 1)
+  portions_from_afar(night, kinds, exposures, to_copy, from, to - 1)
   last = night.steps[to - 1]
   if last.action is :expose(_) { science_is_not_inherited(night, exposures, to - 1) }
 }

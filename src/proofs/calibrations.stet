@@ -37,54 +37,58 @@ spec fn key_of(night: Night, grouping: Grouping, step: Step) -> GroupKey? {
   :batch(closest_purpose(kind, step.settings), step.exposures_before, step.sequence)
 }
 
-spec fn serves(step: Step, purpose: Purpose) -> Bool {
+spec fn is_good_for(step: Step, purpose: Purpose) -> Bool {
   opaque
   step.action is :calibrate(kind, _)
     and (purpose == general_purpose(kind, step.settings)
       or purpose == closest_purpose(kind, step.settings))
 }
 
-// For each purpose, the offers list in order just the steps before `end` that serve it.
+// For each purpose, the offers list in order just the steps before `end` that are good for it.
 spec fn are_offers_of(steps: [Step], end: Int, offers: Offers) -> Bool {
   (every purpose, listed in offers {
     listed.size > 0
-      and (every at in listed { at < end and at < steps.size and serves(steps[at], purpose) })
+      and (every at in listed {
+        at < end and at < steps.size and is_good_for(steps[at], purpose)
+      })
       and every later in 0..listed.size {
         every earlier in 0..later { listed[earlier] < listed[later] }
       }
   })
     and every purpose: Purpose {
       every at in 0..steps.size {
-        if at < end and serves(steps[at], purpose) {
+        if at < end and is_good_for(steps[at], purpose) {
           offers.get(purpose) is some(listed) and listed.has(at)
         }
       }
     }
 }
 
-// The needs are just the calibrations that are chosen for the frame.
-spec fn are_needs_of(steps: [Step], frame: Int, needs: [Need]) -> Bool {
+// The choices are just the calibrations that are chosen for the frame.
+spec fn are_choices_for(steps: [Step], frame: Int, choices: [Choice]) -> Bool {
   opaque
-  (every need in needs { is_chosen(steps, frame, need.kind, need.step) })
+  (every choice in choices { is_chosen(steps, frame, choice.kind, choice.step) })
     and every kind in Kind.all {
       every chosen in 0..steps.size {
         if is_chosen(steps, frame, kind, chosen) {
-          any need in needs { need.kind == kind and need.step == chosen }
+          any choice in choices { choice.kind == kind and choice.step == chosen }
         }
       }
     }
 }
 
-// One of the step's needs is in this group.
-spec fn Calibrations.uses(self, groups: Groups, step: Size, group: Size) -> Bool {
-  step < @needs.size and any need in @needs[step] {
-    groups.of_step.get(need.step) is some(some(its)) and its == group
+// One of the step's choices is in this group.
+spec fn Calibrations.chooses_from(self, groups: Groups, step: Size, group: Size) -> Bool {
+  step < @choices.size and any choice in @choices[step] {
+    groups.of_step.get(choice.step) is some(some(its)) and its == group
   }
 }
 
-// The other step is in one of the groups that this step needs.
+// The other step is in one of the groups that this step chooses from.
 spec fn Calibrations.reach(self, groups: Groups, step: Size, other: Size) -> Bool {
-  any group in 0..groups.members.size { @uses(groups, step, group) and groups.has(group, other) }
+  any group in 0..groups.members.size {
+    @chooses_from(groups, step, group) and groups.has(group, other)
+  }
 }
 
 proof fn reaches_what_is_brought(

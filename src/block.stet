@@ -112,7 +112,7 @@ fn steps_to_copy(
   }
 
   nearby = night.steps_around(exposures)
-  var to_copy = inherited_steps(night, calibrations, exposures)
+  var to_copy = inherited_calibrations(night, calibrations, exposures)
   to_copy.retain(index => not sharing.has(night.steps[index]))
   prove every index in 0..night.steps.size {
     to_copy.has(index) == is_inherited_unshared(night, sharing.kinds, exposures, index)
@@ -140,7 +140,11 @@ fn is_in_own_sequence(night: Night, step: Step, exposures: Span) -> Bool {
   step.sequence is some(index) and night.sequences[index].exposures.overlap(exposures) > 0
 }
 
-pub fn inherited_steps(night: Night, calibrations: Calibrations, exposures: Span) -> Set<Size> {
+pub fn inherited_calibrations(
+  night: Night,
+  calibrations: Calibrations,
+  exposures: Span,
+) -> Set<Size> {
   require 0 <= exposures.from < exposures.to <= night.exposure_count
   proved require calibrations.are_for(night)
   claim every index: Size { result.has(index) == is_inherited(night, exposures, index) }

@@ -1,5 +1,5 @@
 // Chooses where to cut the shared calibrations that a night's exposures inherit.
-import ./block { inherited_steps }
+import ./block { inherited_calibrations }
 import ./calibration_block { CalibrationBlock }
 import ./calibration_contents { are_uncuttable, is_due }
 import ./calibrations { Calibrations }
@@ -54,7 +54,8 @@ pub fn cut(
   claim if sharing.kinds.is_empty() { result.is_empty() }
 
   if not sharing.is_on() or night.exposure_count == 0 { return [] }
-  inherited = inherited_steps(night, calibrations, Span { from: 0, to: night.exposure_count })
+  inherited =
+    inherited_calibrations(night, calibrations, Span { from: 0, to: night.exposure_count })
   var blocks = List<CalibrationBlock>()
   for done, kind in Kind.all {
     invariant every index, step in night.steps {

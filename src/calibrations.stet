@@ -2,7 +2,7 @@
 part proofs/calibrations
 
 import ./inheritance {
-  brings, goes_with, inherits, is_candidate, is_chosen, is_corrected_by, is_in_chosen_set,
+  brings, is_copied_with, inherits, is_candidate, is_chosen, is_corrected_by, is_in_chosen_set,
   is_in_set_of, matches, matches_closely,
 }
 import ./night { Night, Step, exposures_of, step_has_its_exposures }

@@ -100,7 +100,7 @@ pub fn convert(
 
   // Each block has just the calibrations and waits that go with its exposures.
   claim if succeeds and syntax.read_script(script) returns lines {
-    result.night.follows(lines)
+    result.night.is_for(lines)
       and every block in result.blocks { block.is_self_contained(result.night, shared_kinds) }
   }
 

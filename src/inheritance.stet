@@ -54,7 +54,7 @@ pub spec fn is_in_set_of(calibration: Step, other: Step) -> Bool {
 }
 
 // The other step is in the calibration's set, or in its sequence if that has no science.
-pub spec fn goes_with(night: Night, calibration: Step, other: Step) -> Bool {
+pub spec fn is_copied_with(night: Night, calibration: Step, other: Step) -> Bool {
   if calibration.action is not :calibrate(_, _) { return false }
   if calibration.sequence is some(index)
       and night.sequences.get(index) is some(sequence)
@@ -82,7 +82,7 @@ pub spec fn brings(night: Night, frame: Int, step: Int) -> Bool {
   0 <= step < night.steps.size and any kind in Kind.all {
     any chosen in 0..night.steps.size {
       is_chosen(night.steps, frame, kind, chosen)
-        and goes_with(night, night.steps[chosen], night.steps[step])
+        and is_copied_with(night, night.steps[chosen], night.steps[step])
     }
   }
 }

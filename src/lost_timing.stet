@@ -75,21 +75,21 @@ spec fn is_dropped(steps: [Step], blocks: [List<Line>], wait: Int) -> Bool {
     or (step.action is :wait(_) and not any block in blocks { holds(block, step.line) })
 }
 
-// The wait goes with the calibration, and some block takes that without waiting.
+// The wait is a pause for the calibration, and some block takes that without waiting.
 spec fn is_parted(steps: [Step], blocks: [List<Line>], wait: Int, calibration: Int) -> Bool {
   0 <= wait < steps.size
     and 0 <= calibration < steps.size
     and steps[wait].action is :wait(_)
     and steps[calibration].action is :calibrate(_, _)
     and not is_dropped(steps, blocks, wait)
-    and goes_with(steps, wait, calibration)
+    and is_pause_for(steps, wait, calibration)
     and any block in blocks {
       holds(block, steps[calibration].line) and not holds(block, steps[wait].line)
     }
 }
 
-// A wait goes with the next frame, and with the last one too unless it's there for settling.
-spec fn goes_with(steps: [Step], wait: Int, frame: Int) -> Bool {
+// A wait is a pause for the next frame, and for the last one too unless it's there for settling.
+spec fn is_pause_for(steps: [Step], wait: Int, frame: Int) -> Bool {
   if wait < frame { return has_no_frame(steps, wait + 1, frame) }
   has_no_frame(steps, frame + 1, wait) and not is_settling(steps, wait)
 }
@@ -163,7 +163,7 @@ fn lost_waits(
       :wait_until(_) => losses.push(:dropped_wait(index))
       :wait(_) if not usage.has(step) => losses.push(:dropped_wait(index))
       :wait(_) => {
-        parted = frames_with(steps, settling, frames, index).filter(
+        parted = frames_paused_for(steps, settling, frames, index).filter(
           frame => steps[frame].action is :calibrate(_, _) and usage.has_without(steps[frame], step)
         )
         prove every frame: Size { parted.has(frame) == is_parted(steps, all, index, frame) }
@@ -197,12 +197,12 @@ fn frames_among(steps: [Step]) -> List<Size> {
   frames
 }
 
-// Returns the frames that a wait goes with, the earlier first.
-fn frames_with(steps: [Step], settling: Settling, frames: [Size], wait: Size) -> List<Size> {
+// Returns the frames that a wait is a pause for, the earlier first.
+fn frames_paused_for(steps: [Step], settling: Settling, frames: [Size], wait: Size) -> List<Size> {
   proved require settling.is_for(steps) and are_frames_of(steps, frames)
   proved require wait < steps.size and not is_frame(steps[wait])
   claim every frame: Size {
-    result.has(frame) == (frames.has(frame) and goes_with(steps, wait, frame))
+    result.has(frame) == (frames.has(frame) and is_pause_for(steps, wait, frame))
   }
 
   next = frames.partition_point(frame => frame < wait)

@@ -113,7 +113,7 @@ spec fn has_science(steps: [Step], sequence: Int) -> Bool {
 }
 
 // The steps are the script's actions, each with the original settings that it depends on.
-pub spec fn Night.follows(self, lines: [Line]) -> Bool {
+pub spec fn Night.is_for(self, lines: [Line]) -> Bool {
   opaque
   record_actions(@steps, actions_performed(Settings {}, lines))
     and record_extents(@sequences, sequence_extents(lines))
@@ -176,7 +176,7 @@ pub proof fn step_has_its_exposures(steps: [Step], index: Int) {
 
 pub fn Night.new(lines: [Line]) -> Night {
   claim succeeds == is_valid(lines)
-  claim if succeeds { result.follows(lines) }
+  claim if succeeds { result.is_for(lines) }
   claim if succeeds {
     exposures_of(result.steps) == exposures_taken(Settings {}, lines)
   }

@@ -1,5 +1,5 @@
 // Chooses where to cut a night, and which blocks to withhold.
-import ./block { Block, inherited_steps }
+import ./block { Block, inherited_calibrations }
 import ./calibration_block { CalibrationBlock }
 import ./calibration_contents { is_due }
 import ./calibration_plan { frames_taken, is_sound, take_each_once }
@@ -133,7 +133,7 @@ fn Planner.needs_among(self, holders: Holders, block: Block) -> Runs {
   }
 
   if holders.is_empty() { return Runs([]) }
-  holders.of_any(inherited_steps(@night, @calibrations, block.exposures).keys())
+  holders.of_any(inherited_calibrations(@night, @calibrations, block.exposures).keys())
 }
 
 // Each block begins where the one before it ends, so they hold each exposure up to `end` once.

@@ -9,7 +9,7 @@ const longest_settling_wait = 120s
 type Move = point(Int) | offset(Int)
 
 // The step comes after this line, and before the next one that undoes it.
-spec fn follows(step: Step, move: Move) -> Bool {
+spec fn is_under(step: Step, move: Move) -> Bool {
   match move {
     :point(number) => number > 0 and step.points_before == number
     :offset(number) => number > 0 and step.moves_before == number
@@ -17,13 +17,13 @@ spec fn follows(step: Step, move: Move) -> Bool {
 }
 
 // The step is a short wait that follows the line, with no frame between them.
-spec fn is_pause_after(steps: [Step], index: Int, move: Move) -> Bool {
+spec fn is_short_wait_after(steps: [Step], index: Int, move: Move) -> Bool {
   step = steps.get(index) else return false
   step.action is :wait(duration)
     and duration <= 120s
-    and follows(step, move)
+    and is_under(step, move)
     and every earlier in 0..index {
-      if follows(steps[earlier], move) { not is_frame(steps[earlier]) }
+      if is_under(steps[earlier], move) { not is_frame(steps[earlier]) }
     }
 }
 
@@ -32,8 +32,8 @@ spec fn settled_move(steps: [Step], index: Int) -> Move? {
   step = try steps.get(index)
   point = Move.point(step.points_before)
   offset = Move.offset(step.moves_before)
-  if is_pause_after(steps, index, point) { return point }
-  if is_pause_after(steps, index, offset) { offset } else { none }
+  if is_short_wait_after(steps, index, point) { return point }
+  if is_short_wait_after(steps, index, offset) { offset } else { none }
 }
 
 pub spec fn is_settling(steps: [Step], index: Int) -> Bool {
@@ -42,7 +42,7 @@ pub spec fn is_settling(steps: [Step], index: Int) -> Bool {
 
 // The wait serves the frame: it's a settling wait of the frame's `point` or `offset` line.
 pub spec fn settles(steps: [Step], wait: Int, frame: Step) -> Bool {
-  sees_light(frame) and settled_move(steps, wait) is some(move) and follows(frame, move)
+  sees_light(frame) and settled_move(steps, wait) is some(move) and is_under(frame, move)
 }
 
 // The step is a settling wait, and its line has a frame that it serves.
@@ -85,7 +85,7 @@ pub fn Settling.new(steps: [Step]) -> Settling {
     invariant every wait: Size { all.has(wait) == (wait < index and is_settling(steps, wait)) }
     invariant every move: Move {
       with_frames.has(move)
-        == any earlier in 0..index { follows(steps[earlier], move) and is_frame(steps[earlier]) }
+        == any earlier in 0..index { is_under(steps[earlier], move) and is_frame(steps[earlier]) }
     }
 
     if step.action.takes_frames() { with_frames.extend(moves_of(step)) }
@@ -106,7 +106,7 @@ pub fn Settling.new(steps: [Step]) -> Settling {
 
 // Returns the lines that put the telescope where it is for this step, the `point` line first.
 fn moves_of(step: Step) -> List<Move> {
-  claim every move: Move { result.has(move) == follows(step, move) }
+  claim every move: Move { result.has(move) == is_under(step, move) }
 
   var moves = List<Move>()
   if step.points_before > 0 { moves.push(:point(step.points_before)) }
@@ -143,7 +143,7 @@ fn waits_for(steps: [Step], waits: Map<Move, List<Size>>, taken: [Size]) -> Set<
   for done, index in taken {
     invariant every move: Move {
       moves.has(move) == any earlier in taken[..done] {
-        steps.get(earlier) is some(frame) and sees_light(frame) and follows(frame, move)
+        steps.get(earlier) is some(frame) and sees_light(frame) and is_under(frame, move)
       }
     }
 

@@ -16,7 +16,7 @@ spec fn Groups.are_for(self, night: Night, grouping: Grouping) -> Bool {
 spec fn are_grouped(night: Night, grouping: Grouping, calibration: Step, other: Step) -> Bool {
   match grouping {
     :sets => is_in_set_of(calibration, other)
-    :copies => goes_with(night, calibration, other)
+    :copies => is_copied_with(night, calibration, other)
   }
 }
 

@@ -5,10 +5,12 @@ import ./night { Step, is_frame }
 // A longer wait is there for something else, such as a target that has yet to rise.
 const longest_settling_wait = 120s
 
-// A `point` line, by its steps' `points_before`, or an `offset` line, by their `moves_before`.
+// A line that sets the pointing, by its steps' `points_before`, or one that sets the offset, by
+// their `moves_before`. A `point` line is both, since it clears the offset. But its `offset` move
+// never has a wait: any that could settle it settles the `point` move too, which is tried first.
 type Move = point(Int) | offset(Int)
 
-// The step comes after this line, and before the next one that undoes it.
+// The step comes after the move's line, and before the next one that undoes it.
 spec fn is_under(step: Step, move: Move) -> Bool {
   match move {
     :point(number) => number > 0 and step.points_before == number
@@ -16,7 +18,7 @@ spec fn is_under(step: Step, move: Move) -> Bool {
   }
 }
 
-// The step is a short wait that follows the line, with no frame between them.
+// The step is a short wait that follows the move, with no frame between them.
 spec fn is_short_wait_after(steps: [Step], index: Int, move: Move) -> Bool {
   step = steps.get(index) else return false
   step.action is :wait(duration)
@@ -27,7 +29,7 @@ spec fn is_short_wait_after(steps: [Step], index: Int, move: Move) -> Bool {
     }
 }
 
-// The line that the step is a settling wait of. If it could be either, it's the `point` line.
+// The move that the step is a settling wait of. If it could be either, it's the `point` move.
 spec fn settled_move(steps: [Step], index: Int) -> Move? {
   step = try steps.get(index)
   point = Move.point(step.points_before)
@@ -104,7 +106,7 @@ pub fn Settling.new(steps: [Step]) -> Settling {
   }
 }
 
-// Returns the lines that put the telescope where it is for this step, the `point` line first.
+// Returns the moves that put the telescope where it is for this step, the `point` move first.
 fn moves_of(step: Step) -> List<Move> {
   claim every move: Move { result.has(move) == is_under(step, move) }
 

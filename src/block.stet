@@ -1,9 +1,10 @@
 // Builds the self-contained block for a span of a night's science exposures.
 part proofs/block
 
-import ./calibrations { Calibrations, gives_what_is_inherited }
+import ./analysis { Analysis }
+import ./calibrations { gives_what_is_inherited }
 import ./contents {
-  carry_out, contents, is_inherited_unshared, is_inherited, must_copy, is_own, portion, portions,
+  carry_out, contents, is_inherited, is_inherited_unshared, is_own, must_copy, portion, portions,
   takes_any, without_times_of_day,
 }
 import ./inheritance { inherits }
@@ -12,8 +13,6 @@ import ./script {
   Count, Kind, Line, actions_performed, exposures_taken, has_open_sequence, settings_after,
 }
 import ./settings { Change, Settings }
-import ./settling { Settling }
-import ./sharing { Sharing }
 
 pub type Block { pub readonly exposures: Span, pub readonly lines: List<Line> }
   // The queue may start a block at any hour, so one that waited for the clock would stall it.
@@ -35,87 +34,67 @@ pub spec fn Block.is_self_contained(self, night: Night, kinds: [Kind]) -> Bool {
   }
 }
 
-pub fn Block.new(
-  night: Night,
-  calibrations: Calibrations,
-  settling: Settling,
-  sharing: Sharing,
-  exposures: Span,
-) -> Block {
-  require 0 <= exposures.from < exposures.to <= night.exposure_count
-  proved require calibrations.are_for(night)
-    and settling.is_for(night.steps)
-    and sharing.is_for(night)
-  claim result.exposures == exposures and result.is_faithful(night)
-  claim if night.permits_block(exposures) { result.is_self_contained(night, sharing.kinds) }
+pub fn Block.new(analysis: Analysis, exposures: Span) -> Block {
+  require 0 <= exposures.from < exposures.to <= analysis.night.exposure_count
+  claim result.exposures == exposures and result.is_faithful(analysis.night)
+  claim if analysis.night.permits_block(exposures) {
+    result.is_self_contained(analysis.night, analysis.sharing.kinds)
+  }
 
-  to_copy = steps_to_copy(night, calibrations, settling, sharing, exposures)
-  Block { exposures, lines: with_setup(steps_for(night, settling, sharing, exposures, to_copy)) }
+  to_copy = steps_to_copy(analysis, exposures)
+  Block { exposures, lines: with_setup(steps_for(analysis, exposures, to_copy)) }
 }
 
 // The steps keep the script's order, so a calibration stays on the same side of its exposures.
-fn steps_for(
-  night: Night,
-  settling: Settling,
-  sharing: Sharing,
-  exposures: Span,
-  to_copy: Set<Size>,
-) -> List<Step> {
-  require 0 <= exposures.from < exposures.to <= night.exposure_count
-  proved require settling.is_for(night.steps) and sharing.is_for(night)
-  claim exposures_of(result) == exposures_of(night.steps)[exposures.from..exposures.to]
-  claim if night.permits_block(exposures)
-      and are_steps_to_copy(night, sharing.kinds, exposures, to_copy) {
-    result == portions(night, sharing.kinds, exposures, 0, night.steps.size)
+fn steps_for(analysis: Analysis, exposures: Span, to_copy: Set<Size>) -> List<Step> {
+  require 0 <= exposures.from < exposures.to <= analysis.night.exposure_count
+  claim exposures_of(result) == exposures_of(analysis.night.steps)[exposures.from..exposures.to]
+  claim if analysis.night.permits_block(exposures)
+      and are_steps_to_copy(analysis, exposures, to_copy) {
+    result
+      == portions(analysis.night, analysis.sharing.kinds, exposures, 0, analysis.night.steps.size)
   }
 
+  night = analysis.night
+  spec kinds = analysis.sharing.kinds
   nearby = night.steps_around(exposures)
   earlier = copies(night, to_copy, Span { from: 0, to: nearby.from })
-  own = own_steps(night, settling, sharing, exposures, nearby, to_copy)
+  own = own_steps(analysis, exposures, nearby, to_copy)
   later = copies(night, to_copy, Span { from: nearby.to, to: night.steps.size })
 
   // The copies have no science, so joining them on adds none.
   proof exposures_of_join(earlier, own)
   proof exposures_of_join(earlier + own, later)
 
-  prove if night.permits_block(exposures)
-      and are_steps_to_copy(night, sharing.kinds, exposures, to_copy) {
-    earlier == portions(night, sharing.kinds, exposures, 0, nearby.from)
-      and later == portions(night, sharing.kinds, exposures, nearby.to, night.steps.size)
+  prove if night.permits_block(exposures) and are_steps_to_copy(analysis, exposures, to_copy) {
+    earlier == portions(night, kinds, exposures, 0, nearby.from)
+      and later == portions(night, kinds, exposures, nearby.to, night.steps.size)
   } by {
-    portions_from_afar(night, sharing.kinds, exposures, to_copy, 0, nearby.from)
+    portions_from_afar(analysis, exposures, to_copy, 0, nearby.from)
 
     // The same holds for the steps after the exposures.
-    portions_from_afar(night, sharing.kinds, exposures, to_copy, nearby.to, night.steps.size)
+    portions_from_afar(analysis, exposures, to_copy, nearby.to, night.steps.size)
   }
 
-  proof portions_join(night, sharing.kinds, exposures, 0, nearby.from, nearby.to)
-  proof portions_join(night, sharing.kinds, exposures, 0, nearby.to, night.steps.size)
+  proof portions_join(night, kinds, exposures, 0, nearby.from, nearby.to)
+  proof portions_join(night, kinds, exposures, 0, nearby.to, night.steps.size)
   earlier + own + later
 }
 
 // Returns the calibrations and settling waits that the block takes, wherever they are in the night.
 // The waits are found last, since they're for every frame that it takes.
-fn steps_to_copy(
-  night: Night,
-  calibrations: Calibrations,
-  settling: Settling,
-  sharing: Sharing,
-  exposures: Span,
-) -> Set<Size> {
-  require 0 <= exposures.from < exposures.to <= night.exposure_count
-  proved require calibrations.are_for(night)
-    and settling.is_for(night.steps)
-    and sharing.is_for(night)
-  claim if night.permits_block(exposures) {
-    are_steps_to_copy(night, sharing.kinds, exposures, result)
+fn steps_to_copy(analysis: Analysis, exposures: Span) -> Set<Size> {
+  require 0 <= exposures.from < exposures.to <= analysis.night.exposure_count
+  claim if analysis.night.permits_block(exposures) {
+    are_steps_to_copy(analysis, exposures, result)
   }
 
+  night = analysis.night
   nearby = night.steps_around(exposures)
-  var to_copy = inherited_calibrations(night, calibrations, exposures)
-  to_copy.retain(index => not sharing.has(night.steps[index]))
+  var to_copy = inherited_calibrations(analysis, exposures)
+  to_copy.retain(index => not analysis.sharing.has(night.steps[index]))
   prove every index in 0..night.steps.size {
-    to_copy.has(index) == is_inherited_unshared(night, sharing.kinds, exposures, index)
+    to_copy.has(index) == is_inherited_unshared(night, analysis.sharing.kinds, exposures, index)
   }
 
   var taken = to_copy.keys()
@@ -132,7 +111,7 @@ fn steps_to_copy(
     }
   }
 
-  to_copy.add_all(settling.waits_serving(night.steps, taken))
+  to_copy.add_all(analysis.settling.waits_serving(night.steps, taken))
   to_copy
 }
 
@@ -140,15 +119,13 @@ fn is_in_own_sequence(night: Night, step: Step, exposures: Span) -> Bool {
   step.sequence is some(index) and night.sequences[index].exposures.overlap(exposures) > 0
 }
 
-pub fn inherited_calibrations(
-  night: Night,
-  calibrations: Calibrations,
-  exposures: Span,
-) -> Set<Size> {
-  require 0 <= exposures.from < exposures.to <= night.exposure_count
-  proved require calibrations.are_for(night)
-  claim every index: Size { result.has(index) == is_inherited(night, exposures, index) }
+pub fn inherited_calibrations(analysis: Analysis, exposures: Span) -> Set<Size> {
+  require 0 <= exposures.from < exposures.to <= analysis.night.exposure_count
+  claim every index: Size {
+    result.has(index) == is_inherited(analysis.night, exposures, index)
+  }
 
+  night = analysis.night
   nearby = night.steps_around(exposures)
   var science = List<Size>()
   for index in nearby.from..nearby.to {
@@ -161,13 +138,13 @@ pub fn inherited_calibrations(
 
   prove every step in science {
     every index: Size {
-      calibrations.give(step, index) == inherits(night, step, index)
+      analysis.calibrations.give(step, index) == inherits(night, step, index)
     }
   } by {
-    gives_what_is_inherited(calibrations, night, step, index)
+    gives_what_is_inherited(analysis.calibrations, night, step, index)
   }
 
-  calibrations.inherited_by(science)
+  analysis.calibrations.inherited_by(science)
 }
 
 // Returns the steps to copy from a part of the night.
@@ -203,24 +180,18 @@ fn copies(night: Night, to_copy: Set<Size>, within: Span) -> List<Step> {
   steps
 }
 
-fn own_steps(
-  night: Night,
-  settling: Settling,
-  sharing: Sharing,
-  exposures: Span,
-  nearby: Span,
-  to_copy: Set<Size>,
-) -> List<Step> {
-  require 0 <= exposures.from < exposures.to <= night.exposure_count
-  proved require settling.is_for(night.steps) and sharing.is_for(night)
-  proved require 0 <= nearby.from <= nearby.to <= night.steps.size
-  proved require exposures_of(night.steps[..nearby.from]).size <= exposures.from
-  proved require exposures_of(night.steps[..nearby.to]).size >= exposures.to
-  claim exposures_of(result) == exposures_of(night.steps)[exposures.from..exposures.to]
-  claim if are_steps_to_copy(night, sharing.kinds, exposures, to_copy) {
-    result == portions(night, sharing.kinds, exposures, nearby.from, nearby.to)
+fn own_steps(analysis: Analysis, exposures: Span, nearby: Span, to_copy: Set<Size>) -> List<Step> {
+  require 0 <= exposures.from < exposures.to <= analysis.night.exposure_count
+  proved require 0 <= nearby.from <= nearby.to <= analysis.night.steps.size
+  proved require exposures_of(analysis.night.steps[..nearby.from]).size <= exposures.from
+  proved require exposures_of(analysis.night.steps[..nearby.to]).size >= exposures.to
+  claim exposures_of(result) == exposures_of(analysis.night.steps)[exposures.from..exposures.to]
+  claim if are_steps_to_copy(analysis, exposures, to_copy) {
+    result == portions(analysis.night, analysis.sharing.kinds, exposures, nearby.from, nearby.to)
   }
 
+  night = analysis.night
+  spec kinds = analysis.sharing.kinds
   var steps = List<Step>()
   for index in nearby.from..nearby.to {
     // So far, the block has those of its exposures that come before this step.
@@ -232,14 +203,14 @@ fn own_steps(
     }
 
     // It has its portion of every other step so far, too.
-    invariant if are_steps_to_copy(night, sharing.kinds, exposures, to_copy) {
-      steps == portions(night, sharing.kinds, exposures, nearby.from, index)
+    invariant if are_steps_to_copy(analysis, exposures, to_copy) {
+      steps == portions(night, kinds, exposures, nearby.from, index)
     }
 
     proof step_has_its_exposures(night.steps, index)
-    kept = portion_of(night, settling, sharing, index, exposures, to_copy.has(index))
-    prove if are_steps_to_copy(night, sharing.kinds, exposures, to_copy) {
-      kept == portion(night, sharing.kinds, exposures, index)
+    kept = portion_of(analysis, index, exposures, to_copy.has(index))
+    prove if are_steps_to_copy(analysis, exposures, to_copy) {
+      kept == portion(night, kinds, exposures, index)
     }
 
     if kept is some(step) { steps.push(step) }
@@ -249,14 +220,8 @@ fn own_steps(
 }
 
 // Returns the part of a step that falls to the block with these exposures.
-fn portion_of(
-  night: Night,
-  settling: Settling,
-  sharing: Sharing,
-  index: Size,
-  exposures: Span,
-  is_to_copy: Bool,
-) -> Step? {
+fn portion_of(analysis: Analysis, index: Size, exposures: Span, is_to_copy: Bool) -> Step? {
+  night = analysis.night
   step = night.steps[index]
   is_kept = is_to_copy or is_in_own_sequence(night, step, exposures)
   match step.action {
@@ -266,17 +231,17 @@ fn portion_of(
     }
     :calibrate(_, _) | :begin_sequence | :end_sequence => if is_kept { step } else { none }
     :wait(_) | :wait_until(_) => {
-      is_between = exposures.is_split_by(step.exposures_before) and not sharing.has(step)
+      is_between = exposures.is_split_by(step.exposures_before) and not analysis.sharing.has(step)
 
       // A wait that serves some frames is only worth its slew to a block that takes one of them.
-      if is_kept or (is_between and not settling.is_serving(index)) { step } else { none }
+      if is_kept or (is_between and not analysis.settling.is_serving(index)) { step } else { none }
     }
   }
 }
 
 // Puts the changes of settings for each step in front of it, assuming nothing about the telescope.
 // A wait for a time of day is left out, since the queue decides when a block runs.
-// Each line gets the number of the script's line that it serves.
+// Each line gets the number of the script's line that it's there for.
 pub fn with_setup(steps: [Step]) -> List<Line> {
   proved require every exposure in exposures_of(steps) { exposure.is_complete() }
   claim every start: Settings { exposures_taken(start, result) == exposures_of(steps) }

@@ -1,9 +1,7 @@
 import ./samples { commands_of, night_of, point_a, point_b, preamble }
 
 fn block_of(commands: Str, from: Int, to: Int, shared_kinds: [Kind] = []) -> Text {
-  night = night_of(commands)
-  sharing = Sharing(night, shared_kinds)
-  block = Block(night, Calibrations(night), Settling(night.steps), sharing, Span { from, to })
+  block = Block(Analysis(night_of(commands), shared_kinds), Span { from, to })
   commands_of(block.lines)
 }
 

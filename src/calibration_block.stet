@@ -1,4 +1,5 @@
 // Builds a self-contained block of shared calibrations.
+import ./analysis { Analysis }
 import ./block { with_setup }
 import ./calibration_contents {
   are_calibrations_of, are_uncuttable, keep_sequences_whole, portion, portions,
@@ -7,7 +8,6 @@ import ./contents { carry_out, without_times_of_day }
 import ./night { Night, Span, Step, exposures_of }
 import ./script { Kind, Line, actions_performed, exposures_taken }
 import ./settings { Settings }
-import ./settling { Settling }
 import ./units { Frames, Units }
 
 pub type CalibrationBlock {
@@ -42,31 +42,27 @@ pub spec fn CalibrationBlock.is_cut_from(self, night: Night, all: Units) -> Bool
   }
 }
 
-pub fn CalibrationBlock.new(
-  night: Night,
-  settling: Settling,
-  units: Units,
-  span: Span,
-) -> CalibrationBlock {
-  proved require settling.is_for(night.steps) and units.are_for(night) and 0 <= span.from < span.to
+pub fn CalibrationBlock.new(analysis: Analysis, units: Units, span: Span) -> CalibrationBlock {
+  proved require units.are_for(analysis.night) and 0 <= span.from < span.to
   claim result.units == span
-    and result.is_cut_from(night, units)
-    and result.is_self_contained(night)
-  claim if span.to == span.from + 1 { are_uncuttable(night, result.frames) }
+    and result.is_cut_from(analysis.night, units)
+    and result.is_self_contained(analysis.night)
+  claim if span.to == span.from + 1 { are_uncuttable(analysis.night, result.frames) }
 
-  frames = units.frames_in(night, span)
-  lines = with_setup(steps_for(night, settling, frames))
+  frames = units.frames_in(analysis.night, span)
+  lines = with_setup(steps_for(analysis, frames))
   CalibrationBlock { kind: units.kind, units: span, frames, lines }
 }
 
 pub fn CalibrationBlock.frame_count(self) -> Int { @frames.values().sum() }
 
-fn steps_for(night: Night, settling: Settling, frames: Frames) -> List<Step> {
-  proved require settling.is_for(night.steps) and are_calibrations_of(night, frames)
+fn steps_for(analysis: Analysis, frames: Frames) -> List<Step> {
+  proved require are_calibrations_of(analysis.night, frames)
   claim exposures_of(result).size == 0
-  claim result == portions(night, frames, night.steps.size)
+  claim result == portions(analysis.night, frames, analysis.night.steps.size)
 
-  var to_copy = settling.waits_serving(night.steps, frames.keys())
+  night = analysis.night
+  var to_copy = analysis.settling.waits_serving(night.steps, frames.keys())
   to_copy.extend(frames.keys())
   indexes = to_copy.keys().sorted()
   prove every index: Size {

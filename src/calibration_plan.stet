@@ -1,12 +1,10 @@
 // Chooses where to cut the shared calibrations that a night's exposures inherit.
+import ./analysis { Analysis }
 import ./block { inherited_calibrations }
 import ./calibration_block { CalibrationBlock }
 import ./calibration_contents { are_uncuttable, is_due }
-import ./calibrations { Calibrations }
 import ./night { Night, Span }
 import ./script { Kind }
-import ./settling { Settling }
-import ./sharing { Sharing }
 import ./timing { Overheads, is_within }
 import ./units { Units }
 
@@ -38,56 +36,45 @@ pub spec fn is_sound(
 }
 
 // Returns all of the night's calibration blocks in order, including those that don't fit.
-pub fn cut(
-  night: Night,
-  calibrations: Calibrations,
-  settling: Settling,
-  sharing: Sharing,
-  limit: Duration,
-  overheads: Overheads,
-) -> List<CalibrationBlock> {
-  proved require calibrations.are_for(night)
-    and settling.is_for(night.steps)
-    and sharing.is_for(night)
-  claim take_each_once(result, night, sharing.kinds)
-  claim every block in result { is_sound(block, night, limit, overheads) }
-  claim if sharing.kinds.is_empty() { result.is_empty() }
+pub fn cut(analysis: Analysis, limit: Duration, overheads: Overheads) -> List<CalibrationBlock> {
+  claim take_each_once(result, analysis.night, analysis.sharing.kinds)
+  claim every block in result { is_sound(block, analysis.night, limit, overheads) }
+  claim if analysis.sharing.kinds.is_empty() { result.is_empty() }
 
-  if not sharing.is_on() or night.exposure_count == 0 { return [] }
-  inherited =
-    inherited_calibrations(night, calibrations, Span { from: 0, to: night.exposure_count })
+  night = analysis.night
+  if not analysis.sharing.is_on() or night.exposure_count == 0 { return [] }
+  inherited = inherited_calibrations(analysis, Span { from: 0, to: night.exposure_count })
   var blocks = List<CalibrationBlock>()
   for done, kind in Kind.all {
     invariant every index, step in night.steps {
-      if is_due(night, sharing.kinds, index)
-          and any earlier in Kind.all[..done] { sharing.assigns(step, earlier) } {
+      if is_due(night, analysis.sharing.kinds, index)
+          and any earlier in Kind.all[..done] { analysis.sharing.assigns(step, earlier) } {
         frames_taken(blocks, index) == step.action.calibration_count()
       } else {
         frames_taken(blocks, index) == 0 and every block in blocks { not block.frames.has(index) }
       }
     }
 
-    units = Units(night, sharing, inherited, kind)
-    blocks.append(cut_units(night, settling, units, limit, overheads))
+    units = Units(night, analysis.sharing, inherited, kind)
+    blocks.append(cut_units(analysis, units, limit, overheads))
   }
 
   blocks
 }
 
 fn cut_units(
-  night: Night,
-  settling: Settling,
+  analysis: Analysis,
   units: Units,
   limit: Duration,
   overheads: Overheads,
 ) -> List<CalibrationBlock> {
-  proved require settling.is_for(night.steps) and units.are_for(night)
-  claim every block in result { is_sound(block, night, limit, overheads) }
+  proved require units.are_for(analysis.night)
+  claim every block in result { is_sound(block, analysis.night, limit, overheads) }
   claim every block in result {
     every index, _ in block.frames { units.cover(index) }
   }
 
-  claim every index, step in night.steps {
+  claim every index, step in analysis.night.steps {
     frames_taken(result, index)
       == if units.cover(index) { step.action.calibration_count() } else { 0 }
   }
@@ -97,10 +84,10 @@ fn cut_units(
     // The blocks so far hold just the frames before `position`.
     invariant position >= 0
     invariant every index: Size {
-      frames_taken(blocks, index) == units.frames_before(night, index, position)
+      frames_taken(blocks, index) == units.frames_before(analysis.night, index, position)
     }
 
-    block = longest_block(night, settling, units, position, limit, overheads)
+    block = longest_block(analysis, units, position, limit, overheads)
     position = block.units.to
     blocks.push(block)
   }
@@ -110,23 +97,22 @@ fn cut_units(
 
 // Grows a block until one more unit would be over the limit, by strides as a science block does.
 fn longest_block(
-  night: Night,
-  settling: Settling,
+  analysis: Analysis,
   units: Units,
   from: Int,
   limit: Duration,
   overheads: Overheads,
 ) -> CalibrationBlock {
-  proved require settling.is_for(night.steps) and units.are_for(night) and from >= 0
-  claim from == result.units.from < result.units.to and result.is_cut_from(night, units)
-  claim is_sound(result, night, limit, overheads)
+  proved require units.are_for(analysis.night) and from >= 0
+  claim from == result.units.from < result.units.to and result.is_cut_from(analysis.night, units)
+  claim is_sound(result, analysis.night, limit, overheads)
 
-  var best = CalibrationBlock(night, settling, units, Span { from, to: from + 1 }), stride = 1
+  var best = CalibrationBlock(analysis, units, Span { from, to: from + 1 }), stride = 1
   if not timing.fits(best.lines, limit, overheads) { return best }
 
   while stride > 0 and best.units.to < units.count {
     to = min(best.units.to + stride, units.count)
-    longer = CalibrationBlock(night, settling, units, Span { from, to })
+    longer = CalibrationBlock(analysis, units, Span { from, to })
     if timing.fits(longer.lines, limit, overheads) {
       best = longer
       stride *= 2

@@ -1,9 +1,7 @@
 import ./samples { commands_of, night_of, preamble }
 
 fn blocks_of(commands: Str, limit: Duration) -> List<CalibrationBlock> {
-  night = night_of("{preamble}; {commands}")
-  sharing = Sharing(night, Kind.all)
-  cut(night, Calibrations(night), Settling(night.steps), sharing, limit, Overheads {})
+  cut(Analysis(night_of("{preamble}; {commands}"), Kind.all), limit, Overheads {})
 }
 
 fn texts_of(commands: Str, limit: Duration) -> List<Text> {

@@ -151,7 +151,7 @@ pub fn convert(
     files,
     calibration_files,
     report: report.write(lines, planner, blocks),
-    night: proof_only(planner.night),
+    night: proof_only(planner.night()),
     blocks: proof_only(blocks),
     calibration_blocks: proof_only(planner.calibration_blocks),
   }

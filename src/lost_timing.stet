@@ -21,7 +21,7 @@ type Loss =
 pub fn describe(original: [Line], planner: Planner, blocks: [Block]) -> List<Text> {
   gaps = timing.gaps(original, planner.overheads)
   find_losses(planner, blocks, gaps)
-    .map(loss => explain(loss, planner.night, blocks, gaps))
+    .map(loss => explain(loss, planner.night(), blocks, gaps))
     .sorted_by(entry => entry.line)
     .map(entry => "Line {entry.line}: {entry.text}.")
 }
@@ -42,13 +42,13 @@ fn find_losses(planner: Planner, blocks: [Block], original_gaps: Map<Int, Gap>) 
 
   claim every wait: Size {
     result.count_of(:dropped_wait(wait))
-      == if is_dropped(planner.night.steps, all, wait) { 1 } else { 0 }
+      == if is_dropped(planner.night().steps, all, wait) { 1 } else { 0 }
   }
 
   claim every wait: Size {
     every calibration: Size {
       result.has(:parted_wait(wait, calibration))
-        == is_parted(planner.night.steps, all, wait, calibration)
+        == is_parted(planner.night().steps, all, wait, calibration)
     }
   }
 
@@ -65,7 +65,12 @@ fn find_losses(planner: Planner, blocks: [Block], original_gaps: Map<Int, Gap>) 
 
   losses
     + changed_gaps(original_gaps, planner.overheads, blocks)
-    + lost_waits(planner.night.steps, planner.settling, blocks, planner.calibration_blocks)
+    + lost_waits(
+      planner.night().steps,
+      planner.analysis.settling,
+      blocks,
+      planner.calibration_blocks,
+    )
 }
 
 // Every `at` is dropped, and so is a wait that no block has.

@@ -1,36 +1,29 @@
 // Chooses where to cut a night, and which blocks to withhold.
+import ./analysis { Analysis }
 import ./block { Block, inherited_calibrations }
 import ./calibration_block { CalibrationBlock }
 import ./calibration_contents { is_due }
 import ./calibration_plan { frames_taken, is_sound, take_each_once }
-import ./calibrations { Calibrations }
 import ./contents { is_inherited }
 import ./needs { Holders, Runs, is_needed_by }
 import ./night { Night, Span, exposures_of }
 import ./script { Kind, Line, exposures_taken }
 import ./settings { Settings }
-import ./settling { Settling }
-import ./sharing { Sharing, is_shared }
+import ./sharing { is_shared }
 import ./targets { has_several_targets, only_a_sequence_joins_targets, requires_cut }
 import ./timing { Costs, Overheads, is_within }
 
 // The calibration blocks are cut first, since one that's withheld moves the science's cuts.
 pub type Planner {
-  pub readonly night: Night,
-  pub readonly calibrations: Calibrations,
-  pub readonly settling: Settling,
-  pub readonly sharing: Sharing,
+  pub readonly analysis: Analysis,
   pub readonly overheads: Overheads,
   pub readonly limit: Duration,
   pub readonly calibration_blocks: List<CalibrationBlock>,
   holders: Holders,
   withheld_holders: Holders,
 }
-  claim @calibrations.are_for(@night)
-  claim @settling.is_for(@night.steps)
-  claim @sharing.is_for(@night)
-  claim take_each_once(@calibration_blocks, @night, @sharing.kinds)
-  claim every block in @calibration_blocks { is_sound(block, @night, @limit, @overheads) }
+  claim take_each_once(@calibration_blocks, @analysis.night, @analysis.sharing.kinds)
+  claim every block in @calibration_blocks { is_sound(block, @analysis.night, @limit, @overheads) }
   claim every step: Size {
     every index: Int {
       @holders.list(step, index)
@@ -53,16 +46,11 @@ pub fn Planner.new(
   limit: Duration,
   shared_kinds: [Kind] = [],
 ) -> Planner {
-  calibrations = Calibrations(night)
-  settling = Settling(night.steps)
-  sharing = Sharing(night, shared_kinds)
-  blocks = calibration_plan.cut(night, calibrations, settling, sharing, limit, overheads)
+  analysis = Analysis(night, shared_kinds)
+  blocks = calibration_plan.cut(analysis, limit, overheads)
   is_withheld = blocks.map(block => not timing.fits(block.lines, limit, overheads))
   Planner {
-    night,
-    calibrations,
-    settling,
-    sharing,
+    analysis,
     overheads,
     limit,
     holders: Holders(blocks, List.filled(blocks.size, true)),
@@ -70,6 +58,8 @@ pub fn Planner.new(
     calibration_blocks: blocks,
   }
 }
+
+pub fn Planner.night(self) -> read Night { @analysis.night }
 
 pub fn Planner.costs(self, lines: [Line]) -> Costs { timing.costs(lines, @overheads) }
 
@@ -94,7 +84,7 @@ pub spec fn can_run(
 }
 
 pub spec fn Planner.can_run(self, block: Block) -> Bool {
-  can_run(block, @night, @calibration_blocks, @limit, @overheads)
+  can_run(block, @night(), @calibration_blocks, @limit, @overheads)
 }
 
 pub fn Planner.is_ready(self, block: Block) -> Bool {
@@ -108,7 +98,7 @@ pub fn Planner.needs(self, block: Block) -> Runs {
   claim every index: Int {
     result.have(index)
       == (@calibration_blocks.get(index) is some(other)
-        and is_needed_by(other, @night, block.exposures))
+        and is_needed_by(other, @night(), block.exposures))
   }
 
   @needs_among(@holders, block)
@@ -118,7 +108,7 @@ pub fn Planner.withheld_needs(self, block: Block) -> Runs {
   claim every index: Int {
     result.have(index)
       == (@calibration_blocks.get(index) is some(other)
-        and is_needed_by(other, @night, block.exposures)
+        and is_needed_by(other, @night(), block.exposures)
         and not is_within(other.lines, @limit, @overheads))
   }
 
@@ -127,13 +117,13 @@ pub fn Planner.withheld_needs(self, block: Block) -> Runs {
 
 fn Planner.needs_among(self, holders: Holders, block: Block) -> Runs {
   claim every index: Int {
-    result.have(index) == any step in 0..@night.steps.size {
-      holders.list(step, index) and is_inherited(@night, block.exposures, step)
+    result.have(index) == any step in 0..@night().steps.size {
+      holders.list(step, index) and is_inherited(@night(), block.exposures, step)
     }
   }
 
   if holders.is_empty() { return Runs([]) }
-  holders.of_any(inherited_calibrations(@night, @calibrations, block.exposures).keys())
+  holders.of_any(inherited_calibrations(@analysis, block.exposures).keys())
 }
 
 // Each block begins where the one before it ends, so they hold each exposure up to `end` once.
@@ -148,13 +138,13 @@ spec fn end_of(blocks: [Block], count: Int) -> Int {
 
 spec fn Planner.is_uncuttable(self, block: Block) -> Bool {
   every position in block.exposures.from + 1..block.exposures.to {
-    not @night.permits_cut(position)
+    not @night().permits_cut(position)
   }
 }
 
 // The block would be withheld if it went on to the next permitted cut.
 pub spec fn Planner.is_full(self, block: Block) -> Bool {
-  0 <= block.exposures.from < block.exposures.to < @night.exposure_count
+  0 <= block.exposures.from < block.exposures.to < @night().exposure_count
     and if @block_reaching(block.exposures.from, block.exposures.to + 1) returns longer {
       not @can_run(longer)
     }
@@ -162,22 +152,26 @@ pub spec fn Planner.is_full(self, block: Block) -> Bool {
 
 // Returns all of the night's science blocks in order, including those that are withheld.
 pub fn Planner.cut(self, is_one_target: Bool = false) -> List<Block> {
-  claim tile(result, @night.exposure_count)
-  claim every block in result { block.is_faithful(@night) }
-  claim every block in result { block.is_self_contained(@night, @sharing.kinds) }
-  claim every block in result { @night.permits_cut(block.exposures.to) }
+  claim tile(result, @night().exposure_count)
+  claim every block in result { block.is_faithful(@night()) }
+  claim every block in result { block.is_self_contained(@night(), @analysis.sharing.kinds) }
+  claim every block in result { @night().permits_cut(block.exposures.to) }
   claim every block in result { @can_run(block) or @is_uncuttable(block) }
   claim if is_one_target {
     every block in result {
       every position in block.exposures.from + 1..block.exposures.to {
-        not requires_cut(@night, position)
+        not requires_cut(@night(), position)
       }
     }
   }
 
   claim if is_one_target {
     every block in result {
-      if has_several_targets(exposures_of(@night.steps), block.exposures.from, block.exposures.to) {
+      if has_several_targets(
+        exposures_of(@night().steps),
+        block.exposures.from,
+        block.exposures.to,
+      ) {
         @is_uncuttable(block)
       }
     }
@@ -186,41 +180,41 @@ pub fn Planner.cut(self, is_one_target: Bool = false) -> List<Block> {
   claim every block in result {
     not @can_run(block)
       or @is_full(block)
-      or block.exposures.to == @night.exposure_count
-      or (is_one_target and requires_cut(@night, block.exposures.to))
+      or block.exposures.to == @night().exposure_count
+      or (is_one_target and requires_cut(@night(), block.exposures.to))
   }
 
   // No block runs past `end`. One target can fill many blocks, so it's found once for them all.
   var blocks = List<Block>(), position = 0, end = 0
-  while position < @night.exposure_count {
+  while position < @night().exposure_count {
     // The blocks so far hold just the exposures before `position`.
-    invariant 0 <= position <= @night.exposure_count and tile(blocks, position)
-    invariant @night.permits_cut(position)
+    invariant 0 <= position <= @night().exposure_count and tile(blocks, position)
+    invariant @night().permits_cut(position)
 
     // `end` is the first place from there on where a block has to end.
-    invariant position <= end <= @night.exposure_count and @night.permits_cut(end)
+    invariant position <= end <= @night().exposure_count and @night().permits_cut(end)
     invariant if is_one_target {
-      every skipped in position + 1..end { not requires_cut(@night, skipped) }
+      every skipped in position + 1..end { not requires_cut(@night(), skipped) }
     }
 
     invariant end == position
-      or end == @night.exposure_count
-      or (is_one_target and requires_cut(@night, end))
+      or end == @night().exposure_count
+      or (is_one_target and requires_cut(@night(), end))
 
     if position == end {
       end = if is_one_target {
-        targets.next_required_cut(@night, position)
+        targets.next_required_cut(@night(), position)
       } else {
-        @night.exposure_count
+        @night().exposure_count
       }
     }
 
     block = @longest_block(position, end)
     prove if is_one_target
-        and has_several_targets(exposures_of(@night.steps), position, block.exposures.to) {
+        and has_several_targets(exposures_of(@night().steps), position, block.exposures.to) {
       @is_uncuttable(block)
     } by {
-      only_a_sequence_joins_targets(@night, block.exposures)
+      only_a_sequence_joins_targets(@night(), block.exposures)
     }
 
     position = block.exposures.to
@@ -233,11 +227,16 @@ pub fn Planner.cut(self, is_one_target: Bool = false) -> List<Block> {
 // Grows a block until it reaches `end`, or the next permitted cut would get it withheld. Each
 // candidate is built and timed whole, so the stride doubles and halves to keep their number small.
 fn Planner.longest_block(self, from: Int, end: Int) -> Block {
-  require 0 <= from < end <= @night.exposure_count
-  proved require @night.permits_cut(end)
-  claim result.exposures.from == from and result.exposures.to <= end and result.is_faithful(@night)
-  claim @night.permits_cut(result.exposures.to)
-  claim if @night.permits_cut(from) { result.is_self_contained(@night, @sharing.kinds) }
+  require 0 <= from < end <= @night().exposure_count
+  proved require @night().permits_cut(end)
+  claim result.exposures.from == from
+    and result.exposures.to <= end
+    and result.is_faithful(@night())
+  claim @night().permits_cut(result.exposures.to)
+  claim if @night().permits_cut(from) {
+    result.is_self_contained(@night(), @analysis.sharing.kinds)
+  }
+
   claim @can_run(result) or @is_uncuttable(result)
   claim not @can_run(result) or @is_full(result) or result.exposures.to == end
 
@@ -262,25 +261,29 @@ fn Planner.longest_block(self, from: Int, end: Int) -> Block {
 
 fn Planner.block_reaching(self, from: Int, position: Int) -> Block {
   claim result.exposures.from == from and result.exposures.to >= position
-  claim every skipped in position..result.exposures.to { not @night.permits_cut(skipped) }
+  claim every skipped in position..result.exposures.to { not @night().permits_cut(skipped) }
 
-  Block(@night, @calibrations, @settling, @sharing, Span { from, to: @night.next_cut(position) })
+  Block(@analysis, Span { from, to: @night().next_cut(position) })
 }
 
 // However the calibrations are cut, a written block is never short of a shared frame: the written
 // blocks that it needs take every frame of each shared line that it inherits.
 pub proof fn no_written_block_lacks_a_frame(planner: Planner, block: Block, index: Size) {
-  require index < planner.night.steps.size and planner.can_run(block)
-  require is_shared(planner.night.steps, planner.sharing.kinds, planner.night.steps[index])
-  require is_inherited(planner.night, block.exposures, index)
+  require index < planner.night().steps.size and planner.can_run(block)
+  require is_shared(
+    planner.night().steps,
+    planner.analysis.sharing.kinds,
+    planner.night().steps[index],
+  )
+  require is_inherited(planner.night(), block.exposures, index)
 
   spec written = planner.calibration_blocks.filter(
-    other => is_needed_by(other, planner.night, block.exposures)
+    other => is_needed_by(other, planner.night(), block.exposures)
       and is_within(other.lines, planner.limit, planner.overheads)
   )
-  claim frames_taken(written, index) == planner.night.steps[index].action.calibration_count()
+  claim frames_taken(written, index) == planner.night().steps[index].action.calibration_count()
 
-  prove is_due(planner.night, planner.sharing.kinds, index)
+  prove is_due(planner.night(), planner.analysis.sharing.kinds, index)
 }
 
 // No hour suits a block with two targets. One that's cut at each change has only one, unless a

@@ -34,14 +34,14 @@ fn section(title: Str, entries: [Text]) -> Text {
 }
 
 fn summary(planner: Planner, blocks: [Block]) -> Text {
-  exposures = planner.night.exposure_count.with_noun("science exposure")
+  exposures = planner.night().exposure_count.with_noun("science exposure")
   statuses = statuses_text(blocks.count(block => planner.is_ready(block)), blocks.size)
   limit = duration_text(planner.limit)
   "{exposures} in {blocks.size.with_noun("block")}: {statuses}. The limit is {limit}.\n"
 }
 
 fn shared_summary(planner: Planner) -> Text {
-  if not planner.sharing.is_on() { return "" }
+  if not planner.analysis.sharing.is_on() { return "" }
   blocks = planner.calibration_blocks
   frames = blocks.sum(block => block.frame_count()).with_noun("shared frame")
   statuses = statuses_text(blocks.count(block => planner.fits(block.lines)), blocks.size)
@@ -69,12 +69,12 @@ fn status_cell(is_ready: Bool) -> Text {
 fn block_table(planner: Planner, blocks: [Block]) -> List<Text> {
   if blocks.is_empty() { return [] }
   var rows: List<List<Text>> = [["Block", "Status", "Exposures"] + cost_headings]
-  if planner.sharing.is_on() { rows[0].push("Needs") }
+  if planner.analysis.sharing.is_on() { rows[0].push("Needs") }
   for index, block in blocks {
     status = status_cell(planner.is_ready(block))
     var row = ["{index + 1}", status, numbers_text(block.exposures)]
       + cost_cells(planner.costs(block.lines))
-    if planner.sharing.is_on() { row.push(needs_text(planner.needs(block))) }
+    if planner.analysis.sharing.is_on() { row.push(needs_text(planner.needs(block))) }
     rows.push(row)
   }
 
@@ -101,8 +101,8 @@ fn withheld_calibrations(planner: Planner) -> List<Text> {
   var entries = List<Text>()
   for index, block in planner.calibration_blocks {
     if planner.fits(block.lines) { continue }
-    step = planner.night.steps[block.frames.keys()[0]]
-    contents = "{block.frame_count().with_noun("frame")}, {origin(planner.night, step)}"
+    step = planner.night().steps[block.frames.keys()[0]]
+    contents = "{block.frame_count().with_noun("frame")}, {origin(planner.night(), step)}"
     entries.push("Block {calibration_name(index)} {excess_text(planner, block.lines)}: {contents}.")
   }
 
@@ -118,8 +118,8 @@ fn withheld_blocks(planner: Planner, blocks: [Block]) -> List<Text> {
     if not needs.is_empty() { reasons.push("needs withheld {needs_text(needs)}") }
 
     for reason in reasons {
-      step = planner.night.step_of_exposure(block.exposures.from)
-      contents = "{exposures_text(block.exposures)}, {origin(planner.night, step)}"
+      step = planner.night().step_of_exposure(block.exposures.from)
+      contents = "{exposures_text(block.exposures)}, {origin(planner.night(), step)}"
       entries.push("Block {index + 1} {reason}: {contents}.")
     }
   }
@@ -170,7 +170,7 @@ fn overhead(original: [Line], planner: Planner, blocks: [Block]) -> List<Text> {
 
 fn unmatched_overheads(planner: Planner) -> List<FrameLine> {
   var matched = Set<(Text, Binning?)>()
-  for step in planner.night.steps {
+  for step in planner.night().steps {
     if not step.action.takes_frames() { continue }
     mode = step.settings.readout else panic("a night refuses a frame that has no readout mode")
     matched.add((mode, none))
@@ -187,7 +187,7 @@ fn overhead_entry(line: FrameLine) -> Text {
 
 // A kind that the script never takes is presumably one that the instrument doesn't need.
 fn missing_calibrations(planner: Planner) -> List<Text> {
-  steps = planner.night.steps
+  steps = planner.night().steps
   kinds = Kind.all.filter(
     kind => steps.any(step => step.action is :calibrate(taken, _) and taken == kind)
   )
@@ -203,8 +203,11 @@ fn missing_calibrations(planner: Planner) -> List<Text> {
 // Returns each run of science exposures that has no calibration of this kind.
 fn unmatched(planner: Planner, kind: Kind) -> List<Span> {
   var runs = List<Span>()
-  for index, step in planner.night.steps {
-    if step.action is not :expose(_) or planner.calibrations.has_match(index, kind) { continue }
+  for index, step in planner.night().steps {
+    if step.action is not :expose(_) or planner.analysis.calibrations.has_match(index, kind) {
+      continue
+    }
+
     exposures = step.exposures()
     if runs.last()?.to == exposures.from {
       runs[runs.size - 1].to = exposures.to
@@ -218,7 +221,7 @@ fn unmatched(planner: Planner, kind: Kind) -> List<Span> {
 
 fn unused_calibrations(planner: Planner, blocks: [Block]) -> List<Text> {
   usage = Usage(blocks, planner.calibration_blocks)
-  planner.night.steps
+  planner.night().steps
     .filter(step => step.action is :calibrate(_, _) and not usage.has(step))
     .map(step => "Line {step.line}: {syntax.command_text(:act(step.action))}")
 }

@@ -1,14 +1,9 @@
 // Lemmas about the portions that a block gets of a night's steps.
 part of block
 
-spec fn are_steps_to_copy(
-  night: Night,
-  kinds: [Kind],
-  exposures: Span,
-  indexes: Set<Size>,
-) -> Bool {
-  every index in 0..night.steps.size {
-    indexes.has(index) == must_copy(night, kinds, exposures, index)
+spec fn are_steps_to_copy(analysis: Analysis, exposures: Span, indexes: Set<Size>) -> Bool {
+  every index in 0..analysis.night.steps.size {
+    indexes.has(index) == must_copy(analysis.night, analysis.sharing.kinds, exposures, index)
   }
 }
 
@@ -44,15 +39,17 @@ proof fn none_picked(steps: [Step], indexes: Set<Size>, from: Int, middle: Int, 
 
 // Away from its own exposures, a block that splits no sequence gets only what it must copy.
 proof fn portions_from_afar(
-  night: Night,
-  kinds: [Kind],
+  analysis: Analysis,
   exposures: Span,
   to_copy: Set<Size>,
   from: Int,
   to: Int,
 ) {
+  spec night = analysis.night
+  spec kinds = analysis.sharing.kinds
+
   require 0 <= from <= to <= night.steps.size and night.permits_block(exposures)
-  require are_steps_to_copy(night, kinds, exposures, to_copy)
+  require are_steps_to_copy(analysis, exposures, to_copy)
   require every index in from..to {
     night.steps[index].exposures_after() < exposures.from
       or night.steps[index].exposures_before > exposures.to
@@ -61,7 +58,7 @@ proof fn portions_from_afar(
   claim portions(night, kinds, exposures, from, to) == picked(night.steps, to_copy, from, to)
 
   if from == to { return }
-  portions_from_afar(night, kinds, exposures, to_copy, from, to - 1)
+  portions_from_afar(analysis, exposures, to_copy, from, to - 1)
   last = night.steps[to - 1]
   if last.action is :expose(_) { science_is_not_inherited(night, exposures, to - 1) }
 }

@@ -3,6 +3,7 @@ import ./analysis { Analysis }
 import ./block { inherited_calibrations }
 import ./calibration_block { CalibrationBlock }
 import ./calibration_contents { are_uncuttable, is_due }
+import ./filling
 import ./night { Night, Span }
 import ./script { Kind }
 import ./timing { Overheads, is_within }
@@ -87,7 +88,7 @@ fn cut_units(
       frames_taken(blocks, index) == units.frames_before(analysis.night, index, position)
     }
 
-    block = longest_block(analysis, units, position, limit, overheads)
+    block = next_block(analysis, units, position, limit, overheads)
     position = block.units.to
     blocks.push(block)
   }
@@ -95,8 +96,8 @@ fn cut_units(
   blocks
 }
 
-// Grows a block until one more unit would be over the limit, by strides as a science block does.
-fn longest_block(
+// Returns the block that begins at unit `from`.
+fn next_block(
   analysis: Analysis,
   units: Units,
   from: Int,
@@ -107,19 +108,11 @@ fn longest_block(
   claim from == result.units.from < result.units.to and result.is_cut_from(analysis.night, units)
   claim is_sound(result, analysis.night, limit, overheads)
 
-  var best = CalibrationBlock(analysis, units, Span { from, to: from + 1 }), stride = 1
-  if not timing.fits(best.lines, limit, overheads) { return best }
-
-  while stride > 0 and best.units.to < units.count {
-    to = min(best.units.to + stride, units.count)
-    longer = CalibrationBlock(analysis, units, Span { from, to })
-    if timing.fits(longer.lines, limit, overheads) {
-      best = longer
-      stride *= 2
-    } else {
-      stride /= 2
-    }
-  }
-
-  best
+  filling.longest_block(
+    from,
+    units.count,
+    block_reaching: to => CalibrationBlock(analysis, units, Span { from, to }),
+    end_of: block => block.units.to,
+    is_ready: block => timing.fits(block.lines, limit, overheads),
+  )
 }

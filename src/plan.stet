@@ -5,6 +5,7 @@ import ./calibration_block { CalibrationBlock }
 import ./calibration_contents { is_due }
 import ./calibration_plan { frames_taken, is_sound, take_each_once }
 import ./contents { is_inherited }
+import ./filling
 import ./needs { Holders, Runs, is_needed_by }
 import ./night { Night, Span, exposures_of }
 import ./script { Kind, Line, exposures_taken }
@@ -209,7 +210,7 @@ pub fn Planner.cut(self, is_one_target: Bool = false) -> List<Block> {
       }
     }
 
-    block = @longest_block(position, end)
+    block = @next_block(position, end)
     prove if is_one_target
         and has_several_targets(exposures_of(@night().steps), position, block.exposures.to) {
       @is_uncuttable(block)
@@ -224,9 +225,8 @@ pub fn Planner.cut(self, is_one_target: Bool = false) -> List<Block> {
   blocks
 }
 
-// Grows a block until it reaches `end`, or the next permitted cut would get it withheld. Each
-// candidate is built and timed whole, so the stride doubles and halves to keep their number small.
-fn Planner.longest_block(self, from: Int, end: Int) -> Block {
+// Returns the block that begins at `from`, and goes no further than `end`.
+fn Planner.next_block(self, from: Int, end: Int) -> Block {
   require 0 <= from < end <= @night().exposure_count
   proved require @night().permits_cut(end)
   claim result.exposures.from == from
@@ -240,23 +240,13 @@ fn Planner.longest_block(self, from: Int, end: Int) -> Block {
   claim @can_run(result) or @is_uncuttable(result)
   claim not @can_run(result) or @is_full(result) or result.exposures.to == end
 
-  var best = @block_reaching(from, from + 1), stride = 1
-  if not @is_ready(best) { return best }
-
-  while stride > 0 and best.exposures.to < end {
-    // The stride runs out only when a stride of 1 has failed, which tries the very next cut.
-    invariant stride > 0 or @is_full(best)
-
-    longer = @block_reaching(from, min(best.exposures.to + stride, end))
-    if @is_ready(longer) {
-      best = longer
-      stride *= 2
-    } else {
-      stride /= 2
-    }
-  }
-
-  best
+  filling.longest_block(
+    from,
+    end,
+    block_reaching: position => @block_reaching(from, position),
+    end_of: block => block.exposures.to,
+    is_ready: block => @is_ready(block),
+  )
 }
 
 fn Planner.block_reaching(self, from: Int, position: Int) -> Block {

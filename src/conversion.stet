@@ -2,13 +2,15 @@
 import ./block { Block }
 import ./calibration_block { CalibrationBlock }
 import ./calibration_plan { is_sound, take_each_once }
-import ./night { Night, Span }
+import ./night { Night, Span, exposures_of }
 import ./plan { Planner, can_run, tile }
 import ./report
 import ./script { Kind, Line, exposures_taken, is_valid, splits_a_sequence }
 import ./settings { Settings }
 import ./syntax
-import ./targets { changes_target, has_several_targets, requires_cut }
+import ./targets {
+  changes_target, has_several_targets, is_one_target_cut, only_a_sequence_joins_targets,
+}
 import ./timing { Overheads, has_line_over_a_day, is_within }
 import ./wording { calibration_name, duration_text, exposures_text, needs_text }
 
@@ -59,18 +61,7 @@ pub fn convert(
     }
   }
 
-  // If it's asked for, a block's target changes only inside a sequence.
-  claim if succeeds and is_one_target and syntax.read_script(script) returns lines {
-    every block in result.blocks {
-      every position in block.exposures.from + 1..block.exposures.to {
-        if changes_target(exposures_taken(Settings {}, lines), position) {
-          splits_a_sequence(lines, position)
-        }
-      }
-    }
-  }
-
-  // And a block whose target does change has just one sequence's science.
+  // With --one-target, a block whose target changes has just one sequence's science.
   claim if succeeds and is_one_target and syntax.read_script(script) returns lines {
     every block in result.blocks {
       if has_several_targets(
@@ -94,7 +85,7 @@ pub fn convert(
       not can_run(block, result.night, result.calibration_blocks, limit, overheads)
         or planner.is_full(block)
         or block.exposures.to == exposures_taken(Settings {}, lines).size
-        or (is_one_target and requires_cut(result.night, block.exposures.to))
+        or (is_one_target and is_one_target_cut(result.night, block.exposures.to))
     }
   }
 
@@ -143,6 +134,19 @@ pub fn convert(
   timing.check_lengths(lines, overheads)
   planner = Planner(night, overheads, limit, shared_kinds)
   blocks = planner.cut(is_one_target)
+  prove every block in blocks {
+    if is_one_target
+        and has_several_targets(
+          exposures_of(planner.night().steps),
+          block.exposures.from,
+          block.exposures.to,
+        ) {
+      planner.is_uncuttable(block)
+    }
+  } by {
+    only_a_sequence_joins_targets(planner.night(), block.exposures)
+  }
+
   files = block_files(planner, blocks)
   calibration_files = calibration_block_files(planner)
   Conversion {

@@ -7,11 +7,10 @@ import ./calibration_plan { frames_taken, is_sound, take_each_once }
 import ./contents { is_inherited }
 import ./filling
 import ./needs { Holders, Runs, is_needed_by }
-import ./night { Night, Span, exposures_of }
-import ./script { Kind, Line, exposures_taken }
-import ./settings { Settings }
+import ./night { Night, Span }
+import ./script { Kind, Line }
 import ./sharing { is_shared }
-import ./targets { has_several_targets, only_a_sequence_joins_targets, requires_cut }
+import ./targets { is_one_target_cut }
 import ./timing { Costs, Overheads, is_within }
 
 // The calibration blocks are cut first, since one that's withheld moves the science's cuts.
@@ -137,7 +136,7 @@ spec fn end_of(blocks: [Block], count: Int) -> Int {
   if blocks.get(count - 1) is some(last) { last.exposures.to } else { 0 }
 }
 
-spec fn Planner.is_uncuttable(self, block: Block) -> Bool {
+pub spec fn Planner.is_uncuttable(self, block: Block) -> Bool {
   every position in block.exposures.from + 1..block.exposures.to {
     not @night().permits_cut(position)
   }
@@ -151,6 +150,11 @@ pub spec fn Planner.is_full(self, block: Block) -> Bool {
     }
 }
 
+// A block has to end here, however much more would fit.
+pub spec fn is_forced_cut(night: Night, is_one_target: Bool, position: Int) -> Bool {
+  position == night.exposure_count or (is_one_target and is_one_target_cut(night, position))
+}
+
 // Returns all of the night's science blocks in order, including those that are withheld.
 pub fn Planner.cut(self, is_one_target: Bool = false) -> List<Block> {
   claim tile(result, @night().exposure_count)
@@ -158,71 +162,46 @@ pub fn Planner.cut(self, is_one_target: Bool = false) -> List<Block> {
   claim every block in result { block.is_self_contained(@night(), @analysis.sharing.kinds) }
   claim every block in result { @night().permits_cut(block.exposures.to) }
   claim every block in result { @can_run(block) or @is_uncuttable(block) }
-  claim if is_one_target {
-    every block in result {
-      every position in block.exposures.from + 1..block.exposures.to {
-        not requires_cut(@night(), position)
-      }
-    }
-  }
-
-  claim if is_one_target {
-    every block in result {
-      if has_several_targets(
-        exposures_of(@night().steps),
-        block.exposures.from,
-        block.exposures.to,
-      ) {
-        @is_uncuttable(block)
-      }
+  claim every block in result {
+    every position in block.exposures.from + 1..block.exposures.to {
+      not is_forced_cut(@night(), is_one_target, position)
     }
   }
 
   claim every block in result {
     not @can_run(block)
       or @is_full(block)
-      or block.exposures.to == @night().exposure_count
-      or (is_one_target and requires_cut(@night(), block.exposures.to))
+      or is_forced_cut(@night(), is_one_target, block.exposures.to)
   }
 
-  // No block runs past `end`. One target can fill many blocks, so it's found once for them all.
+  // Many blocks can come before a forced cut, so `end` is found once for them all.
+  night = @night()
   var blocks = List<Block>(), position = 0, end = 0
-  while position < @night().exposure_count {
+  while position < night.exposure_count {
     // The blocks so far hold just the exposures before `position`.
-    invariant 0 <= position <= @night().exposure_count and tile(blocks, position)
-    invariant @night().permits_cut(position)
+    invariant 0 <= position <= night.exposure_count and tile(blocks, position)
+    invariant night.permits_cut(position)
 
-    // `end` is the first place from there on where a block has to end.
-    invariant position <= end <= @night().exposure_count and @night().permits_cut(end)
-    invariant if is_one_target {
-      every skipped in position + 1..end { not requires_cut(@night(), skipped) }
+    // `end` is the first forced cut from there on.
+    invariant position <= end <= night.exposure_count and night.permits_cut(end)
+    invariant end == position or is_forced_cut(night, is_one_target, end)
+    invariant every skipped in position + 1..end {
+      not is_forced_cut(night, is_one_target, skipped)
     }
 
-    invariant end == position
-      or end == @night().exposure_count
-      or (is_one_target and requires_cut(@night(), end))
-
-    if position == end {
-      end = if is_one_target {
-        targets.next_required_cut(@night(), position)
-      } else {
-        @night().exposure_count
-      }
-    }
-
+    if position == end { end = next_forced_cut(night, is_one_target, position) }
     block = @next_block(position, end)
-    prove if is_one_target
-        and has_several_targets(exposures_of(@night().steps), position, block.exposures.to) {
-      @is_uncuttable(block)
-    } by {
-      only_a_sequence_joins_targets(@night(), block.exposures)
-    }
-
     position = block.exposures.to
     blocks.push(block)
   }
 
   blocks
+}
+
+fn next_forced_cut(night: Night, is_one_target: Bool, from: Int) -> Int {
+  proved require night.permits_cut(from)
+
+  if is_one_target { targets.next_one_target_cut(night, from) } else { night.exposure_count }
 }
 
 // Returns the block that begins at `from`, and goes no further than `end`.
@@ -274,16 +253,4 @@ pub proof fn no_written_block_lacks_a_frame(planner: Planner, block: Block, inde
   claim frames_taken(written, index) == planner.night().steps[index].action.calibration_count()
 
   prove is_due(planner.night(), planner.analysis.sharing.kinds, index)
-}
-
-// No hour suits a block with two targets. One that's cut at each change has only one, unless a
-// sequence holds some of its exposures together.
-pub proof fn no_block_strays(night: Night, block: Block, start: Settings) {
-  require block.is_faithful(night)
-  require every position in block.exposures.from + 1..block.exposures.to {
-    night.permits_cut(position) and not requires_cut(night, position)
-  }
-
-  spec taken = exposures_taken(start, block.lines)
-  claim every exposure in taken { exposure.pointing?.position == taken[0].pointing?.position }
 }

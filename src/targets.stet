@@ -1,5 +1,7 @@
-// Finds where a night's science moves on to another target.
+// Finds the cuts that --one-target adds, where a night's science moves on to another target.
+import ./block { Block }
 import ./night { Night, Span, exposures_of, step_has_its_exposures }
+import ./script { exposures_taken }
 import ./settings { Settings }
 
 // The science exposures on either side of this position have different coordinates.
@@ -13,8 +15,9 @@ pub spec fn has_several_targets(exposures: [Settings], from: Int, to: Int) -> Bo
   any position in from + 1..to { changes_target(exposures, position) }
 }
 
-// A cut is permitted here, and either the target changes or a sequence with several begins or ends.
-pub spec fn requires_cut(night: Night, position: Int) -> Bool {
+// With --one-target, a block has to end here: a cut is permitted, and either the target changes or
+// a sequence with several begins or ends.
+pub spec fn is_one_target_cut(night: Night, position: Int) -> Bool {
   exposures = exposures_of(night.steps)
   night.permits_cut(position)
     and (changes_target(exposures, position) or any sequence in night.sequences {
@@ -23,13 +26,13 @@ pub spec fn requires_cut(night: Night, position: Int) -> Bool {
     })
 }
 
-// Returns the first required cut after `from`, or the night's end.
-pub fn next_required_cut(night: Night, from: Int) -> Int {
+// Returns the first of those cuts after `from`, or the night's end.
+pub fn next_one_target_cut(night: Night, from: Int) -> Int {
   require 0 <= from < night.exposure_count
   proved require night.permits_cut(from)
   claim from < result <= night.exposure_count and night.permits_cut(result)
-  claim result == night.exposure_count or requires_cut(night, result)
-  claim every skipped in from + 1..result { not requires_cut(night, skipped) }
+  claim result == night.exposure_count or is_one_target_cut(night, result)
+  claim every skipped in from + 1..result { not is_one_target_cut(night, skipped) }
 
   // A sequence is never cut, so one that changes target is parted from both its neighbors instead.
   change = next_change(night, from)
@@ -66,21 +69,40 @@ fn next_change(night: Night, from: Int) -> Int {
   night.exposure_count
 }
 
-// Wherever the target changes between two required cuts, they hold just one sequence's science.
+// Wherever the target changes between two of those cuts, they hold just one sequence's science.
 pub proof fn only_a_sequence_joins_targets(night: Night, exposures: Span) {
-  require every position in exposures.from + 1..exposures.to { not requires_cut(night, position) }
+  require every position in exposures.from + 1..exposures.to {
+    not is_one_target_cut(night, position)
+  }
+
   claim if has_several_targets(exposures_of(night.steps), exposures.from, exposures.to) {
     every position in exposures.from + 1..exposures.to { not night.permits_cut(position) }
   }
 
-  // The change is inside a sequence. Cuts are required at both its ends, so it spans them all.
+  // The change is inside a sequence. There are cuts at both its ends, so it spans them all.
   prove every sequence in night.sequences {
     if has_several_targets(
       exposures_of(night.steps),
       sequence.exposures.from,
       sequence.exposures.to,
     ) {
-      requires_cut(night, sequence.exposures.from) and requires_cut(night, sequence.exposures.to)
+      is_one_target_cut(night, sequence.exposures.from)
+        and is_one_target_cut(night, sequence.exposures.to)
     }
   }
+}
+
+// No hour suits a block with two targets. So wherever the telescope starts, a block between two of
+// those cuts takes all its science at the same coordinates, unless it can't be cut at all.
+pub proof fn no_cuttable_block_mixes_targets(night: Night, block: Block, start: Settings) {
+  spec span = block.exposures
+
+  require block.is_faithful(night)
+  require every position in span.from + 1..span.to { not is_one_target_cut(night, position) }
+  require any position in span.from + 1..span.to { night.permits_cut(position) }
+
+  spec taken = exposures_taken(start, block.lines)
+  claim every exposure in taken { exposure.pointing?.position == taken[0].pointing?.position }
+
+  only_a_sequence_joins_targets(night, span)
 }

@@ -1,5 +1,5 @@
 // A check for each rule that a conversion has to keep.
-import ./conversion { BlockFile }
+import ./block_files { BlockFile }
 import ./plain_blocks { Calibration, agrees, depends_on, next_cut, would_join_targets }
 import ./plain_report { clock_text, times_text }
 import ./plain_sharing { names_of, withheld_needs }

@@ -1,6 +1,7 @@
 // Converts a script, and runs it and its blocks on the model telescope, for rules.tests to check.
 import random
-import ./conversion { BlockFile, Conversion, convert }
+import ./block_files { BlockFile }
+import ./conversion { Conversion, convert }
 import ./overheads_file
 import ./plain_blocks { Calibration }
 import ./plain_report { BlockRun }

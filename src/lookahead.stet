@@ -39,9 +39,13 @@ spec fn is_change_at(lines: [Line], index: Int) -> Bool {
       != settings_after(Settings {}, lines[..index])
 }
 
-// Returns the names of the settings that are used ahead of each bias or dark line.
-pub fn names_used_ahead(lines: [Line]) -> Map<Size, List<Name>> {
-  claim are_listed(lines, 0, result)
+// The names of the settings that are used ahead of each bias or dark line.
+pub type Lookahead { by_line: Map<Size, List<Name>> }
+
+pub spec fn Lookahead.is_for(self, lines: [Line]) -> Bool { are_listed(lines, 0, @by_line) }
+
+pub fn Lookahead.new(lines: [Line]) -> Lookahead {
+  claim result.is_for(lines)
 
   is_change = changes_anything(lines)
   var by_line = Map<Size, List<Name>>(), used = List<Name>()
@@ -58,10 +62,16 @@ pub fn names_used_ahead(lines: [Line]) -> Map<Size, List<Name>> {
     if line.command is :act(:calibrate(:bias | :dark, _)) { by_line[index] = used }
   }
 
-  by_line
+  Lookahead { by_line }
 }
 
-pub spec fn are_listed(lines: [Line], from: Int, by_line: Map<Size, List<Name>>) -> Bool {
+// Returns those of the current settings that are used ahead, if this is a bias or dark line.
+pub fn Lookahead.at(self, index: Size, current: Settings) -> Frozen<Settings>? {
+  names = try @by_line.get(index)
+  Frozen.of(current.only(name => names.has(name)))
+}
+
+spec fn are_listed(lines: [Line], from: Int, by_line: Map<Size, List<Name>>) -> Bool {
   every index, line in lines {
     if index >= from and line.command is :act(:calibrate(:bias | :dark, _)) {
       by_line.get(index) is some(names)

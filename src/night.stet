@@ -1,7 +1,9 @@
 // Follows a script from top to bottom, and gives each action the settings that it inherits.
-import ./lookahead { settings_ahead }
+part proofs/night
+
+import ./lookahead { Lookahead, settings_ahead }
 import ./script {
-  Action, Extent, Line, Mistake, Performed, actions_performed, exposures_before_sequence,
+  Action, Command, Extent, Line, Mistake, Performed, actions_performed, exposures_before_sequence,
   exposures_taken, has_open_sequence, is_valid, may_follow, moves_in, points_in, repeated,
   sequence_extents, settings_after, splits_a_sequence,
 }
@@ -25,6 +27,8 @@ pub data Step {
   settings: Settings,
 
   // A bias or a dark in a sequence also has these, in a block that takes the sequence whole.
+  // They're Frozen so that they add only a pointer to a step, since every block that's tried copies
+  // its steps, and few steps have any.
   settings_ahead: Frozen<Settings>?,
   exposures_before: Int,
   points_before: Int,  // the same for all the steps from one `point` line to the next
@@ -187,94 +191,104 @@ pub fn Night.new(lines: [Line]) -> Night {
     }
   }
 
-  used_ahead = lookahead.names_used_ahead(lines)
-  var steps = List<Step>(), current = Settings {}, exposure_count = 0
-  var point_count = 0, move_count = 0, sequences = List<Sequence>(), open: Size? = none
+  ahead = Lookahead(lines)
+  var steps = List<Step>(), progress = Progress {}, marks = Marks {}
   for index, line in lines {
-    invariant current == settings_after(Settings {}, lines[..index])
-    invariant point_count == points_in(lines[..index]) and move_count == moves_in(lines[..index])
-    invariant exposures_of(steps) == exposures_taken(Settings {}, lines[..index])
-    invariant exposure_count == exposures_of(steps).size and is_numbered(steps)
-    invariant are_in_order(sequences, exposure_count)
-    invariant if open is some(first) {
-      first < steps.size
-        and steps[first].exposures_before == exposures_before_sequence(lines[..index])
-        and steps[first].exposures_before <= exposure_count
-        and are_in_order(sequences, steps[first].exposures_before)
-    }
-
-    invariant (open is not none) == has_open_sequence(lines[..index])
+    invariant progress.is_after(lines[..index])
+    invariant are_steps_of(steps, lines[..index])
+    invariant marks.are_for(steps, lines[..index])
+    invariant look_ahead(steps, lines, index)
     invariant every at in 0..index { may_follow(lines[..at], lines[at]) }
 
-    // Each action so far has its step, and each sequence that has ended has its extent.
-    invariant record_actions(steps, actions_performed(Settings {}, lines[..index]))
-    invariant record_extents(sequences, sequence_extents(lines[..index]))
-    invariant look_ahead(steps, lines, index)
-    invariant every step in steps {
-      step.is_within(sequences)
-        or (open is not none
-          and step.sequence == sequences.size
-          and exposures_before_sequence(lines[..index]) <= step.exposures_before
-          and step.exposures_after() <= exposure_count)
+    if line.command is :act(action) {
+      sequence = marks.place(line, steps, progress.exposures)
+      steps.push(Step {
+        line: line.number,
+        action,
+        settings: settings_for(line.number, action, progress.settings),
+        settings_ahead: if sequence is none { none } else { ahead.at(index, progress.settings) },
+        exposures_before: progress.exposures,
+        points_before: progress.points,
+        moves_before: progress.moves,
+        sequence,
+      })
     }
 
-    // Each sequence that has ended spans its steps, and the open one has all since its first.
-    invariant span_their_steps(sequences, steps)
-    invariant if open is some(first) {
-      steps[first].exposures_before == exposure_count or has_science(steps, sequences.size)
-    }
-
-    invariant every at, step in steps {
-      (step.sequence == sequences.size) == (open is some(first) and first <= at)
-    }
-
-    match line.command {
-      :set(change) => {
-        current = current.after(change)
-        if change is :point(_) { point_count += 1 }
-        if change is :point(_) | :offset(_) { move_count += 1 }
-      }
-      :act(action) => {
-        if action is :begin_sequence {
-          if open is not none {
-            fail Mistake { line: line.number, message: "sequences can't be nested" }
-          }
-
-          open = steps.size
-        }
-
-        names_ahead = if open is none { none } else { used_ahead.get(index) }
-        steps.push(Step {
-          line: line.number,
-          action,
-          settings: settings_for(line.number, action, current),
-          settings_ahead: names_ahead.map(
-            names => Frozen.of(current.only(name => names.has(name)))
-          ),
-          exposures_before: exposure_count,
-          points_before: point_count,
-          moves_before: move_count,
-          sequence: if open is none { none } else { sequences.size },
-        })
-
-        exposure_count += action.exposure_count()
-        if action is :end_sequence {
-          first = open.take()
-            else fail Mistake { line: line.number, message: "there's no sequence to end" }
-          sequences.push(Sequence {
-            steps: Span { from: first, to: steps.size },
-            exposures: Span { from: steps[first].exposures_before, to: exposure_count },
-          })
-        }
-      }
-    }
+    progress.advance(line.command)
   }
 
-  if open is some(first) {
+  marks.check_all_ended(steps)
+  Night { steps, sequences: marks.sequences, exposure_count: progress.exposures }
+}
+
+// What the lines so far have set, and how many exposures, `point` lines and moves they have.
+data Progress {
+  settings: Settings = Settings {},
+  exposures: Int = 0,
+  points: Int = 0,
+  moves: Int = 0,
+}
+
+fn Progress.advance(edit self, command: Command) {
+  match command {
+    :set(change) => {
+      @settings = @settings.after(change)
+      if change is :point(_) { @points += 1 }
+      if change is :point(_) | :offset(_) { @moves += 1 }
+    }
+    :act(action) => @exposures += action.exposure_count()
+  }
+}
+
+// Pairs each `inseparable` line with its `end`.
+data Marks {
+  sequences: List<Sequence> = [],  // those that have ended
+  open: Size? = none,              // the first step of one that hasn't
+}
+
+// Takes the action after these steps, and returns the sequence that it begins, ends or is in.
+fn Marks.place(edit self, line: Line, steps: [Step], exposures_before: Int) -> Size? {
+  number = @sequences.size
+  match line.command {
+    :act(:begin_sequence) => {
+      if @open is not none {
+        fail Mistake { line: line.number, message: "sequences can't be nested" }
+      }
+
+      @open = steps.size
+    }
+    :act(:end_sequence) => {
+      first = @open.take()
+        else fail Mistake { line: line.number, message: "there's no sequence to end" }
+      @sequences.push(Sequence {
+        steps: Span { from: first, to: steps.size + 1 },
+        exposures: Span { from: steps[first].exposures_before, to: exposures_before },
+      })
+    }
+    else => if @open is none { return none }
+  }
+
+  number
+}
+
+fn Marks.check_all_ended(self, steps: [Step]) {
+  if @open is some(first) {
     fail Mistake { line: steps[first].line, message: "this sequence has no 'end'" }
   }
+}
 
-  Night { steps, sequences, exposure_count }
+// Returns the settings that an action depends on. One that was never set is refused, since in the
+// queue it would be whatever the previous block left.
+fn settings_for(line: Int, action: Action, current: Settings) -> Settings {
+  claim if succeeds and action is :expose(_) { result == current and result.is_complete() }
+  claim succeeds == action.can_run_with(current)
+  claim if succeeds { result == action.depends_on(current) }
+
+  if Name.all.first_where(name => action.requires(name) and not current.has(name)) is some(unset) {
+    fail Mistake { line, message: "no '{unset.name}' line comes before this exposure" }
+  }
+
+  current.only(name => action.uses(name))
 }
 
 pub fn Night.step_of_exposure(self, exposure: Int) -> read Step {
@@ -314,18 +328,4 @@ pub fn Night.sequence_split_by(self, position: Int) -> Span? {
   index = @sequences.partition_point(sequence => sequence.exposures.to <= position)
   sequence = try @sequences.get(index)
   if sequence.exposures.from < position { sequence.exposures } else { none }
-}
-
-// Returns the settings that an action depends on. One that was never set is refused, since in the
-// queue it would be whatever the previous block left.
-fn settings_for(line: Int, action: Action, current: Settings) -> Settings {
-  claim if succeeds and action is :expose(_) { result == current and result.is_complete() }
-  claim succeeds == action.can_run_with(current)
-  claim if succeeds { result == action.depends_on(current) }
-
-  if Name.all.first_where(name => action.requires(name) and not current.has(name)) is some(unset) {
-    fail Mistake { line, message: "no '{unset.name}' line comes before this exposure" }
-  }
-
-  current.only(name => action.uses(name))
 }

@@ -56,7 +56,9 @@ pub fn Lookahead.new(lines: [Line]) -> Lookahead {
     match line.command {
       :set(change) => if is_change[index] { used.retain(name => not change.sets(name)) }
       :act(:end_sequence) => used.clear()
-      :act(action) => used = Name.all.filter(name => used.has(name) or action.uses(name))
+      :act(action) => for name in Name.all {
+        if action.uses(name) { used.push_unique(name) }
+      }
     }
 
     if line.command is :act(:calibrate(:bias | :dark, _)) { by_line[index] = used }

@@ -26,7 +26,7 @@ test "a block keeps the marks of its own sequences, and not its neighbors'" {
     == "inseparable; {preamble}; expose 2; end"
 }
 
-test "a block gets the calibrations that it needs, in the script's order and with their settings" {
+test "a block gets its inherited calibrations, in the script's order and with their settings" {
   commands = "binning 1x1; readout slow; bias 5; {preamble}; flat 3; expose 2; filter R; expose 2; exptime 2; flat 4"
   expect block_of(commands, 3, 4)
     == "binning 1x1; readout slow; bias 5; {point_a}; "

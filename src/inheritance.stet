@@ -1,5 +1,5 @@
-// Which calibrations a science exposure inherits, as README.md and NOTES.md state it. The claims
-// use these definitions, and the code in calibrations.stet doesn't. Each Int is a step's index.
+// Which calibrations a science exposure inherits, as README.md states it. The claims use these
+// definitions, and the code in calibrations.stet doesn't. Each Int is a step's index.
 import ./night { Night, Step }
 import ./script { Kind }
 

@@ -24,6 +24,17 @@ pub fn commands_in(path: Str) -> Text {
   text.lines()[1..].map(line => line.cut_text("  # line ").0).join("; ")
 }
 
+const readme: Str = embed "../README.md"
+const galaxy: Str = embed "../examples/galaxy.obs"
+
+test "README.md shows its example's script, report and block" with scenarios {
+  with_script(galaxy, () => {
+    report = report_from("night.obs --limit 30m --out queue")
+    block = read_file("queue/block-002.obs") else panic("the run wrote no second block")
+    for text in [galaxy, report, block] { expect readme.contains("```\n{text}```") }
+  })
+}
+
 test "writes the blocks that fit, and reports the one that doesn't" with scenarios {
   with_script(short_night, () => {
     ran = run_command("night.obs --limit 6m --out queue")

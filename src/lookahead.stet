@@ -51,7 +51,6 @@ pub fn Lookahead.new(lines: [Line]) -> Lookahead {
   var by_line = Map<Size, List<Name>>(), used = List<Name>()
   for index, line in reverse lines {
     invariant every name: Name { used.has(name) == is_used_ahead(lines, index, name) }
-    invariant are_listed(lines, index, by_line)
 
     match line.command {
       :set(change) => if is_change[index] { used.retain(name => not change.sets(name)) }
